@@ -1,0 +1,29 @@
+// Writes lines and arcs as the data of an SVG path.
+import ./geometry { Arc, Point }
+
+pub fn line_path(points: [Point]) -> Text {
+  if points.is_empty() { return "" }
+  "M" + points.map(coordinates).join("L")
+}
+
+pub fn arc_path(arc: Arc) -> Text {
+  if arc.length == 0.0 { return "" }
+  var path = "M{coordinates(arc.start)}"
+  if arc.bend.abs() < 0.01 { return path + "L{coordinates(arc.end())}" }
+
+  // SVG finds an arc's center from its ends, which goes wrong near a half or a whole circle. So a
+  // long bend is written in parts.
+  parts = (arc.bend.abs() / 120.0).ceil().to_int_clamped(1, 3)
+  radius = (arc.length / arc.bend.to_radians()).abs().round_to(2)
+  sweep = if arc.bend > 0.0 { 1 } else { 0 }
+  for part in 1..=parts {
+    path.add("A{radius} {radius} 0 0 {sweep} {coordinates(arc.at(F64(part) / F64(parts)))}")
+  }
+
+  path
+}
+
+fn coordinates(point: Point) -> Text {
+  // Adding zero turns -0 into 0.
+  "{point.x.round_to(2) + 0.0} {point.y.round_to(2) + 0.0}"
+}

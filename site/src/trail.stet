@@ -1,0 +1,38 @@
+// Lays the tortoise's moves on the paper, end to end.
+import ./geometry { Arc, Point }
+import ./moves { Move, follow }
+import ./recipe { Recipe }
+
+pub data Leg { move: Move, arc: Arc }
+
+pub fn lay_trail(recipe: Recipe, start: Point) -> List<Leg> {
+  var legs = List<Leg>(), position = start
+  for move in follow(recipe) {
+    arc = Arc {
+      start: position,
+      bearing: F64(move.bearing),
+      length: F64(move.steps),
+      bend: F64(move.degrees),
+    }
+
+    legs.push(Leg { move, arc })
+    position = arc.end()
+  }
+
+  legs
+}
+
+// Enough points along the legs to tell where they reach.
+pub fn outline(legs: [Leg]) -> List<Point> {
+  var points = List<Point>()
+  for leg in legs {
+    points.push(leg.arc.start)
+    if leg.move.steps != 0 and leg.move.degrees != 0 {
+      for eighth in 1..8 { points.push(leg.arc.at(F64(eighth) / 8.0)) }
+    }
+  }
+
+  if legs.last() is some(last) { points.push(last.arc.end()) }
+
+  points
+}
