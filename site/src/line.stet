@@ -1,0 +1,69 @@
+// The child's line, and the pieces that it can be cut into.
+import ./geometry { Arc, Point, turn_at }
+
+// Anything shorter than this many steps is a tap or a slip.
+const shortest_line = 8
+
+// The points are one step apart, however fast the hand moved.
+pub type Line { pub readonly points: List<Point> }
+
+// Each point is pulled a step toward the pencil from the one before, which also irons out a shake
+// that's smaller than a step.
+pub fn Line.from_stroke(stroke: [Point]) -> Line? {
+  var last = try stroke.first()
+  var points: List<Point> = [last]
+  for target in stroke {
+    while last.distance_to(target) >= 1.0 {
+      last = last + (target - last) / last.distance_to(target)
+      points.push(last)
+    }
+  }
+
+  if points.size <= shortest_line { return none }
+  Line { points }
+}
+
+pub fn Line.length(self) -> Int { @points.size - 1 }
+
+// The point that's this many steps along the line, or else the nearer end.
+pub fn Line.at(self, steps: Int) -> Point { @points[steps.clamp(0, @length())] }
+
+// How much the line turns at a point, judged from `reach` steps before it and after it.
+pub fn Line.turn_at(self, steps: Int, reach: Int) -> F64 {
+  turn_at(@at(steps - reach), @at(steps), @at(steps + reach))
+}
+
+pub fn Line.bearing_at(self, steps: Int, reach: Int) -> F64 {
+  @at(steps - reach).bearing_to(@at(steps + reach))
+}
+
+// A stretch of the line between two cuts, and the arc that's most like it.
+pub data Piece { points: List<Point>, arc: Arc }
+
+pub fn Line.piece(self, from: Int, to: Int) -> Piece {
+  points: List<Point> = @points[from..=to]
+  (start, end) = (@points[from], @points[to])
+
+  // From anywhere on an arc, the way to its end is half its bend off the way from its start.
+  samples = [0.25, 0.5, 0.75]
+  half_bend = samples.sum(share => turn_at(start, along(points, share), end)) / F64(samples.size)
+  Piece { points, arc: Arc.between(start, end, (2.0 * half_bend).clamp(-300.0, 300.0)) }
+}
+
+// The cuts are in order, and leave out the line's two ends.
+pub fn Line.cut_at(self, cuts: [Int]) -> List<Piece> {
+  ends = [0] + cuts + [@length()]
+  List.filled_by(ends.size - 1, i => @piece(ends[i], ends[i + 1]))
+}
+
+pub fn Piece.length(self) -> F64 { F64(@points.size - 1) }
+pub fn Piece.start(self) -> Point { @points[0] }
+pub fn Piece.end(self) -> Point { @points[@points.size - 1] }
+pub fn Piece.chord(self) -> F64 { @start().distance_to(@end()) }
+pub fn Piece.at(self, share: F64) -> Point { along(@points, share) }
+
+fn along(points: [Point], share: F64) -> Point {
+  place = share * F64(points.size - 1)
+  before = place.floor().to_int_clamped(0, points.size - 2)
+  points[before] + (points[before + 1] - points[before]) * (place - F64(before))
+}

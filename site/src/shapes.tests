@@ -1,0 +1,55 @@
+// Exact shapes for tests. They're made without cards, so they share no mistakes with the tortoise.
+import math { tau }
+import ./geometry { Point }
+import ./line { Line }
+
+pub fn through(corners: [(F64, F64)]) -> List<Point> { corners.map(((x, y)) => Point { x, y }) }
+
+pub fn line_of(stroke: [Point]) -> Line { Line.from_stroke(stroke) else panic("it's too short") }
+
+// Samples a curve for `laps` turns of its parameter.
+pub fn plot(laps: F64, at: fn(F64) -> (F64, F64)) -> List<Point> {
+  through(List.filled_by(401, i => at(tau * laps * F64(i) / 400.0)))
+}
+
+// Four stairs that climb to the right, each 30 steps deep and 20 high.
+pub fn stairs() -> List<Point> {
+  through(List.filled_by(9, i => (40.0 + 30.0 * F64((i + 1) / 2), 150.0 - 20.0 * F64(i / 2))))
+}
+
+// A five-pointed star whose sides are 114 steps long. It sets off to the right.
+pub fn star() -> List<Point> {
+  through(List.filled_by(6, i => {
+    angle = tau * (0.4 * F64(i) - 0.2)
+    (120.0 + 60.0 * angle.sin(), 90.0 - 60.0 * angle.cos())
+  }))
+}
+
+// Three waves, each 60 steps from crest to crest.
+pub fn waves() -> List<Point> {
+  plot(3.0, t => (30.0 + 60.0 * t / tau, 90.0 - 14.0 * t.sin()))
+}
+
+// It winds clockwise and outward, and its rings are 24 steps apart.
+pub fn spiral() -> List<Point> {
+  plot(3.0, t => {
+    radius = 6.0 + 24.0 * t / tau
+    (120.0 + radius * t.cos(), 90.0 + radius * t.sin())
+  })
+}
+
+pub fn circle() -> List<Point> {
+  plot(1.0, t => (120.0 + 50.0 * t.cos(), 90.0 + 50.0 * t.sin()))
+}
+
+// Four loops, like joined-up handwriting.
+pub fn loops() -> List<Point> {
+  plot(4.0, t => (30.0 + 45.0 * t / tau + 18.0 * t.sin(), 90.0 + 22.0 * t.cos()))
+}
+
+// A tick and then a tail, in which nothing repeats.
+pub fn flourish() -> List<Point> {
+  through([
+    (20.0, 100.0), (40.0, 130.0), (110.0, 30.0), (125.0, 45.0), (220.0, 45.0), (200.0, 160.0),
+  ])
+}
