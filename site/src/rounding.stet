@@ -1,0 +1,125 @@
+// Supposes that some pieces repeat, and rounds them into the cards of one round.
+import ./geometry { chord_share, shortest_turn }
+import ./line { Piece }
+import ./numbers { favorite_turn, mean, mean_turn, round_together, trend }
+import ./recipe { Angle, Card, Growth, Steps, Stride, max_growth }
+
+// A bend or a turn below its least is taken for a wobble. Bold rounding also makes similar numbers
+// equal, and prefers turns such as 90 degrees.
+pub table Rounding | least_bend: F64 | least_turn: F64 {
+  bold             | 40.0            | 30.0
+  careful          | 22.0            | 16.0
+}
+
+// `period` is the number of pieces in a round.
+pub data Hunch { period: Int, grows: Bool, rounding: Rounding }
+
+// Returns none if a walk is too long for a card.
+pub fn cards_for(pieces: [Piece], hunch: Hunch) -> List<Card>? {
+  require 1 <= hunch.period < pieces.size
+
+  angles = round_angles(measure_angles(pieces, hunch), hunch.rounding)
+  lengths = List.filled_by(hunch.period, beat => {
+    share = chord_share(F64(angles[2 * beat]))
+    every_nth(pieces.map(piece => piece.chord() / share), beat, hunch.period)
+  })
+
+  var cards = List<Card>()
+  for beat, stride in try round_strides(lengths, hunch) {
+    (bend, turn) = (angles[2 * beat], angles[2 * beat + 1])
+    cards.push(if bend == 0 { :walk(stride) } else { :curve(stride, Angle.from_signed(bend)) })
+    if turn != 0 { cards.push(:turn(Angle.from_signed(turn))) }
+  }
+
+  cards
+}
+
+fn every_nth(values: [F64], first: Int, period: Int) -> List<F64> {
+  List.filled_by((values.size - first).ceil_div(period), i => values[first + i * period])
+}
+
+// Gives each piece of a round its bend and then the turn that follows it, in one list.
+fn measure_angles(pieces: [Piece], hunch: Hunch) -> List<F64> {
+  period = hunch.period
+  bends = List.filled_by(period, beat => {
+    bend = mean(every_nth(pieces.map(piece => piece.arc.bend), beat, period))
+    if bend.abs() < hunch.rounding.least_bend { 0.0 } else { bend }
+  })
+
+  // The swing from one piece's chord to the next is far steadier than the turn right at the cut.
+  all_swings = List.filled_by(pieces.size - 1, i => {
+    pieces[i + 1].arc.chord_bearing() - pieces[i].arc.chord_bearing()
+  })
+
+  swings = List.filled_by(period, beat => mean_turn(every_nth(all_swings, beat, period)))
+  smooth_over(bends, swings, hunch.rounding.least_turn)
+}
+
+// A slight turn beside a curve is really part of the curve.
+fn smooth_over(take bends: List<F64>, swings: [F64], least_turn: F64) -> List<F64> {
+  var smoothed = Set<Int>()
+  for beat, turn in turns_between(bends, swings) {
+    curves = [beat, (beat + 1) % bends.size].filter(at => bends[at] != 0.0)
+    if turn.abs() >= least_turn or curves.is_empty() { continue }
+    for at in curves { bends[at] += turn / F64(curves.size) }
+    smoothed.add(beat)
+  }
+
+  var angles = List<F64>()
+  for beat, turn in turns_between(bends, swings) {
+    angles.extend([bends[beat], if smoothed.has(beat) { 0.0 } else { turn }])
+  }
+
+  angles
+}
+
+fn turns_between(bends: [F64], swings: [F64]) -> List<F64> {
+  List.filled_by(bends.size, beat => {
+    shortest_turn(swings[beat] - (bends[beat] + bends[(beat + 1) % bends.size]) / 2.0)
+  })
+}
+
+// The total matters most, since it decides whether a staircase runs straight and a star closes. So
+// it's rounded by itself, and the last angle makes up the difference.
+fn round_angles(angles: [F64], rounding: Rounding) -> List<Int> {
+  (tidied, total) = match rounding {
+    :careful => (angles.list(), angles.sum())
+    :bold =>
+      (round_together(angles, size => size + 16.0).map(favorite_turn), favorite_turn(angles.sum()))
+  }
+
+  var whole = tidied.map(angle => angle.round())
+  if whole.find_last_where(angle => angle != 0.0) is some(last) {
+    whole[last] += total.round() - whole.sum()
+  }
+
+  whole.map(angle => angle.to_int_clamped(-330, 330))
+}
+
+// Each list of lengths has those of one piece, from round to round.
+fn round_strides(lengths: [List<F64>], hunch: Hunch) -> List<Stride>? {
+  rates = lengths.map(series => if hunch.grows { clear_trend(series) } else { 0.0 })
+  growths = even_out(rates, hunch.rounding, 1.4).map(rate => rate.round())
+  firsts = List.filled_by(lengths.size, beat => {
+    max(mean(lengths[beat]) - growths[beat] * F64(lengths[beat].size - 1) / 2.0, 1.0)
+  })
+
+  var strides = List<Stride>()
+  for beat, first in even_out(firsts, hunch.rounding, 1.18) {
+    extra = try growths[beat].to_int(-max_growth, max_growth)
+    growth = if extra == 0 { none } else { some(Growth.from_signed(extra)) }
+    strides.push(Stride { steps: try Steps.of(try first.round().to_int()), growth })
+  }
+
+  strides
+}
+
+// A hand can't keep a size steady, so a small drift isn't growth.
+fn clear_trend(series: [F64]) -> F64 {
+  rate = trend(series)
+  if (rate * F64(series.size - 1)).abs() < 0.3 * mean(series) { 0.0 } else { rate }
+}
+
+fn even_out(values: [F64], rounding: Rounding, ratio: F64) -> List<F64> {
+  if rounding == :bold { round_together(values, size => size * ratio) } else { values }
+}
