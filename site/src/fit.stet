@@ -1,0 +1,72 @@
+// Decides whether a recipe fits the pieces of a line. Each piece is compared with the walk that
+// stands for it.
+import ./geometry { Arc, Bounds, Point, chord_share, shortest_turn }
+import ./line { Piece }
+import ./numbers { mean }
+
+// The ways in which a recipe can be unlike a line.
+pub type Flaw = lengths | turns | curves | drift
+
+// A miss of 1 is as far off as a hand is allowed to be.
+pub data Fit { worst_flaw: Flaw, worst_miss: F64, mean_miss: F64 }
+
+pub fn Fit.is_close(self) -> Bool { @worst_miss <= 1.0 }
+
+pub fn measure_fit(pieces: [Piece], walks: [Arc]) -> Fit {
+  require 2 <= pieces.size == walks.size
+
+  misses: List<(Flaw, F64)> = [
+    (:lengths, miss(length_errors(pieces, walks), usual: 0.2, most: 0.45)),
+    (:turns, miss(turn_errors(pieces, walks), usual: 17.0, most: 35.0)),
+    (:curves, miss(curve_errors(pieces, walks), usual: 0.07, most: 0.16)),
+    (:drift, miss(drift_errors(pieces, walks), usual: 0.08, most: 0.16)),
+  ]
+  (worst_flaw, worst_miss) = misses.max_by(((_, size)) => size.ordered_bits()) else misses[0]
+  Fit { worst_flaw, worst_miss, mean_miss: mean(misses.map(((_, size)) => size)) }
+}
+
+// One error may be as large as `most`, as long as the average is no more than `usual`.
+fn miss(errors: [F64], usual: F64 = 1.0, most: F64 = 1.0) -> F64 {
+  max(mean(errors) / usual, (errors.max() else 0.0) / most)
+}
+
+// These are shares of the length. A short piece among long ones is allowed a larger share.
+fn length_errors(pieces: [Piece], walks: [Arc]) -> List<F64> {
+  usual_chord = mean(pieces.map(piece => piece.chord()))
+  List.filled_by(pieces.size, i => {
+    (drawn, walked) = (pieces[i].chord(), walks[i].length * chord_share(walks[i].bend))
+    (drawn - walked).abs() / max((drawn + walked) / 2.0, 0.7 * usual_chord + 1.0)
+  })
+}
+
+// These are in degrees, from each piece to the next.
+fn turn_errors(pieces: [Piece], walks: [Arc]) -> List<F64> {
+  List.filled_by(pieces.size - 1, i => {
+    drawn = pieces[i + 1].arc.chord_bearing() - pieces[i].arc.chord_bearing()
+    shortest_turn(drawn - (walks[i + 1].chord_bearing() - walks[i].chord_bearing())).abs()
+  })
+}
+
+// Each walk is pinned to its piece's ends, and the gap between them is a share of the length.
+fn curve_errors(pieces: [Piece], walks: [Arc]) -> List<F64> {
+  usual_length = mean(pieces.map(piece => piece.length()))
+  List.filled_by(pieces.size, i => {
+    pinned = Arc.between(pieces[i].start(), pieces[i].end(), walks[i].bend)
+    gaps = [0.25, 0.5, 0.75].map(share => pinned.at(share).distance_to(pieces[i].at(share)))
+    (gaps.max() else 0.0) / max(pieces[i].length(), 0.7 * usual_length)
+  })
+}
+
+// Small errors can add up, so this is how far apart the two are on the paper, as a share of the
+// drawing's size.
+fn drift_errors(pieces: [Piece], walks: [Arc]) -> List<F64> {
+  size =
+    Bounds.around(pieces.flat_map(piece => [piece.start(), piece.at(0.5), piece.end()])).diagonal()
+  corner_offsets(pieces, walks).map(offset => offset.distance_to(Point {}) / max(size, 1.0))
+}
+
+// The way from each of the walks' corners to the same corner of the line.
+pub fn corner_offsets(pieces: [Piece], walks: [Arc]) -> List<Point> {
+  ends = List.filled_by(pieces.size, i => pieces[i].end() - walks[i].end())
+  [pieces[0].start() - walks[0].start] + ends
+}

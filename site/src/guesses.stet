@@ -1,0 +1,100 @@
+// Looks for repeats in a line. Every way of cutting it is tried with every length of round, with
+// and without growth, and each recipe that comes of that is measured against the line.
+import ./cuts { ways_to_cut }
+import ./fit { Fit, corner_offsets, measure_fit }
+import ./geometry { Arc, Point, shortest_turn }
+import ./line { Line, Piece }
+import ./numbers { mean_turn }
+import ./recipe { Degrees, Recipe, Repeats }
+import ./rounding { Hunch, Rounding, cards_for }
+import ./trail { lay_trail }
+
+const longest_period = 8
+pub const most_pieces = 120
+
+// A line may begin and end with a hook or half a step. This much of it can be left out for that.
+const most_left_out = 0.25
+
+// The recipe repeats only as often as the child did.
+pub data Guess { recipe: Recipe, start: Point, pieces: Frozen<List<Piece>>, hunch: Hunch, fit: Fit }
+
+pub fn guesses_for(line: Line) -> List<Guess> {
+  var guesses = List<Guess>()
+  for cuts in ways_to_cut(line) {
+    if cuts.size >= most_pieces { continue }
+    for pieces in trimmings(line.cut_at(cuts)) {
+      shared = Frozen.of(pieces)
+      for hunch in hunches_for(pieces.size) {
+        if try_hunch(shared, hunch) is some(guess) { guesses.push(guess) }
+      }
+    }
+  }
+
+  guesses
+}
+
+// The pieces as they are, and without one or two at either end.
+fn trimmings(pieces: [Piece]) -> List<List<Piece>> {
+  whole = pieces.sum(piece => piece.length())
+  var found = List<List<Piece>>()
+  for head in 0..=2 {
+    for tail in 0..=2 {
+      if pieces.size - head - tail < 3 { continue }
+      kept = pieces[head..pieces.size - tail]
+      if kept.sum(piece => piece.length()) >= (1.0 - most_left_out) * whole { found.push(kept) }
+    }
+  }
+
+  found
+}
+
+// A repeat has to be seen twice. Any two lengths would pass for growth, so that takes more.
+fn hunches_for(piece_count: Int) -> List<Hunch> {
+  var hunches = List<Hunch>()
+  for period in 1..=min(piece_count / 2, longest_period) {
+    for rounding in Rounding.all {
+      hunches.push(Hunch { period, grows: false, rounding })
+      if piece_count >= max(2 * period + 1, 4) {
+        hunches.push(Hunch { period, grows: true, rounding })
+      }
+    }
+  }
+
+  hunches
+}
+
+fn try_hunch(pieces: Frozen<List<Piece>>, hunch: Hunch) -> Guess? {
+  cards = try cards_for(pieces, hunch)
+  if hunch.grows and not cards.any(card => card.grows()) { return none }
+  var recipe = Recipe {
+    facing: 0,
+    cards,
+    repeats: try Repeats.of(pieces.size.ceil_div(hunch.period)),
+  }
+
+  // The recipe is turned and then slid, to lie over the line as well as it can.
+  recipe.facing = best_facing(pieces, walks_of(recipe, pieces.size), hunch.rounding)
+  walks = walks_of(recipe, pieces.size)
+  offsets = corner_offsets(pieces, walks)
+  var start = Point {}
+  for offset in offsets { start = start + offset / F64(offsets.size) }
+
+  fit = measure_fit(pieces, walks.map(walk => Arc { ..walk, start: walk.start + start }))
+  Guess { recipe, start, pieces, hunch, fit }
+}
+
+// The first of the recipe's walks and curves, when it starts at the origin.
+fn walks_of(recipe: Recipe, count: Size) -> List<Arc> {
+  legs = lay_trail(recipe, Point {}).filter(leg => recipe.cards[leg.move.card] is not :turn(_))
+  legs[..count].map(leg => leg.arc)
+}
+
+// The walks are those of a recipe that faces 0.
+fn best_facing(pieces: [Piece], walks: [Arc], rounding: Rounding) -> Degrees {
+  facing = mean_turn(
+    List.filled_by(pieces.size, i => pieces[i].arc.chord_bearing() - walks[i].chord_bearing())
+  )
+  square = (facing / 90.0).round() * 90.0
+  tidy = if rounding == :bold and (facing - square).abs() <= 6.0 { square } else { facing }
+  tidy.round().to_int_clamped(-180, 180).floor_mod(360)
+}
