@@ -10,6 +10,9 @@ pub type Cuts = List<Int>
 const corner_reaches = [3, 5, 8, 13]
 const least_corner = 35.0
 
+// A petal or a spiral may have kinks in it, so they only end at a corner of this many degrees.
+const least_cusp = 65.0
+
 // A bend has to come back by this many degrees to count as a wave, and not a wobble.
 const least_wave = 40.0
 
@@ -21,11 +24,12 @@ const loop_cuts = [
 
 pub fn ways_to_cut(line: Line) -> List<Cuts> {
   sharp = sharp_corners(line)
+  cusps = sharp.filter(at => line.turn_at(at, 3).abs() >= least_cusp)
   var ways = corner_reaches.map(reach => corners(line, reach))
-  ways.push(sharp)
+  ways.extend([sharp, cusps])
   ways.push(cut_between(line, sharp, changes_of_bend))
   for (sweep, phase) in loop_cuts {
-    ways.push(cut_between(line, sharp, bearings => compass_points(bearings, sweep, phase)))
+    ways.push(cut_between(line, cusps, bearings => compass_points(bearings, sweep, phase)))
   }
 
   Set.of(ways).keys()

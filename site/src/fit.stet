@@ -5,24 +5,29 @@ import ./line { Piece }
 import ./numbers { mean }
 
 // The ways in which a recipe can be unlike a line.
-pub type Flaw = lengths | turns | curves | drift
+pub type Flaw = lengths | turns | curves | corners | drift
 
 // A miss of 1 is as far off as a hand is allowed to be.
 pub data Fit { worst_flaw: Flaw, worst_miss: F64, mean_miss: F64 }
 
 pub fn Fit.is_close(self) -> Bool { @worst_miss <= 1.0 }
 
-pub fn measure_fit(pieces: [Piece], walks: [Arc]) -> Fit {
-  require 2 <= pieces.size == walks.size
+// `choices` counts the lengths and growths that were chosen to suit the pieces. With enough of them
+// any scribble could be matched, so the more there are, the closer the match has to be.
+pub fn measure_fit(pieces: [Piece], walks: [Arc], choices: Int = 1) -> Fit {
+  require 2 <= pieces.size == walks.size and 1 <= choices <= pieces.size
 
+  strictness = (F64(pieces.size) / F64(pieces.size - choices + 1)).sqrt()
   misses: List<(Flaw, F64)> = [
     (:lengths, miss(length_errors(pieces, walks), usual: 0.2, most: 0.45)),
     (:turns, miss(turn_errors(pieces, walks), usual: 17.0, most: 35.0)),
-    (:curves, miss(curve_errors(pieces, walks), usual: 0.07, most: 0.16)),
-    (:drift, miss(drift_errors(pieces, walks), usual: 0.08, most: 0.16)),
+    (:curves, miss(curve_errors(pieces, walks), usual: 0.095, most: 0.18)),
+    (:corners, miss(pieces.map(piece => piece.kink), usual: 25.0, most: 40.0)),
+    (:drift, miss(drift_errors(pieces, walks), usual: 0.105, most: 0.2)),
   ]
   (worst_flaw, worst_miss) = misses.max_by(((_, size)) => size.ordered_bits()) else misses[0]
-  Fit { worst_flaw, worst_miss, mean_miss: mean(misses.map(((_, size)) => size)) }
+  mean_miss = mean(misses.map(((_, size)) => size))
+  Fit { worst_flaw, worst_miss: strictness * worst_miss, mean_miss: strictness * mean_miss }
 }
 
 // One error may be as large as `most`, as long as the average is no more than `usual`.
@@ -58,10 +63,10 @@ fn curve_errors(pieces: [Piece], walks: [Arc]) -> List<F64> {
 }
 
 // Small errors can add up, so this is how far apart the two are on the paper, as a share of the
-// drawing's size.
+// drawing's size. A star is small for its long sides, so those count too.
 fn drift_errors(pieces: [Piece], walks: [Arc]) -> List<F64> {
-  size =
-    Bounds.around(pieces.flat_map(piece => [piece.start(), piece.at(0.5), piece.end()])).diagonal()
+  across = Bounds.around(pieces.flat_map(piece => [piece.start(), piece.at(0.5)])).diagonal()
+  size = max(across, 0.85 * pieces.sum(piece => piece.chord() * piece.chord()).sqrt())
   corner_offsets(pieces, walks).map(offset => offset.distance_to(Point {}) / max(size, 1.0))
 }
 

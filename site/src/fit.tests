@@ -32,3 +32,10 @@ test "wrong lengths, wrong turns and the wrong place don't fit" {
   fit = fit_of(start: Point { x: 10.0, y: 0.0 })
   expect not fit.is_close() and fit.worst_flaw == :drift
 }
+
+test "a piece with a corner in it isn't a curve" {
+  line = line_of(through([(0.0, 0.0), (30.0, 0.0), (45.0, 26.0), (30.0, 52.0), (0.0, 52.0)]))
+  halves = line.cut_at([60])
+  fit = measure_fit(halves, halves.map(piece => piece.arc))
+  expect not fit.is_close() and fit.worst_flaw == :corners
+}

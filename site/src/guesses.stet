@@ -16,16 +16,25 @@ pub const most_pieces = 120
 const most_left_out = 0.25
 
 // The recipe repeats only as often as the child did.
-pub data Guess { recipe: Recipe, start: Point, pieces: Frozen<List<Piece>>, hunch: Hunch, fit: Fit }
+pub data Guess {
+  recipe: Recipe,
+  start: Point,
+  pieces: Frozen<List<Piece>>,
+  left_out: F64,
+  hunch: Hunch,
+  fit: Fit,
+} where recipe.repeats is not none
 
 pub fn guesses_for(line: Line) -> List<Guess> {
   var guesses = List<Guess>()
   for cuts in ways_to_cut(line) {
     if cuts.size >= most_pieces { continue }
     for pieces in trimmings(line.cut_at(cuts)) {
+      left_out = 1.0 - pieces.sum(piece => piece.length()) / F64(line.length())
+      if left_out > most_left_out { continue }
       shared = Frozen.of(pieces)
       for hunch in hunches_for(pieces.size) {
-        if try_hunch(shared, hunch) is some(guess) { guesses.push(guess) }
+        if try_hunch(shared, left_out, hunch) is some(guess) { guesses.push(guess) }
       }
     }
   }
@@ -35,13 +44,10 @@ pub fn guesses_for(line: Line) -> List<Guess> {
 
 // The pieces as they are, and without one or two at either end.
 fn trimmings(pieces: [Piece]) -> List<List<Piece>> {
-  whole = pieces.sum(piece => piece.length())
   var found = List<List<Piece>>()
   for head in 0..=2 {
     for tail in 0..=2 {
-      if pieces.size - head - tail < 3 { continue }
-      kept = pieces[head..pieces.size - tail]
-      if kept.sum(piece => piece.length()) >= (1.0 - most_left_out) * whole { found.push(kept) }
+      if pieces.size - head - tail >= 3 { found.push(pieces[head..pieces.size - tail]) }
     }
   }
 
@@ -54,7 +60,7 @@ fn hunches_for(piece_count: Int) -> List<Hunch> {
   for period in 1..=min(piece_count / 2, longest_period) {
     for rounding in Rounding.all {
       hunches.push(Hunch { period, grows: false, rounding })
-      if piece_count >= max(2 * period + 1, 4) {
+      if piece_count >= max(3 * period - 1, 4) {
         hunches.push(Hunch { period, grows: true, rounding })
       }
     }
@@ -63,7 +69,7 @@ fn hunches_for(piece_count: Int) -> List<Hunch> {
   hunches
 }
 
-fn try_hunch(pieces: Frozen<List<Piece>>, hunch: Hunch) -> Guess? {
+fn try_hunch(pieces: Frozen<List<Piece>>, left_out: F64, hunch: Hunch) -> Guess? {
   cards = try cards_for(pieces, hunch)
   if hunch.grows and not cards.any(card => card.grows()) { return none }
   var recipe = Recipe {
@@ -79,8 +85,9 @@ fn try_hunch(pieces: Frozen<List<Piece>>, hunch: Hunch) -> Guess? {
   var start = Point {}
   for offset in offsets { start = start + offset / F64(offsets.size) }
 
-  fit = measure_fit(pieces, walks.map(walk => Arc { ..walk, start: walk.start + start }))
-  Guess { recipe, start, pieces, hunch, fit }
+  placed = walks.map(walk => Arc { ..walk, start: walk.start + start })
+  fit = measure_fit(pieces, placed, choices: hunch.period + cards.count(card => card.grows()))
+  Guess { recipe, start, pieces, left_out, hunch, fit }
 }
 
 // The first of the recipe's walks and curves, when it starts at the origin.

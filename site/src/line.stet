@@ -37,8 +37,9 @@ pub fn Line.bearing_at(self, steps: Int, reach: Int) -> F64 {
   @at(steps - reach).bearing_to(@at(steps + reach))
 }
 
-// A stretch of the line between two cuts, and the arc that's most like it.
-pub data Piece { points: List<Point>, arc: Arc }
+// A stretch of the line between two cuts, and the arc that's most like it. `kink` is the most that
+// it turns at any one place, beyond what the arc does.
+pub data Piece { points: List<Point>, arc: Arc, kink: F64 }
 
 pub fn Line.piece(self, from: Int, to: Int) -> Piece {
   points: List<Point> = @points[from..=to]
@@ -47,7 +48,23 @@ pub fn Line.piece(self, from: Int, to: Int) -> Piece {
   // From anywhere on an arc, the way to its end is half its bend off the way from its start.
   samples = [0.25, 0.5, 0.75]
   half_bend = samples.sum(share => turn_at(start, along(points, share), end)) / F64(samples.size)
-  Piece { points, arc: Arc.between(start, end, (2.0 * half_bend).clamp(-300.0, 300.0)) }
+  bend = (2.0 * half_bend).clamp(-300.0, 300.0)
+  Piece { points, arc: Arc.between(start, end, bend), kink: @kink_between(from, to, bend) }
+}
+
+// A shake only shows from close up, but a corner shows from farther off too. The corners at the
+// piece's two ends reach a little way into it, and aren't counted.
+fn Line.kink_between(self, from: Int, to: Int, bend: F64) -> F64 {
+  var kink = 0.0
+  for at in from + 5..to - 4 {
+    sizes = [3, min(9, min(at - from, to - at))].map(reach => {
+      (@turn_at(at, reach) - bend * F64(reach) / F64(to - from)).abs()
+    })
+
+    kink = max(kink, min(sizes[0], sizes[1]))
+  }
+
+  kink
 }
 
 // The cuts are in order, and leave out the line's two ends.

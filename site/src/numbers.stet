@@ -45,8 +45,8 @@ pub fn round_together(values: [F64], limit: fn(F64) -> F64) -> List<F64> {
 // These are the turns of the stars and shapes that a child is likely to mean, each with how many
 // degrees off it a hand may be.
 const favorite_turns = [
-  (0.0, 9.0), (90.0, 10.0), (180.0, 10.0), (120.0, 7.0), (144.0, 6.0), (72.0, 6.0), (60.0, 6.0),
-  (45.0, 4.0), (135.0, 3.0), (36.0, 2.0), (30.0, 2.0),
+  (0.0, 9.0), (90.0, 13.0), (180.0, 10.0), (120.0, 7.0), (144.0, 8.0), (72.0, 6.0), (60.0, 8.0),
+  (45.0, 4.0), (135.0, 2.0), (36.0, 2.0), (30.0, 2.0),
 ]
 
 // Moves a turn to a favorite one, if it's near enough.
@@ -55,4 +55,14 @@ pub fn favorite_turn(degrees: F64) -> F64 {
   (favorite, _) = favorite_turns.first_where(((turn, pull)) => (short.abs() - turn).abs() <= pull)
     else return degrees
   (degrees - short + favorite.copysign(short)).round()
+}
+
+// Rounds to a right angle or a straight one if that's near, and otherwise to five degrees.
+pub fn tidy_angle(degrees: F64) -> F64 {
+  square = (degrees / 90.0).round() * 90.0
+  if square != 0.0 and (degrees - square).abs() <= 15.0 {
+    square
+  } else {
+    (degrees / 5.0).round() * 5.0
+  }
 }

@@ -15,3 +15,5 @@ test "a turn moves to a favorite only if it's near one" {
   turns = [141.0, -97.0, 4.0, 104.0, 355.0, 265.0]
   expect turns.map(favorite_turn) == [144.0, -90.0, 0.0, 104.0, 360.0, 270.0]
 }
+
+expect [77.0, -68.0, 12.0, -171.0].map(tidy_angle) == [90.0, -70.0, 10.0, -180.0]

@@ -1,7 +1,7 @@
 // Supposes that some pieces repeat, and rounds them into the cards of one round.
 import ./geometry { chord_share, shortest_turn }
 import ./line { Piece }
-import ./numbers { favorite_turn, mean, mean_turn, round_together, trend }
+import ./numbers { favorite_turn, mean, mean_turn, round_together, tidy_angle, trend }
 import ./recipe { Angle, Card, Growth, Steps, Stride, max_growth }
 
 // A bend or a turn below its least is taken for a wobble. Bold rounding also makes similar numbers
@@ -85,7 +85,7 @@ fn round_angles(angles: [F64], rounding: Rounding) -> List<Int> {
   (tidied, total) = match rounding {
     :careful => (angles.list(), angles.sum())
     :bold =>
-      (round_together(angles, size => size + 16.0).map(favorite_turn), favorite_turn(angles.sum()))
+      (round_together(angles, size => size + 16.0).map(tidy_angle), favorite_turn(angles.sum()))
   }
 
   var whole = tidied.map(angle => angle.round())
@@ -98,7 +98,7 @@ fn round_angles(angles: [F64], rounding: Rounding) -> List<Int> {
 
 // Each list of lengths has those of one piece, from round to round.
 fn round_strides(lengths: [List<F64>], hunch: Hunch) -> List<Stride>? {
-  rates = lengths.map(series => if hunch.grows { clear_trend(series) } else { 0.0 })
+  rates = if hunch.grows { clear_trends(lengths) } else { lengths.map(_ => 0.0) }
   growths = even_out(rates, hunch.rounding, 1.4).map(rate => rate.round())
   firsts = List.filled_by(lengths.size, beat => {
     max(mean(lengths[beat]) - growths[beat] * F64(lengths[beat].size - 1) / 2.0, 1.0)
@@ -114,10 +114,16 @@ fn round_strides(lengths: [List<F64>], hunch: Hunch) -> List<Stride>? {
   strides
 }
 
-// A hand can't keep a size steady, so a small drift isn't growth.
-fn clear_trend(series: [F64]) -> F64 {
-  rate = trend(series)
-  if (rate * F64(series.size - 1)).abs() < 0.3 * mean(series) { 0.0 } else { rate }
+// A hand can't keep a size steady, so a small drift isn't growth. Once one piece plainly grows, it
+// takes less to believe it of the others.
+fn clear_trends(lengths: [List<F64>]) -> List<F64> {
+  least = if lengths.any(series => change_over(series) >= 0.45) { 0.25 } else { 0.45 }
+  lengths.map(series => if change_over(series) >= least { trend(series) } else { 0.0 })
+}
+
+// How much the lengths change from first to last, as a share of their average.
+fn change_over(series: [F64]) -> F64 {
+  trend(series).abs() * F64(series.size - 1) / max(mean(series), 1.0)
 }
 
 fn even_out(values: [F64], rounding: Rounding, ratio: F64) -> List<F64> {

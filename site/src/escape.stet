@@ -1,0 +1,33 @@
+// Chooses the number on the Repeat card, so that the tortoise walks far past the child's line.
+import ./geometry { Point, paper }
+import ./recipe { Recipe, Repeats, max_repeats }
+import ./trail { lay_trail }
+
+// The tortoise has escaped when it's this many steps from the middle of the paper.
+const escape_distance = 260.0
+
+// A pattern that only goes round and round is walked for about this many rounds at most.
+const longest_circling = 60
+
+// `drawn` is the number of rounds that the child drew.
+pub fn far_repeats(recipe: Recipe, start: Point, drawn: Repeats) -> Repeats {
+  claim result >= min(3 * drawn, max_repeats)
+
+  least = 3 * drawn
+  enough = rounds_to_escape(recipe, start) else min(whole_laps(recipe, least), longest_circling)
+  min(max(enough, least), max_repeats)
+}
+
+// This is none if no number of repeats would get the tortoise away.
+pub fn rounds_to_escape(recipe: Recipe, start: Point) -> Int? {
+  legs = lay_trail(Recipe { ..recipe, repeats: max_repeats }, start)
+  far = try legs.first_where(leg => leg.arc.end().distance_to(paper.middle()) > escape_distance)
+  far.move.round + 1
+}
+
+// The fewest rounds, from `least` up, after which the tortoise faces the way it began.
+fn whole_laps(recipe: Recipe, least: Int) -> Int {
+  turned = recipe.cards.sum(card => card.angle()?.signed() else 0)
+  lap = 360 / Int(turned.floor_mod(360).gcd(360))
+  least.ceil_div(lap) * lap
+}

@@ -1,0 +1,58 @@
+// Picks the recipe for a line.
+import ./copying { copy_line }
+import ./escape { far_repeats }
+import ./geometry { Point }
+import ./guesses { Guess, guesses_for }
+import ./line { Line }
+import ./recipe { Recipe, max_repeats }
+
+pub data Finding {
+  recipe: Recipe,
+  start: Point,
+  // These are all of the recipes that were tried. There's no winner if none of them fits.
+  guesses: List<Guess>,
+  winner: Guess?,
+}
+
+pub fn find_pattern(line: Line) -> Finding { judge(guesses_for(line), line) }
+
+fn judge(take guesses: List<Guess>, line: Line) -> Finding {
+  claim identical(result.guesses, old guesses)
+
+  // No recipe that fits has fewer cards than the one that's shown.
+  claim every guess in result.guesses {
+    if guess.fit.is_close() { result.recipe.card_count() <= guess.recipe.card_count() }
+  }
+
+  // What's shown is a recipe that was tried and that fits. Only its Repeat card is turned up.
+  claim if result.winner is some(winner) {
+    (any guess in result.guesses { identical(guess, winner) })
+      and winner.fit.is_close()
+      and result.recipe.cards == winner.recipe.cards
+      and result.recipe.facing == winner.recipe.facing
+      and result.recipe.rounds() >= min(3 * winner.recipe.rounds(), max_repeats)
+  }
+
+  // The line is copied just when nothing fits.
+  claim (result.winner is none) == not result.guesses.any(guess => guess.fit.is_close())
+  claim if result.winner is none { result.recipe == copy_line(line) }
+
+  winner = fewest_cards(guesses)
+    else return Finding { recipe: copy_line(line), start: line.at(0), guesses, winner: none }
+  repeats = far_repeats(winner.recipe, winner.start, winner.recipe.rounds())
+  Finding { recipe: Recipe { ..winner.recipe, repeats }, start: winner.start, guesses, winner }
+}
+
+fn fewest_cards(guesses: [Guess]) -> Guess? {
+  guesses
+    .filter(guess => guess.fit.is_close())
+    .min_by(guess => (guess.recipe.card_count(), doubt(guess)))
+}
+
+// This only settles a tie. A closer fit is better, but tidy numbers, steady walks and using more of
+// the line are each worth a little roughness.
+pub fn doubt(guess: Guess) -> Int {
+  untidy = if guess.hunch.rounding == :careful { 0.35 } else { 0.0 }
+  growing = 0.15 * F64(guess.recipe.cards.count(card => card.grows()))
+  ((guess.fit.mean_miss + untidy + growing + 2.0 * guess.left_out) * 1000.0).to_int_clamped()
+}

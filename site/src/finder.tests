@@ -1,0 +1,98 @@
+import ./hand { draw_by_hand }
+import ./recipe { Angle, Card }
+import ./shapes { circle, flourish, line_of, loops, spiral, stairs, star, through, waves }
+import ./shorthand { curve, turn, walk }
+
+fn recipe_for(stroke: [Point]) -> Recipe { find_pattern(line_of(stroke)).recipe }
+
+test "a staircase is one stair, three times as often as it was drawn" {
+  cards = [walk(30), turn(-90), walk(20), turn(90)]
+  expect recipe_for(stairs()) == Recipe { facing: 90, cards, repeats: 12 }
+}
+
+test "a star is a walk and a turn of 144 degrees, for three whole laps" {
+  expect recipe_for(star()) == Recipe { facing: 90, cards: [walk(114), turn(144)], repeats: 15 }
+}
+
+test "a square spiral grows, and shrinks if it's drawn from the outside" {
+  stroke = through([
+    (120.0, 90.0), (130.0, 90.0), (130.0, 110.0), (100.0, 110.0), (100.0, 70.0), (150.0, 70.0),
+    (150.0, 130.0),
+  ])
+  expect recipe_for(stroke).cards == [walk(10, growth: 10), turn(90)]
+  expect recipe_for(stroke.reversed()).cards == [walk(60, growth: -10), turn(-90)]
+}
+
+test "a round spiral is one curve that grows" {
+  // With rings 24 steps apart, each quarter is 6 steps farther out, and so 9.4 steps longer.
+  expect recipe_for(spiral()).cards is [:curve(stride, angle)]
+    and stride.growth?.signed() == 9
+    and angle.signed() == 90
+}
+
+test "a circle is a quarter of one, over and over" {
+  expect recipe_for(circle()).cards is [:curve(stride, angle)]
+    and 78 <= stride.steps <= 79
+    and stride.growth is none
+    and angle.signed() == 90
+}
+
+test "a wave is two curves that mirror each other" {
+  expect recipe_for(waves()).cards is [:curve(up, right), :curve(down, left)]
+    and up == down
+    and right.signed() == -left.signed()
+}
+
+test "a loop takes two cards, which turn the tortoise right round" {
+  cards = recipe_for(loops()).cards
+  expect cards.size == 2 and cards.sum(card => card.angle()?.signed() else 0) == -360
+}
+
+test "an oblong isn't taken for a square" {
+  oblong = through([(0.0, 0.0), (100.0, 0.0), (100.0, 60.0), (0.0, 60.0), (0.0, 0.0)])
+  expect recipe_for(oblong).cards == [walk(100), turn(90), walk(60), turn(90)]
+}
+
+test "a line that doesn't repeat is copied" {
+  finding = find_pattern(line_of(flourish()))
+  expect finding.winner is none and finding.recipe.repeats is none
+  expect finding.recipe.cards.count(card => card is :walk(_)) == 5
+  expect finding.start == flourish()[0]
+}
+
+test "a straight line and a single corner are copied" {
+  expect recipe_for(through([(0.0, 0.0), (50.0, 0.0)])) == Recipe { facing: 90, cards: [walk(50)] }
+  expect recipe_for(through([(0.0, 0.0), (50.0, 0.0), (50.0, 50.0)])).repeats is none
+}
+
+// What's left of some cards once their sizes are ignored.
+fn kinds(cards: [Card]) -> List<(Bool, Bool, Bool)> {
+  cards.map(card => (card.stride() is none, card.angle() is none, card.grows()))
+}
+
+fn total_turn(cards: [Card]) -> Int { cards.sum(card => card.angle()?.signed() else 0) }
+
+test "a rough drawing gets the kinds of cards that it was drawn from, and turns as far" {
+  (cards, repeats): (List<Card>, Int) = each(
+    ([walk(25), turn(-90), walk(25), turn(90)], 4),
+    ([walk(120), turn(144)], 5),
+    ([walk(45), turn(144), walk(45), turn(-72)], 5),
+    ([walk(50), turn(60)], 6),
+    ([walk(12, growth: 10), turn(90)], 10),
+    ([curve(10, 90, growth: 8)], 11),
+    ([curve(40, 130), curve(40, -130)], 4),
+    ([curve(60, 160), turn(-160)], 4),
+  )
+  stroke = draw_by_hand(Recipe { facing: 20, cards, repeats }, 1.0, each(0..10))
+  found = recipe_for(stroke).cards
+  expect kinds(found) == kinds(cards)
+
+  // A spiral may be told in halves or in quarters.
+  expect total_turn(found) == total_turn(cards) or found is [:curve(_, Angle { degrees: 180, .. })]
+}
+
+test "any stroke gets some cards" (corners: [(u8, u8)]) {
+  stroke = through(corners[..min(corners.size, 10)].map(((x, y)) => (F64(x), F64(y))))
+  line = Line.from_stroke(stroke) else return
+  expect not find_pattern(line).recipe.cards.is_empty()
+}
