@@ -1,0 +1,67 @@
+// The line that's being drawn. What was on the paper is kept until a new line is finished, so a tap
+// or an interrupted stroke loses nothing.
+import ./camera
+import ./geometry { Point }
+import ./line { Line }
+import ./session
+
+// The pencil runs out after this many steps, which keeps the search for a pattern quick.
+const most_ink = 3000.0
+
+// A press has to move this many steps before it counts as drawing.
+const least_ink = 3.0
+
+pub var stroke: List<Point> = []
+pub var was_too_short = false
+var ink = 0.0
+var pointer: Int? = none
+
+pub live is_drawing = @ink >= least_ink
+
+pub fn press(event: PointerEvent) {
+  if event.button != 0 or @pointer is not none { return }
+  drop()
+  @pointer = event.id
+  add(point_of(event))
+}
+
+pub fn drag(event: PointerEvent) {
+  if @pointer != event.id { return }
+  add(point_of(event))
+  if @ink >= most_ink { finish() }
+}
+
+pub fn lift(event: PointerEvent) {
+  if @pointer == event.id { finish() }
+}
+
+pub fn interrupt(event: PointerEvent) {
+  if @pointer == event.id { drop() }
+}
+
+// Forgets the line that's being drawn.
+pub fn drop() {
+  @stroke = []
+  @ink = 0.0
+  @pointer = none
+  @was_too_short = false
+}
+
+// A line is always drawn with the paper close up, wherever the camera had got to.
+fn point_of(event: PointerEvent) -> Point {
+  camera.home.point_under(
+    Point { x: event.x, y: event.y },
+    Point { x: event.width, y: event.height },
+  )
+}
+
+fn add(point: Point) {
+  if @stroke.last() is some(last) { @ink += last.distance_to(point) }
+  @stroke.push(point)
+}
+
+fn finish() {
+  found = Line.from_stroke(@stroke)
+  drop()
+  if found is some(line) { session.study(line) } else { @was_too_short = true }
+}
