@@ -1,5 +1,6 @@
 // A child draws the start of a pattern, and a tortoise works out its recipe and walks on.
 import ./pencil
+import ./playback { Playback }
 import ./stage { Stage }
 
 view Page() {
@@ -8,7 +9,7 @@ view Page() {
       <h1>"The Tortoise Finds the Pattern"</h1>
     </header>
     <main>
-      <div class="stage"><Stage/></div>
+      <div class="stage"><Stage/><Playback/></div>
     </main>
   </div>
 }

@@ -1,5 +1,5 @@
 import test_tabs { css, open_blank_tab, open_tab }
-import ./child { begin_drawing, corners_of, draw, picture }
+import ./child { begin_drawing, corners_of, draw, picture, trail_of }
 import ./shapes { flourish, stairs, through }
 
 with test_tabs
@@ -7,8 +7,8 @@ with test_tabs
 test "a staircase is carried on past where the child stopped" {
   tab = open_tab("/")
   draw(tab, stairs())
-  corners = corners_of(tab, ".trail")
-  expect corners[..2] == [(70, 150), (70, 130)] and corners.last() == (400, -90)
+  tab.click("Skip to the end")
+  expect trail_of(tab) == List.filled_by(12, i => [150, 130].map(y => (70 + 30 * i, y - 20 * i)))
 }
 
 test "a tap leaves the picture as it was" {

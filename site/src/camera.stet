@@ -1,5 +1,5 @@
 // Which part of the meadow is in view.
-import ./geometry { Point, paper }
+import ./geometry { Bounds, Point, paper }
 
 // This is what the view takes in at a zoom of 1, which is the paper and a strip of grass.
 const view_width = 260.0
@@ -21,4 +21,24 @@ pub fn Camera.view_box(self) -> Text {
 pub fn Camera.point_under(self, pixel: Point, stage: Point) -> Point {
   steps_per_pixel = max(view_width / stage.x, view_height / stage.y) * @zoom
   @middle + (pixel - stage / 2.0) * steps_per_pixel
+}
+
+// Takes in the paper and all that the tortoise has reached, with room for the tortoise itself.
+pub fn Camera.framing(reach: Bounds) -> Camera {
+  room = 0.07 * reach.diagonal()
+  margin = Point { x: room, y: room }
+  shown = paper.including(reach.low - margin).including(reach.high + margin)
+  zoom = max(shown.width() / paper.width(), shown.height() / paper.height())
+  Camera { middle: shown.middle(), zoom }
+}
+
+// Glides toward the target, and lands on it exactly.
+pub fn Camera.toward(self, target: Camera, seconds: F64) -> Camera {
+  gap = @middle.distance_to(target.middle) / view_width + (@zoom - target.zoom).abs()
+  if gap < 0.001 * target.zoom { return target }
+  share = 1.0 - (-5.0 * seconds).exp()
+  Camera {
+    middle: @middle + (target.middle - @middle) * share,
+    zoom: @zoom + (target.zoom - @zoom) * share,
+  }
 }

@@ -37,3 +37,20 @@ pub fn corners_of(tab: BrowserTab, selector: Str) -> List<(Int, Int)> {
     (numbers[numbers.size - 2], numbers[numbers.size - 1])
   })
 }
+
+// The corners of each round's part of the trail.
+pub fn trail_of(tab: BrowserTab) -> List<List<(Int, Int)>> {
+  List.filled_by(
+    tab.count(css(".trail path")),
+    i => corners_of(tab, ".trail path:nth-child({i + 1})"),
+  )
+}
+
+// Where the tortoise is and which way it faces, to the nearest step and degree.
+pub fn tortoise_of(tab: BrowserTab) -> (Int, Int, Int) {
+  transform = tab.attribute(css(".tortoise"), "transform") else ""
+  words = transform.replace("(", " ").replace(")", " ").words().list()
+  [x, y, bearing, _] = words.filter_map(word => word.to_float()?.round().to_int())
+    else panic("the tortoise's transform has another form")
+  (x, y, bearing.floor_mod(360))
+}

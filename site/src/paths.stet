@@ -1,5 +1,12 @@
 // Writes lines and arcs as the data of an SVG path.
 import ./geometry { Arc, Point }
+import ./trail { Leg }
+
+const round_colors: [Literal] = ["#e0443a", "#ee8a12", "#16996b", "#1f8fd6", "#7353d6", "#d6459b"]
+
+pub fn round_color(round: Int) -> Literal { round_colors[round % round_colors.size] }
+
+pub fn trail_path(legs: [Leg]) -> Text { legs.map(leg => arc_path(leg.arc)).join("") }
 
 pub fn line_path(points: [Point]) -> Text {
   if points.is_empty() { return "" }

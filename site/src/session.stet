@@ -4,6 +4,7 @@ import ./finder { Finding, find_pattern }
 import ./line { Line }
 import ./recipe { Recipe }
 import ./trail { Leg, lay_trail }
+import ./walker
 
 pub data Scene { line: Frozen<Line>, finding: Frozen<Finding>, recipe: Recipe }
 
@@ -18,4 +19,5 @@ pub live legs: List<Leg> = match @scene {
 pub fn study(line: Line) {
   finding = find_pattern(line)
   @scene = Scene { line: Frozen.of(line), recipe: finding.recipe, finding: Frozen.of(finding) }
+  walker.set_off()
 }

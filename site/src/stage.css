@@ -17,8 +17,9 @@
 .sketch { stroke: #c5c0b6; stroke-width: 2.4 }
 .sketch.fresh { stroke: #57534a; stroke-width: 1.6 }
 
-.trail {
-  stroke: #d9432f;
+.cut { fill: #a49e91 }
+
+.trail path {
   stroke-width: 3.5px;
   vector-effect: non-scaling-stroke;
 }

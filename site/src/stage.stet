@@ -1,16 +1,29 @@
 // The picture, which is also where the child draws.
-import ./camera
-import ./paths { arc_path, line_path }
+import ./camera { home }
+import ./geometry { Arc, Point }
+import ./paths { arc_path, line_path, round_color, trail_path }
 import ./pencil
 import ./scenery { Meadow, Paper }
-import ./session
+import ./session { Scene }
+import ./tortoise { Tortoise }
+import ./walker
+
+// The tortoise watches from here until it has some cards.
+const waiting_spot = Arc {
+  start: Point { x: 22.0, y: 160.0 },
+  bearing: 50.0,
+  length: 0.0,
+  bend: 0.0,
+}
 
 pub view Stage() {
+  live camera = if pencil.is_drawing { home } else { walker.camera }
+
   <svg
     class="picture"
     role="img"
     aria-label="The paper"
-    viewBox={camera.home.view_box()}
+    viewBox={@camera.view_box()}
     on.pointerdown={pencil.press(event)}
     on.pointermove={pencil.drag(event)}
     on.pointerup={pencil.lift(event)}
@@ -18,11 +31,56 @@ pub view Stage() {
   >
     <Meadow/>
     <Paper/>
-    if pencil.is_drawing {
-      <path class="sketch fresh" d={line_path(pencil.stroke)}/>
-    } else if session.scene is some(scene) {
-      <path class="sketch" d={line_path(scene.line.points)}/>
-      <path class="trail" d={session.legs.map(leg => arc_path(leg.arc)).join("")}/>
+    if not pencil.is_drawing and session.scene is some(scene) {
+      <Sketch scene={scene}/>
+      <Trail/>
+      <Walker stretch={walker.stretch else waiting_spot} zoom={@camera.zoom}/>
+    } else {
+      <Walker stretch={waiting_spot} zoom={1.0}/>
+      if pencil.is_drawing { <path class="sketch fresh" d={line_path(pencil.stroke)}/> }
     }
   </svg>
+}
+
+// The dots show where the tortoise cut the line.
+view Sketch(scene: Scene) {
+  <path class="sketch" d={line_path(scene.line.points)}/>
+  if scene.finding.winner is some(winner) {
+    for i, piece in winner.pieces key i {
+      <circle class="cut" cx={piece.end().x} cy={piece.end().y} r="2"/>
+    }
+  }
+}
+
+// Each round has a color of its own, so that the child can see what repeats.
+view Trail() {
+  live rounds = match session.scene {
+    some(scene) => session.legs.chunks(max(scene.recipe.cards.size, 1)).map(trail_path)
+    none => []
+  }
+
+  live round = walker.move?.round else 0
+  live begun =
+    trail_path(session.legs[walker.leg_index - (walker.move?.card else 0)..walker.leg_index])
+
+  <g class="trail">
+    for i in 0..@round { <path stroke={round_color(i)} d={@rounds.get(i)}/> }
+    if walker.stretch is some(stretch) {
+      <path stroke={round_color(@round)} d={@begun + arc_path(stretch)}/>
+    }
+  </g>
+}
+
+// The tortoise shrinks less than the meadow does, so that it's never lost from sight.
+view Walker(stretch: Arc, zoom: F64) {
+  live at = stretch.end()
+  live size = zoom * max(zoom.pow(-0.3), 0.65)
+  live stride = (0.3 * stretch.length / zoom + 0.06 * stretch.bend).sin()
+
+  <g
+    class="tortoise"
+    transform="translate({@at.x.round_to(2)} {@at.y.round_to(2)}) rotate({stretch.end_bearing().round_to(1)}) scale({@size.round_to(3)})"
+  >
+    <Tortoise stride={@stride}/>
+  </g>
 }

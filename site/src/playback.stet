@@ -1,0 +1,47 @@
+// The buttons that pause and hurry the tortoise, and its count of repeats.
+import icons { Icon }
+import ./pencil
+import ./session
+import ./walker
+
+pub view Playback() {
+  scene = session.scene else return
+
+  if pencil.is_drawing { return }
+
+  if scene.recipe.repeats is some(repeats) and walker.move is some(move) {
+    <p class="counter">"Repeat {move.round + 1} of {repeats}"</p>
+  }
+  <div class="playback" role="group" aria-label="The walk">
+    <button
+      class="primary"
+      on.click={if walker.place is none { walker.start_over() } else { walker.toggle_pause() }}
+    >
+      if walker.place is none {
+        <Icon name={icons.rotate_ccw}/>"Walk again"
+      } else if walker.is_paused {
+        <Icon name={icons.play}/>"Walk"
+      } else {
+        <Icon name={icons.pause}/>"Pause"
+      }
+    </button>
+    <button
+      class="icon ghost"
+      aria-label="Hurry"
+      data-tip="Hurry"
+      aria-pressed={walker.is_hurrying}
+      on.click={walker.toggle_hurry()}
+    >
+      <Icon name={icons.rabbit}/>
+    </button>
+    <button
+      class="icon ghost"
+      aria-label="Skip to the end"
+      data-tip="Skip to the end"
+      disabled={walker.place is none}
+      on.click={walker.skip_to_end()}
+    >
+      <Icon name={icons.skip_forward}/>
+    </button>
+  </div>
+}

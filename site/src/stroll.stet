@@ -1,0 +1,47 @@
+// How far along its trail the tortoise has got, and how fast it goes.
+import ./geometry { Bounds }
+import ./trail { Leg, outline }
+
+const steps_a_second = 55.0
+const degrees_a_second = 240.0
+
+// Even a card that does nothing takes this many seconds, so that it can be seen to light up.
+const shortest_leg = 0.15
+
+// `share` is how much of that leg has been done.
+pub data Place { leg: Size = 0, share: F64 = 0.0 }
+
+// Returns none once the trail has ended.
+pub fn Place.after(self, seconds: F64, legs: [Leg], zoom: F64) -> Place? {
+  var place = self, left = seconds
+  loop {
+    duration = seconds_for(try legs.get(place.leg), zoom)
+    needed = (1.0 - place.share) * duration
+    if left < needed {
+      return Place { ..place, share: place.share + left / duration }
+    }
+
+    left -= needed
+    place = Place { leg: place.leg + 1 }
+  }
+}
+
+// The tortoise looks as fast from far away as from close up. It takes its time over the first
+// rounds, and picks up speed as it learns the cards.
+fn seconds_for(leg: Leg, zoom: F64) -> F64 {
+  walking = leg.arc.length.abs() / (steps_a_second * zoom)
+  turning = leg.arc.bend.abs() / degrees_a_second
+  max(max(walking, turning), shortest_leg) / (1.0 + F64(leg.move.round) / 10.0)
+}
+
+// For each leg, the bounds of the trail from its start to the end of that leg.
+pub fn reach_by_leg(legs: [Leg]) -> List<Bounds> {
+  var reaches = List<Bounds>()
+  for leg in legs {
+    var reach = reaches.last() else Bounds.around([leg.arc.start])
+    for point in outline([leg]) { reach = reach.including(point) }
+    reaches.push(reach)
+  }
+
+  reaches
+}
