@@ -9,7 +9,7 @@
 
 h1 { margin: 0; font-size: 1.5rem; font-weight: 800 }
 
-main { display: grid }
+main { display: grid; grid-template: minmax(0, 1fr) / minmax(0, 1fr) 440px; gap: 14px }
 
 .stage {
   position: relative;

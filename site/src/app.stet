@@ -1,4 +1,5 @@
 // A child draws the start of a pattern, and a tortoise works out its recipe and walks on.
+import ./panel { Panel }
 import ./pencil
 import ./playback { Playback }
 import ./stage { Stage }
@@ -10,6 +11,7 @@ view Page() {
     </header>
     <main>
       <div class="stage"><Stage/><Playback/></div>
+      <Panel/>
     </main>
   </div>
 }

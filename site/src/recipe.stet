@@ -44,6 +44,10 @@ pub fn Angle.signed(self) -> Int {
   if @side == :right { @degrees } else { -@degrees }
 }
 
+pub fn Angle.flipped(self) -> Angle {
+  Angle { ..self, side: if @side == :left { :right } else { :left } }
+}
+
 pub fn Growth.from_signed(steps: Int) -> Growth {
   require -max_growth <= steps <= max_growth
   claim result.signed() == steps
@@ -53,6 +57,16 @@ pub fn Growth.from_signed(steps: Int) -> Growth {
 
 pub fn Growth.signed(self) -> Int {
   if @way == :longer { @steps } else { -@steps }
+}
+
+pub fn Growth.flipped(self) -> Growth {
+  Growth { ..self, way: if @way == :longer { :shorter } else { :longer } }
+}
+
+// New growth is a tenth of the walk, which is enough to see.
+pub fn Stride.with_growth_toggled(self) -> Stride {
+  if @growth is not none { return Stride { steps: @steps } }
+  Stride { steps: @steps, growth: Growth { way: :longer, steps: max(@steps / 10, 2) } }
 }
 
 pub fn Card.stride(self) -> Stride? {
@@ -66,6 +80,29 @@ pub fn Card.angle(self) -> Angle? {
   match self {
     :curve(_, angle) | :turn(angle) => angle
     :walk(_) => none
+  }
+}
+
+// A card that doesn't walk is left as it is.
+pub fn Card.with_stride(self, stride: Stride) -> Card {
+  claim result.angle() == @angle()
+  claim result.stride() == @stride().map(_ => stride)
+
+  match self {
+    :walk(_) => :walk(stride)
+    :curve(_, angle) => :curve(stride, angle)
+    :turn(_) => self
+  }
+}
+
+pub fn Card.with_angle(self, angle: Angle) -> Card {
+  claim result.stride() == @stride()
+  claim result.angle() == @angle().map(_ => angle)
+
+  match self {
+    :walk(_) => self
+    :curve(stride, _) => :curve(stride, angle)
+    :turn(_) => :turn(angle)
   }
 }
 

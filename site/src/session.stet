@@ -2,7 +2,7 @@
 // now.
 import ./finder { Finding, find_pattern }
 import ./line { Line }
-import ./recipe { Recipe }
+import ./recipe { Card, Degrees, Recipe, Repeats }
 import ./trail { Leg, lay_trail }
 import ./walker
 
@@ -20,4 +20,22 @@ pub fn study(line: Line) {
   finding = find_pattern(line)
   @scene = Scene { line: Frozen.of(line), recipe: finding.recipe, finding: Frozen.of(finding) }
   walker.set_off()
+}
+
+pub fn set_facing(facing: Degrees) { change(recipe => Recipe { ..recipe, facing }) }
+pub fn set_repeats(repeats: Repeats) { change(recipe => Recipe { ..recipe, repeats }) }
+
+pub fn set_card(index: Size, card: Card) {
+  change(recipe => {
+    var changed = recipe
+    changed.cards[index] = card
+    changed
+  })
+}
+
+// The whole of the new trail is shown at once, so that it can be watched as a slider moves.
+fn change(make_new: fn(Recipe) -> Recipe) {
+  shown = @scene else return
+  @scene = Scene { ..shown, recipe: make_new(shown.recipe) }
+  walker.skip_to_end()
 }

@@ -1,0 +1,119 @@
+import test_tabs { BrowserTab, css, open_tab, role, wait }
+import ./child { draw, trail_of }
+import ./shapes { flourish, stairs, through }
+
+with test_tabs
+
+fn open_stairs() -> BrowserTab {
+  tab = open_tab("/")
+  draw(tab, stairs())
+  tab
+}
+
+// Reads each line of each card aloud, with its number.
+fn read_cards(tab: BrowserTab, names: [Str]) -> List<Text> {
+  (before, after) = (tab.texts(css(".dial .before")), tab.texts(css(".dial .after")))
+  expect before.size == names.size
+  List.filled_by(names.size, i => "{before[i]} {tab.value(names[i])} {after[i]}")
+}
+
+test "a staircase gets six cards" {
+  tab = open_stairs()
+  expect tab.texts(role(:status))
+    == ["I found your pattern! It takes just 6 cards. Try changing a number."]
+  expect tab.count(css(".slip")) == 6
+  names = [
+    "the starting direction",
+    "the repeats",
+    "the steps of move 1",
+    "the degrees of move 2",
+    "the steps of move 3",
+    "the degrees of move 4",
+  ]
+  expect read_cards(tab, names) == [
+    "Start facing 90 degrees",
+    "Repeat 12 times",
+    "Walk 30 steps grow",
+    "Turn 90 degrees left",
+    "Walk 20 steps grow",
+    "Turn 90 degrees right",
+  ]
+}
+
+test "a shrinking spiral says so, and walks backward once its steps run out" {
+  tab = open_tab("/")
+  draw(tab, through([
+    (90.0, 130.0), (90.0, 70.0), (140.0, 70.0), (140.0, 110.0), (110.0, 110.0), (110.0, 90.0),
+  ]))
+  expect tab.has_text(role(:status), "Your pattern shrinks! It takes 4 cards.")
+  tab.type("the repeats", "8")
+  names = [
+    "the starting direction",
+    "the repeats",
+    "the steps of move 1",
+    "the growth of move 1",
+    "the degrees of move 2",
+  ]
+  expect read_cards(tab, names)[2..4] == ["Walk 60 steps grow", "each time 10 steps shorter"]
+  expect trail_of(tab)[5..].flat_map(corners => corners) == [(120, 90), (130, 90)]
+}
+
+test "each number and word on a card redraws the trail" {
+  tab = open_stairs()
+  tab.type("the repeats", "2")
+  expect trail_of(tab).flat_map(corners => corners)
+    == [(70, 150), (70, 130), (100, 130), (100, 110)]
+  tab.click("Raise the steps of move 1")
+  tab.type("Slide the steps of move 3", "5")
+  expect trail_of(tab)[1] == [(102, 145), (102, 140)]
+  tab.click("Move 4 goes right")
+  expect trail_of(tab)[1] == [(40, 145), (40, 150)]
+  tab.type("the degrees of move 2", "0")
+  expect trail_of(tab)[1] == [(76, 119), (76, 114)]
+  tab.type("the starting direction", "180")
+  expect trail_of(tab)[1] == [(71, 186), (76, 186)]
+  tab.click("Grow move 1")
+  tab.click("Lower the growth of move 1")
+  expect trail_of(tab)[1] == [(73, 186), (78, 186)]
+  tab.click("Move 1 gets longer")
+  expect trail_of(tab)[1] == [(69, 186), (74, 186)]
+  tab.click("Grow move 1")
+  expect trail_of(tab)[1] == [(71, 186), (76, 186)]
+}
+
+test "a number that's too big stops at the limit, and one that isn't whole is ignored" {
+  tab = open_stairs()
+  tab.type("the steps of move 1", "999")
+  expect tab.value("the steps of move 1") == "300" and tab.is_disabled("Raise the steps of move 1")
+  tab.type("the repeats", "0")
+  expect tab.value("the repeats") == "1" and tab.is_disabled("Lower the repeats")
+  tab.type("the steps of move 3", each("7.5", "7 cats"))
+  tab.press("tab")
+  expect tab.value("the steps of move 3") == "7" and trail_of(tab) == [[(340, 150), (340, 143)]]
+}
+
+test "the card that's being followed lights up" {
+  tab = open_stairs()
+  lit = css("[aria-current=step] .before")
+  expect tab.texts(lit) == ["Walk"]
+  wait(750ms)
+  expect tab.texts(lit) == ["Turn"]
+  tab.click("Skip to the end")
+  expect tab.count(lit) == 0
+}
+
+test "a line with no repeat is copied, and has no Repeat card" {
+  tab = open_tab("/")
+  draw(tab, flourish())
+  expect tab.has_text(
+    role(:status),
+    "I'll copy your line. That takes {tab.count(css(".slip"))} cards.",
+  )
+  expect tab.count(css(".repeat")) == 0 and tab.count(css(".grow")) == 0
+  tab.click("Skip to the end")
+  expect trail_of(tab) is [corners]
+    and corners.size == 5
+    and corners.last() is some((x, y))
+    and (x - 200).abs() <= 1
+    and (y - 160).abs() <= 1
+}

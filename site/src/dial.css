@@ -1,0 +1,58 @@
+.dial {
+  display: grid;
+  grid-template-columns: minmax(0, 1fr) auto minmax(0, 1fr);
+  align-items: center;
+  gap: 0 8px;
+}
+
+.before, .after { display: flex; align-items: center; gap: 6px; white-space: nowrap }
+.before { font-weight: 700 }
+
+.stepper { display: flex; border-radius: 10px; background: white; box-shadow: 0 0 0 1px #0002 }
+
+.stepper > * {
+  min-height: 0;
+  height: 32px;
+  padding: 0;
+  border: 0;
+  border-radius: 10px;
+  background: none;
+  box-shadow: none;
+}
+
+.stepper button { width: 32px; color: var(--tone); touch-action: manipulation }
+.stepper button:hover { background: var(--tint) }
+.stepper input { width: 44px; font-size: 1.1rem; font-weight: 800; text-align: center }
+
+[type="range"] {
+  grid-column: 1 / -1;
+  width: 100%;
+  min-height: 0;
+  height: 20px;
+  margin: 0;
+  padding: 0;
+  appearance: none;
+  background: none;
+  cursor: pointer;
+}
+
+[type="range"]::-webkit-slider-runnable-track { height: 4px; border-radius: 2px; background: #0000001c }
+[type="range"]::-moz-range-track { height: 4px; border-radius: 2px; background: #0000001c }
+
+[type="range"]::-webkit-slider-thumb {
+  appearance: none;
+  width: 14px;
+  height: 14px;
+  margin-top: -5px;
+  border: 0;
+  border-radius: 50%;
+  background: var(--tone);
+}
+
+[type="range"]::-moz-range-thumb { width: 14px; height: 14px; border: 0; background: var(--tone) }
+
+@media (pointer: coarse) {
+  .stepper > * { height: 40px }
+  .stepper button { width: 36px }
+  [type="range"] { height: 28px; touch-action: pan-y }
+}

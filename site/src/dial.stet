@@ -1,0 +1,39 @@
+// A whole number on a card, with buttons to nudge it, a field to type it in and a slider to sweep
+// it.
+import icons { Icon }
+
+// `on.change` only hears numbers from `low` to `high`. The children are the words before the
+// number.
+pub view Dial(
+  name: Str,
+  number: Int,
+  low: Int,
+  high: Int,
+  children: view(),
+  after: view(),
+  on.change: Int,
+) {
+  fn choose(wanted: Int) { on.change(wanted.clamp(low, high)) }
+
+  <div class="dial">
+    <span class="before">children()</span>
+    <span class="stepper">
+      <button aria-label="Lower {name}" disabled={number == low} on.click={choose(number - 1)}>
+        <Icon name={icons.minus}/>
+      </button>
+      <input inputmode="numeric" aria-label={name} value={number} on.input={choose(value)}/>
+      <button aria-label="Raise {name}" disabled={number == high} on.click={choose(number + 1)}>
+        <Icon name={icons.plus}/>
+      </button>
+    </span>
+    <span class="after">after()</span>
+    <input
+      type="range"
+      aria-label="Slide {name}"
+      min={low}
+      max={high}
+      value={number}
+      on.input={choose(value)}
+    />
+  </div>
+}
