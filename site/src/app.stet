@@ -1,4 +1,5 @@
 // A child draws the start of a pattern, and a tortoise works out its recipe and walks on.
+import ./gallery { Gallery }
 import ./panel { Panel }
 import ./pencil
 import ./playback { Playback }
@@ -11,6 +12,7 @@ view Page() {
     </header>
     <main>
       <div class="stage"><Stage/><Playback/></div>
+      <Gallery/>
       <Panel/>
     </main>
   </div>

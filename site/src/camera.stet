@@ -25,7 +25,7 @@ pub fn Camera.point_under(self, pixel: Point, stage: Point) -> Point {
 
 // Takes in the paper and all that the tortoise has reached, with room for the tortoise itself.
 pub fn Camera.framing(reach: Bounds) -> Camera {
-  room = 0.07 * reach.diagonal()
+  room = 0.055 * reach.diagonal()
   margin = Point { x: room, y: room }
   shown = paper.including(reach.low - margin).including(reach.high + margin)
   zoom = max(shown.width() / paper.width(), shown.height() / paper.height())

@@ -1,19 +1,19 @@
 .slip {
   padding: 7px 12px 2px;
   border-radius: 12px;
-  background: var(--tint);
-  color: var(--tone);
-  box-shadow: 0 0 0 1px color-mix(in srgb, var(--tone) 22%, transparent);
+  background: var(--card-paper);
+  color: var(--card-ink);
+  box-shadow: 0 0 0 1px color-mix(in srgb, var(--card-ink) 22%, transparent);
   transition: box-shadow 0.12s;
 }
 
-.slip[aria-current="step"] { box-shadow: 0 0 0 3px var(--tone) }
+.slip[aria-current="step"] { box-shadow: 0 0 0 3px var(--card-ink) }
 
-.start { --tone: #57534a; --tint: #f1ecdd }
-.walk { --tone: #14609c; --tint: #e2f1fc }
-.turn { --tone: #ad3a24; --tint: #ffe9e0 }
-.curve { --tone: #5d3fb8; --tint: #eee8fd }
-.repeat { --tone: #6f4e00; --tint: #ffe08a; padding-left: 22px; padding-right: 20px; box-shadow: none }
+.start { --card-ink: #57534a; --card-paper: #f1ecdd }
+.walk { --card-ink: #14609c; --card-paper: #e2f1fc }
+.turn { --card-ink: #ad3a24; --card-paper: #ffe9e0 }
+.curve { --card-ink: #5d3fb8; --card-paper: #eee8fd }
+.repeat { --card-ink: #6f4e00; --card-paper: #ffe08a; padding-left: 22px; padding-right: 20px; box-shadow: none }
 
 /* The Repeat card wraps round the cards that it repeats. */
 .loop { border-radius: 14px; background: #ffe08a }
@@ -35,4 +35,4 @@
 }
 
 .grow { background: none; font-weight: 400 }
-.grow[aria-pressed="true"] { background: var(--tone); color: white }
+.grow[aria-pressed="true"] { background: var(--card-ink); color: white }

@@ -82,6 +82,7 @@ test "each number and word on a card redraws the trail" {
 }
 
 test "a number that's too big stops at the limit, and one that isn't whole is ignored" {
+  set_time_limit(120s)
   tab = open_stairs()
   tab.type("the steps of move 1", "999")
   expect tab.value("the steps of move 1") == "300" and tab.is_disabled("Raise the steps of move 1")

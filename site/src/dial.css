@@ -20,8 +20,8 @@
   box-shadow: none;
 }
 
-.stepper button { width: 32px; color: var(--tone); touch-action: manipulation }
-.stepper button:hover { background: var(--tint) }
+.stepper button { width: 32px; color: var(--card-ink); touch-action: manipulation }
+.stepper button:hover { background: var(--card-paper) }
 .stepper input { width: 44px; font-size: 1.1rem; font-weight: 800; text-align: center }
 
 [type="range"] {
@@ -46,10 +46,10 @@
   margin-top: -5px;
   border: 0;
   border-radius: 50%;
-  background: var(--tone);
+  background: var(--card-ink);
 }
 
-[type="range"]::-moz-range-thumb { width: 14px; height: 14px; border: 0; background: var(--tone) }
+[type="range"]::-moz-range-thumb { width: 14px; height: 14px; border: 0; background: var(--card-ink) }
 
 @media (pointer: coarse) {
   .stepper > * { height: 40px }

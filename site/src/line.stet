@@ -13,7 +13,8 @@ pub fn Line.from_stroke(stroke: [Point]) -> Line? {
   var last = try stroke.first()
   var points: List<Point> = [last]
   for target in stroke {
-    while last.distance_to(target) >= 1.0 {
+    // A step that's all but complete counts, so that a side of exactly 60 isn't measured as 59.
+    while last.distance_to(target) >= 0.95 {
       last = last + (target - last) / last.distance_to(target)
       points.push(last)
     }

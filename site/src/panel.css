@@ -1,4 +1,4 @@
-aside { display: flex; flex-direction: column; gap: 8px; min-height: 0 }
+aside { grid-area: panel; display: flex; flex-direction: column; gap: 8px; min-height: 0 }
 
 .speech { display: flex; align-items: center; gap: 10px; flex: none }
 .speech svg { width: 60px; height: 60px; flex: none }
@@ -32,3 +32,12 @@ aside { display: flex; flex-direction: column; gap: 8px; min-height: 0 }
 
 section { display: grid; align-content: start; gap: 6px; padding: 4px; overflow-y: auto }
 section[inert] { opacity: 0.35 }
+
+.how { display: grid; gap: 10px; margin: 8px 4px 4px; padding: 0; list-style: none }
+.how li { display: flex; align-items: center; gap: 18px; padding: 18px; border-radius: 16px }
+.how li:nth-child(1) { background: #e2f1fc; color: #14609c }
+.how li:nth-child(2) { background: #ffeab0; color: #6f4e00 }
+.how li:nth-child(3) { background: #ffe9e0; color: #ad3a24 }
+.how :global(svg) { flex: none; width: 36px; height: 36px }
+.how p { margin: 0 }
+.how b { display: block; font-size: 1.15rem }

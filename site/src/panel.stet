@@ -1,4 +1,5 @@
 // The column beside the picture, where the tortoise speaks and shows its cards.
+import icons { Icon }
 import ./cards { Cards }
 import ./pencil
 import ./session
@@ -27,6 +28,30 @@ pub view Panel() {
       <section aria-label="The cards" inert={pencil.is_drawing}>
         <Cards recipe={scene.recipe}/>
       </section>
+    } else {
+      <HowToPlay/>
     }
   </aside>
+}
+
+view HowToPlay() {
+  <ol class="how">
+    <li>
+      <Icon name={icons.pencil}/>
+      <p><b>"You draw"</b>"Stairs, a star, a spiral… Do it a few times over. Wobbly is fine."</p>
+    </li>
+    <li>
+      <Icon name={icons.layers}/>
+      <p>
+        <b>"The tortoise thinks"</b>"It finds the part that repeats, and writes it on a few cards."
+      </p>
+    </li>
+    <li>
+      <Icon name={icons.footprints}/>
+      <p>
+        <b>"Off it goes"</b>
+        "It follows the cards right off the page. Change a number, and see what happens."
+      </p>
+    </li>
+  </ol>
 }

@@ -1,5 +1,5 @@
 // Writes lines and arcs as the data of an SVG path.
-import ./geometry { Arc, Point }
+import ./geometry { Arc, Bounds, Point }
 import ./trail { Leg }
 
 const round_colors: [Literal] = ["#e0443a", "#ee8a12", "#16996b", "#1f8fd6", "#7353d6", "#d6459b"]
@@ -28,6 +28,13 @@ pub fn arc_path(arc: Arc) -> Text {
   }
 
   path
+}
+
+// A viewBox that holds the points, with a little room round them.
+pub fn box_around(points: [Point]) -> Text {
+  bounds = Bounds.around(points)
+  room = Point { x: 1.0, y: 1.0 } * (0.05 * bounds.diagonal() + 1.0)
+  "{coordinates(bounds.low - room)} {coordinates(bounds.high - bounds.low + room * 2.0)}"
 }
 
 fn coordinates(point: Point) -> Text {

@@ -1,6 +1,7 @@
 // The line that's being drawn. What was on the paper is kept until a new line is finished, so a tap
 // or an interrupted stroke loses nothing.
 import ./camera
+import ./examples { Example }
 import ./geometry { Point }
 import ./line { Line }
 import ./session
@@ -39,8 +40,27 @@ pub fn interrupt(event: PointerEvent) {
   if @pointer == event.id { drop() }
 }
 
-// Forgets the line that's being drawn.
+// Draws an example over about a second, just as if the child were drawing it.
+pub action borrow(example: Example) {
+  restart if running
+
+  clear()
+  points = example.stroke()
+  for burst in points.chunks(points.size.ceil_div(40)).map(chunk => chunk.list()) {
+    for point in burst { add(point) }
+    await sleep(25ms)
+  }
+
+  finish()
+}
+
+// Forgets the line that's being drawn, whoever is drawing it.
 pub fn drop() {
+  borrow.stop()
+  clear()
+}
+
+fn clear() {
   @stroke = []
   @ink = 0.0
   @pointer = none
@@ -62,6 +82,6 @@ fn add(point: Point) {
 
 fn finish() {
   found = Line.from_stroke(@stroke)
-  drop()
+  clear()
   if found is some(line) { session.study(line) } else { @was_too_short = true }
 }

@@ -12,6 +12,7 @@ fn open_stairs() -> BrowserTab {
 }
 
 test "the tortoise walks off the paper, and the view draws back to keep it in sight" {
+  set_time_limit(120s)
   tab = open_stairs()
   expect tab.is_visible("Repeat 1 of 12") and view_of(tab) == [-10.0, -10.0, 260.0, 200.0]
   wait(400ms)

@@ -23,3 +23,21 @@
   stroke-width: 3.5px;
   vector-effect: non-scaling-stroke;
 }
+
+.invitation path {
+  fill: none;
+  stroke: #c5c0b6;
+  stroke-width: 3.5;
+  stroke-linecap: round;
+  stroke-linejoin: round;
+}
+
+.invitation text { fill: #857e6f; font-size: 15px; font-weight: 800; text-anchor: middle }
+
+@media (prefers-reduced-motion: no-preference) {
+  .invitation path { stroke-dasharray: 1 2; animation: doodle 1.4s ease-in-out both }
+  .invitation path:nth-child(2) { animation-delay: 0.5s }
+  .invitation path:nth-child(3) { animation-delay: 1s }
+}
+
+@keyframes doodle { from { stroke-dashoffset: 1.01 } }

@@ -1,5 +1,6 @@
 // The picture, which is also where the child draws.
 import ./camera { home }
+import ./examples { Example }
 import ./geometry { Arc, Point }
 import ./paths { arc_path, line_path, round_color, trail_path }
 import ./pencil
@@ -36,10 +37,26 @@ pub view Stage() {
       <Trail/>
       <Walker stretch={walker.stretch else waiting_spot} zoom={@camera.zoom}/>
     } else {
+      if not pencil.is_drawing { <Invitation/> }
       <Walker stretch={waiting_spot} zoom={1.0}/>
       if pencil.is_drawing { <path class="sketch fresh" d={line_path(pencil.stroke)}/> }
     }
   </svg>
+}
+
+// Faint doodles on the blank paper show what kind of thing to draw.
+view Invitation() {
+  <g class="invitation">
+    for (example, x) in [(Example.stairs, -12), (Example.star, 66), (Example.spiral, 132)]
+        key example {
+      <path
+        pathLength="1"
+        transform="translate({x} 28) scale(0.48)"
+        d={line_path(example.stroke())}
+      />
+    }
+    <text x="120" y="132">"Draw here!"</text>
+  </g>
 }
 
 // The dots show where the tortoise cut the line.

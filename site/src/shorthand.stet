@@ -1,4 +1,4 @@
-// Short ways for a test to write a card. Right and longer are positive.
+// Short ways to write a card. Right and longer are positive.
 import ./recipe { Angle, Card, Growth, Steps, Stride }
 
 pub fn walk(steps: Steps, growth: Int = 0) -> Card { :walk(stride(steps, growth)) }
