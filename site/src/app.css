@@ -9,7 +9,9 @@
   color: var(--ink);
 }
 
-h1 { margin: 0; font-size: 1.5rem; font-weight: 800 }
+header { display: flex; align-items: center; justify-content: space-between; gap: 8px }
+
+h1 { color: #26562f; margin: 0; font-size: 1.5rem; font-weight: 800 }
 
 main {
   display: grid;

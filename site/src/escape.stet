@@ -1,6 +1,6 @@
 // Chooses the number on the Repeat card, so that the tortoise walks far past the child's line.
 import ./geometry { Point, paper }
-import ./recipe { Recipe, Repeats, max_repeats }
+import ./recipe { Card, Recipe, Repeats, Stride, max_repeats }
 import ./trail { lay_trail }
 
 // The tortoise has escaped when it's this many steps from the middle of the paper.
@@ -8,6 +8,9 @@ const escape_distance = 260.0
 
 // A pattern that only goes round and round is walked for about this many rounds at most.
 const longest_circling = 60
+
+// Hundreds of rounds of a longer recipe would be too much to redraw as a slider moves.
+pub const most_cards_to_repeat = 48
 
 // `drawn` is the number of rounds that the child drew.
 pub fn far_repeats(recipe: Recipe, start: Point, drawn: Repeats) -> Repeats {
@@ -18,8 +21,26 @@ pub fn far_repeats(recipe: Recipe, start: Point, drawn: Repeats) -> Repeats {
   min(max(enough, least), max_repeats)
 }
 
+// A star or a square only goes round and round. This makes its walks grow, if that gets it away.
+pub fn grown_to_escape(recipe: Recipe, start: Point) -> Recipe? {
+  if recipe.repeats is none or rounds_to_escape(recipe, start) is not none { return none }
+  grown = Recipe { ..recipe, cards: recipe.cards.map(growing) }
+  Recipe { ..grown, repeats: try Repeats.of(try rounds_to_escape(grown, start)) }
+}
+
+fn growing(card: Card) -> Card {
+  stride = card.stride() else return card
+  card.with_stride(Stride { steps: stride.steps }.with_growth_toggled())
+}
+
+// Gives a copied line a Repeat card.
+pub fn repeated_anyway(recipe: Recipe, start: Point) -> Recipe? {
+  if recipe.repeats is not none or recipe.cards.size > most_cards_to_repeat { return none }
+  Recipe { ..recipe, repeats: far_repeats(recipe, start, 2) }
+}
+
 // This is none if no number of repeats would get the tortoise away.
-pub fn rounds_to_escape(recipe: Recipe, start: Point) -> Int? {
+fn rounds_to_escape(recipe: Recipe, start: Point) -> Int? {
   legs = lay_trail(Recipe { ..recipe, repeats: max_repeats }, start)
   far = try legs.first_where(leg => leg.arc.end().distance_to(paper.middle()) > escape_distance)
   far.move.round + 1

@@ -1,3 +1,4 @@
+import ./recipe { Angle, Steps }
 import ./shorthand { turn, walk }
 
 test "small stairs are repeated until they're well off the paper" {
@@ -13,4 +14,17 @@ test "a shape that closes can't escape, and is walked for whole laps" {
 
 test "a shape that would take hundreds of rounds to close stops sooner" {
   expect far_repeats(Recipe { facing: 0, cards: [walk(50), turn(143)] }, paper.middle(), 5) == 60
+}
+
+test "a star grows to escape, but stairs need no help" {
+  star = Recipe { facing: 0, cards: [walk(100), turn(144)], repeats: 15 }
+  expect grown_to_escape(star, paper.middle())?.cards == [walk(100, growth: 10), turn(144)]
+  stairs = Recipe { facing: 0, cards: [walk(9), turn(90), walk(9), turn(-90)], repeats: 2 }
+  expect grown_to_escape(stairs, paper.middle()) is none
+}
+
+test "a recipe that was grown to escape ends up off the paper" (steps: Steps, angle: Angle) {
+  recipe = Recipe { facing: 0, cards: [walk(steps), :turn(angle)], repeats: 3 }
+  grown = grown_to_escape(recipe, paper.middle()) else return
+  expect lay_trail(grown, paper.middle()).last() is some(leg) and not paper.holds(leg.arc.end())
 }

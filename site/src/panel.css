@@ -31,7 +31,10 @@ aside { grid-area: panel; display: flex; flex-direction: column; gap: 8px; min-h
 }
 
 section { display: grid; align-content: start; gap: 6px; padding: 4px; overflow-y: auto }
-section[inert] { opacity: 0.35 }
+[inert] { opacity: 0.35 }
+
+.ideas { display: flex; flex-wrap: wrap; gap: 6px; padding: 0 4px 3px }
+.ideas button { flex: 1 }
 
 .how { display: grid; gap: 10px; margin: 8px 4px 4px; padding: 0; list-style: none }
 .how li { display: flex; align-items: center; gap: 18px; padding: 18px; border-radius: 16px }

@@ -1,8 +1,9 @@
 // The column beside the picture, where the tortoise speaks and shows its cards.
 import icons { Icon }
 import ./cards { Cards }
+import ./escape { grown_to_escape, repeated_anyway }
 import ./pencil
-import ./session
+import ./session { Scene }
 import ./speech { describe }
 import ./tortoise { Tortoise }
 
@@ -11,7 +12,7 @@ live words = if pencil.is_drawing {
 } else if pencil.was_too_short {
   "That's too short for me. Press down, and draw a longer line without letting go."
 } else if session.scene is some(scene) {
-  describe(scene.recipe, scene.finding.recipe)
+  describe(scene.recipe, scene.finding)
 } else {
   "Draw me the start of a pattern, all in one line. I'll work out the rest!"
 }
@@ -28,10 +29,34 @@ pub view Panel() {
       <section aria-label="The cards" inert={pencil.is_drawing}>
         <Cards recipe={scene.recipe}/>
       </section>
+      <Ideas scene={scene}/>
     } else {
       <HowToPlay/>
     }
   </aside>
+}
+
+view Ideas(scene: Scene) {
+  live grown = grown_to_escape(scene.recipe, scene.finding.start)
+  live repeated = repeated_anyway(scene.recipe, scene.finding.start)
+
+  <div class="ideas" inert={pencil.is_drawing}>
+    if @grown is some(recipe) {
+      <button class="primary" on.click={session.set_recipe(recipe)}>
+        <Icon name={icons.sprout}/>"Help me escape"
+      </button>
+    }
+    if @repeated is some(recipe) {
+      <button class="primary" on.click={session.set_recipe(recipe)}>
+        <Icon name={icons.repeat}/>"Repeat it anyway"
+      </button>
+    }
+    if scene.recipe != scene.finding.recipe {
+      <button on.click={session.set_recipe(scene.finding.recipe)}>
+        <Icon name={icons.rotate_ccw}/>"Put the cards back"
+      </button>
+    }
+  </div>
 }
 
 view HowToPlay() {

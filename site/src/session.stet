@@ -1,5 +1,6 @@
 // What's on the paper: the child's line, what the tortoise made of it, and the cards as they are
 // now.
+import extra/undo
 import ./finder { Finding, find_pattern }
 import ./line { Line }
 import ./recipe { Card, Degrees, Recipe, Repeats }
@@ -8,7 +9,14 @@ import ./walker
 
 pub data Scene { line: Frozen<Line>, finding: Frozen<Finding>, recipe: Recipe }
 
+// The part of a recipe that was changed.
+type Part = facing | repeats | card(Size)
+
 pub var scene: Scene? = none
+pub var history = undo.History<Scene?>.new(max_steps: 50)
+
+// Changes to the same card, one after another, are undone together.
+var last_changed: Part? = none
 
 // The trail is never stored, so it can't fall out of step with the cards.
 pub live legs: List<Leg> = match @scene {
@@ -18,24 +26,52 @@ pub live legs: List<Leg> = match @scene {
 
 pub fn study(line: Line) {
   finding = find_pattern(line)
-  @scene = Scene { line: Frozen.of(line), recipe: finding.recipe, finding: Frozen.of(finding) }
+  show(Scene { line: Frozen.of(line), recipe: finding.recipe, finding: Frozen.of(finding) })
+}
+
+pub fn clear() { show(none) }
+
+fn show(take next: Scene?) {
+  @history.record(@scene)
+  @scene = next
+  @last_changed = none
   walker.set_off()
 }
 
-pub fn set_facing(facing: Degrees) { change(recipe => Recipe { ..recipe, facing }) }
-pub fn set_repeats(repeats: Repeats) { change(recipe => Recipe { ..recipe, repeats }) }
+pub fn set_facing(facing: Degrees) { change(:facing, recipe => Recipe { ..recipe, facing }) }
+pub fn set_repeats(repeats: Repeats) { change(:repeats, recipe => Recipe { ..recipe, repeats }) }
 
 pub fn set_card(index: Size, card: Card) {
-  change(recipe => {
+  change(:card(index), recipe => {
     var changed = recipe
     changed.cards[index] = card
     changed
   })
 }
 
+// Swaps in other cards for the same line, and walks them from the start.
+pub fn set_recipe(recipe: Recipe) { show(Scene { ..(@scene else return), recipe }) }
+
 // The whole of the new trail is shown at once, so that it can be watched as a slider moves.
-fn change(make_new: fn(Recipe) -> Recipe) {
+fn change(part: Part, make_new: fn(Recipe) -> Recipe) {
   shown = @scene else return
-  @scene = Scene { ..shown, recipe: make_new(shown.recipe) }
+  recipe = make_new(shown.recipe)
+  if recipe == shown.recipe { return }
+  if @last_changed != part { @history.record(@scene) }
+  @scene = Scene { ..shown, recipe }
+  @last_changed = part
+  walker.skip_to_end()
+}
+
+pub fn go_back() {
+  if @history.undo(edit @scene) { settle() }
+}
+
+pub fn go_forward() {
+  if @history.redo(edit @scene) { settle() }
+}
+
+fn settle() {
+  @last_changed = none
   walker.skip_to_end()
 }

@@ -1,12 +1,13 @@
 // What the tortoise says about its cards.
+import ./escape { grown_to_escape }
+import ./finder { Finding }
 import ./moves { follow }
 import ./recipe { Recipe }
 
-// `found` is the recipe as the tortoise wrote it, before the child changed anything.
-pub fn describe(recipe: Recipe, found: Recipe) -> Text {
+pub fn describe(recipe: Recipe, finding: Finding) -> Text {
   goes_backward = follow(recipe).any(move => move.steps < 0)
   count = recipe.card_count()
-  if recipe != found {
+  if recipe != finding.recipe {
     if goes_backward {
       return "New numbers, new trail! When my steps go below zero, I walk backward."
     }
@@ -20,6 +21,8 @@ pub fn describe(recipe: Recipe, found: Recipe) -> Text {
     "Your pattern shrinks! It takes {count} cards. When my steps go below zero, I walk backward."
   } else if recipe.cards.any(card => (card.stride()?.growth?.signed() else 0) > 0) {
     "Your pattern grows each time! It takes just {count} cards. Try changing a number."
+  } else if grown_to_escape(recipe, finding.start) is not none {
+    "I found it! It takes just {count} cards, but they send me round and round. Can you help me escape?"
   } else {
     "I found your pattern! It takes just {count} cards. Try changing a number."
   }

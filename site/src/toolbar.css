@@ -1,0 +1,3 @@
+.toolbar { display: flex; flex: none }
+
+button:disabled { background: none; opacity: 0.5 }
