@@ -31,6 +31,7 @@
   height: 20px;
   margin: 0;
   padding: 0;
+  --primary: var(--card-ink);
   appearance: none;
   background: none;
   cursor: pointer;

@@ -34,7 +34,9 @@ section { display: grid; align-content: start; gap: 6px; padding: 4px; overflow-
 [inert] { opacity: 0.35 }
 
 .ideas { display: flex; flex-wrap: wrap; gap: 6px; padding: 0 4px 3px }
-.ideas button { flex: 1 }
+.ideas button { flex: 1; min-height: 40px; font-weight: 700 }
+.ideas button:not(.primary) { background: white; color: var(--ink); box-shadow: 0 0 0 1px #0002 }
+.ideas button:not(.primary):hover { background: #ffe08a }
 
 .how { display: grid; gap: 10px; margin: 8px 4px 4px; padding: 0; list-style: none }
 .how li { display: flex; align-items: center; gap: 18px; padding: 18px; border-radius: 16px }

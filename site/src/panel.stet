@@ -2,6 +2,7 @@
 import icons { Icon }
 import ./cards { Cards }
 import ./escape { grown_to_escape, repeated_anyway }
+import ./explanation { Explanation }
 import ./pencil
 import ./session { Scene }
 import ./speech { describe }
@@ -37,6 +38,7 @@ pub view Panel() {
 }
 
 view Ideas(scene: Scene) {
+  var is_explaining = false
   live grown = grown_to_escape(scene.recipe, scene.finding.start)
   live repeated = repeated_anyway(scene.recipe, scene.finding.start)
 
@@ -56,7 +58,11 @@ view Ideas(scene: Scene) {
         <Icon name={icons.rotate_ccw}/>"Put the cards back"
       </button>
     }
+    <button on.click={@is_explaining = true}><Icon name={icons.lightbulb}/>"How did you know?"</button>
   </div>
+  if @is_explaining {
+    <Explanation line={scene.line} finding={scene.finding} on.close={@is_explaining = false}/>
+  }
 }
 
 view HowToPlay() {

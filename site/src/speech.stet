@@ -2,7 +2,7 @@
 import ./escape { grown_to_escape }
 import ./finder { Finding }
 import ./moves { follow }
-import ./recipe { Recipe }
+import ./recipe { Card, Recipe }
 
 pub fn describe(recipe: Recipe, finding: Finding) -> Text {
   goes_backward = follow(recipe).any(move => move.steps < 0)
@@ -26,4 +26,15 @@ pub fn describe(recipe: Recipe, finding: Finding) -> Text {
   } else {
     "I found your pattern! It takes just {count} cards. Try changing a number."
   }
+}
+
+pub fn read_aloud(card: Card) -> Text {
+  words = match card {
+    :walk(stride) => "Walk {stride.steps}"
+    :curve(stride, angle) => "Walk {stride.steps} curving {angle.degrees}° {angle.side.name}"
+    :turn(angle) => "Turn {angle.degrees}° {angle.side.name}"
+  }
+
+  growth = card.stride()?.growth else return words
+  "{words}, then {growth.steps} {growth.way.name} each time"
 }

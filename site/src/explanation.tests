@@ -1,0 +1,34 @@
+import test_tabs { css, open_tab, role }
+import ./child { draw }
+import ./shapes { flourish, through }
+
+with test_tabs
+
+test "the tortoise shows what it measured, and that shorter recipes didn't fit" {
+  tab = open_tab("/")
+  draw(tab, through([
+    (20.0, 150.0), (62.0, 150.0), (62.0, 130.0), (100.0, 130.0), (100.0, 110.0), (140.0, 110.0),
+  ]))
+
+  // The working out is about the line, so changing a card doesn't alter it.
+  tab.click("Raise the steps of move 1")
+  tab.click("How did you know?")
+  expect tab.count(css(".piece")) == 5
+  expect tab.texts(css(".roundings span")) == ["42, 38, 40", "90, 90", "20, 20", "90, 90"]
+  expect tab.texts(css(".roundings b")) == ["Walk 40", "Turn 90° left", "Walk 20", "Turn 90° right"]
+  expect tab.texts(css(".won b")) == ["6 cards"]
+  expect tab.count(css(".misfit")) == tab.count(css(".rivals li")) - 1
+  tab.press("escape")
+  expect tab.count(role(:dialog)) == 0
+}
+
+test "the tortoise says why it copied a line" {
+  tab = open_tab("/")
+  draw(tab, flourish())
+  tab.click("How did you know?")
+  expect tab.has_text(role(:dialog), "None of them fits") and tab.count(css(".won")) == 0
+  tab.click("Close")
+  draw(tab, through([(20.0, 90.0), (120.0, 90.0)]))
+  tab.click("How did you know?")
+  expect tab.has_text(role(:dialog), "I need to see something two or three times over.")
+}
