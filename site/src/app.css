@@ -26,3 +26,21 @@ main {
   border-radius: 20px;
   background: var(--grass);
 }
+
+/* On a phone the picture stays at the top while the cards scroll, so a change can be watched. */
+@media (max-width: 900px) and (orientation: portrait) {
+  .page { display: block; height: auto; min-height: 100dvh; padding: 6px 8px 16px }
+  header { margin-bottom: 6px }
+  main { display: flex; flex-direction: column; gap: 8px }
+  .stage { position: sticky; top: 0; z-index: 1; height: min(100vw, 48svh) }
+}
+
+/* A phone on its side has no height to spare, so the examples go over the cards. */
+@media (max-height: 520px) and (orientation: landscape) {
+  .page { gap: 4px; min-height: 0; padding: 4px 8px 8px }
+  main { grid-template: "stage gallery" auto "stage panel" minmax(0, 1fr) / minmax(0, 1fr) min(380px, 52vw); gap: 4px 8px }
+}
+
+@media (max-width: 600px) {
+  h1 { font-size: 1.05rem; line-height: 1.15 }
+}

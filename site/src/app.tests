@@ -1,4 +1,4 @@
-import test_tabs { css, open_blank_tab, open_tab }
+import test_tabs { css, open_blank_tab, open_tab, wait }
 import ./child { begin_drawing, corners_of, draw, picture, trail_of }
 import ./shapes { flourish, stairs, through }
 
@@ -41,4 +41,15 @@ test "a second finger doesn't draw, and an interrupted touch is dropped" {
   expect corners_of(tab, ".sketch.fresh").last() == (120, 20)
   tab.cancel_touch()
   expect tab.count(css(".sketch")) == 0
+}
+
+test "the page fits a phone, and the picture stays in sight while the last card is changed" {
+  tab = open_tab("/")
+  tab.resize(360, 740)
+  tab.click("Towers")
+  wait(1500ms)
+  tab.click("Raise the degrees of move 8")
+  expect not tab.overflows_horizontally(css("html"))
+    and not tab.overflows_horizontally(css("section"))
+  expect tab.bounding_box(picture).y == 0.0
 }

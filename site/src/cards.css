@@ -36,3 +36,10 @@
 
 .grow { background: none; font-weight: 400 }
 .grow[aria-pressed="true"] { background: var(--card-ink); color: white }
+
+@container (max-width: 420px) {
+  .slip { padding-inline: 8px; font-size: 0.87rem }
+  .repeat { padding-inline: 14px 12px }
+  .loop .deck { padding: 4px 4px 6px 6px }
+  .word { padding: 0 5px; font-size: inherit }
+}

@@ -31,29 +31,20 @@
   height: 20px;
   margin: 0;
   padding: 0;
-  --primary: var(--card-ink);
-  appearance: none;
-  background: none;
+  accent-color: var(--card-ink);
   cursor: pointer;
 }
-
-[type="range"]::-webkit-slider-runnable-track { height: 4px; border-radius: 2px; background: #0000001c }
-[type="range"]::-moz-range-track { height: 4px; border-radius: 2px; background: #0000001c }
-
-[type="range"]::-webkit-slider-thumb {
-  appearance: none;
-  width: 14px;
-  height: 14px;
-  margin-top: -5px;
-  border: 0;
-  border-radius: 50%;
-  background: var(--card-ink);
-}
-
-[type="range"]::-moz-range-thumb { width: 14px; height: 14px; border: 0; background: var(--card-ink) }
 
 @media (pointer: coarse) {
   .stepper > * { height: 40px }
   .stepper button { width: 36px }
   [type="range"] { height: 28px; touch-action: pan-y }
+}
+
+@container (max-width: 420px) {
+  .dial { grid-template-columns: 5.9em auto minmax(0, 1fr); gap: 0 5px }
+  .before, .after { gap: 4px }
+  .before { white-space: normal; line-height: 1.1 }
+  .stepper button { width: 32px }
+  .stepper input { width: 40px; font-size: 1.07rem }
 }

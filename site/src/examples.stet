@@ -22,7 +22,7 @@ fn Example.model(self) -> Recipe {
   match self {
     :stairs => Recipe { facing: 90, repeats: 4, cards: [walk(26), turn(-90), walk(22), turn(90)] }
     :star => Recipe { facing: 18, repeats: 5, cards: [walk(120), turn(144)] }
-    :spiral => Recipe { facing: 0, repeats: 10, cards: [curve(12, 90, growth: 7)] }
+    :spiral => Recipe { facing: 0, repeats: 10, cards: [curve(14, 90, growth: 10)] }
     :maze => Recipe { facing: 0, repeats: 9, cards: [walk(12, growth: 10), turn(90)] }
     :towers => Recipe {
       facing: 0,

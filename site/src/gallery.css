@@ -2,7 +2,7 @@
   grid-area: gallery;
   display: flex;
   align-items: center;
-  gap: 6px;
+  gap: 4px;
   padding: 3px;
   overflow-x: auto;
 }
@@ -10,11 +10,12 @@
 span { flex: 0 0 3.4em; font-weight: 700; line-height: 1.2 }
 
 button {
-  flex: 1 0 62px;
+  flex: 1 0 56px;
   flex-direction: column;
   gap: 0;
   height: auto;
-  padding: 6px 4px 3px;
+  min-width: 0;
+  padding: 6px 2px 3px;
   background: #fffdf5;
   box-shadow: 0 0 0 1px #0002;
   font-size: 0.85rem;
@@ -22,7 +23,7 @@ button {
 
 button:hover { background: #ffe08a }
 
-svg { width: 54px; height: 36px }
+svg { width: 100%; height: 36px }
 
 path {
   fill: none;

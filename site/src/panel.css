@@ -30,7 +30,7 @@ aside { grid-area: panel; display: flex; flex-direction: column; gap: 8px; min-h
   background: white;
 }
 
-section { display: grid; align-content: start; gap: 6px; padding: 4px; overflow-y: auto }
+section { container-type: inline-size; display: grid; align-content: start; gap: 6px; padding: 4px; overflow-y: auto }
 [inert] { opacity: 0.35 }
 
 .ideas { display: flex; flex-wrap: wrap; gap: 6px; padding: 0 4px 3px }
@@ -46,3 +46,14 @@ section { display: grid; align-content: start; gap: 6px; padding: 4px; overflow-
 .how :global(svg) { flex: none; width: 36px; height: 36px }
 .how p { margin: 0 }
 .how b { display: block; font-size: 1.15rem }
+
+@media (max-width: 420px) {
+  .speech svg { width: 46px; height: 46px }
+  .speech p { padding: 0 10px; font-size: 0.92rem }
+}
+
+@media (max-height: 520px) and (orientation: landscape) {
+  aside { overflow-y: auto }
+  section { flex: none }
+  .speech p { font-size: 0.92rem }
+}

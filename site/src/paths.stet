@@ -6,6 +6,12 @@ const round_colors: [Literal] = ["#e0443a", "#ee8a12", "#16996b", "#1f8fd6", "#7
 
 pub fn round_color(round: Int) -> Literal { round_colors[round % round_colors.size] }
 
+// A path for each round of the trail.
+pub fn round_paths(legs: [Leg]) -> List<Text> {
+  last = legs.last() else return []
+  legs.chunks(last.move.card + 1).map(trail_path)
+}
+
 pub fn trail_path(legs: [Leg]) -> Text { legs.map(leg => arc_path(leg.arc)).join("") }
 
 pub fn line_path(points: [Point]) -> Text {

@@ -2,7 +2,7 @@
 import ./camera { home }
 import ./examples { Example }
 import ./geometry { Arc, Point }
-import ./paths { arc_path, line_path, round_color, trail_path }
+import ./paths { arc_path, line_path, round_color, round_paths, trail_path }
 import ./pencil
 import ./scenery { Meadow, Paper }
 import ./session { Scene }
@@ -71,11 +71,7 @@ view Sketch(scene: Scene) {
 
 // Each round has a color of its own, so that the child can see what repeats.
 view Trail() {
-  live rounds = match session.scene {
-    some(scene) => session.legs.chunks(max(scene.recipe.cards.size, 1)).map(trail_path)
-    none => []
-  }
-
+  live rounds = round_paths(session.legs)
   live round = walker.move?.round else 0
   live begun =
     trail_path(session.legs[walker.leg_index - (walker.move?.card else 0)..walker.leg_index])

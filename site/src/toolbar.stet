@@ -1,6 +1,8 @@
 // The buttons at the top of the page, and their keys.
+import browser
 import icons { Icon }
 import widgets/shortcuts { Command, Listener }
+import ./keepsake { picture_file }
 import ./pencil
 import ./session
 
@@ -29,6 +31,10 @@ fn carry_out(deed: Deed) {
   }
 }
 
+fn save_picture() {
+  Files.download(File([picture_file(session.legs)], "tortoise-trail.svg", type: "image/svg+xml"))
+}
+
 pub view Toolbar() {
   <div class="toolbar">
     <Tool
@@ -48,6 +54,12 @@ pub view Toolbar() {
       icon={icons.eraser}
       disabled={session.scene is none}
       on.click={carry_out(:new_paper)}
+    />
+    <Tool
+      label="Save picture"
+      icon={icons.download}
+      disabled={session.scene is none}
+      on.click={save_picture()}
     />
   </div>
 }

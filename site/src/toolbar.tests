@@ -59,3 +59,13 @@ test "a copied line can be repeated anyway" {
   tab.click("Skip to the end")
   expect trail_of(tab)[1] == [(70, 40), (60, 40)] and tab.value("the repeats") == "8"
 }
+
+test "the saved picture has the whole trail, even while the tortoise is still walking" {
+  tab = open_tab("/")
+  draw(tab, stairs())
+  tab.click("Save picture")
+  expect tab.downloads() is [file] and file.name == "tortoise-trail.svg"
+  picture = tab.downloads()[0].text()
+  expect picture.lines().count(line => line.starts_with("<path")) == 12
+  expect picture.contains("d='M370 -70L400 -70M400 -70L400 -90'/>\n</svg>")
+}

@@ -1,0 +1,15 @@
+// The whole trail as a picture to keep.
+import ./paths { box_around, round_color, round_paths }
+import ./geometry { Bounds }
+import ./trail { Leg, outline }
+
+// Only numbers and the page's own colors go into the file, so there's nothing to escape.
+pub fn picture_file(legs: [Leg]) -> Text {
+  points = outline(legs)
+  width = (max(Bounds.around(points).diagonal(), 100.0) / 250.0).round_to(2)
+  var file = "<svg xmlns='http://www.w3.org/2000/svg' viewBox='{box_around(points)}' fill='none'"
+    + " stroke-width='{width}' stroke-linecap='round' stroke-linejoin='round'>\n"
+  for round, path in round_paths(legs) { file.add("<path stroke='{round_color(round)}' d='{path}'/>\n") }
+
+  file + "</svg>\n"
+}
