@@ -118,3 +118,12 @@ test "a line with no repeat is copied, and has no Repeat card" {
     and (x - 200).abs() <= 1
     and (y - 160).abs() <= 1
 }
+
+test "a field that's emptied gets its number back, and the arrow keys nudge it" {
+  tab = open_stairs()
+  tab.type("the steps of move 1", "")
+  tab.press("tab")
+  expect tab.value("the steps of move 1") == "30"
+  tab.press_in("the steps of move 1", "up")
+  expect tab.value("the steps of move 1") == "31" and trail_of(tab)[0][0] == (71, 150)
+}

@@ -13,6 +13,15 @@ pub view Dial(
   after: view(),
   on.change: Int,
 ) {
+  // The field may be empty or half typed for a while. It goes back to the number when it's left.
+  var typed: Int? = number
+
+  task follow_number {
+    restart on number
+
+    @typed = number
+  }
+
   fn choose(wanted: Int) { on.change(wanted.clamp(low, high)) }
 
   <div class="dial">
@@ -21,7 +30,8 @@ pub view Dial(
       <button aria-label="Lower {name}" disabled={number == low} on.click={choose(number - 1)}>
         <Icon name={icons.minus}/>
       </button>
-      <input inputmode="numeric" aria-label={name} value={number} on.input={choose(value)}/>
+      <input inputmode="numeric" aria-label={name} value={edit @typed} on.input={choose(@typed else return)} on.blur={@typed = number}
+        on.keydown.up.prevent={choose(number + 1)} on.keydown.down.prevent={choose(number - 1)}/>
       <button aria-label="Raise {name}" disabled={number == high} on.click={choose(number + 1)}>
         <Icon name={icons.plus}/>
       </button>
