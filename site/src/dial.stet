@@ -30,8 +30,15 @@ pub view Dial(
       <button aria-label="Lower {name}" disabled={number == low} on.click={choose(number - 1)}>
         <Icon name={icons.minus}/>
       </button>
-      <input inputmode="numeric" aria-label={name} value={edit @typed} on.input={choose(@typed else return)} on.blur={@typed = number}
-        on.keydown.up.prevent={choose(number + 1)} on.keydown.down.prevent={choose(number - 1)}/>
+      <input
+        inputmode="numeric"
+        aria-label={name}
+        value={edit @typed}
+        on.input={choose(@typed else return)}
+        on.blur={@typed = number}
+        on.keydown.up.prevent={choose(number + 1)}
+        on.keydown.down.prevent={choose(number - 1)}
+      />
       <button aria-label="Raise {name}" disabled={number == high} on.click={choose(number + 1)}>
         <Icon name={icons.plus}/>
       </button>

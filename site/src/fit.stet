@@ -1,7 +1,7 @@
 // Decides whether a recipe fits the pieces of a line. Each piece is compared with the walk that
 // stands for it.
 import ./geometry { Arc, Bounds, Point, chord_share, shortest_turn }
-import ./line { Piece }
+import ./line { Piece, swings }
 import ./numbers { mean }
 
 // The ways in which a recipe can be unlike a line.
@@ -46,9 +46,9 @@ fn length_errors(pieces: [Piece], walks: [Arc]) -> List<F64> {
 
 // These are in degrees, from each piece to the next.
 fn turn_errors(pieces: [Piece], walks: [Arc]) -> List<F64> {
-  List.filled_by(pieces.size - 1, i => {
-    drawn = pieces[i + 1].arc.chord_bearing() - pieces[i].arc.chord_bearing()
-    shortest_turn(drawn - (walks[i + 1].chord_bearing() - walks[i].chord_bearing())).abs()
+  drawn = swings(pieces)
+  List.filled_by(drawn.size, i => {
+    shortest_turn(drawn[i] - (walks[i + 1].chord_bearing() - walks[i].chord_bearing())).abs()
   })
 }
 

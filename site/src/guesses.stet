@@ -1,10 +1,10 @@
-// Looks for repeats in a line. Every way of cutting it is tried with every length of round, with
-// and without growth, and each recipe that comes of that is measured against the line.
+// Looks for repeats in a line. Every way of cutting it is tried with each likely length of round,
+// with and without growth, and each recipe that comes of that is measured against the line.
 import ./cuts { ways_to_cut }
 import ./fit { Fit, corner_offsets, measure_fit }
 import ./geometry { Arc, Point, shortest_turn }
-import ./line { Line, Piece }
-import ./numbers { mean_turn }
+import ./line { Line, Piece, swings }
+import ./numbers { mean, mean_turn }
 import ./recipe { Degrees, Recipe, Repeats }
 import ./rounding { Hunch, Rounding, cards_for }
 import ./trail { lay_trail }
@@ -33,7 +33,7 @@ pub fn guesses_for(line: Line) -> List<Guess> {
       left_out = 1.0 - pieces.sum(piece => piece.length()) / F64(line.length())
       if left_out > most_left_out { continue }
       shared = Frozen.of(pieces)
-      for hunch in hunches_for(pieces.size) {
+      for hunch in hunches_for(pieces) {
         if try_hunch(shared, left_out, hunch) is some(guess) { guesses.push(guess) }
       }
     }
@@ -55,18 +55,28 @@ fn trimmings(pieces: [Piece]) -> List<List<Piece>> {
 }
 
 // A repeat has to be seen twice. Any two lengths would pass for growth, so that takes more.
-fn hunches_for(piece_count: Int) -> List<Hunch> {
+fn hunches_for(pieces: [Piece]) -> List<Hunch> {
+  turns = swings(pieces)
   var hunches = List<Hunch>()
-  for period in 1..=min(piece_count / 2, longest_period) {
+  for period in 1..=min(pieces.size / 2, longest_period) {
+    if period > 2 and not echoes(turns, period) { continue }
     for rounding in Rounding.all {
       hunches.push(Hunch { period, grows: false, rounding })
-      if piece_count >= max(3 * period - 1, 4) {
+      if pieces.size >= max(3 * period - 1, 4) {
         hunches.push(Hunch { period, grows: true, rounding })
       }
     }
   }
 
   hunches
+}
+
+// A long round is only worth trying if the turns roughly come round again after it. Without this
+// test, a scribble would hold the page up for seconds.
+fn echoes(turns: [F64], period: Int) -> Bool {
+  changes =
+    List.filled_by(turns.size - period, i => shortest_turn(turns[i + period] - turns[i]).abs())
+  mean(changes) <= 45.0
 }
 
 fn try_hunch(pieces: Frozen<List<Piece>>, left_out: F64, hunch: Hunch) -> Guess? {

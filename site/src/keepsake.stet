@@ -9,7 +9,9 @@ pub fn picture_file(legs: [Leg]) -> Text {
   width = (max(Bounds.around(points).diagonal(), 100.0) / 250.0).round_to(2)
   var file = "<svg xmlns='http://www.w3.org/2000/svg' viewBox='{box_around(points)}' fill='none'"
     + " stroke-width='{width}' stroke-linecap='round' stroke-linejoin='round'>\n"
-  for round, path in round_paths(legs) { file.add("<path stroke='{round_color(round)}' d='{path}'/>\n") }
+  for round, path in round_paths(legs) {
+    file.add("<path stroke='{round_color(round)}' d='{path}'/>\n")
+  }
 
   file + "</svg>\n"
 }

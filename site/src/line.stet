@@ -74,6 +74,14 @@ pub fn Line.cut_at(self, cuts: [Int]) -> List<Piece> {
   List.filled_by(ends.size - 1, i => @piece(ends[i], ends[i + 1]))
 }
 
+// The turn from each piece's chord to the next. It's far steadier than the turn right at the cut.
+pub fn swings(pieces: [Piece]) -> List<F64> {
+  List.filled_by(
+    pieces.size - 1,
+    i => pieces[i + 1].arc.chord_bearing() - pieces[i].arc.chord_bearing(),
+  )
+}
+
 pub fn Piece.length(self) -> F64 { F64(@points.size - 1) }
 pub fn Piece.start(self) -> Point { @points[0] }
 pub fn Piece.end(self) -> Point { @points[@points.size - 1] }

@@ -58,7 +58,9 @@ view Ideas(scene: Scene) {
         <Icon name={icons.rotate_ccw}/>"Put the cards back"
       </button>
     }
-    <button on.click={@is_explaining = true}><Icon name={icons.lightbulb}/>"How did you know?"</button>
+    <button on.click={@is_explaining = true}>
+      <Icon name={icons.lightbulb}/>"How did you know?"
+    </button>
   </div>
   if @is_explaining {
     <Explanation line={scene.line} finding={scene.finding} on.close={@is_explaining = false}/>

@@ -1,6 +1,6 @@
 // Supposes that some pieces repeat, and rounds them into the cards of one round.
 import ./geometry { chord_share, shortest_turn }
-import ./line { Piece }
+import ./line { Piece, swings }
 import ./numbers { favorite_turn, mean, mean_turn, round_together, tidy_angle, trend }
 import ./recipe { Angle, Card, Growth, Steps, Stride, max_growth }
 
@@ -19,13 +19,12 @@ pub fn cards_for(pieces: [Piece], hunch: Hunch) -> List<Card>? {
   require 1 <= hunch.period < pieces.size
 
   angles = round_angles(measure_angles(pieces, hunch), hunch.rounding)
-  lengths = List.filled_by(hunch.period, beat => {
-    share = chord_share(F64(angles[2 * beat]))
-    every_nth(pieces.map(piece => piece.chord() / share), beat, hunch.period)
+  lengths = List.filled_by(pieces.size, i => {
+    pieces[i].chord() / chord_share(F64(angles[2 * (i % hunch.period)]))
   })
 
   var cards = List<Card>()
-  for beat, stride in try round_strides(lengths, hunch) {
+  for beat, stride in try round_strides(by_beat(lengths, hunch.period), hunch) {
     (bend, turn) = (angles[2 * beat], angles[2 * beat + 1])
     cards.push(if bend == 0 { :walk(stride) } else { :curve(stride, Angle.from_signed(bend)) })
     if turn != 0 { cards.push(:turn(Angle.from_signed(turn))) }
@@ -34,31 +33,30 @@ pub fn cards_for(pieces: [Piece], hunch: Hunch) -> List<Card>? {
   cards
 }
 
-fn every_nth(values: [F64], first: Int, period: Int) -> List<F64> {
-  List.filled_by((values.size - first).ceil_div(period), i => values[first + i * period])
+// A beat is a piece's place in its round. This deals the values out, into a list for each beat.
+pub fn by_beat(values: [F64], period: Int) -> List<List<F64>> {
+  List.filled_by(period, beat => {
+    List.filled_by((values.size - beat).ceil_div(period), round => values[beat + round * period])
+  })
 }
 
 // Gives each piece of a round its bend and then the turn that follows it, in one list.
 fn measure_angles(pieces: [Piece], hunch: Hunch) -> List<F64> {
-  period = hunch.period
-  bends = List.filled_by(period, beat => {
-    bend = mean(every_nth(pieces.map(piece => piece.arc.bend), beat, period))
-    if bend.abs() < hunch.rounding.least_bend { 0.0 } else { bend }
+  bends = by_beat(pieces.map(piece => piece.arc.bend), hunch.period).map(series => {
+    if mean(series).abs() < hunch.rounding.least_bend { 0.0 } else { mean(series) }
   })
 
-  // The swing from one piece's chord to the next is far steadier than the turn right at the cut.
-  all_swings = List.filled_by(pieces.size - 1, i => {
-    pieces[i + 1].arc.chord_bearing() - pieces[i].arc.chord_bearing()
-  })
-
-  swings = List.filled_by(period, beat => mean_turn(every_nth(all_swings, beat, period)))
-  smooth_over(bends, swings, hunch.rounding.least_turn)
+  smooth_over(
+    bends,
+    by_beat(swings(pieces), hunch.period).map(mean_turn),
+    hunch.rounding.least_turn,
+  )
 }
 
 // A slight turn beside a curve is really part of the curve.
-fn smooth_over(take bends: List<F64>, swings: [F64], least_turn: F64) -> List<F64> {
+fn smooth_over(take bends: List<F64>, swung: [F64], least_turn: F64) -> List<F64> {
   var smoothed = Set<Int>()
-  for beat, turn in turns_between(bends, swings) {
+  for beat, turn in turns_between(bends, swung) {
     curves = [beat, (beat + 1) % bends.size].filter(at => bends[at] != 0.0)
     if turn.abs() >= least_turn or curves.is_empty() { continue }
     for at in curves { bends[at] += turn / F64(curves.size) }
@@ -66,16 +64,16 @@ fn smooth_over(take bends: List<F64>, swings: [F64], least_turn: F64) -> List<F6
   }
 
   var angles = List<F64>()
-  for beat, turn in turns_between(bends, swings) {
+  for beat, turn in turns_between(bends, swung) {
     angles.extend([bends[beat], if smoothed.has(beat) { 0.0 } else { turn }])
   }
 
   angles
 }
 
-fn turns_between(bends: [F64], swings: [F64]) -> List<F64> {
+fn turns_between(bends: [F64], swung: [F64]) -> List<F64> {
   List.filled_by(bends.size, beat => {
-    shortest_turn(swings[beat] - (bends[beat] + bends[(beat + 1) % bends.size]) / 2.0)
+    shortest_turn(swung[beat] - (bends[beat] + bends[(beat + 1) % bends.size]) / 2.0)
   })
 }
 

@@ -2,7 +2,9 @@
 import ./finder { Finding, doubt }
 import ./geometry { chord_share, shortest_turn }
 import ./guesses { Guess }
+import ./line { swings }
 import ./recipe { Card }
+import ./rounding { by_beat }
 
 // What the child drew each time round, and the card that stands for it.
 pub data Rounded { card: Card, drawn: List<Int> }
@@ -11,21 +13,16 @@ pub data Rounded { card: Card, drawn: List<Int> }
 pub fn roundings(guess: Guess) -> List<Rounded> {
   cards = guess.recipe.cards
   bends = cards.filter(card => card is not :turn(_)).map(card => F64(card.angle()?.signed() else 0))
-  pieces = guess.pieces
+  chords = by_beat(guess.pieces.map(piece => piece.chord()), bends.size)
+  swung = by_beat(swings(guess.pieces), bends.size)
   var rows = List<Rounded>(), beat = -1
   for card in cards {
-    var drawn = List<F64>()
-    if card is :turn(angle) {
-      for i in beat..pieces.size - 1 by bends.size {
-        swing = pieces[i + 1].arc.chord_bearing() - pieces[i].arc.chord_bearing()
-        turn = swing - (bends[beat] + bends[(beat + 1) % bends.size]) / 2.0
-        drawn.push((F64(angle.signed()) + shortest_turn(turn - F64(angle.signed()))).abs())
-      }
+    if card is not :turn(_) { beat += 1 }
+    drawn = if card is :turn(angle) {
+      expected = F64(angle.signed()) + (bends[beat] + bends[(beat + 1) % bends.size]) / 2.0
+      swung[beat].map(swing => (F64(angle.signed()) + shortest_turn(swing - expected)).abs())
     } else {
-      beat += 1
-      for i in beat..pieces.size by bends.size {
-        drawn.push(pieces[i].chord() / chord_share(bends[beat]))
-      }
+      chords[beat].map(chord => chord / chord_share(bends[beat]))
     }
 
     rows.push(Rounded { card, drawn: drawn.map(number => number.round().to_int_clamped()) })
