@@ -1,4 +1,4 @@
-import test_tabs { css, open_blank_tab, open_tab, wait }
+import test_tabs { css, open_blank_tab, open_tab, role, wait }
 import ./child { begin_drawing, corners_of, draw, picture, trail_of }
 import ./shapes { flourish, stairs, through }
 
@@ -11,12 +11,16 @@ test "a staircase is carried on past where the child stopped" {
   expect trail_of(tab) == List.filled_by(12, i => [150, 130].map(y => (70 + 30 * i, y - 20 * i)))
 }
 
-test "a tap leaves the picture as it was" {
+test "a tap leaves the picture as it was, and gets a hint that soon goes" {
   tab = open_tab("/")
+  tab.set_frame_rate(4)
   draw(tab, stairs())
   before = tab.attribute(css(".sketch"), "d")
   draw(tab, through([(50.0, 50.0), (54.0, 50.0)]))
   expect tab.attribute(css(".sketch"), "d") == before
+  expect tab.has_text(role(:status), "too short")
+  wait(4100ms)
+  expect tab.has_text(role(:status), "I found your pattern!")
 }
 
 test "Escape drops the line that's being drawn" {
@@ -52,4 +56,13 @@ test "the page fits a phone, and the picture stays in sight while the last card 
   expect not tab.overflows_horizontally(css("html"))
     and not tab.overflows_horizontally(css("section"))
   expect tab.bounding_box(picture).y == 0.0
+}
+
+test "pressing things at random does no harm" {
+  set_time_limit(120s)
+  tab = open_tab("/")
+  tab.set_frame_rate(4)
+  tab.click(each("Maze", "Flower"))
+  wait(1500ms)
+  tab.run_random_steps(60)
 }

@@ -30,6 +30,7 @@ fn judge(take guesses: List<Guess>, line: Line) -> Finding {
       and winner.fit.is_close()
       and result.recipe.cards == winner.recipe.cards
       and result.recipe.facing == winner.recipe.facing
+      and identical(result.start, winner.start)
       and result.recipe.rounds() >= min(3 * winner.recipe.rounds(), max_repeats)
   }
 

@@ -96,3 +96,9 @@ test "any stroke gets some cards" (corners: [(u8, u8)]) {
   line = Line.from_stroke(stroke) else return
   expect not find_pattern(line).recipe.cards.is_empty()
 }
+
+test "any curly doodle gets some cards" (a: Card, b: Card, c: Card, seed: u8) {
+  stroke = draw_by_hand(Recipe { facing: 0, cards: [a, b, c], repeats: 2 }, 2.0, seed)
+  line = Line.from_stroke(stroke) else return
+  expect not find_pattern(line).recipe.cards.is_empty()
+}

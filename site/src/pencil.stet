@@ -19,8 +19,17 @@ var pointer: Int? = none
 
 pub live is_drawing = @ink >= least_ink
 
+// The hint about a short line gives way to what the tortoise was saying before.
+task forget_slip {
+  run while @was_too_short
+
+  await sleep(4s)
+  @was_too_short = false
+}
+
+// A second finger is ignored. The same pointer can only press again if its release was missed.
 pub fn press(event: PointerEvent) {
-  if event.button != 0 or @pointer is not none { return }
+  if event.button != 0 or (@pointer is some(held) and held != event.id) { return }
   drop()
   @pointer = event.id
   add(point_of(event))
