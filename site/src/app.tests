@@ -11,6 +11,20 @@ test "a staircase is carried on past where the child stopped" {
   expect trail_of(tab) == List.filled_by(12, i => [150, 130].map(y => (70 + 30 * i, y - 20 * i)))
 }
 
+test "each repeat has another color than the one before" {
+  tab = open_tab("/")
+  draw(tab, stairs())
+  tab.click("Skip to the end")
+  colors = List.filled_by(12, i => tab.attribute(css(".trail path:nth-child({i + 1})"), "stroke"))
+  for i in 1..12 { expect colors[i] != colors[i - 1] }
+}
+
+test "the right button doesn't draw" {
+  tab = open_tab("/")
+  tab.right_click(picture)
+  expect tab.has_text(role(:status), "Draw me the start of a pattern")
+}
+
 test "a tap leaves the picture as it was, and gets a hint that soon goes" {
   tab = open_tab("/")
   tab.set_frame_rate(4)

@@ -5,7 +5,7 @@ import ./line { Line, Piece }
 import ./recipe { Angle, Card, Recipe, Steps, Stride, max_steps }
 
 // The copy stays within this many steps of the line.
-pub const copy_tolerance = 2.5
+const copy_tolerance = 2.5
 
 // A turn on the spot, and then a walk or a curve.
 data Hop { turn: Int, steps: Steps, bend: Int }

@@ -31,7 +31,7 @@
   height: 20px;
   margin: 0;
   padding: 0;
-  accent-color: var(--card-ink);
+  --input: #0003;
   cursor: pointer;
 }
 

@@ -10,7 +10,7 @@ const escape_distance = 260.0
 const longest_circling = 60
 
 // Hundreds of rounds of a longer recipe would be too much to redraw as a slider moves.
-pub const most_cards_to_repeat = 48
+const most_cards_to_repeat = 48
 
 // `drawn` is the number of rounds that the child drew.
 pub fn far_repeats(recipe: Recipe, start: Point, drawn: Repeats) -> Repeats {

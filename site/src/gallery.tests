@@ -31,3 +31,11 @@ test "the child's own line replaces one that's half drawn" {
   wait(1500ms)
   expect tab.count(css(".slip")) == 6 and tab.value("the steps of move 1") == "30"
 }
+
+test "the tortoise notices that a spiral grows" {
+  tab = open_tab("/")
+  tab.click("Spiral")
+  wait(1500ms)
+  expect tab.has_text(role(:status), "Your pattern grows each time! It takes just 3 cards.")
+  expect tab.texts(css(".curve .before")) == ["Walk", "curving", "each time"]
+}

@@ -9,8 +9,9 @@ import ./recipe { Degrees, Recipe, Repeats }
 import ./rounding { Hunch, Rounding, cards_for }
 import ./trail { lay_trail }
 
+// These are the most pieces in one round, and in a whole line.
 const longest_period = 8
-pub const most_pieces = 120
+const most_pieces = 120
 
 // A line may begin and end with a hook or half a step. This much of it can be left out for that.
 const most_left_out = 0.25

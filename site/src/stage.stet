@@ -47,7 +47,7 @@ pub view Stage() {
 // Faint doodles on the blank paper show what kind of thing to draw.
 view Invitation() {
   <g class="invitation">
-    for (example, x) in [(Example.stairs, -12), (Example.star, 66), (Example.spiral, 132)]
+    for (example, x) in [(Example.stairs, -17), (Example.star, 55), (Example.spiral, 131)]
         key example {
       <path
         pathLength="1"
