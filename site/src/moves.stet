@@ -66,11 +66,8 @@ pub fn follow(recipe: Recipe) -> List<Move> {
   var moves = List<Move>()
   var bearing: Bearing = recipe.facing % 360
   for round in 0..recipe.rounds() {
-    invariant is_in_order(moves, recipe.cards.size)
-    invariant if moves.last() is some(last) { leads_to(last, recipe.cards.size, round, 0, bearing) }
-
     for index, card in recipe.cards {
-      invariant is_in_order(moves, recipe.cards.size)
+      // The last move leads to the card that comes next, which may be in the next round.
       invariant if moves.last() is some(last) {
         if index < recipe.cards.size {
           leads_to(last, recipe.cards.size, round, index, bearing)
