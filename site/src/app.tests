@@ -1,6 +1,7 @@
 import test_tabs { css, open_blank_tab, open_tab, role, wait }
 import ./child { begin_drawing, corners_of, draw, picture, trail_of }
-import ./shapes { flourish, stairs, through }
+import ./geometry { Point, paper }
+import ./shapes { flourish, on_grid, stairs, through }
 
 with test_tabs
 
@@ -9,6 +10,23 @@ test "a staircase is carried on past where the child stopped" {
   draw(tab, stairs())
   tab.click("Skip to the end")
   expect trail_of(tab) == List.filled_by(12, i => [150, 130].map(y => (70 + 30 * i, y - 20 * i)))
+}
+
+test "the tortoise says that a slow spiral shrinks, or that it grows and walks it off the paper" {
+  tab = open_tab("/")
+  draw(tab, on_grid("U140 R130 D120 L110 U100 R90", start: Point { x: 50.0, y: 160.0 }))
+  expect tab.has_text(role(:status), "Your pattern shrinks! It takes 4 cards.")
+  draw(
+    tab,
+    on_grid(
+      "U80 R85 D90 L95 U100 R105 D110 L115 U120 R125",
+      start: paper.middle() + Point { x: -40.0, y: 40.0 },
+    ),
+  )
+  expect tab.has_text(role(:status), "Your pattern grows each time! It takes just 4 cards.")
+  tab.click("Skip to the end")
+  expect trail_of(tab).last()?.last() is some((x, y))
+    and not paper.holds(Point { x: F64(x), y: F64(y) })
 }
 
 test "each repeat has another color than the one before" {

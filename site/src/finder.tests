@@ -1,6 +1,6 @@
 import ./hand { draw_by_hand }
 import ./recipe { Angle, Card }
-import ./shapes { circle, flourish, line_of, loops, spiral, stairs, star, through, waves }
+import ./shapes { circle, flourish, line_of, loops, on_grid, spiral, stairs, star, through, waves }
 import ./shorthand { curve, turn, walk }
 
 fn recipe_for(stroke: [Point]) -> Recipe { find_pattern(line_of(stroke)).recipe }
@@ -21,6 +21,31 @@ test "a square spiral grows, and shrinks if it's drawn from the outside" {
   ])
   expect recipe_for(stroke).cards == [walk(10, growth: 10), turn(90)]
   expect recipe_for(stroke.reversed()).cards == [walk(60, growth: -10), turn(-90)]
+}
+
+test "towers that gain a square each time grow" {
+  stroke = on_grid("U30 R20 D30 R20 U40 R20 D40 R20 U50 R20 D50 R20 U60 R20 D60 R20")
+  (side, across) = (walk(30, growth: 10), walk(20))
+  expect recipe_for(stroke).cards
+    == [side, turn(90), across, turn(90), side, turn(-90), across, turn(-90)]
+}
+
+test "three stairs that gain a square each time grow" {
+  expect recipe_for(on_grid("R30 U30 R40 U40 R50 U50")).cards
+    == [walk(30, growth: 10), turn(-90), walk(30, growth: 10), turn(90)]
+}
+
+test "a square spiral that changes slowly isn't taken for a square" {
+  expect recipe_for(on_grid("U140 R130 D120 L110 U100 R90")).cards
+    == [walk(140, growth: -10), turn(90)]
+  expect recipe_for(on_grid("U80 R85 D90 L95 U100 R105 D110 L115 U120 R125")).cards
+    == [walk(80, growth: 5), turn(90)]
+}
+
+test "uneven stairs and an uneven square are steady" {
+  expect recipe_for(on_grid("R27 U33 R33 U28 R29 U32 R31 U27")).cards
+    == [walk(30), turn(-90), walk(30), turn(90)]
+  expect recipe_for(on_grid("U76 R84 D80 L80")).cards == [walk(80), turn(90)]
 }
 
 test "a round spiral is one curve that grows" {

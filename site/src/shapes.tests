@@ -53,3 +53,21 @@ pub fn flourish() -> List<Point> {
     (20.0, 100.0), (40.0, 130.0), (110.0, 30.0), (125.0, 45.0), (220.0, 45.0), (200.0, 160.0),
   ])
 }
+
+// A line along the grid, such as "U30 R20", in which U, D, L and R are up, down, left and right.
+pub fn on_grid(route: Str, start: Point = Point {}) -> List<Point> {
+  var points: List<Point> = [start]
+  for word in route.words() {
+    steps = word[1..].to_float() else panic("a letter is followed by a number")
+    points.push(
+      points[points.size - 1] + match word[0] {
+        'U' => Point { y: -steps }
+        'D' => Point { y: steps }
+        'L' => Point { x: -steps }
+        else => Point { x: steps }
+      }
+    )
+  }
+
+  points
+}
