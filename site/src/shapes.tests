@@ -54,6 +54,25 @@ pub fn flourish() -> List<Point> {
   ])
 }
 
+// A straight or curved walk, and the turn after it.
+pub data Side { length: F64, bend: F64 = 0.0, turn: F64 = 0.0 }
+
+// Draws the sides exactly, in strokes of about a step. `slant` is the way that the first sets off.
+pub fn traced(sides: [Side], slant: F64 = 0.0) -> List<Point> {
+  var points: List<Point> = [Point {}], bearing = slant
+  for side in sides {
+    count = side.length.ceil()
+    for i in 0..count.to_int_clamped() {
+      way = bearing + side.bend * (F64(i) + 0.5) / count
+      points.push(points[points.size - 1] + Point.toward(way, side.length / count))
+    }
+
+    bearing += side.bend + side.turn
+  }
+
+  points
+}
+
 // A line along the grid, such as "U30 R20", in which U, D, L and R are up, down, left and right.
 pub fn on_grid(route: Str, start: Point = Point {}) -> List<Point> {
   var points: List<Point> = [start]
