@@ -22,16 +22,29 @@ const loop_cuts = [
   (180.0, 0.0), (180.0, 45.0), (180.0, 90.0), (180.0, 135.0),
 ]
 
+// A smooth run is shared out into pieces that each turn by about one of these.
+const even_sweeps = [30.0, 45.0, 60.0, 90.0, 120.0, 180.0]
+
 pub fn ways_to_cut(line: Line) -> List<Cuts> {
   sharp = sharp_corners(line)
   cusps = sharp.filter(at => line.turn_at(at, 3).abs() >= least_cusp)
   var ways = corner_reaches.map(reach => corners(line, reach))
   ways.extend([sharp, cusps])
-  ways.push(cut_between(line, sharp, changes_of_bend))
+  ways.push(cut_between(line, sharp, bearings => changes_of_bend(bearings, flank: 18.0)))
   for (sweep, phase) in loop_cuts {
     ways.push(cut_between(line, cusps, bearings => compass_points(bearings, sweep, phase)))
   }
 
+  Set.of(ways).keys()
+}
+
+// The usual ways can run through the middles of curves, which blurs their sizes. These cut a wave
+// right where it's steepest, and a spiral or an oval in step with its ends, whatever its slant.
+pub fn exact_ways_to_cut(line: Line) -> List<Cuts> {
+  sharp = sharp_corners(line)
+  var ways =
+    even_sweeps.map(sweep => cut_between(line, sharp, bearings => even_shares(bearings, sweep)))
+  ways.push(cut_between(line, sharp, bearings => changes_of_bend(bearings, flank: 1.0)))
   Set.of(ways).keys()
 }
 
@@ -80,16 +93,16 @@ fn bearings(line: Line, from: Int, to: Int, reach: Int) -> List<F64> {
 }
 
 // The places where the line stops bending one way and starts bending the other.
-fn changes_of_bend(bearings: [F64]) -> Cuts {
+fn changes_of_bend(bearings: [F64], flank: F64) -> Cuts {
   var cuts = Cuts(), lowest = 0, highest = 0, side = 0
   for at, bearing in bearings {
     if bearing > bearings[highest] { highest = at }
     if bearing < bearings[lowest] { lowest = at }
     if side >= 0 and bearing < bearings[highest] - least_wave {
-      if has_bent_before(bearings, highest) { cuts.push(middle_of_flank(bearings, highest)) }
+      if has_bent_before(bearings, highest) { cuts.push(middle_of_flank(bearings, highest, flank)) }
       (side, lowest) = (-1, at)
     } else if side <= 0 and bearing > bearings[lowest] + least_wave {
-      if has_bent_before(bearings, lowest) { cuts.push(middle_of_flank(bearings, lowest)) }
+      if has_bent_before(bearings, lowest) { cuts.push(middle_of_flank(bearings, lowest, flank)) }
       (side, highest) = (1, at)
     }
   }
@@ -97,7 +110,7 @@ fn changes_of_bend(bearings: [F64]) -> Cuts {
   last = if side > 0 { highest } else { lowest }
   if side != 0
       and bearings[last..].any(bearing => (bearing - bearings[last]).abs() > least_wave / 2.0) {
-    cuts.push(middle_of_flank(bearings, last))
+    cuts.push(middle_of_flank(bearings, last, flank))
   }
 
   cuts
@@ -107,11 +120,12 @@ fn has_bent_before(bearings: [F64], at: Int) -> Bool {
   bearings[..at].any(bearing => (bearing - bearings[at]).abs() > least_wave / 2.0)
 }
 
-// A wave's side is nearly straight, so its steepest point could be anywhere along it.
-fn middle_of_flank(bearings: [F64], steepest: Int) -> Int {
+// A wave's side is nearly straight, so its steepest point could be anywhere along it. The side
+// reaches as far as it stays within `flank` degrees of that.
+fn middle_of_flank(bearings: [F64], steepest: Int, flank: F64) -> Int {
   var from = steepest, to = steepest
-  while from > 0 and (bearings[from - 1] - bearings[steepest]).abs() < 18.0 { from -= 1 }
-  while to < bearings.size - 1 and (bearings[to + 1] - bearings[steepest]).abs() < 18.0 { to += 1 }
+  while from > 0 and (bearings[from - 1] - bearings[steepest]).abs() < flank { from -= 1 }
+  while to < bearings.size - 1 and (bearings[to + 1] - bearings[steepest]).abs() < flank { to += 1 }
 
   (from + to) / 2
 }
@@ -127,6 +141,22 @@ fn compass_points(bearings: [F64], sweep: F64, phase: F64) -> Cuts {
       cuts.push(at)
       last_crossed = crossed
     }
+  }
+
+  cuts
+}
+
+// Cuts a run into pieces that all turn alike. Its bearings stop short of its ends, and the
+// outermost may feel a corner, so those of the ends are reckoned from 6 and 12 steps in.
+fn even_shares(bearings: [F64], sweep: F64) -> Cuts {
+  if bearings.size <= 8 { return [] }
+  last = bearings.size - 1
+  (from, to) = (2.0 * bearings[2] - bearings[8], 2.0 * bearings[last - 1] - bearings[last - 7])
+  count = ((to - from).abs() / sweep).round()
+  var cuts = Cuts()
+  for at, bearing in bearings {
+    next = F64(cuts.size + 1)
+    if next < count and (bearing - from) / (to - from) >= next / count { cuts.push(at) }
   }
 
   cuts

@@ -11,7 +11,7 @@ test "curves have no corners" {
 
 test "a wave is cut where it crosses its middle" {
   line = line_of(waves())
-  cuts = cut_between(line, [], changes_of_bend)
+  cuts = cut_between(line, [], bearings => changes_of_bend(bearings, flank: 18.0))
   expect cuts.map(at => (line.at(at).x / 3.0).round() * 3.0) == [60.0, 90.0, 120.0, 150.0, 180.0]
 }
 

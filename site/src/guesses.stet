@@ -3,18 +3,15 @@
 import ./cuts { ways_to_cut }
 import ./fit { Fit, corner_offsets, measure_fit }
 import ./geometry { Arc, Point, shortest_turn }
-import ./line { Line, Piece, swings }
+import ./line { Line, Piece, swings, trimmings }
 import ./numbers { mean, mean_turn }
+import ./reading { longest_period }
 import ./recipe { Degrees, Recipe, Repeats }
 import ./rounding { Hunch, Rounding, cards_for }
 import ./trail { lay_trail }
 
-// These are the most pieces in one round, and in a whole line.
-const longest_period = 8
+// This is the most pieces in a whole line.
 const most_pieces = 120
-
-// A line may begin and end with a hook or half a step. This much of it can be left out for that.
-const most_left_out = 0.25
 
 // The recipe repeats only as often as the child did.
 pub data Guess {
@@ -30,9 +27,7 @@ pub fn guesses_for(line: Line) -> List<Guess> {
   var guesses = List<Guess>()
   for cuts in ways_to_cut(line) {
     if cuts.size >= most_pieces { continue }
-    for pieces in trimmings(line.cut_at(cuts)) {
-      left_out = 1.0 - pieces.sum(piece => piece.length()) / F64(line.length())
-      if left_out > most_left_out { continue }
+    for (pieces, left_out) in trimmings(line.cut_at(cuts)) {
       shared = Frozen.of(pieces)
       for hunch in hunches_for(pieces) {
         if try_hunch(shared, left_out, hunch) is some(guess) { guesses.push(guess) }
@@ -41,18 +36,6 @@ pub fn guesses_for(line: Line) -> List<Guess> {
   }
 
   guesses
-}
-
-// The pieces as they are, and without one or two at either end.
-fn trimmings(pieces: [Piece]) -> List<List<Piece>> {
-  var found = List<List<Piece>>()
-  for head in 0..=2 {
-    for tail in 0..=2 {
-      if pieces.size - head - tail >= 3 { found.push(pieces[head..pieces.size - tail]) }
-    }
-  }
-
-  found
 }
 
 // A repeat has to be seen twice. Any two lengths would pass for growth, so that takes more.

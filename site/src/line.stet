@@ -1,8 +1,12 @@
 // The child's line, and the pieces that it can be cut into.
 import ./geometry { Arc, Point, turn_at }
+import ./numbers { mean }
 
 // Anything shorter than this many steps is a tap or a slip.
 const shortest_line = 8
+
+// A line may begin and end with a hook or half a step. This much of it can be left out for that.
+const most_left_out = 0.25
 
 // The points are one step apart, however fast the hand moved.
 pub type Line { pub readonly points: List<Point> }
@@ -38,9 +42,10 @@ pub fn Line.bearing_at(self, steps: Int, reach: Int) -> F64 {
   @at(steps - reach).bearing_to(@at(steps + reach))
 }
 
-// A stretch of the line between two cuts, and the arc that's most like it. `kink` is the most that
-// it turns at any one place, beyond what the arc does.
-pub data Piece { points: List<Point>, arc: Arc, kink: F64 }
+// A stretch of the line between two cuts, and the arc that's most like it. `from` is the first cut,
+// and `gap` is how far it usually is from the arc. `kink` is the most that it turns at any one
+// place, beyond what the arc does.
+pub data Piece { from: Int, points: List<Point>, arc: Arc, gap: F64, kink: F64 }
 
 pub fn Line.piece(self, from: Int, to: Int) -> Piece {
   points: List<Point> = @points[from..=to]
@@ -50,7 +55,10 @@ pub fn Line.piece(self, from: Int, to: Int) -> Piece {
   samples = [0.25, 0.5, 0.75]
   half_bend = samples.sum(share => turn_at(start, along(points, share), end)) / F64(samples.size)
   bend = (2.0 * half_bend).clamp(-300.0, 300.0)
-  Piece { points, arc: Arc.between(start, end, bend), kink: @kink_between(from, to, bend) }
+  arc = Arc.between(start, end, bend)
+  eighths = List.filled_by(7, i => F64(i + 1) / 8.0)
+  gap = mean(eighths.map(share => arc.at(share).distance_to(along(points, share))))
+  Piece { from, points, arc, gap, kink: @kink_between(from, to, bend) }
 }
 
 // A shake only shows from close up, but a corner shows from farther off too. The corners at the
@@ -74,6 +82,22 @@ pub fn Line.cut_at(self, cuts: [Int]) -> List<Piece> {
   List.filled_by(ends.size - 1, i => @piece(ends[i], ends[i + 1]))
 }
 
+// A line's pieces as they are, and without one or two at either end. Each comes with the share of
+// the line that it leaves out.
+pub fn trimmings(whole: [Piece]) -> List<(List<Piece>, F64)> {
+  var found = List<(List<Piece>, F64)>()
+  for head in 0..=2 {
+    for tail in 0..=2 {
+      if whole.size - head - tail < 3 { continue }
+      pieces = whole[head..whole.size - tail]
+      left_out = 1.0 - pieces.sum(piece => piece.length()) / whole.sum(piece => piece.length())
+      if left_out <= most_left_out { found.push((pieces.list(), left_out)) }
+    }
+  }
+
+  found
+}
+
 // The turn from each piece's chord to the next. It's far steadier than the turn right at the cut.
 pub fn swings(pieces: [Piece]) -> List<F64> {
   List.filled_by(
@@ -82,6 +106,7 @@ pub fn swings(pieces: [Piece]) -> List<F64> {
   )
 }
 
+pub fn Piece.to(self) -> Int { @from + @points.size - 1 }
 pub fn Piece.length(self) -> F64 { F64(@points.size - 1) }
 pub fn Piece.start(self) -> Point { @points[0] }
 pub fn Piece.end(self) -> Point { @points[@points.size - 1] }

@@ -1,0 +1,50 @@
+// Picks out the walks that the child drew. It goes by their shapes and not by their sizes, so that
+// the sizes can then be judged without favor.
+import ./geometry { shortest_turn }
+import ./line { Piece, swings, trimmings }
+import ./numbers { mean }
+
+// This is the most pieces in one round.
+pub const longest_period = 8
+
+// The turns and bends come round again after `period` pieces.
+pub data Reading { pieces: List<Piece>, period: Int }
+
+// Each way is the whole line, in pieces. Any hooks are left out of the reading.
+pub fn best_reading(ways: [List<Piece>]) -> Reading? {
+  var best: Reading? = none, least = F64.infinity()
+  for whole in ways {
+    for (pieces, left_out) in trimmings(whole) {
+      // Leaving out a piece costs enough that it's only done for one of the wrong shape.
+      cost = roughness(pieces) + 3.0 * left_out
+      for period in 1..=min(pieces.size / 2, longest_period) {
+        total = cost + irregularity(pieces, period)
+        if total < least { (best, least) = (Reading { pieces, period }, total) }
+      }
+    }
+  }
+
+  best
+}
+
+// How unlike walks the pieces are. Any line looks like arcs if it's cut finely enough, so short
+// pieces and many pieces count as rough too.
+fn roughness(pieces: [Piece]) -> F64 {
+  mean(pieces.map(piece => piece.gap / 4.0 + piece.kink / 50.0 + 8.0 / piece.length()))
+    + 0.2 * F64(pieces.size).ln()
+}
+
+// How far the angles are from coming round again. That's easier if the round is long, or if little
+// of the line is left to compare it with, so those cost too.
+fn irregularity(pieces: [Piece], period: Int) -> F64 {
+  (turns, bends) = (swings(pieces), pieces.map(piece => piece.arc.bend))
+  usual_bend = mean(bends.map(bend => bend.abs()))
+  mean(differences(turns, period).map(degrees => shortest_turn(degrees).abs())) / 17.0
+    + mean(differences(bends, period).map(degrees => degrees.abs())) / (40.0 + usual_bend)
+    + 0.25 * F64(period)
+    + F64(period) / F64(pieces.size - period)
+}
+
+fn differences(values: [F64], apart: Int) -> List<F64> {
+  List.filled_by(values.size - apart, i => values[i + apart] - values[i])
+}
