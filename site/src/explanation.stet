@@ -117,4 +117,5 @@ table complaint(flaw: Flaw) -> Str {
   :curves  => "Wrong shape"
   :corners => "Misses a corner"
   :drift   => "Wanders off"
+  :changes => "Misses a change of size"
 }

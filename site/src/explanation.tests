@@ -1,6 +1,7 @@
 import test_tabs { css, open_tab, role }
 import ./child { draw }
-import ./shapes { flourish, through }
+import ./geometry { Point }
+import ./shapes { flourish, on_grid, through }
 
 with test_tabs
 
@@ -20,6 +21,14 @@ test "the tortoise shows what it measured, and that shorter recipes didn't fit" 
   expect tab.count(css(".misfit")) == tab.count(css(".rivals li")) - 1
   tab.press("escape")
   expect tab.count(role(:dialog)) == 0
+}
+
+test "a shorter recipe that misses the growth is shown as losing for that" {
+  tab = open_tab("/")
+  draw(tab, on_grid("U40 R50 D50 L50 U60 R50", start: Point { x: 60.0, y: 100.0 }))
+  tab.click("How did you know?")
+  expect tab.texts(css(".rivals b")) == ["4 cards", "6 cards"]
+  expect tab.texts(css(".rivals span")) == ["Misses a change of size", "The winner!"]
 }
 
 test "the tortoise says why it copied a line" {

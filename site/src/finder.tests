@@ -42,6 +42,36 @@ test "a square spiral that changes slowly isn't taken for a square" {
     == [walk(80, growth: 5), turn(90)]
 }
 
+test "growth at the very limit is found, though it's only drawn three times" {
+  expect recipe_for(on_grid("U40 R50 D60")).cards == [walk(40, growth: 10), turn(90)]
+  expect recipe_for(on_grid("U60 R50 D40")).cards == [walk(60, growth: -10), turn(90)]
+}
+
+test "the way down a tower grows with the way up, though it's only drawn twice" {
+  cards = recipe_for(on_grid("U60 R20 D60 R20 U50 R20 D50 R20 U40")).cards
+  expect cards.filter_map(card => card.stride()?.growth?.signed()) == [-10, -10]
+}
+
+test "ups and downs that are each drawn twice can grow together" {
+  expect recipe_for(on_grid("U30 R20 D40 R20 U50 R20 D60 R20")).cards
+      .filter(card => card is :walk(_))
+    == [walk(30, growth: 20), walk(20), walk(40, growth: 20), walk(20)]
+}
+
+test "a walk that grows doesn't share its card with one that doesn't" {
+  expect recipe_for(on_grid("U30 R50 D40 L50 U50 R50 D60 L50 U70")).cards
+    == [walk(30, growth: 10), turn(90), walk(50), turn(90)]
+}
+
+test "half a step neither hides growth nor passes for it" {
+  expect recipe_for(on_grid("U40 R50 D60 L35")).cards == [walk(40, growth: 10), turn(90)]
+  expect recipe_for(on_grid("U20 R36 D40 L41 U44 R45")).cards == [walk(41), turn(90)]
+}
+
+test "growth that's too fast for a card is copied, and isn't shown as steady" {
+  expect recipe_for(on_grid("U140 R205 D270")).repeats is none
+}
+
 test "uneven stairs and an uneven square are steady" {
   expect recipe_for(on_grid("R27 U33 R33 U28 R29 U32 R31 U27")).cards
     == [walk(30), turn(-90), walk(30), turn(90)]

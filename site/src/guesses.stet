@@ -1,11 +1,12 @@
 // Looks for repeats in a line. Every way of cutting it is tried with each likely length of round,
 // with and without growth, and each recipe that comes of that is measured against the line.
-import ./cuts { ways_to_cut }
+import ./changes { Change, growing_beats, plain_changes }
+import ./cuts { Cuts, exact_ways_to_cut, ways_to_cut }
 import ./fit { Fit, corner_offsets, measure_fit }
 import ./geometry { Arc, Point, shortest_turn }
 import ./line { Line, Piece, swings, trimmings }
 import ./numbers { mean, mean_turn }
-import ./reading { longest_period }
+import ./reading { best_reading, longest_period }
 import ./recipe { Degrees, Recipe, Repeats }
 import ./rounding { Hunch, Rounding, cards_for }
 import ./trail { lay_trail }
@@ -24,30 +25,45 @@ pub data Guess {
 } where recipe.repeats is not none
 
 pub fn guesses_for(line: Line) -> List<Guess> {
+  usual_cuts = ways_to_cut(line)
+  usual = cut_up(line, usual_cuts)
+  exact = cut_up(line, exact_ways_to_cut(line).filter(cuts => not usual_cuts.has(cuts)))
+  changes = plain_changes(best_reading(usual + exact) else return [])
+  guesses = usual.flat_map(whole => guesses_from(whole, changes))
+
+  // The usual cuts may leave too few whole curves to show growth.
+  if changes.is_empty() or guesses.any(guess => guess.fit.is_close()) { return guesses }
+  guesses + exact.flat_map(whole => guesses_from(whole, changes))
+}
+
+fn cut_up(line: Line, ways: [Cuts]) -> List<List<Piece>> {
+  ways.filter(cuts => cuts.size < most_pieces).map(cuts => line.cut_at(cuts))
+}
+
+fn guesses_from(whole: [Piece], changes: [Change]) -> List<Guess> {
   var guesses = List<Guess>()
-  for cuts in ways_to_cut(line) {
-    if cuts.size >= most_pieces { continue }
-    for (pieces, left_out) in trimmings(line.cut_at(cuts)) {
-      shared = Frozen.of(pieces)
-      for hunch in hunches_for(pieces) {
-        if try_hunch(shared, left_out, hunch) is some(guess) { guesses.push(guess) }
-      }
+  for (pieces, left_out) in trimmings(whole) {
+    shared = Frozen.of(pieces)
+    for hunch in hunches_for(pieces, changes) {
+      if try_hunch(shared, left_out, hunch, changes) is some(guess) { guesses.push(guess) }
     }
   }
 
   guesses
 }
 
-// A repeat has to be seen twice. Any two lengths would pass for growth, so that takes more.
-fn hunches_for(pieces: [Piece]) -> List<Hunch> {
+// A repeat has to be seen twice. Any two lengths would pass for growth, so that takes more, unless
+// the line is known to grow.
+fn hunches_for(pieces: [Piece], changes: [Change]) -> List<Hunch> {
   turns = swings(pieces)
   var hunches = List<Hunch>()
   for period in 1..=min(pieces.size / 2, longest_period) {
     if period > 2 and not echoes(turns, period) { continue }
+    growing = growing_beats(changes, pieces, period)
     for rounding in Rounding.all {
-      hunches.push(Hunch { period, grows: false, rounding })
-      if pieces.size >= max(3 * period - 1, 4) {
-        hunches.push(Hunch { period, grows: true, rounding })
+      hunches.push(Hunch { period, grows: false, rounding, growing })
+      if growing.has(true) or pieces.size >= max(3 * period - 1, 4) {
+        hunches.push(Hunch { period, grows: true, rounding, growing })
       }
     }
   }
@@ -63,7 +79,12 @@ fn echoes(turns: [F64], period: Int) -> Bool {
   mean(changes) <= 45.0
 }
 
-fn try_hunch(pieces: Frozen<List<Piece>>, left_out: F64, hunch: Hunch) -> Guess? {
+fn try_hunch(
+  pieces: Frozen<List<Piece>>,
+  left_out: F64,
+  hunch: Hunch,
+  changes: [Change],
+) -> Guess? {
   cards = try cards_for(pieces, hunch)
   if hunch.grows and not cards.any(card => card.grows()) { return none }
   var recipe = Recipe {
@@ -80,7 +101,14 @@ fn try_hunch(pieces: Frozen<List<Piece>>, left_out: F64, hunch: Hunch) -> Guess?
   for offset in offsets { start = start + offset / F64(offsets.size) }
 
   placed = walks.map(walk => Arc { ..walk, start: walk.start + start })
-  fit = measure_fit(pieces, placed, choices: hunch.period + cards.count(card => card.grows()))
+  var fit = measure_fit(pieces, placed, choices: hunch.period + cards.count(card => card.grows()))
+  strides = cards.filter_map(card => card.stride())
+  grown =
+    List.filled_by(hunch.period, beat => hunch.growing[beat] and strides[beat].growth is not none)
+  if not changes.all(change => change.is_shown_by(pieces, walks, grown)) {
+    fit = fit.missing_a_change()
+  }
+
   Guess { recipe, start, pieces, left_out, hunch, fit }
 }
 

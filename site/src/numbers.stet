@@ -22,6 +22,13 @@ pub fn trend(values: [F64]) -> F64 {
   rise / spread
 }
 
+// A beat is a piece's place in its round. This deals the values out, into a list for each beat.
+pub fn by_beat<T: Copy>(values: [T], period: Int) -> List<List<T>> {
+  List.filled_by(period, beat => {
+    List.filled_by((values.size - beat).ceil_div(period), round => values[beat + round * period])
+  })
+}
+
 // Gives values of a similar size the same size, and keeps their signs. Zeros are left alone. A
 // group reaches from its smallest member up to `limit` of that member.
 pub fn round_together(values: [F64], limit: fn(F64) -> F64) -> List<F64> {

@@ -1,7 +1,7 @@
 // Supposes that some pieces repeat, and rounds them into the cards of one round.
 import ./geometry { chord_share, shortest_turn }
 import ./line { Piece, swings }
-import ./numbers { favorite_turn, mean, mean_turn, round_together, tidy_angle, trend }
+import ./numbers { by_beat, favorite_turn, mean, mean_turn, round_together, tidy_angle, trend }
 import ./recipe { Angle, Card, Growth, Steps, Stride, max_growth }
 
 // A bend or a turn below its least is taken for a wobble. Bold rounding also makes similar numbers
@@ -11,8 +11,8 @@ pub table Rounding | least_bend: F64 | least_turn: F64 {
   careful          | 22.0            | 16.0
 }
 
-// `period` is the number of pieces in a round.
-pub data Hunch { period: Int, grows: Bool, rounding: Rounding }
+// `period` is the number of pieces in a round. `growing` tells which of them are known to grow.
+pub data Hunch { period: Int, grows: Bool, rounding: Rounding, growing: List<Bool> = [] }
 
 // Returns none if a walk is too long for a card.
 pub fn cards_for(pieces: [Piece], hunch: Hunch) -> List<Card>? {
@@ -31,13 +31,6 @@ pub fn cards_for(pieces: [Piece], hunch: Hunch) -> List<Card>? {
   }
 
   cards
-}
-
-// A beat is a piece's place in its round. This deals the values out, into a list for each beat.
-pub fn by_beat(values: [F64], period: Int) -> List<List<F64>> {
-  List.filled_by(period, beat => {
-    List.filled_by((values.size - beat).ceil_div(period), round => values[beat + round * period])
-  })
 }
 
 // Gives each piece of a round its bend and then the turn that follows it, in one list.
@@ -96,7 +89,7 @@ fn round_angles(angles: [F64], rounding: Rounding) -> List<Int> {
 
 // Each list of lengths has those of one piece, from round to round.
 fn round_strides(lengths: [List<F64>], hunch: Hunch) -> List<Stride>? {
-  rates = if hunch.grows { clear_trends(lengths) } else { lengths.map(_ => 0.0) }
+  rates = if hunch.grows { clear_trends(lengths, hunch.growing) } else { lengths.map(_ => 0.0) }
   growths = even_out(rates, hunch.rounding, 1.4).map(rate => rate.round())
   firsts = List.filled_by(lengths.size, beat => {
     max(mean(lengths[beat]) - growths[beat] * F64(lengths[beat].size - 1) / 2.0, 1.0)
@@ -112,11 +105,15 @@ fn round_strides(lengths: [List<F64>], hunch: Hunch) -> List<Stride>? {
   strides
 }
 
-// A hand can't keep a size steady, so a small drift isn't growth. Once one piece plainly grows, it
-// takes less to believe it of the others.
-fn clear_trends(lengths: [List<F64>]) -> List<F64> {
-  least = if lengths.any(series => change_over(series) >= 0.45) { 0.25 } else { 0.45 }
-  lengths.map(series => if change_over(series) >= least { trend(series) } else { 0.0 })
+// A hand can't keep a size steady, so a small drift isn't growth, unless it's known to be. Once one
+// piece plainly grows, it takes less to believe it of the others.
+fn clear_trends(lengths: [List<F64>], growing: [Bool]) -> List<F64> {
+  is_plain = growing.has(true) or lengths.any(series => change_over(series) >= 0.45)
+  least = if is_plain { 0.25 } else { 0.45 }
+  List.filled_by(lengths.size, beat => {
+    series = lengths[beat]
+    if growing.get(beat) == true or change_over(series) >= least { trend(series) } else { 0.0 }
+  })
 }
 
 // How much the lengths change from first to last, as a share of their average.

@@ -3,8 +3,8 @@ import ./finder { Finding, doubt }
 import ./geometry { chord_share, shortest_turn }
 import ./guesses { Guess }
 import ./line { swings }
+import ./numbers { by_beat }
 import ./recipe { Card }
-import ./rounding { by_beat }
 
 // What the child drew each time round, and the card that stands for it.
 pub data Rounded { card: Card, drawn: List<Int> }
