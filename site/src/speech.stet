@@ -21,6 +21,8 @@ pub fn describe(recipe: Recipe, finding: Finding) -> Text {
     "Your pattern shrinks! It takes {count} cards. When my steps go below zero, I walk backward."
   } else if recipe.cards.any(card => (card.stride()?.growth?.signed() else 0) > 0) {
     "Your pattern grows each time! It takes just {count} cards. Try changing a number."
+  } else if recipe.cards.any(card => (card.stride()?.growth?.signed() else 0) < 0) {
+    "Your pattern shrinks each time! It takes just {count} cards. Try changing a number."
   } else if grown_to_escape(recipe, finding.start) is not none {
     "I found it! It takes just {count} cards, but they send me round and round. Can you help me escape?"
   } else {
