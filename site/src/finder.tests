@@ -108,6 +108,11 @@ test "an oblong isn't taken for a square" {
   expect recipe_for(oblong).cards == [walk(100), turn(90), walk(60), turn(90)]
 }
 
+test "an oblong of 60 by 90 isn't taken for a square either" {
+  expect recipe_for(on_grid("U60 R90 D60 L90")).cards == [walk(60), turn(90), walk(90), turn(90)]
+  expect recipe_for(on_grid("R90 D60 L90 U60")).cards == [walk(90), turn(90), walk(60), turn(90)]
+}
+
 test "a line that doesn't repeat is copied" {
   finding = find_pattern(line_of(flourish()))
   expect finding.winner is none and finding.recipe.repeats is none
