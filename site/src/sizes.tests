@@ -110,3 +110,24 @@ test "walks that end half as long again get cards that grow as they do, and the 
     }
   }
 }
+
+type Pairs = Int where 2 <= it <= 3
+
+test "long and short walks that take turns get cards of two sizes" (
+  drawing: Drawing,
+  contrast: Contrast,
+  pairs: Pairs,
+  long_first: Bool,
+) {
+  set_time_limit(120s)
+  (short, long) = (F64(drawing.shortest), F64(drawing.shortest * contrast) / 100.0)
+  strides =
+    drawing.strides(2 * pairs, round => if (round % 2 == 0) == long_first { long } else { short })
+  expect strides.size == 2 * drawing.shape.round().size
+  expect strides.all(stride => stride.growth is none)
+
+  // Either may be rounded together with a steady walk that's nearly its size.
+  for length in [short, long] {
+    expect strides.any(stride => (F64(stride.steps) / length - 1.0).abs() <= 0.17)
+  }
+}
