@@ -23,7 +23,7 @@ const loop_cuts = [
 ]
 
 // A smooth run is shared out into pieces that each turn by about one of these.
-const even_sweeps = [30.0, 45.0, 60.0, 90.0, 120.0, 180.0]
+const even_sweeps = [60.0, 90.0, 120.0, 180.0]
 
 pub fn ways_to_cut(line: Line) -> List<Cuts> {
   sharp = sharp_corners(line)
@@ -42,9 +42,19 @@ pub fn ways_to_cut(line: Line) -> List<Cuts> {
 // right where it's steepest, and a spiral or an oval in step with its ends, whatever its slant.
 pub fn exact_ways_to_cut(line: Line) -> List<Cuts> {
   sharp = sharp_corners(line)
-  var ways =
-    even_sweeps.map(sweep => cut_between(line, sharp, bearings => even_shares(bearings, sweep)))
-  ways.push(cut_between(line, sharp, bearings => changes_of_bend(bearings, flank: 1.0)))
+  var ways: List<Cuts> = [
+    cut_between(line, sharp, bearings => changes_of_bend(bearings, flank: 1.0)),
+  ]
+  for sweep in even_sweeps {
+    // A run may begin or end with half a curve, so it's cut in halves, and every other cut is kept.
+    for first in 0..2 {
+      ways.push(cut_between(line, sharp, bearings => {
+        halves = even_shares(bearings, sweep / 2.0)
+        List.filled_by((halves.size - first).ceil_div(2), i => halves[first + 2 * i])
+      }))
+    }
+  }
+
   Set.of(ways).keys()
 }
 

@@ -1,6 +1,8 @@
 import ./hand { draw_by_hand }
 import ./recipe { Angle, Card }
-import ./shapes { circle, flourish, line_of, loops, on_grid, spiral, stairs, star, through, waves }
+import ./shapes {
+  Side, circle, flourish, line_of, loops, on_grid, spiral, stairs, star, through, traced, waves,
+}
 import ./shorthand { curve, turn, walk }
 
 fn recipe_for(stroke: [Point]) -> Recipe { find_pattern(line_of(stroke)).recipe }
@@ -65,7 +67,29 @@ test "a walk that grows doesn't share its card with one that doesn't" {
 
 test "half a step neither hides growth nor passes for it" {
   expect recipe_for(on_grid("U40 R50 D60 L35")).cards == [walk(40, growth: 10), turn(90)]
+  cards = recipe_for(on_grid("R25 U44 R51 U34 R51 U25 R51")).cards
+  expect cards.filter_map(card => card.stride()?.growth?.way) == [:shorter]
   expect recipe_for(on_grid("U20 R36 D40 L41 U44 R45")).cards == [walk(41), turn(90)]
+}
+
+test "a slanted walk isn't clipped, which would show too little growth" {
+  lengths = [59.0, 34.0, 59.0, 42.5, 59.0, 51.0, 29.5]
+  stairs = List.filled_by(7, i => Side { length: lengths[i], turn: [-90.0, 90.0][i % 2] })
+  cards = recipe_for(traced(stairs, slant: 27.0).reversed()).cards
+  expect cards.filter_map(card => card.stride()?.growth?.signed()) is [-9 | -8]
+}
+
+test "the start of a curve isn't left out along with a hook" {
+  arches = traced(
+    [
+      Side { length: 27.0, bend: 180.0, turn: 180.0 },
+      Side { length: 34.965, bend: 180.0, turn: 180.0 },
+      Side { length: 42.93, bend: 180.0, turn: -110.0 },
+      Side { length: 8.0 },
+    ],
+    slant: 17.0,
+  )
+  expect recipe_for(arches.reversed()).cards[0].stride()?.growth?.way == :shorter
 }
 
 test "growth that's too fast for a card is copied, and isn't shown as steady" {
@@ -111,6 +135,45 @@ test "an oblong isn't taken for a square" {
 test "an oblong of 60 by 90 isn't taken for a square either" {
   expect recipe_for(on_grid("U60 R90 D60 L90")).cards == [walk(60), turn(90), walk(90), turn(90)]
   expect recipe_for(on_grid("R90 D60 L90 U60")).cards == [walk(90), turn(90), walk(60), turn(90)]
+}
+
+test "an oblong that's drawn by hand is seldom taken for a square" {
+  oblong = Recipe { facing: 0, cards: [walk(60), turn(90), walk(90), turn(90)], repeats: 2 }
+  found = List.filled_by(40, seed => recipe_for(draw_by_hand(oblong, 1.0, seed)).cards)
+  expect found.count(cards => kinds(cards) == kinds(oblong.cards)) >= 34
+}
+
+test "long and short aren't passed off as growth" {
+  expect recipe_for(on_grid("U86 R70 D54 L70 U86 R70 D54 L70")).cards
+      .filter(card => card is :walk(_))
+    == [walk(86), walk(70), walk(54), walk(70)]
+
+  // Every third walk of this one happens to grow or shrink evenly.
+  recipe = recipe_for(on_grid("U12 R29 D39 L29 U25 R29 D39 L29 U25"))
+  expect recipe.cards.size == 8 and not recipe.cards.any(card => card.grows())
+}
+
+test "a long walk can't be left out as if it were a hook" {
+  expect recipe_for(on_grid("U40 R70 D54 L70 U81 R70 D54 L70 U81")).cards.size == 8
+}
+
+test "long and short arches aren't split into two parts that add up to one size" {
+  arches = [25.0, 38.0].repeat(3).map(length => Side { length, bend: 180.0, turn: 180.0 })
+  expect recipe_for(traced(arches).reversed()).cards is [:curve(long, _), _, :curve(short, _), _]
+    and 2 * long.steps >= 3 * short.steps
+}
+
+test "an oval that ends in half a curve isn't taken for a circle" {
+  (first, second, pairs, slant) = each((25.0, 37.5, 3, 6.0), (84.0, 56.0, 2, 4.0))
+  oval = [first, second].repeat(pairs).map(length => Side { length, bend: 90.0 })
+  stroke = traced(oval + [Side { length: first / 2.0, bend: 45.0 }], slant)
+  expect recipe_for(stroke).cards is [:curve(a, _), :curve(b, _)]
+    and (F64(a.steps) - first).abs() <= 2.0
+    and (F64(b.steps) - second).abs() <= 2.0
+}
+
+test "long and short aren't given one size, even if there's too little to repeat" {
+  expect recipe_for(on_grid("U40 R50 U60 R50 U40 R50 U60")).repeats is none
 }
 
 test "a line that doesn't repeat is copied" {

@@ -28,12 +28,15 @@ pub fn guesses_for(line: Line) -> List<Guess> {
   usual_cuts = ways_to_cut(line)
   usual = cut_up(line, usual_cuts)
   exact = cut_up(line, exact_ways_to_cut(line).filter(cuts => not usual_cuts.has(cuts)))
-  changes = plain_changes(best_reading(usual + exact) else return [])
+  reading = best_reading(exact + usual) else return []
+  changes = plain_changes(reading)
   guesses = usual.flat_map(whole => guesses_from(whole, changes))
 
-  // The usual cuts may leave too few whole curves to show growth.
-  if changes.is_empty() or guesses.any(guess => guess.fit.is_close()) { return guesses }
-  guesses + exact.flat_map(whole => guesses_from(whole, changes))
+  // The usual cuts may blur long curves with short ones, or leave too few whole ones to show
+  // growth. Then the cut that was read is tried too, if it isn't one of them.
+  any_fit = guesses.any(guess => guess.fit.is_close())
+  if changes.all(change => change.kind == :growth and any_fit) { return guesses }
+  guesses + guesses_from(exact.get(reading.way) else return guesses, changes)
 }
 
 fn cut_up(line: Line, ways: [Cuts]) -> List<List<Piece>> {

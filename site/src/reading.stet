@@ -7,19 +7,25 @@ import ./numbers { mean }
 // This is the most pieces in one round.
 pub const longest_period = 8
 
-// The turns and bends come round again after `period` pieces.
-pub data Reading { pieces: List<Piece>, period: Int }
+// `way` is the position of the way that the pieces are from. Their turns and bends come round again
+// after `period` of them.
+pub data Reading { way: Size, pieces: List<Piece>, period: Int }
 
 // Each way is the whole line, in pieces. Any hooks are left out of the reading.
 pub fn best_reading(ways: [List<Piece>]) -> Reading? {
   var best: Reading? = none, least = F64.infinity()
-  for whole in ways {
+  for way, whole in ways {
     for (pieces, left_out) in trimmings(whole) {
-      // Leaving out a piece costs enough that it's only done for one of the wrong shape.
-      cost = roughness(pieces) + 3.0 * left_out
+      // One piece at an end may be a hook, but a second could be the start of a walk.
+      if pieces[0].from > whole[1].from
+          or pieces[pieces.size - 1].from < whole[whole.size - 2].from {
+        continue
+      }
+
+      cost = roughness(pieces) + left_out + 0.05 * F64(whole.size - pieces.size)
       for period in 1..=min(pieces.size / 2, longest_period) {
         total = cost + irregularity(pieces, period)
-        if total < least { (best, least) = (Reading { pieces, period }, total) }
+        if total < least { (best, least) = (Reading { way, pieces, period }, total) }
       }
     }
   }
@@ -30,7 +36,7 @@ pub fn best_reading(ways: [List<Piece>]) -> Reading? {
 // How unlike walks the pieces are. Any line looks like arcs if it's cut finely enough, so short
 // pieces and many pieces count as rough too.
 fn roughness(pieces: [Piece]) -> F64 {
-  mean(pieces.map(piece => piece.gap / 4.0 + piece.kink / 50.0 + 8.0 / piece.length()))
+  mean(pieces.map(piece => piece.gap / 2.5 + piece.kink / 50.0 + 8.0 / piece.length()))
     + 0.2 * F64(pieces.size).ln()
 }
 

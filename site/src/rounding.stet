@@ -108,12 +108,24 @@ fn round_strides(lengths: [List<F64>], hunch: Hunch) -> List<Stride>? {
 // A hand can't keep a size steady, so a small drift isn't growth, unless it's known to be. Once one
 // piece plainly grows, it takes less to believe it of the others.
 fn clear_trends(lengths: [List<F64>], growing: [Bool]) -> List<F64> {
-  is_plain = growing.has(true) or lengths.any(series => change_over(series) >= 0.45)
-  least = if is_plain { 0.25 } else { 0.45 }
-  List.filled_by(lengths.size, beat => {
-    series = lengths[beat]
-    if growing.get(beat) == true or change_over(series) >= least { trend(series) } else { 0.0 }
-  })
+  if growing.has(true) {
+    return List.filled_by(lengths.size, beat => {
+      series = lengths[beat]
+      grows = growing[beat] or (change_over(series) >= 0.25 and not rests_on_an_end(series))
+      if grows { trend(series) } else { 0.0 }
+    })
+  }
+
+  least = if lengths.any(series => change_over(series) >= 0.45) { 0.25 } else { 0.45 }
+  lengths.map(series => if change_over(series) >= least { trend(series) } else { 0.0 })
+}
+
+// Whether most of the trend comes from the first or the last length, which may be half a step.
+fn rests_on_an_end(series: [F64]) -> Bool {
+  series.size >= 3
+    and [trend(series[1..]), trend(series[..series.size - 1])].any(
+      rest => rest / trend(series) < 0.4
+    )
 }
 
 // How much the lengths change from first to last, as a share of their average.

@@ -1,7 +1,7 @@
 // Draws whole kinds of pattern whose walks plainly change in size, and checks that the cards say
 // so.
 import ./finder { find_pattern }
-import ./recipe { Degrees, Stride }
+import ./recipe { Card, Degrees }
 import ./shapes { Side, line_of, traced }
 
 type Shape =
@@ -45,6 +45,9 @@ fn Shape.round(self) -> List<Beat> {
   }
 }
 
+// Curves may be told in other parts than they were drawn in, and have their bends rounded.
+fn Shape.is_curved(self) -> Bool { @round().any(beat => beat.bend != 0.0) }
+
 type End = clean | hook | half_step
 type Length = Int where 25 <= it <= 70
 
@@ -60,8 +63,9 @@ data Drawing {
   is_reversed: Bool,
 }
 
-// The walks of the cards that are found. `length` gives that of the changing walks in each round.
-fn Drawing.strides(self, rounds: Int, length: fn(Int) -> F64) -> List<Stride> {
+// The cards that walk, of those that are found. `length` gives that of the changing walks in each
+// round.
+fn Drawing.walks(self, rounds: Int, length: fn(Int) -> F64) -> List<Card> {
   beats = @shape.round()
   var sides = List.filled_by(rounds * beats.size + 1, i => {
     beat = beats[i % beats.size]
@@ -85,7 +89,7 @@ fn Drawing.strides(self, rounds: Int, length: fn(Int) -> F64) -> List<Stride> {
   stroke = traced(sides, F64(@slant))
   recipe = find_pattern(line_of(if @is_reversed { stroke.reversed() } else { stroke })).recipe
   expect recipe.repeats is not none
-  recipe.cards.filter_map(card => card.stride())
+  recipe.cards.filter(card => card is not :turn(_))
 }
 
 type GrowingRounds = Int where 3 <= it <= 7
@@ -97,16 +101,24 @@ test "walks that end half as long again get cards that grow as they do, and the 
 ) {
   set_time_limit(120s)
   gain = F64(drawing.shortest * (contrast - 100)) / F64(100 * (rounds - 1))
-  strides = drawing.strides(rounds, round => F64(drawing.shortest) + gain * F64(round))
-  growths = strides.filter_map(stride => stride.growth?.signed())
-  expect strides.size == drawing.shape.round().size
-  expect growths.size == drawing.shape.round().count(beat => beat.changes)
-  for growth in growths {
-    expect (growth < 0) == drawing.is_reversed
+  walks = drawing.walks(rounds, round => F64(drawing.shortest) + gain * F64(round))
+  beats = drawing.shape.round()
+  if drawing.shape.is_curved() {
+    expect walks.all(card => card.grows() == (card is :curve(_, _)))
+  } else {
+    expect walks.size == beats.size
+    expect walks.count(card => card.grows()) == beats.count(beat => beat.changes)
+  }
 
-    // A smooth spiral may be told in other parts of a turn than it was drawn in.
-    if drawing.shape is not :spiral | :coil {
-      expect (F64(growth.abs()) - gain).abs() <= 1.0 + 0.1 * gain
+  expect walks.any(card => card.grows())
+  for card in walks {
+    growth = card.stride()?.growth else continue
+    expect (growth.way == :shorter) == drawing.is_reversed
+
+    // A smooth spiral has no corners to cut at, so its cards may begin partway through a curve.
+    if drawing.shape is :spiral | :coil { continue }
+    if F64(card.angle()?.degrees else 0) == beats[0].bend.abs() {
+      expect (F64(growth.steps) - gain).abs() <= 1.0 + 0.1 * gain
     }
   }
 }
@@ -121,13 +133,18 @@ test "long and short walks that take turns get cards of two sizes" (
 ) {
   set_time_limit(120s)
   (short, long) = (F64(drawing.shortest), F64(drawing.shortest * contrast) / 100.0)
-  strides =
-    drawing.strides(2 * pairs, round => if (round % 2 == 0) == long_first { long } else { short })
-  expect strides.size == 2 * drawing.shape.round().size
-  expect strides.all(stride => stride.growth is none)
+  walks =
+    drawing.walks(2 * pairs, round => if (round % 2 == 0) == long_first { long } else { short })
+  expect not walks.any(card => card.grows())
+  if drawing.shape.is_curved() {
+    curves = walks.filter(card => card is :curve(_, _)).filter_map(card => card.stride()?.steps)
+    expect curves.any(a => curves.any(b => 4 * a >= 5 * b))
+    return
+  }
 
   // Either may be rounded together with a steady walk that's nearly its size.
+  expect walks.size == 2 * drawing.shape.round().size
   for length in [short, long] {
-    expect strides.any(stride => (F64(stride.steps) / length - 1.0).abs() <= 0.17)
+    expect walks.any(card => (F64(card.stride()?.steps else 0) / length - 1.0).abs() <= 0.17)
   }
 }
