@@ -1,8 +1,10 @@
 // Draws whole kinds of pattern whose walks plainly change in size, and checks that the cards say
 // so.
 import ./finder { find_pattern }
-import ./recipe { Card, Degrees }
+import ./hand { draw_by_hand }
+import ./recipe { Card, Degrees, Recipe }
 import ./shapes { Side, line_of, traced }
+import ./shorthand { turn, walk }
 
 type Shape =
   | square
@@ -147,4 +149,17 @@ test "long and short walks that take turns get cards of two sizes" (
   for length in [short, long] {
     expect walks.any(card => (F64(card.stride()?.steps else 0) / length - 1.0).abs() <= 0.17)
   }
+}
+
+test "stairs, stars and squares that are only uneven stay steady" {
+  (cards, repeats): (List<Card>, Int) = each(
+    ([walk(30), turn(-90), walk(30), turn(90)], 3),
+    ([walk(30), turn(-90), walk(20), turn(90)], 6),
+    ([walk(100), turn(144)], 5),
+    ([walk(80), turn(90)], 4),
+    ([walk(60), turn(-90)], 8),
+  )
+  stroke = draw_by_hand(Recipe { facing: 10, cards, repeats }, 1.0, each(0..20))
+  found = find_pattern(line_of(stroke)).recipe.cards
+  expect found.size == cards.size and not found.any(card => card.grows())
 }
