@@ -23,6 +23,7 @@ It's written in Stet, whose pages are experimental. It has only been tried in Ch
 |-|-|-|
 | The trail is exactly what the cards say, in whole steps, degrees and repeats. | The tortoise's list of moves has every card, in order, as often as the Repeat card says. Each move has that card's steps, growth and degrees, and sets off the way the last one ended. The types hold only whole numbers. | Turning the moves into points and SVG, and that the page prints and changes the right numbers. |
 | Among the recipes tried that fit, the one with the fewest cards wins. | The cards that are found are those of a recipe that was tried and was judged to fit, and none that was judged to fit has fewer. | Which recipes are tried, and judging the fit. |
+| A pattern that plainly changes in size is never shown as one size. | Nothing. | All of it, on fourteen straight and curved shapes, at any slant and from either end, with a hook, half a step or neither. |
 | If nothing repeats, the tortoise copies the line. | The copy is chosen exactly when no recipe was judged to fit, and it has no Repeat card. | That the copy stays within three steps of the line, and that writing it always ends. |
 | The tortoise goes far past where the child stopped. | The Repeat card starts at no less than three times the winning recipe's count, or else at its limit of 360. | That this count is what the child drew, and that the trail leaves the paper. |
 
@@ -30,14 +31,34 @@ Finding patterns is guesswork. It's tested on exact shapes and on drawings by a 
 no child has tried it. A very lopsided drawing may be copied or get a longer recipe, a tall wave is
 read as a zigzag, and now and then a doodle is taken for a pattern.
 
+## Half as long again
+
+A fit forgives a wobble, but not a plain change of size. The limit is **half as long again**:
+
+- **Growth.** If a walk is drawn three times or more, gets longer each time by about the same amount,
+  and ends at least half as long again as it began, cards that keep it one size don't fit. Nor do they
+  if it shrinks by as much. The cards say the growth, and any other walk that keeps pace grows with it.
+- **Long and short.** If long and short walks take turns, at least twice each, and every long one is at
+  least half as long again as every short one, cards that give them one size don't fit.
+- This is judged once, on the whole line, apart from a hook or half a step at an end. If no cards can
+  say the change, because it's too fast or its round isn't drawn twice, the line is copied.
+- **Below the limit, either reading may be given.** The tortoise starts to notice a little below it, so
+  that measuring doesn't hide a change that's just over. changes.stet has the numbers.
+
+A change near the limit can still be missed if the walks are under about 15 steps, or if they're wobbly
+curves with no corners between them. A very rough steady drawing is now and then read as growing.
+
 ## Where the brief was silent
 
 - **The cards** are Start, Repeat, Walk and Turn, and all of them count. A Walk may curve, and may get
   longer or shorter each time. Below zero steps, the tortoise walks backward.
 - **A recipe fits** if its lengths, turns, curves and corners are near those of the line, and it doesn't
-  wander away from it. fit.stet has the limits. A repeat has to be seen twice, in at least three pieces.
-  A hook or half a step at either end may be left out, up to a quarter of the line.
-- **A tie** goes to the closer fit, with some favor for tidy numbers.
+  wander away from it or miss a plain change of size. fit.stet has the limits. A repeat has to be seen
+  twice, in at least three pieces. A hook or half a step at either end may be left out, up to a quarter
+  of the line.
+- **A tie** on cards goes to the recipe with the least doubt. That's its average miss, where 1 is as far
+  off as a hand may be, plus 0.35 if its numbers weren't tidied, 0.15 for each card that grows or shrinks,
+  and twice the share of the line that it leaves out. If that's level to a thousandth, the first tried wins.
 - **The copy isn't a contestant.** So a circle is a repeating quarter, even if a copy would be as short.
 - **A star or a square closes,** so its own cards never leave the paper. The tortoise says so, and
   **Help me escape** makes its walks grow.
@@ -51,7 +72,7 @@ It's all in site/src. The first three groups have no vars or views.
 | Job | Files |
 |-|-|
 | From cards to a trail | recipe, moves, trail, geometry, paths |
-| From a line to cards | line, cuts, rounding, numbers, guesses, fit, finder, copying, escape |
+| From a line to cards | line, cuts, reading, changes, rounding, numbers, guesses, fit, finder, copying, escape |
 | Helpers for the page | stroll, camera, speech, working, keepsake, examples, hand, shorthand |
 | State | session, pencil, walker |
 | Views | app, stage, scenery, tortoise, playback, panel, cards, dial, gallery, toolbar, explanation |
