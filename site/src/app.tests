@@ -1,7 +1,7 @@
 import test_tabs { css, open_blank_tab, open_tab, role, wait }
 import ./child { begin_drawing, corners_of, draw, picture, trail_of }
 import ./geometry { Point, paper }
-import ./shapes { flourish, on_grid, stairs, through }
+import ./shapes { flourish, on_grid, oval, stairs, through }
 
 with test_tabs
 
@@ -27,6 +27,21 @@ test "the tortoise says that a slow spiral shrinks, or that it grows and walks i
   tab.click("Skip to the end")
   expect trail_of(tab).last()?.last() is some((x, y))
     and not paper.holds(Point { x: F64(x), y: F64(y) })
+}
+
+test "a closed oval sends the tortoise round and round, until it's helped to escape" {
+  tab = open_tab("/")
+  draw(tab, oval(120.0, 100.0, 15.0, 375.0).chunks(10).map(chunk => chunk[0]))
+  expect tab.has_text(role(:status), "they send me round and round")
+  tab.click("Skip to the end")
+  expect trail_of(tab).all(round => round.all(is_on_paper))
+  tab.click("Help me escape")
+  tab.click("Skip to the end")
+  expect trail_of(tab).last()?.last() is some(end) and not is_on_paper(end)
+}
+
+fn is_on_paper(corner: (Int, Int)) -> Bool {
+  paper.holds(Point { x: F64(corner.0), y: F64(corner.1) })
 }
 
 test "each repeat has another color than the one before" {

@@ -42,6 +42,14 @@ pub fn circle() -> List<Point> {
   plot(1.0, t => (120.0 + 50.0 * t.cos(), 90.0 + 50.0 * t.sin()))
 }
 
+// An oval in the middle of the paper. It's drawn between two angles, clockwise from its top.
+pub fn oval(width: F64, height: F64, from: F64, to: F64) -> List<Point> {
+  plot((to - from) / 360.0, t => {
+    angle = from.to_radians() + t
+    (120.0 + width / 2.0 * angle.sin(), 90.0 - height / 2.0 * angle.cos())
+  })
+}
+
 // Four loops, like joined-up handwriting.
 pub fn loops() -> List<Point> {
   plot(4.0, t => (30.0 + 45.0 * t / tau + 18.0 * t.sin(), 90.0 + 22.0 * t.cos()))
