@@ -1,7 +1,9 @@
 // Draws lines that go once round and meet their own beginning, and some that only nearly do.
+import math { tau }
+import random
 import ./finder { find_pattern }
-import ./geometry { Point }
-import ./recipe { Recipe }
+import ./geometry { Bounds, Point }
+import ./recipe { Degrees, Recipe }
 import ./shapes { Side, line_of, on_grid, oval, traced }
 import ./shorthand { turn, walk }
 
@@ -29,4 +31,97 @@ test "one turn of a spiral misses its beginning, so it grows" {
 test "circles that end where they began but go round three times grow" {
   circles = [120.0, 180.0, 240.0].map(length => Side { length, bend: 360.0 })
   expect recipe_for(traced(circles)).cards.any(card => card.stride()?.growth?.way == :longer)
+}
+
+// How a ring ends. A miss is a percentage of the most that's allowed, and so is a run past the end.
+type Share = Int where 0 <= it <= 100
+type Ending = exact | short(Share) | inside(Share) | outside(Share) | run_on(Share)
+
+type Length = Int where 20 <= it <= 220
+
+// A ring's length, as a percentage of its width.
+type Stretch = Int where 100 <= it <= 200
+
+data Ring {
+  length: Length,
+  stretch: Stretch,
+  begun_at: Degrees,
+  slant: Degrees,
+  ending: Ending,
+  is_clockwise: Bool,
+}
+
+// `outline` gives the point at each angle of a shape that's about 2 across, clockwise from the top.
+fn Ring.stroke(self, outline: fn(F64) -> Point) -> List<Point> {
+  (long, wide) = (F64(@length) / 2.0, 50.0 * F64(@length) / F64(@stretch))
+  lap = List.filled_by(721, i => {
+    point = outline(F64(@begun_at) + F64(if @is_clockwise { i } else { -i }) / 2.0)
+    Point.toward(F64(@slant) + 90.0, point.x * long) - Point.toward(F64(@slant), point.y * wide)
+  })
+
+  bounds = Bounds.around(lap)
+  hundredth_of_miss = max(bounds.width(), bounds.height()) / 1000.0
+  match @ending {
+    :exact => lap
+    :short(share) => {
+      var end = 720
+      while lap[end - 1].distance_to(lap[0]) <= hundredth_of_miss * F64(share) { end -= 1 }
+
+      lap[..=end].list()
+    }
+    :inside(share) => drifting(lap, bounds.middle(), -hundredth_of_miss * F64(share))
+    :outside(share) => drifting(lap, bounds.middle(), hundredth_of_miss * F64(share))
+    :run_on(share) => {
+      var end = 0
+      while length_of(lap[..=end + 1]) <= length_of(lap) * F64(share) / 800.0 { end += 1 }
+
+      lap + lap[..=end]
+    }
+  }
+}
+
+// The lap begins on one side of its outline and ends on the other. That can make it smaller, so it
+// misses by a little less than `miss`.
+fn drifting(lap: [Point], middle: Point, miss: F64) -> List<Point> {
+  List.filled_by(lap.size, i => {
+    lap[i] + Point.toward(middle.bearing_to(lap[i]), 0.9 * miss * (F64(i) / 720.0 - 0.5))
+  })
+}
+
+fn length_of(points: [Point]) -> F64 {
+  List.filled_by(points.size - 1, i => points[i].distance_to(points[i + 1])).sum()
+}
+
+fn on_circle(angle: F64) -> Point { Point.toward(angle, 1.0) }
+
+test "no oval grows or shrinks, wherever it begins and however it ends" (ring: Ring) {
+  set_time_limit(120s)
+  expect is_steady(recipe_for(ring.stroke(on_circle)))
+}
+
+test "nor does a lopsided, wobbly one" (ring: Ring, seed: u8) {
+  set_time_limit(120s)
+  var dice = random.new(seed)
+  bulges =
+    [1.0, 2.0, 3.0, 5.0].map(count => (count, 0.06 * dice.float() / count, tau * dice.float()))
+  stroke = ring.stroke(angle => {
+    on_circle(angle) * (
+      1.0 + bulges.sum(((count, size, phase)) => size * (count * angle.to_radians() + phase).sin())
+    )
+  })
+
+  expect is_steady(recipe_for(stroke))
+}
+
+type Sides = Int where 3 <= it <= 8
+
+test "nor does a ring with corners" (ring: Ring, sides: Sides) {
+  set_time_limit(120s)
+  apart = 360.0 / F64(sides)
+  stroke = ring.stroke(angle => {
+    last = (angle / apart).floor() * apart
+    on_circle(last) + (on_circle(last + apart) - on_circle(last)) * ((angle - last) / apart)
+  })
+
+  expect is_steady(recipe_for(stroke))
 }
