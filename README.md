@@ -23,7 +23,8 @@ It's written in Stet, whose pages are experimental. It has only been tried in Ch
 |-|-|-|
 | The trail is exactly what the cards say, in whole steps, degrees and repeats. | The tortoise's list of moves has every card, in order, as often as the Repeat card says. Each move has that card's steps, growth and degrees, and sets off the way the last one ended. The types hold only whole numbers. | Turning the moves into points and SVG, and that the page prints and changes the right numbers. |
 | Among the recipes tried that fit, the one with the fewest cards wins. | The cards that are found are those of a recipe that was tried and was judged to fit, and none that was judged to fit has fewer. | Which recipes are tried, and judging the fit. |
-| A pattern that plainly changes in size is never shown as one size. | Nothing. | All of it, on fourteen straight and curved shapes, at any slant and from either end, with a hook, half a step or neither. |
+| A ring is never shown as growing or shrinking. | If a line is judged to be a ring, no card that's found for it grows or shrinks, whether it's a repeat or a copy. | Judging what's a ring, on ovals, lopsided ovals and shapes with corners. |
+| Any other pattern that plainly changes in size is never shown as one size. | Nothing. | All of it, on fourteen straight and curved shapes, at any slant and from either end, with a hook, half a step or neither. |
 | If nothing repeats, the tortoise copies the line. | The copy is chosen exactly when no recipe was judged to fit, and it has no Repeat card. | That the copy stays within three steps of the line, and that writing it always ends. |
 | The tortoise goes far past where the child stopped. | The Repeat card starts at no less than three times the winning recipe's count, or else at its limit of 360. | That this count is what the child drew, and that the trail leaves the paper. |
 
@@ -38,6 +39,7 @@ A fit forgives a wobble, but not a plain change of size. The limit is **half as 
 - **Growth.** If a walk is drawn three times or more, gets longer each time by about the same amount,
   and ends at least half as long again as it began, cards that keep it one size don't fit. Nor do they
   if it shrinks by as much. The cards say the growth, and any other walk that keeps pace grows with it.
+  This doesn't apply to a ring.
 - **Long and short.** If long and short walks take turns, at least twice each, and every long one is at
   least half as long again as every short one, cards that give them one size don't fit.
 - This is judged once, on the whole line, apart from a hook or half a step at an end. If no cards can
@@ -47,6 +49,22 @@ A fit forgives a wobble, but not a plain change of size. The limit is **half as 
 
 A change near the limit can still be missed if the walks are under about 15 steps, or if they're wobbly
 curves with no corners between them. A very rough steady drawing is now and then read as growing.
+
+## Rings
+
+A **ring** is a line that keeps turning the same way, apart from wobble, goes once round, and meets
+its own beginning. It may have corners or none.
+
+- It may **stop short or miss to one side** by up to a tenth of its width or height on the paper,
+  whichever is greater.
+- It may **run on** past its beginning for up to an eighth of a lap. That's measured along the line or
+  as a slice of the ring's area, whichever is less. Both limits allow one more step, for measuring.
+- **Wobble** is turning back by up to 40 degrees, or a flick of the pen in the first or last 3% of a lap.
+- **Once round** means that it turns by no more than a full turn in a lap, apart from wobble.
+  So a star isn't a ring, and nor is a line that goes to and fro twice.
+
+No card that's found for a ring grows or shrinks, but long and short still get two sizes. A child can
+make its cards grow by hand, or by **Help me escape**.
 
 ## Where the brief was silent
 
@@ -72,7 +90,7 @@ It's all in site/src. The first three groups have no vars or views.
 | Job | Files |
 |-|-|
 | From cards to a trail | recipe, moves, trail, geometry, paths |
-| From a line to cards | line, cuts, reading, changes, rounding, numbers, guesses, fit, finder, copying, escape |
+| From a line to cards | line, ring, cuts, reading, changes, rounding, numbers, guesses, fit, finder, copying, escape |
 | Helpers for the page | stroll, camera, speech, working, keepsake, examples, hand, shorthand |
 | State | session, pencil, walker |
 | Views | app, stage, scenery, tortoise, playback, panel, cards, dial, gallery, toolbar, explanation |

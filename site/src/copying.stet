@@ -11,11 +11,12 @@ const copy_tolerance = 2.5
 data Hop { turn: Int, steps: Steps, bend: Int }
 
 // Each hop is aimed from where the tortoise really is, so the rounding never adds up.
-data Copier { position: Point, bearing: Int, cards: List<Card> = [] }
+type Copier { position: Point, bearing: Int, cards: List<Card> = [] }
+  claim not @cards.any(card => card.grows())
 
 // The recipe is to be walked from the line's first point.
 pub fn copy_line(line: Line) -> Recipe {
-  claim result.repeats is none
+  claim result.repeats is none and not result.grows()
 
   var copier = Copier { position: line.at(0), bearing: 0 }, from = 0
   for corner in sharp_corners(line) + [line.length()] {

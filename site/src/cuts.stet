@@ -14,7 +14,7 @@ const least_corner = 35.0
 const least_cusp = 65.0
 
 // A bend has to come back by this many degrees to count as a wave, and not a wobble.
-const least_wave = 40.0
+pub const least_wave = 40.0
 
 // Each pair is how far a loop turns between cuts, and the bearing of one of the cuts.
 const loop_cuts = [
@@ -92,7 +92,7 @@ fn cut_between(line: Line, sharp: [Int], find: fn([F64]) -> Cuts) -> Cuts {
 }
 
 // The bearings keep counting past 360, so that they never jump.
-fn bearings(line: Line, from: Int, to: Int, reach: Int) -> List<F64> {
+pub fn bearings(line: Line, from: Int, to: Int, reach: Int) -> List<F64> {
   var found = List<F64>()
   for at in from..to {
     last = found.last() else 0.0

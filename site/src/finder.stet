@@ -5,6 +5,7 @@ import ./geometry { Point }
 import ./guesses { Guess, guesses_for }
 import ./line { Line }
 import ./recipe { Recipe, max_repeats }
+import ./ring { ring_lap }
 
 pub data Finding {
   recipe: Recipe,
@@ -14,7 +15,12 @@ pub data Finding {
   winner: Guess?,
 }
 
-pub fn find_pattern(line: Line) -> Finding { judge(guesses_for(line), line) }
+pub fn find_pattern(line: Line) -> Finding {
+  // A ring is never shown as growing or shrinking.
+  claim if ring_lap(line) is not none { not result.recipe.grows() }
+
+  judge(guesses_for(line), line)
+}
 
 fn judge(take guesses: List<Guess>, line: Line) -> Finding {
   claim identical(result.guesses, old guesses)

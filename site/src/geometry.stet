@@ -20,6 +20,10 @@ pub fn Point.bearing_to(self, other: Point) -> F64 {
   (other.x - @x).atan2(@y - other.y).to_degrees()
 }
 
+pub fn centroid(points: [Point]) -> Point {
+  Point { x: points.sum(point => point.x), y: points.sum(point => point.y) } / F64(points.size)
+}
+
 // The turn, from -180 up to 180, that leaves you facing the same way as this one does.
 pub fn shortest_turn(degrees: F64) -> F64 { (degrees + 180.0).floor_mod(360.0) - 180.0 }
 

@@ -1,6 +1,6 @@
 // Looks for repeats in a line. Every way of cutting it is tried with each likely length of round,
 // with and without growth, and each recipe that comes of that is measured against the line.
-import ./changes { Change, growing_beats, plain_changes }
+import ./changes { Change, Kind, growing_beats, plain_changes }
 import ./cuts { Cuts, exact_ways_to_cut, ways_to_cut }
 import ./fit { Fit, corner_offsets, measure_fit }
 import ./geometry { Arc, Point, shortest_turn }
@@ -8,6 +8,7 @@ import ./line { Line, Piece, swings, trimmings }
 import ./numbers { mean, mean_turn }
 import ./reading { best_reading, longest_period }
 import ./recipe { Degrees, Recipe, Repeats }
+import ./ring { ring_lap }
 import ./rounding { Hunch, Rounding, cards_for }
 import ./trail { lay_trail }
 
@@ -25,11 +26,23 @@ pub data Guess {
 } where recipe.repeats is not none
 
 pub fn guesses_for(line: Line) -> List<Guess> {
+  claim if ring_lap(line) is not none { not result.any(guess => guess.recipe.grows()) }
+
+  if ring_lap(line) is none { return guesses_along(line, Kind.all) }
+  steady_ones(guesses_along(line, [:long_and_short]))
+}
+
+fn steady_ones(guesses: [Guess]) -> List<Guess> {
+  guesses.filter(guess => not guess.recipe.grows())
+}
+
+// A recipe only fits if it shows the line's plain changes of these kinds.
+fn guesses_along(line: Line, kinds: [Kind]) -> List<Guess> {
   usual_cuts = ways_to_cut(line)
   usual = cut_up(line, usual_cuts)
   exact = cut_up(line, exact_ways_to_cut(line).filter(cuts => not usual_cuts.has(cuts)))
   reading = best_reading(exact + usual) else return []
-  changes = plain_changes(reading)
+  changes = plain_changes(reading).filter(change => kinds.has(change.kind))
   guesses = usual.flat_map(whole => guesses_from(whole, changes))
 
   // The usual cuts may blur long curves with short ones, or leave too few whole ones to show

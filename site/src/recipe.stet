@@ -108,6 +108,8 @@ pub fn Card.with_angle(self, angle: Angle) -> Card {
 
 pub fn Card.grows(self) -> Bool { @stride()?.growth is not none }
 
+pub fn Recipe.grows(self) -> Bool { @cards.any(card => card.grows()) }
+
 // Counts every card that the child sees, including the Start card and any Repeat card.
 pub fn Recipe.card_count(self) -> Int {
   claim result == @cards.size + (if @repeats is none { 1 } else { 2 })

@@ -28,6 +28,14 @@ test "one turn of a spiral misses its beginning, so it grows" {
   expect recipe_for(traced(quarters)).cards is [:curve(stride, _)] and stride.growth?.way == :longer
 }
 
+test "part of a star or a coil shrinks, even if it brushes its own beginning" {
+  star = [27.0, 44.5, 34.75, 25.0].map(length => Side { length, turn: -144.0 })
+  coil = [Side { length: 8.0, turn: 110.0 }]
+    + [49.0, 37.0, 25.0].map(length => Side { length, bend: 180.0 })
+  recipe = recipe_for(traced(each(star, coil)))
+  expect recipe.cards.any(card => card.stride()?.growth?.way == :shorter)
+}
+
 test "circles that end where they began but go round three times grow" {
   circles = [120.0, 180.0, 240.0].map(length => Side { length, bend: 360.0 })
   expect recipe_for(traced(circles)).cards.any(card => card.stride()?.growth?.way == :longer)

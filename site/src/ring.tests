@@ -1,0 +1,44 @@
+import ./shapes { Side, line_of, loops, on_grid, oval, star, through, traced }
+
+fn is_ring(stroke: [Point]) -> Bool { ring_lap(line_of(stroke)) is not none }
+
+test "a ring may have corners or none, and go either way round" {
+  stroke = each(
+    oval(160.0, 80.0, 30.0, 390.0),
+    on_grid("U60 R90 D60 L90"),
+    through([(0.0, 0.0), (80.0, 0.0), (80.0, 60.0), (0.0, 0.0)]),
+  )
+  expect is_ring(stroke) and is_ring(stroke.reversed())
+}
+
+test "it may stop short or miss to one side by a tenth of its width or height" {
+  expect is_ring(on_grid("U40 R100 D40 L90")) and not is_ring(on_grid("U40 R100 D40 L88"))
+  expect is_ring(on_grid("U100 R40 D90 L40")) and not is_ring(on_grid("U100 R40 D88 L40"))
+  expect is_ring(on_grid("U50 R90 D80 L100 U30")) and not is_ring(on_grid("U50 R88 D80 L100 U30"))
+}
+
+test "it may run on for an eighth of a lap, which isn't counted in the lap" {
+  expect ring_lap(line_of(on_grid("U80 R80 D80 L80 U40"))) == 320
+  expect not is_ring(on_grid("U80 R80 D80 L80 U43"))
+}
+
+test "on an oval, an eighth may be measured along the line or by slices" {
+  // The first runs on for a sixth of the way round, and the second for a sixth of the area.
+  expect is_ring(oval(160.0, 80.0, -22.5, 382.5)) and is_ring(oval(160.0, 80.0, 60.0, 480.0))
+  expect not is_ring(oval(160.0, 80.0, 0.0, 430.0))
+}
+
+test "a flick of the pen is wobble, but a notch is a turn the other way" {
+  expect is_ring(on_grid("L5 U80 R80 D80 L80")) and is_ring(on_grid("U80 R80 D80 L80 D5"))
+  expect not is_ring(on_grid("U80 R70 D10 R10 D70 L80"))
+}
+
+test "a line that goes round more than once, or to and fro, is no ring" {
+  circles = [60.0, 240.0].map(length => Side { length, bend: 360.0 })
+  fan = [40.0, 50.0, 60.0, 70.0].map(length => Side { length, turn: 177.0 })
+  expect not is_ring(
+    each(star(), loops(), traced(circles), traced(fan), on_grid("U40 D50 U60 D70"))
+  )
+}
+
+expect not is_ring(on_grid("R9"))
