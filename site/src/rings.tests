@@ -3,18 +3,39 @@ import math { tau }
 import random
 import ./finder { find_pattern }
 import ./geometry { Bounds, Point }
-import ./recipe { Degrees, Recipe }
+import ./recipe { Degrees, Recipe, Repeats }
 import ./shapes { Side, line_of, on_grid, oval, traced }
 import ./shorthand { turn, walk }
+import ./trail { lay_trail, outline }
 
 fn recipe_for(stroke: [Point]) -> Recipe { find_pattern(line_of(stroke)).recipe }
 
 fn is_steady(recipe: Recipe) -> Bool { recipe.cards.all(card => card.stride()?.growth is none) }
 
+// How many times as long as it's wide the trail is, until the tortoise has turned right round.
+fn stretch_of_lap(recipe: Recipe) -> F64 {
+  turned = recipe.cards.sum(card => card.angle()?.signed() else 0).abs()
+  repeats = Repeats.of((360 + turned / 2) / turned) else panic("a round turns by over two laps")
+  points = outline(lay_trail(Recipe { ..recipe, repeats }, Point {}))
+  spans = List.filled_by(36, i => {
+    way = Point.toward(5.0 * F64(i), 1.0)
+    Bounds.around(points.map(point => Point { x: point.x * way.x + point.y * way.y })).width()
+  })
+
+  (spans.max() else 0.0) / (spans.min() else 1.0)
+}
+
 test "a closed oval repeats, and neither grows nor shrinks" {
   (height, from, to) = each((100.0, 15.0, 375.0), (90.0, 0.0, 380.0), (80.0, 75.0, 435.0))
   recipe = recipe_for(oval(120.0, height, from, to))
   expect recipe.repeats is not none and is_steady(recipe)
+}
+
+test "a long oval repeats, and its trail isn't a circle" {
+  (width, from) = each((160.0, 0.0), (120.0, 75.0), (120.0, 0.0))
+  recipe = recipe_for(oval(width, 80.0, from, from + 360.0))
+  expect recipe.repeats is not none and is_steady(recipe)
+  expect stretch_of_lap(recipe) >= 1.3
 }
 
 test "a circle is one steady curve" {
@@ -59,11 +80,12 @@ data Ring {
   is_clockwise: Bool,
 }
 
-// `outline` gives the point at each angle of a shape that's about 2 across, clockwise from the top.
-fn Ring.stroke(self, outline: fn(F64) -> Point) -> List<Point> {
+// `shape` gives the point at each angle of an outline that's about 2 across, clockwise from the
+// top.
+fn Ring.stroke(self, shape: fn(F64) -> Point) -> List<Point> {
   (long, wide) = (F64(@length) / 2.0, 50.0 * F64(@length) / F64(@stretch))
   lap = List.filled_by(721, i => {
-    point = outline(F64(@begun_at) + F64(if @is_clockwise { i } else { -i }) / 2.0)
+    point = shape(F64(@begun_at) + F64(if @is_clockwise { i } else { -i }) / 2.0)
     Point.toward(F64(@slant) + 90.0, point.x * long) - Point.toward(F64(@slant), point.y * wide)
   })
 
