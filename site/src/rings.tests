@@ -155,3 +155,10 @@ test "nor does a ring with corners" (ring: Ring, sides: Sides) {
 
   expect is_steady(recipe_for(stroke))
 }
+
+test "every smooth oval repeats, and a long one stays long" (ring: Ring) {
+  set_time_limit(120s)
+  recipe = recipe_for(ring.stroke(on_circle))
+  expect recipe.repeats is not none
+  if ring.stretch >= 150 { expect stretch_of_lap(recipe) >= 1.3 }
+}
