@@ -24,6 +24,7 @@ It's written in Stet, whose pages are experimental. It has only been tried in Ch
 | The trail is exactly what the cards say, in whole steps, degrees and repeats. | The tortoise's list of moves has every card, in order, as often as the Repeat card says. Each move has that card's steps, growth and degrees, and sets off the way the last one ended. The types hold only whole numbers. | Turning the moves into points and SVG, and that the page prints and changes the right numbers. |
 | Among the recipes tried that fit, the one with the fewest cards wins. | The cards that are found are those of a recipe that was tried and was judged to fit, and none that was judged to fit has fewer. | Which recipes are tried, and judging the fit. |
 | A ring is never shown as growing or shrinking. | If a line is judged to be a ring, no card that's found for it grows or shrinks, whether it's a repeat or a copy. | Judging what's a ring, on ovals, lopsided ovals and shapes with corners. |
+| A smooth oval gets a Repeat card, and a long one isn't shown as a circle. | Nothing. | All of it, on ovals that are 20 to 220 steps long, and up to twice as long as they're wide. |
 | Any other pattern that plainly changes in size is never shown as one size. | Nothing. | All of it, on fourteen straight and curved shapes, at any slant and from either end, with a hook, half a step or neither. |
 | If nothing repeats, the tortoise copies the line. | The copy is chosen exactly when no recipe was judged to fit, and it has no Repeat card. | That the copy stays within three steps of the line, and that writing it always ends. |
 | The tortoise goes far past where the child stopped. | The Repeat card starts at no less than three times the winning recipe's count, or else at its limit of 360. | That this count is what the child drew, and that the trail leaves the paper. |
@@ -66,6 +67,12 @@ its own beginning. It may have corners or none.
 No card that's found for a ring grows or shrinks, but long and short still get two sizes. A child can
 make its cards grow by hand, or by **Help me escape**.
 
+**An oval** is a ring with no corners that's close to an ellipse, and at least 1.12 times as long as
+it's wide. It's closed up and cut into its two sides and two ends, and the tortoise sets off from the
+cut that's nearest to where the child began. Only if no recipe fits those four is it cut as other lines
+are. A smooth one that's up to twice as long as it's wide gets a Repeat card, and one that's half as
+long again isn't shown as a circle. An oval under about 12 steps long is now and then copied.
+
 ## Where the brief was silent
 
 - **The cards** are Start, Repeat, Walk and Turn, and all of them count. A Walk may curve, and may get
@@ -90,7 +97,7 @@ It's all in site/src. The first three groups have no vars or views.
 | Job | Files |
 |-|-|
 | From cards to a trail | recipe, moves, trail, geometry, paths |
-| From a line to cards | line, ring, cuts, reading, changes, rounding, numbers, guesses, fit, finder, copying, escape |
+| From a line to cards | line, ring, oval, cuts, reading, changes, rounding, numbers, guesses, fit, finder, copying, escape |
 | Helpers for the page | stroll, camera, speech, working, keepsake, examples, hand, shorthand |
 | State | session, pencil, walker |
 | Views | app, stage, scenery, tortoise, playback, panel, cards, dial, gallery, toolbar, explanation |

@@ -8,7 +8,7 @@ pub type Cuts = List<Int>
 
 // A hand rounds off a corner more in a large drawing, so corners are looked for at several sizes.
 const corner_reaches = [3, 5, 8, 13]
-const least_corner = 35.0
+pub const least_corner = 35.0
 
 // A petal or a spiral may have kinks in it, so they only end at a corner of this many degrees.
 const least_cusp = 65.0

@@ -20,6 +20,12 @@ pub fn Point.bearing_to(self, other: Point) -> F64 {
   (other.x - @x).atan2(@y - other.y).to_degrees()
 }
 
+// How far the point lies from the origin in the direction of a bearing.
+pub fn Point.along(self, bearing: F64) -> F64 {
+  way = Point.toward(bearing, 1.0)
+  @x * way.x + @y * way.y
+}
+
 pub fn centroid(points: [Point]) -> Point {
   Point { x: points.sum(point => point.x), y: points.sum(point => point.y) } / F64(points.size)
 }

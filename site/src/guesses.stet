@@ -6,7 +6,8 @@ import ./fit { Fit, corner_offsets, measure_fit }
 import ./geometry { Arc, Point, shortest_turn }
 import ./line { Line, Piece, swings, trimmings }
 import ./numbers { mean, mean_turn }
-import ./reading { best_reading, longest_period }
+import ./oval { oval_quarters }
+import ./reading { Reading, best_reading, longest_period }
 import ./recipe { Degrees, Recipe, Repeats }
 import ./ring { ring_lap }
 import ./rounding { Hunch, Rounding, cards_for }
@@ -28,12 +29,21 @@ pub data Guess {
 pub fn guesses_for(line: Line) -> List<Guess> {
   claim if ring_lap(line) is not none { not result.any(guess => guess.recipe.grows()) }
 
-  if ring_lap(line) is none { return guesses_along(line, Kind.all) }
+  lap = ring_lap(line) else return guesses_along(line, Kind.all)
+  as_oval = steady_ones(guesses_for_oval(line, lap))
+  if as_oval.any(guess => guess.fit.is_close()) { return as_oval }
   steady_ones(guesses_along(line, [:long_and_short]))
 }
 
 fn steady_ones(guesses: [Guess]) -> List<Guess> {
   guesses.filter(guess => not guess.recipe.grows())
+}
+
+// An oval is cut only into its own curves, since other cuts can blur it into a circle.
+fn guesses_for_oval(line: Line, lap: Int) -> List<Guess> {
+  pieces = oval_quarters(line, lap) else return []
+  changes = plain_changes(Reading { way: 0, pieces, period: 1 })
+  guesses_from(pieces, changes.filter(change => change.kind == :long_and_short))
 }
 
 // A recipe only fits if it shows the line's plain changes of these kinds.

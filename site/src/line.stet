@@ -76,6 +76,11 @@ fn Line.kink_between(self, from: Int, to: Int, bend: F64) -> F64 {
   kink
 }
 
+// The same way round a closed line, from this many steps along it.
+pub fn Line.restarted_at(self, steps: Int) -> Line {
+  Line { points: @points[steps..@length()] + @points[..=steps] }
+}
+
 // The cuts are in order, and leave out the line's two ends.
 pub fn Line.cut_at(self, cuts: [Int]) -> List<Piece> {
   ends = [0] + cuts + [@length()]
