@@ -16,18 +16,21 @@ pub data Finding {
 }
 
 pub fn find_pattern(line: Line) -> Finding {
-  // A ring is never shown as growing or shrinking.
-  claim if ring_lap(line) is not none { not result.recipe.grows() }
-
-  judge(guesses_for(line), line)
-}
-
-fn judge(take guesses: List<Guess>, line: Line) -> Finding {
-  claim identical(result.guesses, old guesses)
+  // Every recipe that's tried takes part in the contest.
+  claim identical(result.guesses, guesses_for(line))
 
   // No recipe that fits has fewer cards than the one that's shown.
   claim every guess in result.guesses {
     if guess.fit.is_close() { result.recipe.card_count() <= guess.recipe.card_count() }
+  }
+
+  // Of those that fit and have as few cards, none has less doubt.
+  claim if result.winner is some(winner) {
+    every guess in result.guesses {
+      if guess.fit.is_close() and guess.recipe.cards.size == winner.recipe.cards.size {
+        doubt(winner) <= doubt(guess)
+      }
+    }
   }
 
   // What's shown is a recipe that was tried and that fits. Only its Repeat card is turned up.
@@ -40,10 +43,17 @@ fn judge(take guesses: List<Guess>, line: Line) -> Finding {
       and result.recipe.rounds() >= min(3 * winner.recipe.rounds(), max_repeats)
   }
 
-  // The line is copied just when nothing fits.
+  // The line is copied just when nothing fits, and the copy sets off where the child did.
   claim (result.winner is none) == not result.guesses.any(guess => guess.fit.is_close())
-  claim if result.winner is none { result.recipe == copy_line(line) }
+  claim (result.winner is none) == (result.recipe.repeats is none)
+  claim if result.winner is none {
+    result.recipe == copy_line(line) and identical(result.start, line.points[0])
+  }
 
+  // A ring is never shown as growing or shrinking.
+  claim if ring_lap(line) is not none { not result.recipe.grows() }
+
+  guesses = guesses_for(line)
   winner = fewest_cards(guesses)
     else return Finding { recipe: copy_line(line), start: line.at(0), guesses, winner: none }
   repeats = far_repeats(winner.recipe, winner.start, winner.recipe.rounds())

@@ -1,5 +1,7 @@
+import ./fit { Fit }
 import ./hand { draw_by_hand }
 import ./recipe { Angle, Card }
+import ./rounding { Hunch }
 import ./shapes {
   Side, circle, flourish, line_of, loops, on_grid, spiral, stairs, star, through, traced, waves,
 }
@@ -186,6 +188,19 @@ test "a line that doesn't repeat is copied" {
 test "a straight line and a single corner are copied" {
   expect recipe_for(through([(0.0, 0.0), (50.0, 0.0)])) == Recipe { facing: 90, cards: [walk(50)] }
   expect recipe_for(through([(0.0, 0.0), (50.0, 0.0), (50.0, 50.0)])).repeats is none
+}
+
+test "doubt adds up as the README says, and a level tie goes to the first recipe tried" {
+  found = find_pattern(line_of(stairs())).winner else panic("stairs repeat")
+  plain = Guess { ..found, fit: Fit { ..found.fit, mean_miss: 0.2505 } }
+  untidy = Guess { ..plain, hunch: Hunch { ..plain.hunch, rounding: :careful } }
+  cards = [walk(30, growth: 1), turn(-90), walk(20, growth: -1), turn(90)]
+  growing = Guess { ..plain, recipe: Recipe { ..plain.recipe, cards } }
+  trimmed = Guess { ..plain, left_out: 0.125 }
+  expect [plain, untidy, growing, trimmed].map(doubt) == [250, 600, 550, 500]
+
+  twin = Guess { ..plain, start: Point {} }
+  expect fewest_cards([untidy, growing, twin, trimmed, plain]) == twin
 }
 
 // What's left of some cards once their sizes are ignored.
