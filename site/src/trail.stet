@@ -6,6 +6,18 @@ import ./recipe { Recipe }
 pub data Leg { move: Move, arc: Arc }
 
 pub fn lay_trail(recipe: Recipe, start: Point) -> List<Leg> {
+  // There's a leg for each move, and it's drawn with that move's numbers.
+  claim result.map(leg => leg.move) == follow(recipe)
+  claim every leg in result {
+    identical(leg.arc.bearing, F64(leg.move.bearing))
+      and identical(leg.arc.length, F64(leg.move.steps))
+      and identical(leg.arc.bend, F64(leg.move.degrees))
+  }
+
+  // The tortoise never jumps.
+  claim if result.first() is some(first) { identical(first.arc.start, start) }
+  claim every i in 1..result.size { identical(result[i].arc.start, result[i - 1].arc.end()) }
+
   var legs = List<Leg>(), position = start
   for move in follow(recipe) {
     arc = Arc {

@@ -1,3 +1,4 @@
+import ./paths { round_paths }
 import ./recipe { Card, Degrees }
 import ./shorthand { turn, walk }
 
@@ -15,27 +16,80 @@ test "a star still closes after 360 repeats" {
 }
 
 // A tortoise that knows nothing about arcs, and shuffles through each card in tiny steps and turns.
-fn shuffle_through(recipe: Recipe) -> Point {
-  shuffles = 400
-  var x = 0.0, y = 0.0, facing = F64(recipe.facing)
+// This gives its footprints for each card that it follows.
+fn shuffle_through(recipe: Recipe) -> List<List<Point>> {
+  shuffles = 600
+  var x = 0.0, y = 0.0, facing = F64(recipe.facing), tracks = List<List<Point>>()
   for round in 0..(recipe.repeats else 1) {
     for card in recipe.cards {
       steps = (card.stride()?.steps else 0) + round * (card.stride()?.growth?.signed() else 0)
       half_turn = F64(card.angle()?.signed() else 0) / F64(2 * shuffles)
+      var track: List<Point> = [Point { x, y }]
       for _ in 0..shuffles {
         facing += half_turn
         x += facing.to_radians().sin() * F64(steps) / F64(shuffles)
         y -= facing.to_radians().cos() * F64(steps) / F64(shuffles)
         facing += half_turn
+        track.push(Point { x, y })
       }
+
+      tracks.push(track)
     }
   }
 
-  Point { x, y }
+  tracks
 }
 
-test "the trail ends where a plain tortoise does" (facing: Degrees, a: Card, b: Card, c: Card) {
+test "each leg ends where a plain tortoise does" (facing: Degrees, a: Card, b: Card, c: Card) {
   recipe = Recipe { facing, cards: [a, b, c], repeats: 3 }
   legs = lay_trail(recipe, Point {})
-  expect legs[legs.size - 1].arc.end().distance_to(shuffle_through(recipe)) < 0.02
+  for i, track in shuffle_through(recipe) {
+    expect legs[i].arc.end().distance_to(track[track.size - 1]) < 0.02
+  }
+}
+
+// Reads what follows an M in a path, as a browser would. This gives where it starts, and then the
+// middle and the end of each line or arc.
+fn points_along(mark: Str) -> List<Point> {
+  var points = List<Point>()
+  for command in mark.replace("A", "L").split('L') {
+    numbers = command.words().list().map(word => word.to_float() else panic("it's no number"))
+    to = Point { x: numbers[numbers.size - 2], y: numbers[numbers.size - 1] }
+    if points.last() is some(from) {
+      var middle = (from + to) / 2.0
+      if numbers is [radius, other_radius, _, is_large, is_clockwise, _, _] {
+        expect radius == other_radius and is_large == 0.0
+        half_chord = from.distance_to(to) / 2.0
+        bulge = radius - (radius * radius - half_chord * half_chord).sqrt()
+        middle = middle + Point.toward(from.bearing_to(to) + 90.0 - 180.0 * is_clockwise, bulge)
+      }
+
+      points.push(middle)
+    }
+
+    points.push(to)
+  }
+
+  points
+}
+
+test "each round's SVG lies on a plain tortoise's footprints" (
+  facing: Degrees,
+  a: Card,
+  b: Card,
+  c: Card,
+) {
+  recipe = Recipe { facing, cards: [a, b, c], repeats: 3 }
+  (paths, tracks) = (round_paths(lay_trail(recipe, Point {})), shuffle_through(recipe))
+  expect paths.size == 3
+  for round, path in paths {
+    marks = path.split('M').list()[1..].map(points_along)
+    walked = tracks[3 * round..3 * round + 3].filter(track => track[0] != track[1])
+    expect marks.size == walked.size
+    for i, mark in marks {
+      for at, point in mark {
+        expect point.distance_to(walked[i][at * (walked[i].size - 1) / (mark.size - 1)]) < 0.03
+      }
+    }
+  }
 }
