@@ -1,8 +1,9 @@
-// The instruction cards. Each tells its parent what it should become, and keeps nothing itself.
+// The instruction cards. Each tells its parent what the child changed, and keeps nothing itself.
 import icons { Icon }
 import ./dial { Dial }
 import ./recipe { Angle, Card, Growth, Recipe, Stride, max_growth, max_repeats, max_steps }
 import ./session
+import ./tweaks { CardTweak }
 import ./walker
 
 pub view Cards(recipe: Recipe) {
@@ -12,7 +13,7 @@ pub view Cards(recipe: Recipe) {
       number={recipe.facing}
       low={0}
       high={360}
-      on.change={session.set_facing(value)}
+      on.change={session.change(:facing(value))}
     >
       <Icon name={icons.navigation_2} style.rotate="{recipe.facing}deg"/>"Start facing"
       view after() { "degrees" }
@@ -26,7 +27,7 @@ pub view Cards(recipe: Recipe) {
           number={repeats}
           low={1}
           high={max_repeats}
-          on.change={session.set_repeats(value)}
+          on.change={session.change(:repeats(value))}
         >
           <Icon name={icons.repeat}/>"Repeat"
           view after() {
@@ -50,7 +51,12 @@ view Deck(cards: [Card], can_grow: Bool) {
         class="slip {card_class(card)}"
         aria-current={if @current == i { "step" } else { "false" }}
       >
-        <Face card={card} place={i + 1} can_grow={can_grow} on.change={session.set_card(i, value)}/>
+        <Face
+          card={card}
+          place={i + 1}
+          can_grow={can_grow}
+          on.change={session.change(:card(i, value))}
+        />
       </li>
     }
   </ol>
@@ -64,39 +70,30 @@ fn card_class(card: Card) -> Literal {
   }
 }
 
-view Face(card: Card, place: Int, can_grow: Bool, on.change: Card) {
+view Face(card: Card, place: Int, can_grow: Bool, on.change: CardTweak) {
   if card.stride() is some(stride) {
-    <StrideDial
-      stride={stride}
-      place={place}
-      can_grow={can_grow}
-      on.change={on.change(card.with_stride(value))}
-    />
+    <StrideDial stride={stride} place={place} can_grow={can_grow} on.change={on.change(value)}/>
   }
   if card.angle() is some(angle) {
     <AngleDial
       angle={angle}
       place={place}
       is_curve={card is :curve(_, _)}
-      on.change={on.change(card.with_angle(value))}
+      on.change={on.change(value)}
     />
   }
-  if card.stride() is some(stride) and stride.growth is some(growth) {
-    <GrowthDial
-      growth={growth}
-      place={place}
-      on.change={on.change(card.with_stride(Stride { ..stride, growth: value }))}
-    />
+  if card.stride()?.growth is some(growth) {
+    <GrowthDial growth={growth} place={place} on.change={on.change(value)}/>
   }
 }
 
-view StrideDial(stride: Stride, place: Int, can_grow: Bool, on.change: Stride) {
+view StrideDial(stride: Stride, place: Int, can_grow: Bool, on.change: CardTweak) {
   <Dial
     name="the steps of move {place}"
     number={stride.steps}
     low={0}
     high={max_steps}
-    on.change={on.change(Stride { ..stride, steps: value })}
+    on.change={on.change(:steps(value))}
   >
     <Icon name={icons.footprints}/>"Walk"
     view after() {
@@ -106,7 +103,7 @@ view StrideDial(stride: Stride, place: Int, can_grow: Bool, on.change: Stride) {
           class="word grow"
           aria-label="Grow move {place}"
           aria-pressed={stride.growth is not none}
-          on.click={on.change(stride.with_growth_toggled())}
+          on.click={on.change(:toggle_growth)}
         >
           "grow"
         </button>
@@ -115,13 +112,13 @@ view StrideDial(stride: Stride, place: Int, can_grow: Bool, on.change: Stride) {
   </Dial>
 }
 
-view AngleDial(angle: Angle, place: Int, is_curve: Bool, on.change: Angle) {
+view AngleDial(angle: Angle, place: Int, is_curve: Bool, on.change: CardTweak) {
   <Dial
     name="the degrees of move {place}"
     number={angle.degrees}
     low={0}
     high={360}
-    on.change={on.change(Angle { ..angle, degrees: value })}
+    on.change={on.change(:degrees(value))}
   >
     if is_curve {
       <Icon name={if angle.side == :left { icons.undo } else { icons.redo }}/>"curving"
@@ -134,7 +131,7 @@ view AngleDial(angle: Angle, place: Int, is_curve: Bool, on.change: Angle) {
       <button
         class="word"
         aria-label="Move {place} goes {angle.side.name}"
-        on.click={on.change(angle.flipped())}
+        on.click={on.change(:flip_side)}
       >
         {angle.side.name}
       </button>
@@ -142,13 +139,13 @@ view AngleDial(angle: Angle, place: Int, is_curve: Bool, on.change: Angle) {
   </Dial>
 }
 
-view GrowthDial(growth: Growth, place: Int, on.change: Growth) {
+view GrowthDial(growth: Growth, place: Int, on.change: CardTweak) {
   <Dial
     name="the growth of move {place}"
     number={growth.steps}
     low={0}
     high={max_growth}
-    on.change={on.change(Growth { ..growth, steps: value })}
+    on.change={on.change(:extra_steps(value))}
   >
     <Icon name={icons.sprout}/>"each time"
     view after() {
@@ -156,7 +153,7 @@ view GrowthDial(growth: Growth, place: Int, on.change: Growth) {
       <button
         class="word"
         aria-label="Move {place} gets {growth.way.name}"
-        on.click={on.change(growth.flipped())}
+        on.click={on.change(:flip_way)}
       >
         {growth.way.name}
       </button>

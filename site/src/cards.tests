@@ -1,6 +1,7 @@
 import test_tabs { BrowserTab, css, open_tab, role, wait }
 import ./child { draw, trail_of }
-import ./shapes { flourish, stairs, through }
+import ./geometry { Point }
+import ./shapes { Side, flourish, stairs, through, traced }
 
 with test_tabs
 
@@ -79,6 +80,39 @@ test "each number and word on a card redraws the trail" {
   expect trail_of(tab)[1] == [(69, 186), (74, 186)]
   tab.click("Grow move 1")
   expect trail_of(tab)[1] == [(71, 186), (76, 186)]
+}
+
+test "each control changes its own number or word, and nothing else on the cards" {
+  set_time_limit(120s)
+  tab = open_tab("/")
+  arches = [30.0, 45.0, 60.0].map(length => Side { length, bend: 180.0, turn: 180.0 })
+  draw(tab, traced(arches).map(point => point + Point { x: 40.0, y: 100.0 }))
+  names = [
+    "the starting direction",
+    "the repeats",
+    "the steps of move 1",
+    "the degrees of move 1",
+    "the growth of move 1",
+    "the degrees of move 2",
+  ]
+  var lines = read_cards(tab, names)
+  for i, name in names {
+    lines[i] = lines[i].replace(tab.value(name), "{i + 2}")
+    tab.type(name, "{i + 2}")
+    expect read_cards(tab, names) == lines
+  }
+
+  for (i, button, line) in [
+    (3, "Move 1 goes right", "curving 5 degrees left"),
+    (4, "Move 1 gets longer", "each time 6 steps shorter"),
+  ] {
+    lines[i] = line
+    tab.click(button)
+    expect read_cards(tab, names) == lines
+  }
+
+  tab.click("Grow move 1")
+  expect read_cards(tab, names[..4] + names[5..]) == lines[..4] + lines[5..]
 }
 
 test "a number that's too big stops at the limit, and one that isn't whole is ignored" {

@@ -3,8 +3,9 @@
 import extra/undo
 import ./finder { Finding, find_pattern }
 import ./line { Line }
-import ./recipe { Card, Degrees, Recipe, Repeats }
+import ./recipe { Recipe }
 import ./trail { Leg, lay_trail }
+import ./tweaks { Tweak, tweaked }
 import ./walker
 
 pub data Scene { line: Frozen<Line>, finding: Frozen<Finding>, recipe: Recipe }
@@ -38,25 +39,20 @@ fn show(take next: Scene?) {
   walker.set_off()
 }
 
-pub fn set_facing(facing: Degrees) { change(:facing, recipe => Recipe { ..recipe, facing }) }
-pub fn set_repeats(repeats: Repeats) { change(:repeats, recipe => Recipe { ..recipe, repeats }) }
-
-pub fn set_card(index: Size, card: Card) {
-  change(:card(index), recipe => {
-    var changed = recipe
-    changed.cards[index] = card
-    changed
-  })
-}
-
 // Swaps in other cards for the same line, and walks them from the start.
 pub fn set_recipe(recipe: Recipe) { show(Scene { ..(@scene else return), recipe }) }
 
 // The whole of the new trail is shown at once, so that it can be watched as a slider moves.
-fn change(part: Part, make_new: fn(Recipe) -> Recipe) {
+pub fn change(tweak: Tweak) {
   shown = @scene else return
-  recipe = make_new(shown.recipe)
+  recipe = tweaked(shown.recipe, tweak)
   if recipe == shown.recipe { return }
+  part: Part = match tweak {
+    :facing(_) => :facing
+    :repeats(_) => :repeats
+    :card(index, _) => :card(index)
+  }
+
   if @last_changed != part { @history.record(@scene) }
   @scene = Scene { ..shown, recipe }
   @last_changed = part
