@@ -2,7 +2,7 @@
 import ./copying { copy_line }
 import ./escape { far_repeats }
 import ./geometry { Point }
-import ./guesses { Guess, guesses_for }
+import ./guesses { Guess, guesses_for, is_seen_twice, repeats_as_drawn }
 import ./line { Line }
 import ./recipe { Recipe, max_repeats }
 import ./ring { ring_lap }
@@ -42,6 +42,9 @@ pub fn find_pattern(line: Line) -> Finding {
       and identical(result.start, winner.start)
       and result.recipe.rounds() >= min(3 * winner.recipe.rounds(), max_repeats)
   }
+
+  // So the tortoise walks three times as many rounds as the child drew, and that's at least two.
+  claim if result.winner is some(winner) { repeats_as_drawn(winner) and is_seen_twice(winner) }
 
   // The line is copied just when nothing fits, and the copy sets off where the child did.
   claim (result.winner is none) == not result.guesses.any(guess => guess.fit.is_close())

@@ -1,17 +1,41 @@
 import ./fit { Fit }
+import ./geometry { paper }
 import ./hand { draw_by_hand }
-import ./recipe { Angle, Card }
+import ./recipe { Angle, Card, Degrees }
 import ./rounding { Hunch }
 import ./shapes {
   Side, circle, flourish, line_of, loops, on_grid, spiral, stairs, star, through, traced, waves,
 }
 import ./shorthand { curve, turn, walk }
+import ./trail { lay_trail }
 
 fn recipe_for(stroke: [Point]) -> Recipe { find_pattern(line_of(stroke)).recipe }
 
 test "a staircase is one stair, three times as often as it was drawn" {
   cards = [walk(30), turn(-90), walk(20), turn(90)]
   expect recipe_for(stairs()) == Recipe { facing: 90, cards, repeats: 12 }
+}
+
+type Tread = Int where 15 <= it <= 40
+type Walks = Int where 4 <= it <= 16
+
+test "the winner repeats as often as the child did, and the tortoise goes on off the paper" (
+  tread: Tread,
+  riser: Tread,
+  walks: Walks,
+  slant: Degrees,
+) {
+  set_time_limit(120s)
+  sides = List.filled_by(walks, i => Side {
+    length: F64([tread, riser][i % 2]),
+    turn: [-90.0, 90.0][i % 2],
+  })
+
+  finding = find_pattern(line_of(traced(sides, F64(slant))))
+  drawn = (walks + 1) / 2
+  expect finding.winner?.recipe.repeats == drawn and finding.recipe.rounds() >= 3 * drawn
+  expect lay_trail(finding.recipe, finding.start).last() is some(leg)
+    and not paper.holds(leg.arc.end())
 }
 
 test "a star is a walk and a turn of 144 degrees, for three whole laps" {

@@ -16,7 +16,7 @@ import ./trail { lay_trail }
 // This is the most pieces in a whole line.
 const most_pieces = 120
 
-// The recipe repeats only as often as the child did.
+// Each piece is stood for by one of the recipe's walks, in order.
 pub data Guess {
   recipe: Recipe,
   start: Point,
@@ -26,7 +26,21 @@ pub data Guess {
   fit: Fit,
 } where recipe.repeats is not none
 
+// The recipe has a walk for each piece, and one round fewer wouldn't. So a last round that's only
+// begun counts as one.
+pub spec fn repeats_as_drawn(guess: Guess) -> Bool {
+  walks = guess.recipe.cards.count(card => card is not :turn(_))
+  repeats = guess.recipe.repeats else return false
+  walks == guess.hunch.period and (repeats - 1) * walks < guess.pieces.size <= repeats * walks
+}
+
+// The round is drawn twice in full, in at least three pieces and three quarters of the line.
+pub spec fn is_seen_twice(guess: Guess) -> Bool {
+  guess.pieces.size >= max(2 * guess.hunch.period, 3) and guess.left_out <= 0.25
+}
+
 pub fn guesses_for(line: Line) -> List<Guess> {
+  claim every guess in result { repeats_as_drawn(guess) and is_seen_twice(guess) }
   claim if ring_lap(line) is not none { not result.any(guess => guess.recipe.grows()) }
 
   lap = ring_lap(line) else return guesses_along(line, Kind.all)
@@ -41,6 +55,8 @@ fn steady_ones(guesses: [Guess]) -> List<Guess> {
 
 // An oval is cut only into its own curves, since other cuts can blur it into a circle.
 fn guesses_for_oval(line: Line, lap: Int) -> List<Guess> {
+  claim every guess in result { repeats_as_drawn(guess) and is_seen_twice(guess) }
+
   pieces = oval_quarters(line, lap) else return []
   changes = plain_changes(Reading { way: 0, pieces, period: 1 })
   guesses_from(pieces, changes.filter(change => change.kind == :long_and_short))
@@ -48,6 +64,8 @@ fn guesses_for_oval(line: Line, lap: Int) -> List<Guess> {
 
 // A recipe only fits if it shows the line's plain changes of these kinds.
 fn guesses_along(line: Line, kinds: [Kind]) -> List<Guess> {
+  claim every guess in result { repeats_as_drawn(guess) and is_seen_twice(guess) }
+
   usual_cuts = ways_to_cut(line)
   usual = cut_up(line, usual_cuts)
   exact = cut_up(line, exact_ways_to_cut(line).filter(cuts => not usual_cuts.has(cuts)))
@@ -67,6 +85,8 @@ fn cut_up(line: Line, ways: [Cuts]) -> List<List<Piece>> {
 }
 
 fn guesses_from(whole: [Piece], changes: [Change]) -> List<Guess> {
+  claim every guess in result { repeats_as_drawn(guess) and is_seen_twice(guess) }
+
   var guesses = List<Guess>()
   for (pieces, left_out) in trimmings(whole) {
     shared = Frozen.of(pieces)
@@ -81,6 +101,8 @@ fn guesses_from(whole: [Piece], changes: [Change]) -> List<Guess> {
 // A repeat has to be seen twice. Any two lengths would pass for growth, so that takes more, unless
 // the line is known to grow.
 fn hunches_for(pieces: [Piece], changes: [Change]) -> List<Hunch> {
+  claim every hunch in result { 1 <= hunch.period <= pieces.size / 2 }
+
   turns = swings(pieces)
   var hunches = List<Hunch>()
   for period in 1..=min(pieces.size / 2, longest_period) {
@@ -111,6 +133,9 @@ fn try_hunch(
   hunch: Hunch,
   changes: [Change],
 ) -> Guess? {
+  proved require pieces.size >= max(2 * hunch.period, 3) and left_out <= 0.25
+  claim if result is some(guess) { repeats_as_drawn(guess) and is_seen_twice(guess) }
+
   cards = try cards_for(pieces, hunch)
   if hunch.grows and not cards.any(card => card.grows()) { return none }
   var recipe = Recipe {

@@ -90,6 +90,8 @@ pub fn Line.cut_at(self, cuts: [Int]) -> List<Piece> {
 // A line's pieces as they are, and without one or two at either end. Each comes with the share of
 // the line that it leaves out.
 pub fn trimmings(whole: [Piece]) -> List<(List<Piece>, F64)> {
+  claim every (pieces, left_out) in result { pieces.size >= 3 and left_out <= 0.25 }
+
   var found = List<(List<Piece>, F64)>()
   for head in 0..=2 {
     for tail in 0..=2 {

@@ -17,6 +17,7 @@ pub data Hunch { period: Int, grows: Bool, rounding: Rounding, growing: List<Boo
 // Returns none if a walk is too long for a card.
 pub fn cards_for(pieces: [Piece], hunch: Hunch) -> List<Card>? {
   require 1 <= hunch.period < pieces.size
+  claim if result is some(cards) { cards.count(card => card is not :turn(_)) == hunch.period }
 
   angles = round_angles(measure_angles(pieces, hunch), hunch.rounding)
   lengths = List.filled_by(pieces.size, i => {
@@ -25,6 +26,8 @@ pub fn cards_for(pieces: [Piece], hunch: Hunch) -> List<Card>? {
 
   var cards = List<Card>()
   for beat, stride in try round_strides(by_beat(lengths, hunch.period), hunch) {
+    invariant cards.count(card => card is not :turn(_)) == beat
+
     (bend, turn) = (angles[2 * beat], angles[2 * beat + 1])
     cards.push(if bend == 0 { :walk(stride) } else { :curve(stride, Angle.from_signed(bend)) })
     if turn != 0 { cards.push(:turn(Angle.from_signed(turn))) }
@@ -89,6 +92,8 @@ fn round_angles(angles: [F64], rounding: Rounding) -> List<Int> {
 
 // Each list of lengths has those of one piece, from round to round.
 fn round_strides(lengths: [List<F64>], hunch: Hunch) -> List<Stride>? {
+  claim if result is some(strides) { strides.size == lengths.size }
+
   rates = if hunch.grows { clear_trends(lengths, hunch.growing) } else { lengths.map(_ => 0.0) }
   growths = even_out(rates, hunch.rounding, 1.4).map(rate => rate.round())
   firsts = List.filled_by(lengths.size, beat => {
