@@ -186,6 +186,9 @@ data Sizes { drawn: F64, walked: F64, beat: Int }
 // `arcs` are a recipe's walks, one for each piece. `grown` tells, for each beat, whether its card
 // grows, and stands only for walks that do.
 pub fn Change.is_shown_by(self, pieces: [Piece], arcs: [Arc], grown: [Bool]) -> Bool {
+  claim if result and @kind == :growth { grown.has(true) }
+  claim if result and @kind == :long_and_short { grown.size >= 2 }
+
   var sizes = List<Sizes>()
   for walk in @walks {
     at = pieces.find_where(piece => piece.from <= (walk.from + walk.to) / 2 <= piece.to())

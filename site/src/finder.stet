@@ -2,7 +2,7 @@
 import ./copying { copy_line }
 import ./escape { far_repeats }
 import ./geometry { Point }
-import ./guesses { Guess, guesses_for, is_seen_twice, repeats_as_drawn }
+import ./guesses { Guess, changes_in, guesses_for, is_seen_twice, repeats_as_drawn, shows }
 import ./line { Line }
 import ./recipe { Recipe, max_repeats }
 import ./ring { ring_lap }
@@ -51,6 +51,11 @@ pub fn find_pattern(line: Line) -> Finding {
   claim (result.winner is none) == (result.recipe.repeats is none)
   claim if result.winner is none {
     result.recipe == copy_line(line) and identical(result.start, line.points[0])
+  }
+
+  // No recipe wins if it misses a plain change of size that was found in the line.
+  claim if result.winner is some(winner) and ring_lap(line) is none {
+    every change in changes_in(line) { shows(winner, change) }
   }
 
   // A ring is never shown as growing or shrinking.

@@ -8,7 +8,7 @@ import ./line { Line, Piece, swings, trimmings }
 import ./numbers { mean, mean_turn }
 import ./oval { oval_quarters }
 import ./reading { Reading, best_reading, longest_period }
-import ./recipe { Degrees, Recipe, Repeats }
+import ./recipe { Card, Degrees, Recipe, Repeats }
 import ./ring { ring_lap }
 import ./rounding { Hunch, Rounding, cards_for }
 import ./trail { lay_trail }
@@ -39,8 +39,54 @@ pub spec fn is_seen_twice(guess: Guess) -> Bool {
   guess.pieces.size >= max(2 * guess.hunch.period, 3) and guess.left_out <= 0.25
 }
 
+// The plain changes of size in the whole line, however a guess cuts or trims it.
+pub spec fn changes_in(line: Line) -> [Change] {
+  usual = ways_to_cut(line)
+  exact = exact_ways_to_cut(line).filter(cuts => not usual.has(cuts))
+  reading = best_reading(cut_up(line, exact) + cut_up(line, usual)) else return []
+  plain_changes(reading)
+}
+
+spec fn changes_in_oval(quarters: List<Piece>) -> [Change] {
+  plain_changes(Reading { way: 0, pieces: quarters, period: 1 })
+}
+
+// The guess's own cards pass the change's check. Whatever that check says, growth takes a card that
+// grows, and long and short take two walks.
+pub spec fn shows(guess: Guess, change: Change) -> Bool {
+  (recipe, pieces) = (guess.recipe, guess.pieces)
+  change.is_shown_by(pieces, walks_of(recipe, pieces.size), grown_beats(recipe.cards, guess.hunch))
+    and match change.kind {
+      :growth => recipe.grows()
+      :long_and_short => recipe.cards.count(card => card is not :turn(_)) >= 2
+    }
+}
+
 pub fn guesses_for(line: Line) -> List<Guess> {
   claim every guess in result { repeats_as_drawn(guess) and is_seen_twice(guess) }
+
+  // No guess fits if it misses a plain change of size.
+  claim if ring_lap(line) is none {
+    every guess in result {
+      every change in changes_in(line) {
+        if guess.fit.is_close() { shows(guess, change) }
+      }
+    }
+  }
+
+  // Nothing in a ring grows, and an oval's long and short may be those of its own four curves.
+  claim if ring_lap(line) is some(lap) {
+    every guess in result {
+      if guess.fit.is_close() {
+        (every change in changes_in(line) { change.kind == :growth or shows(guess, change) })
+          or (oval_quarters(line, lap) is some(quarters)
+            and every change in changes_in_oval(quarters) {
+              change.kind == :growth or shows(guess, change)
+            })
+      }
+    }
+  }
+
   claim if ring_lap(line) is not none { not result.any(guess => guess.recipe.grows()) }
 
   lap = ring_lap(line) else return guesses_along(line, Kind.all)
@@ -56,6 +102,13 @@ fn steady_ones(guesses: [Guess]) -> List<Guess> {
 // An oval is cut only into its own curves, since other cuts can blur it into a circle.
 fn guesses_for_oval(line: Line, lap: Int) -> List<Guess> {
   claim every guess in result { repeats_as_drawn(guess) and is_seen_twice(guess) }
+  claim every guess in result {
+    if guess.fit.is_close() {
+      oval_quarters(line, lap) is some(quarters) and every change in changes_in_oval(quarters) {
+        change.kind == :growth or shows(guess, change)
+      }
+    }
+  }
 
   pieces = oval_quarters(line, lap) else return []
   changes = plain_changes(Reading { way: 0, pieces, period: 1 })
@@ -65,11 +118,17 @@ fn guesses_for_oval(line: Line, lap: Int) -> List<Guess> {
 // A recipe only fits if it shows the line's plain changes of these kinds.
 fn guesses_along(line: Line, kinds: [Kind]) -> List<Guess> {
   claim every guess in result { repeats_as_drawn(guess) and is_seen_twice(guess) }
+  claim every guess in result {
+    every change in changes_in(line) {
+      if guess.fit.is_close() and kinds.has(change.kind) { shows(guess, change) }
+    }
+  }
 
   usual_cuts = ways_to_cut(line)
   usual = cut_up(line, usual_cuts)
   exact = cut_up(line, exact_ways_to_cut(line).filter(cuts => not usual_cuts.has(cuts)))
   reading = best_reading(exact + usual) else return []
+  prove identical(changes_in(line), plain_changes(reading))
   changes = plain_changes(reading).filter(change => kinds.has(change.kind))
   guesses = usual.flat_map(whole => guesses_from(whole, changes))
 
@@ -86,6 +145,11 @@ fn cut_up(line: Line, ways: [Cuts]) -> List<List<Piece>> {
 
 fn guesses_from(whole: [Piece], changes: [Change]) -> List<Guess> {
   claim every guess in result { repeats_as_drawn(guess) and is_seen_twice(guess) }
+  claim every guess in result {
+    every change in changes {
+      if guess.fit.is_close() { shows(guess, change) }
+    }
+  }
 
   var guesses = List<Guess>()
   for (pieces, left_out) in trimmings(whole) {
@@ -135,6 +199,9 @@ fn try_hunch(
 ) -> Guess? {
   proved require pieces.size >= max(2 * hunch.period, 3) and left_out <= 0.25
   claim if result is some(guess) { repeats_as_drawn(guess) and is_seen_twice(guess) }
+  claim if result is some(guess) and guess.fit.is_close() {
+    every change in changes { shows(guess, change) }
+  }
 
   cards = try cards_for(pieces, hunch)
   if hunch.grows and not cards.any(card => card.grows()) { return none }
@@ -153,14 +220,20 @@ fn try_hunch(
 
   placed = walks.map(walk => Arc { ..walk, start: walk.start + start })
   var fit = measure_fit(pieces, placed, choices: hunch.period + cards.count(card => card.grows()))
-  strides = cards.filter_map(card => card.stride())
-  grown =
-    List.filled_by(hunch.period, beat => hunch.growing[beat] and strides[beat].growth is not none)
+  grown = grown_beats(cards, hunch)
   if not changes.all(change => change.is_shown_by(pieces, walks, grown)) {
     fit = fit.missing_a_change()
   }
 
   Guess { recipe, start, pieces, left_out, hunch, fit }
+}
+
+// For each beat, whether its card grows, and stands only for walks that do.
+fn grown_beats(cards: [Card], hunch: Hunch) -> List<Bool> {
+  claim if result.has(true) { cards.any(card => card.grows()) }
+
+  strides = cards.filter_map(card => card.stride())
+  List.filled_by(hunch.period, beat => hunch.growing[beat] and strides[beat].growth is not none)
 }
 
 // The first of the recipe's walks and curves, when it starts at the origin.
