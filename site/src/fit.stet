@@ -24,7 +24,18 @@ pub fn Fit.missing_a_change(self) -> Fit {
 pub fn measure_fit(pieces: [Piece], walks: [Arc], choices: Int = 1) -> Fit {
   require 2 <= pieces.size == walks.size and 1 <= choices <= pieces.size
 
+  // No walk of a recipe that fits is far from its piece. The limits leave a little room for
+  // rounding.
+  claim if result.is_close() {
+    not length_errors(pieces, walks).any(share => share > 0.46)
+      and not turn_errors(pieces, walks).any(degrees => degrees > 36.0)
+      and not curve_errors(pieces, walks).any(share => share > 0.19)
+      and not pieces.any(piece => piece.kink > 41.0)
+      and not drift_errors(pieces, walks).any(share => share > 0.21)
+  }
+
   strictness = (F64(pieces.size) / F64(pieces.size - choices + 1)).sqrt()
+  prove 0.999 <= strictness <= 1e9
   misses: List<(Flaw, F64)> = [
     (:lengths, miss(length_errors(pieces, walks), usual: 0.2, most: 0.45)),
     (:turns, miss(turn_errors(pieces, walks), usual: 17.0, most: 35.0)),
@@ -33,12 +44,19 @@ pub fn measure_fit(pieces: [Piece], walks: [Arc], choices: Int = 1) -> Fit {
     (:drift, miss(drift_errors(pieces, walks), usual: 0.105, most: 0.2)),
   ]
   (worst_flaw, worst_miss) = misses.max_by(((_, size)) => size.ordered_bits()) else misses[0]
+  prove every (_, size) in misses {
+    if size > 1.005 { not (worst_miss <= 1.005) }
+  }
+
   mean_miss = mean(misses.map(((_, size)) => size))
   Fit { worst_flaw, worst_miss: strictness * worst_miss, mean_miss: strictness * mean_miss }
 }
 
 // One error may be as large as `most`, as long as the average is no more than `usual`.
 fn miss(errors: [F64], usual: F64 = 1.0, most: F64 = 1.0) -> F64 {
+  require 0.01 <= most <= 100.0
+  claim if errors.any(error => error > 1.01 * most) { not (result <= 1.005) }
+
   max(mean(errors) / usual, (errors.max() else 0.0) / most)
 }
 

@@ -63,6 +63,11 @@ pub fn follow(recipe: Recipe) -> List<Move> {
 
   claim is_in_order(result, recipe.cards.size)
 
+  // If a recipe is said not to grow, each card walks as far in every round as in the first.
+  claim if not recipe.grows() {
+    every move in result { move.steps == steps_said(recipe.cards[move.card], 0) }
+  }
+
   var moves = List<Move>()
   var bearing: Bearing = recipe.facing % 360
   for round in 0..recipe.rounds() {

@@ -108,7 +108,16 @@ pub fn Card.with_angle(self, angle: Angle) -> Card {
 
 pub fn Card.grows(self) -> Bool { @stride()?.growth is not none }
 
-pub fn Recipe.grows(self) -> Bool { @cards.any(card => card.grows()) }
+pub fn Recipe.grows(self) -> Bool {
+  claim result == any card in @cards {
+    match card {
+      :walk(stride) | :curve(stride, _) => stride.growth is not none
+      :turn(_) => false
+    }
+  }
+
+  @cards.any(card => card.grows())
+}
 
 // Counts every card that the child sees, including the Start card and any Repeat card.
 pub fn Recipe.card_count(self) -> Int {

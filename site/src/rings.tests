@@ -4,11 +4,14 @@ import random
 import ./finder { find_pattern }
 import ./geometry { Bounds, Point }
 import ./recipe { Degrees, Recipe, Repeats }
-import ./shapes { Side, line_of, on_grid, oval, traced }
+import ./ring { ring_lap }
+import ./shapes { Side, line_of, on_grid, oval, plot, traced }
 import ./shorthand { turn, walk }
 import ./trail { lay_trail, outline }
 
 fn recipe_for(stroke: [Point]) -> Recipe { find_pattern(line_of(stroke)).recipe }
+
+fn is_ring(stroke: [Point]) -> Bool { ring_lap(line_of(stroke)) is not none }
 
 fn is_steady(recipe: Recipe) -> Bool { recipe.cards.all(card => card.stride()?.growth is none) }
 
@@ -126,7 +129,8 @@ fn on_circle(angle: F64) -> Point { Point.toward(angle, 1.0) }
 
 test "no oval grows or shrinks, wherever it begins and however it ends" (ring: Ring) {
   set_time_limit(120s)
-  expect is_steady(recipe_for(ring.stroke(on_circle)))
+  stroke = ring.stroke(on_circle)
+  expect is_ring(stroke) and is_steady(recipe_for(stroke))
 }
 
 test "nor does a lopsided, wobbly one" (ring: Ring, seed: u8) {
@@ -161,4 +165,24 @@ test "every smooth oval repeats, and a long one stays long" (ring: Ring) {
   recipe = recipe_for(ring.stroke(on_circle))
   expect recipe.repeats is not none
   if ring.stretch >= 150 { expect stretch_of_lap(recipe) >= 1.3 }
+}
+
+type Excess = Int where 80 <= it <= 180
+
+test "an oval that stops well short, or runs well on, is no ring" (
+  width: Length,
+  stretch: Stretch,
+  from: Degrees,
+  excess: Excess,
+) {
+  to = from + 360 + each(-excess, Int(excess))
+  expect not is_ring(oval(F64(width * stretch) / 100.0, F64(width), F64(from), F64(to)))
+}
+
+type Turns = Int where 2 <= it <= 4
+
+test "nor is one that goes round again, or a figure of eight" (width: Length, turns: Turns) {
+  size = F64(width)
+  expect not is_ring(oval(size, size, 0.0, 360.0 * F64(turns)))
+  expect not is_ring(plot(1.0, t => (size * t.sin(), size * (2.0 * t).sin() / 2.0)))
 }
