@@ -21,13 +21,16 @@ It's written in Stet, whose pages are experimental. It has only been tried in Ch
 
 | Rule | Proved | Only tested |
 |-|-|-|
-| The trail is exactly what the cards say, in whole steps, degrees and repeats. | The tortoise's list of moves has every card, in order, as often as the Repeat card says. Each move has that card's steps, growth and degrees, and sets off the way the last one ended. The types hold only whole numbers. | Turning the moves into points and SVG, and that the page prints and changes the right numbers. |
-| Among the recipes tried that fit, the one with the fewest cards wins. | The cards that are found are those of a recipe that was tried and was judged to fit, and none that was judged to fit has fewer. | Which recipes are tried, and judging the fit. |
-| A ring is never shown as growing or shrinking. | If a line is judged to be a ring, no card that's found for it grows or shrinks, whether it's a repeat or a copy. | Judging what's a ring, on ovals, lopsided ovals and shapes with corners. |
+| The trail is exactly what the cards say, in whole steps, degrees and repeats. | The tortoise's moves have every card, in order, as often as the Repeat card says, with that card's steps, growth and degrees. The trail has a leg for each move, with its numbers, which sets off where and how the last one ended. The types hold only whole numbers. | Working out where a leg ends, writing it as SVG, and that the page prints the right numbers. |
+| Changing a number changes nothing else. | A change sets the number or flips the word that it names, and leaves the rest of that card and all other cards alone. | That each control asks for the right change. |
+| Among the recipes tried that fit, the one with the fewest cards wins. | The cards that the page is given are those of a recipe that was tried and judged to fit. None that was judged to fit has fewer, or as few and less doubt. A fit is refused if any one measured miss is clearly over its limit. | Which recipes are tried, measuring the misses, the limits on their averages, that a near recipe is let in, and adding up doubt. |
+| A ring is never shown as growing or shrinking. | If a line is judged to be a ring, no card that's found for it grows or shrinks, so each walks as far in every round. Only a line that comes back to its beginning is judged to be one. | The rest of judging what's a ring, on ovals, lopsided ovals, shapes with corners, and lines that stop short or run on. |
 | A smooth oval gets a Repeat card, and a long one isn't shown as a circle. | Nothing. | All of it, on ovals that are 20 to 220 steps long, and up to twice as long as they're wide. |
-| Any other pattern that plainly changes in size is never shown as one size. | Nothing. | All of it, on fourteen straight and curved shapes, at any slant and from either end, with a hook, half a step or neither. |
-| If nothing repeats, the tortoise copies the line. | The copy is chosen exactly when no recipe was judged to fit, and it has no Repeat card. | That the copy stays within three steps of the line, and that writing it always ends. |
-| The tortoise goes far past where the child stopped. | The Repeat card starts at no less than three times the winning recipe's count, or else at its limit of 360. | That this count is what the child drew, and that the trail leaves the paper. |
+| Any other pattern that plainly changes in size is never shown as one size. | No recipe fits unless it passes the check for every plain change that was found in the line. So if growth was found, the winner has a card that grows or shrinks, and if long and short were, it has at least two walks. | Finding the changes, and that the check asks for the right sizes, on fourteen straight and curved shapes, at any slant and from either end, with a hook, half a step or neither. |
+| If nothing repeats, the tortoise copies the line. | The copy is chosen exactly when no recipe was judged to fit. It has no Repeat card, and sets off where the child did. | That the copy stays within three steps of the line. |
+| The tortoise goes far past where the child stopped. | The winner's count is the number of rounds in the pieces that it kept, counting one that's only begun. Those are at least two whole rounds, in three pieces. The Repeat card starts at no less than three times that, or else at its limit of 360. | That the pieces are the walks that the child drew, and that the trail leaves the paper. |
+
+The proofs are about calls that return. That the search always ends, and never panics, is only tested.
 
 Finding patterns is guesswork. It's tested on exact shapes and on drawings by a simulated hand, and
 no child has tried it. A very lopsided drawing may be copied or get a longer recipe, a tall wave is
