@@ -2,32 +2,55 @@
 import ./escape { grown_to_escape }
 import ./finder { Finding }
 import ./moves { follow }
-import ./recipe { Card, Recipe }
+import ./recipe { Card, Recipe, Way }
+
+type Remark = changed | copied | grows | shrinks | grows_and_shrinks | steady
 
 pub fn describe(recipe: Recipe, finding: Finding) -> Text {
   goes_backward = follow(recipe).any(move => move.steps < 0)
   count = recipe.card_count()
-  if recipe != finding.recipe {
-    if goes_backward {
-      return "New numbers, new trail! When my steps go below zero, I walk backward."
-    }
-
-    return "New numbers, new trail! I do just what the cards say."
-  }
-
-  if recipe.repeats is none {
-    "I can't find anything that repeats, so I'll copy your line. That takes {count} cards."
-  } else if goes_backward {
-    "Your pattern shrinks! It takes {count} cards. When my steps go below zero, I walk backward."
-  } else if recipe.cards.any(card => (card.stride()?.growth?.signed() else 0) > 0) {
-    "Your pattern grows each time! It takes just {count} cards. Try changing a number."
-  } else if recipe.cards.any(card => (card.stride()?.growth?.signed() else 0) < 0) {
-    "Your pattern shrinks each time! It takes just {count} cards. Try changing a number."
-  } else if grown_to_escape(recipe, finding.start) is not none {
-    "I found it! It takes just {count} cards, but they send me round and round. Can you help me escape?"
+  warning = "When my steps go below zero, I walk backward."
+  rest = if goes_backward {
+    "It takes {count} cards. {warning}"
   } else {
-    "I found your pattern! It takes just {count} cards. Try changing a number."
+    "It takes just {count} cards. Try changing a number."
   }
+
+  match remark_on(recipe, finding.recipe) {
+    :changed if goes_backward => "New numbers, new trail! {warning}"
+    :changed => "New numbers, new trail! I do just what the cards say."
+    :copied =>
+      "I can't find anything that repeats, so I'll copy your line. That takes {count} cards."
+    :grows => "Your pattern grows each time! {rest}"
+    :shrinks if goes_backward => "Your pattern shrinks! {rest}"
+    :shrinks => "Your pattern shrinks each time! {rest}"
+    :grows_and_shrinks => "Part of your pattern grows, and part shrinks! {rest}"
+    :steady if grown_to_escape(recipe, finding.start) is not none => "I found it! It takes just {count} cards, but they send me round and round. Can you help me escape?"
+    :steady => "I found your pattern! {rest}"
+  }
+}
+
+// Some card has this word on it, after a number that isn't 0.
+spec fn says(recipe: Recipe, way: Way) -> Bool {
+  any card in recipe.cards {
+    card.stride()?.growth is some(growth) and growth.way == way and growth.steps > 0
+  }
+}
+
+fn remark_on(recipe: Recipe, found: Recipe) -> Remark {
+  claim (result == :changed) == (recipe != found)
+  claim (result == :copied) == (recipe == found and recipe.repeats is none)
+  claim if recipe == found and recipe.repeats is not none {
+    (result is :grows | :grows_and_shrinks) == says(recipe, :longer)
+      and (result is :shrinks | :grows_and_shrinks) == says(recipe, :shorter)
+  }
+
+  if recipe != found { return :changed }
+  if recipe.repeats is none { return :copied }
+  grows = recipe.cards.any(card => (card.stride()?.growth?.signed() else 0) > 0)
+  shrinks = recipe.cards.any(card => (card.stride()?.growth?.signed() else 0) < 0)
+  if grows and shrinks { return :grows_and_shrinks }
+  if grows { :grows } else if shrinks { :shrinks } else { :steady }
 }
 
 pub fn read_aloud(card: Card) -> Text {
