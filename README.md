@@ -26,7 +26,9 @@ It's written in Stet, whose pages are experimental. It has only been tried in Ch
 | Among the recipes tried that fit, the one with the fewest cards wins. | The cards that the page is given are those of a recipe that was tried and judged to fit. None that was judged to fit has fewer, or as few and less doubt. A fit is refused if any one measured miss is clearly over its limit. | Which recipes are tried, measuring the misses, the limits on their averages, that a near recipe is let in, and adding up doubt. |
 | A ring is never shown as growing or shrinking. | If a line is judged to be a ring, no card that's found for it grows or shrinks, so each walks as far in every round. Only a line that comes back to its beginning is judged to be one. | The rest of judging what's a ring, on ovals, lopsided ovals, shapes with corners, and lines that stop short or run on. |
 | A smooth oval gets a Repeat card, and a long one isn't shown as a circle. | Nothing. | All of it, on ovals that are 20 to 220 steps long, and up to twice as long as they're wide. |
-| Any other pattern that plainly changes in size is never shown as one size. | No recipe fits unless it passes the check for every plain change that was found in the line. So if growth was found, the winner has a card that grows or shrinks, and if long and short were, it has at least two walks. | Finding the changes, and that the check asks for the right sizes, on fourteen straight and curved shapes, at any slant and from either end, with a hook, half a step or neither. |
+| Any other pattern that plainly changes in size is never shown as one size. | No recipe fits unless it passes the check for every plain change that was found in the line, apart from growth in a ring or in a line that lies on itself. So if other growth was found, the winner has a card that grows or shrinks, and if long and short were, it has at least two walks. | Finding the changes, and that the check asks for the right sizes, on fourteen straight and curved shapes, at any slant and from either end, with a hook, half a step or neither. |
+| A steady pattern isn't shown as growing. | If a line is judged to lie on itself, no card that's found for it grows or shrinks. | Judging that, on eleven straight and curved shapes, whole or begun and ended partway. Wobbly ones are only seldom wrong. |
+| What the tortoise says is true of the cards. | It picks "grows" just when a card gets longer, "shrinks" just when one gets shorter, "copy" just when there's no Repeat card, and "new numbers", in place of those, just when the cards were changed. | The sentences themselves, walking backward, "round and round", and all of **How did you know?** |
 | If nothing repeats, the tortoise copies the line. | The copy is chosen exactly when no recipe was judged to fit. It has no Repeat card, and sets off where the child did. | That the copy stays within three steps of the line. |
 | The tortoise goes far past where the child stopped. | The winner's count is the number of rounds in the pieces that it kept, counting one that's only begun. Those are at least two whole rounds, in three pieces. The Repeat card starts at no less than three times that, or else at its limit of 360. | That the pieces are the walks that the child drew, and that the trail leaves the paper. |
 
@@ -44,6 +46,8 @@ A fit forgives a wobble, but not a plain change of size. The limit is **half as 
   and ends at least half as long again as it began, cards that keep it one size don't fit. Nor do they
   if it shrinks by as much. The cards say the growth, and any other walk that keeps pace grows with it.
   This doesn't apply to a ring.
+- **A line that lies on itself** when it's slid along by a quarter to a half of its length, to within
+  about a step, never gets a card that grows. It has to be 48 steps long. sameness.stet has the details.
 - **Long and short.** If long and short walks take turns, at least twice each, and every long one is at
   least half as long again as every short one, cards that give them one size don't fit.
 - This is judged once, on the whole line, apart from a hook or half a step at an end. If no cards can
@@ -99,8 +103,8 @@ It's all in site/src. The first three groups have no vars or views.
 
 | Job | Files |
 |-|-|
-| From cards to a trail | recipe, moves, trail, geometry, paths |
-| From a line to cards | line, ring, oval, cuts, reading, changes, rounding, numbers, guesses, fit, finder, copying, escape |
+| From cards to a trail | recipe, tweaks, moves, trail, geometry, paths |
+| From a line to cards | line, ring, sameness, oval, cuts, reading, changes, rounding, numbers, guesses, fit, finder, copying, escape |
 | Helpers for the page | stroll, camera, speech, working, keepsake, examples, hand, shorthand |
 | State | session, pencil, walker |
 | Views | app, stage, scenery, tortoise, playback, panel, cards, dial, gallery, toolbar, explanation |

@@ -59,7 +59,7 @@ pub fn exact_ways_to_cut(line: Line) -> List<Cuts> {
 }
 
 // The points where the line turns well, and more than anywhere else within reach.
-fn corners(line: Line, reach: Int) -> Cuts {
+pub fn corners(line: Line, reach: Int) -> Cuts {
   turns = List.filled_by(line.points.size, at => line.turn_at(at, reach).abs())
   var cuts = Cuts()
   for at in 3..line.length() - 2 {

@@ -6,6 +6,7 @@ import ./guesses { Guess, changes_in, guesses_for, is_seen_twice, repeats_as_dra
 import ./line { Line }
 import ./recipe { Recipe, max_repeats }
 import ./ring { ring_lap }
+import ./sameness { lies_on_itself }
 
 pub data Finding {
   recipe: Recipe,
@@ -54,12 +55,12 @@ pub fn find_pattern(line: Line) -> Finding {
   }
 
   // No recipe wins if it misses a plain change of size that was found in the line.
-  claim if result.winner is some(winner) and ring_lap(line) is none {
+  claim if result.winner is some(winner) and ring_lap(line) is none and not lies_on_itself(line) {
     every change in changes_in(line) { shows(winner, change) }
   }
 
-  // A ring is never shown as growing or shrinking.
-  claim if ring_lap(line) is not none { not result.recipe.grows() }
+  // A ring is never shown as growing or shrinking, and nor is a line that lies on itself.
+  claim if ring_lap(line) is not none or lies_on_itself(line) { not result.recipe.grows() }
 
   guesses = guesses_for(line)
   winner = fewest_cards(guesses)

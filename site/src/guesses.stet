@@ -11,6 +11,7 @@ import ./reading { Reading, best_reading, longest_period }
 import ./recipe { Card, Degrees, Recipe, Repeats }
 import ./ring { ring_lap }
 import ./rounding { Hunch, Rounding, cards_for }
+import ./sameness { lies_on_itself }
 import ./trail { lay_trail }
 
 // This is the most pieces in a whole line.
@@ -66,7 +67,7 @@ pub fn guesses_for(line: Line) -> List<Guess> {
   claim every guess in result { repeats_as_drawn(guess) and is_seen_twice(guess) }
 
   // No guess fits if it misses a plain change of size.
-  claim if ring_lap(line) is none {
+  claim if ring_lap(line) is none and not lies_on_itself(line) {
     every guess in result {
       every change in changes_in(line) {
         if guess.fit.is_close() { shows(guess, change) }
@@ -87,9 +88,24 @@ pub fn guesses_for(line: Line) -> List<Guess> {
     }
   }
 
-  claim if ring_lap(line) is not none { not result.any(guess => guess.recipe.grows()) }
+  // Nor does anything in a line that lies on itself.
+  claim if ring_lap(line) is none {
+    every guess in result {
+      every change in changes_in(line) {
+        if guess.fit.is_close() and change.kind == :long_and_short { shows(guess, change) }
+      }
+    }
+  }
 
-  lap = ring_lap(line) else return guesses_along(line, Kind.all)
+  claim if ring_lap(line) is not none or lies_on_itself(line) {
+    not result.any(guess => guess.recipe.grows())
+  }
+
+  lap = ring_lap(line) else {
+    if lies_on_itself(line) { return steady_ones(guesses_along(line, [:long_and_short])) }
+    return guesses_along(line, Kind.all)
+  }
+
   as_oval = steady_ones(guesses_for_oval(line, lap))
   if as_oval.any(guess => guess.fit.is_close()) { return as_oval }
   steady_ones(guesses_along(line, [:long_and_short]))

@@ -1,0 +1,117 @@
+// Draws patterns that keep one size, and checks that the cards don't say that they grow or shrink.
+import math { tau }
+import ./finder { find_pattern }
+import ./geometry { Point }
+import ./hand { draw_by_hand }
+import ./recipe { Card, Degrees, Recipe }
+import ./shapes { Side, line_of, plot, traced }
+import ./shorthand { curve, turn, walk }
+
+type Shape = stairs | zigzag | towers | star | waves | bumps | arches | petals | loops
+type Length = Int where 25 <= it <= 70
+type Rounds = Int where 3 <= it <= 6
+
+// How much of a walk is left off, as a percentage.
+type Share = Int where 0 <= it <= 90
+
+fn Shape.cards(self, size: Length) -> List<Card> {
+  match self {
+    :stairs => [walk(size), turn(-90), walk(size), turn(90)]
+    :zigzag => [walk(size), turn(130), walk(size), turn(-130)]
+    :towers => [90, 90, -90, -90].flat_map(degrees => [walk(size), turn(degrees)])
+    :star => [walk(size), turn(144)]
+    :waves => [curve(size, 160), curve(size, -160)]
+    :bumps => [curve(size, 180), turn(-90), walk(25), turn(-90)]
+    :arches => [curve(size, 180), turn(180)]
+    :petals => [curve(size, 200), turn(-140)]
+    :loops => [curve(2 * size, -180), curve(size * 3 / 4, -180)]
+  }
+}
+
+data Drawing { shape: Shape, size: Length, rounds: Rounds, slant: Degrees }
+
+// It begins `head` of the way through its first walk, and stops `tail` short of the end of its
+// last.
+fn Drawing.stroke(self, head: Share, tail: Share) -> List<Point> {
+  var sides = List<Side>()
+  for card in @shape.cards(@size).repeat(@rounds) {
+    degrees = F64(card.angle()?.signed() else 0)
+    if card.stride() is some(stride) {
+      sides.push(Side { length: F64(stride.steps), bend: degrees })
+    } else {
+      sides[sides.size - 1].turn = degrees
+    }
+  }
+
+  for (at, share) in [(0, head), (sides.size - 1, tail)] {
+    sides[at].length *= 1.0 - F64(share) / 100.0
+    sides[at].bend *= 1.0 - F64(share) / 100.0
+  }
+
+  traced(sides, F64(@slant))
+}
+
+fn stays_steady(stroke: [Point]) -> Bool {
+  find_pattern(line_of(stroke)).recipe.cards.all(card => card.stride()?.growth is none)
+}
+
+test "a steady pattern stays steady, whole or begun and ended partway through a walk" (
+  drawing: Drawing,
+  head: Share,
+  tail: Share,
+) {
+  set_time_limit(120s)
+  expect stays_steady(drawing.stroke(head, tail))
+}
+
+test "stars, waves and petals whose unfinished walks once passed for growth" {
+  (drawing, head, tail): (Drawing, Share, Share) = each(
+    (Drawing { shape: :star, size: 50, rounds: 5, slant: 229 }, 52, 45),
+    (Drawing { shape: :waves, size: 60, rounds: 3, slant: 33 }, 85, 26),
+    (Drawing { shape: :petals, size: 44, rounds: 3, slant: 50 }, 0, 55),
+    (Drawing { shape: :petals, size: 25, rounds: 3, slant: 54 }, 80, 0),
+  )
+  expect stays_steady(drawing.stroke(head, tail))
+}
+
+type Spacing = Int where 40 <= it <= 80
+type Height = Int where 10 <= it <= 30
+type Hundredths = Int where 200 <= it <= 500
+
+// Waves or loops that flow like handwriting, and aren't made of arcs.
+fn flowing(
+  apart: Spacing,
+  height: Height,
+  from: Degrees,
+  rounds: Hundredths,
+  loops: Bool,
+) -> List<Point> {
+  swing = if loops { 0.4 * F64(apart) } else { 0.0 }
+  plot(F64(rounds) / 100.0, t => {
+    angle = t + F64(from).to_radians()
+    (F64(apart) * t / tau + swing * angle.sin(), F64(height) * angle.cos())
+  })
+}
+
+test "flowing waves and loops stay steady, wherever they begin and end" (
+  apart: Spacing,
+  height: Height,
+  from: Degrees,
+  rounds: Hundredths,
+  loops: Bool,
+) {
+  set_time_limit(120s)
+  expect stays_steady(flowing(apart, height, from, rounds, loops))
+}
+
+test "a wave and some loops whose uneven cuts once passed for growth" {
+  expect stays_steady(flowing(76, 10, 300, 459, false))
+  expect stays_steady(flowing(68, 20, 116, 348, true))
+}
+
+test "a steady pattern that's drawn by hand is seldom read as growing" {
+  set_time_limit(120s)
+  recipe = Recipe { facing: 10, cards: each(Shape.all).cards(40), repeats: 4 }
+  strokes = List.filled_by(40, seed => draw_by_hand(recipe, 1.0, seed))
+  expect strokes.count(stroke => not stays_steady(stroke)) <= 1
+}
