@@ -16,6 +16,11 @@ test "a staircase is one stair, three times as often as it was drawn" {
   expect recipe_for(stairs()) == Recipe { facing: 90, cards, repeats: 12 }
 }
 
+test "stairs that are one square high keep their corners" {
+  expect recipe_for(on_grid("R30 U10 ".repeat(5))).cards
+    == [walk(30), turn(-90), walk(10), turn(90)]
+}
+
 type Tread = Int where 15 <= it <= 40
 type Walks = Int where 4 <= it <= 16
 
