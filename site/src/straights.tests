@@ -1,0 +1,44 @@
+// Draws exact patterns of straight walks and sharp corners, and checks that they're read as that.
+import ./finder { find_pattern }
+import ./recipe { Degrees }
+import ./shapes { Side, line_of, traced }
+
+type Shape = stairs | zigzag | shallow_zigzag | towers | oblong
+
+fn Shape.turns(self) -> List<Int> {
+  match self {
+    :stairs => [-90, 90]
+    :zigzag => [-120, 120]
+    :shallow_zigzag => [-60, 60]
+    :towers => [90, 90, -90, -90]
+    :oblong => [90, 90]
+  }
+}
+
+type Short = Int where 6 <= it <= 15
+type Long = Int where 25 <= it <= 60
+type Rounds = Int where 3 <= it <= 5
+
+test "a short walk between two corners is a walk between two turns, and not a curve" (
+  shape: Shape,
+  short: Short,
+  long: Long,
+  short_first: Bool,
+  rounds: Rounds,
+  slant: Degrees,
+) {
+  set_time_limit(120s)
+  turns = shape.turns()
+  sides = List.filled_by(rounds * turns.size, i => Side {
+    length: F64(if (i % 2 == 0) == short_first { short } else { long }),
+    turn: F64(turns[i % turns.size]),
+  })
+
+  cards = find_pattern(line_of(traced(sides, F64(slant)))).recipe.cards
+  expect cards.size == 2 * turns.size
+  for round in cards.chunks(2) {
+    expect round is [:walk(stride), :turn(angle)]
+      and [short, long].any(steps => (stride.steps - steps).abs() <= 2)
+      and (angle.degrees - turns[0].abs()).abs() <= 10
+  }
+}
