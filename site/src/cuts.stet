@@ -1,7 +1,7 @@
 // Finds places to cut a line. No one way suits both a staircase and a wave, so this offers several,
 // and the recipes that come of them compete.
 import ./geometry { shortest_turn }
-import ./line { Line }
+import ./line { Line, corner_blur }
 
 // A cut is a number of steps from the start of the line.
 pub type Cuts = List<Int>
@@ -35,7 +35,18 @@ pub fn ways_to_cut(line: Line) -> List<Cuts> {
     ways.push(cut_between(line, cusps, bearings => compass_points(bearings, sweep, phase)))
   }
 
-  Set.of(ways).keys()
+  Set.of(ways.map(cuts => moved_onto(cuts, sharp))).keys()
+}
+
+// A piece's kink overlooks a corner that's just inside it, so a short walk with one would pass for
+// a curve. A cut that's so near to a sharp corner is moved onto it.
+fn moved_onto(cuts: [Int], sharp: [Int]) -> Cuts {
+  moved = cuts.map(at => {
+    nearest = sharp.min_by(corner => (corner - at).abs()) else return at
+    if (nearest - at).abs() <= corner_blur { nearest } else { at }
+  })
+
+  Set.of(moved).keys()
 }
 
 // The usual ways can run through the middles of curves, which blurs their sizes. These cut a wave

@@ -8,6 +8,9 @@ const shortest_line = 8
 // A line may begin and end with a hook or half a step. This much of it can be left out for that.
 const most_left_out = 0.25
 
+// A corner at the end of a piece reaches this many steps into it.
+pub const corner_blur = 4
+
 // The points are one step apart, however fast the hand moved.
 pub type Line { pub readonly points: List<Point> }
 
@@ -65,7 +68,7 @@ pub fn Line.piece(self, from: Int, to: Int) -> Piece {
 // piece's two ends reach a little way into it, and aren't counted.
 fn Line.kink_between(self, from: Int, to: Int, bend: F64) -> F64 {
   var kink = 0.0
-  for at in from + 5..to - 4 {
+  for at in from + corner_blur + 1..to - corner_blur {
     sizes = [3, min(9, min(at - from, to - at))].map(reach => {
       (@turn_at(at, reach) - bend * F64(reach) / F64(to - from)).abs()
     })
