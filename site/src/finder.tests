@@ -110,6 +110,12 @@ test "a slanted walk isn't clipped, which would show too little growth" {
   expect cards.filter_map(card => card.stride()?.growth?.signed()) is [-9 | -8]
 }
 
+test "a spiral's first walk isn't cut in half" {
+  sides = List.filled_by(6, i => Side { length: F64(25 + 10 * i), turn: -103.0 })
+  expect recipe_for(traced(sides, slant: 30.0)).cards is [:walk(stride), _]
+    and stride.growth?.signed() == 10
+}
+
 test "the start of a curve isn't left out along with a hook" {
   arches = traced(
     [
