@@ -1,4 +1,5 @@
 // Draws exact patterns of straight walks and sharp corners, and checks that they're read as that.
+import ./cuts { exact_ways_to_cut, ways_to_cut }
 import ./finder { find_pattern }
 import ./recipe { Degrees }
 import ./shapes { Side, line_of, traced }
@@ -40,5 +41,28 @@ test "a short walk between two corners is a walk between two turns, and not a cu
     expect round is [:walk(stride), :turn(angle)]
       and [short, long].any(steps => (stride.steps - steps).abs() <= 2)
       and (angle.degrees - turns[0].abs()).abs() <= 10
+  }
+}
+
+// Angles are in twenty-fourths of a turn, so that walks often run right along a compass point.
+type Slant = Int where 0 <= it < 24
+type Sharpness = Int where 5 <= it <= 10
+
+data Stretch { steps: Long, sharpness: Sharpness, goes_left: Bool }
+
+test "a line of straight walks is only ever cut at its corners" (
+  stretches: [Stretch],
+  slant: Slant,
+) {
+  sides = stretches.first_items(6).map(stretch => Side {
+    length: F64(stretch.steps),
+    turn: F64(stretch.sharpness) * (if stretch.goes_left { -15.0 } else { 15.0 }),
+  })
+
+  if sides.is_empty() { return }
+  line = line_of(traced(sides, 15.0 * F64(slant)))
+  corners = List.filled_by(sides.size - 1, i => sides[..=i].sum(side => side.length))
+  for cuts in ways_to_cut(line) + exact_ways_to_cut(line) {
+    expect cuts.all(at => corners.any(corner => (F64(at) - corner).abs() <= 1.0))
   }
 }
