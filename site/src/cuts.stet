@@ -152,8 +152,9 @@ fn middle_of_flank(bearings: [F64], steepest: Int, flank: F64) -> Int {
 }
 
 // The places where the line's bearing passes `phase`, or any whole number of sweeps from it. A line
-// that wobbles across one of them is only cut the first time.
+// that wobbles across one of them is only cut the first time, and a straight one isn't cut at all.
 fn compass_points(bearings: [F64], sweep: F64, phase: F64) -> Cuts {
+  if (bearings.max() else 0.0) - (bearings.min() else 0.0) < least_wave / 2.0 { return [] }
   sectors = bearings.map(bearing => ((bearing - phase) / sweep).floor())
   var cuts = Cuts(), last_crossed: F64? = none
   for at in 1..sectors.size {
