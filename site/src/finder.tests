@@ -56,6 +56,14 @@ test "a square spiral grows, and shrinks if it's drawn from the outside" {
   expect recipe_for(stroke.reversed()).cards == [walk(60, growth: -10), turn(-90)]
 }
 
+test "a spiral that gains one step each time still takes the tortoise off the paper" {
+  sides = List.filled_by(15, i => Side { length: F64(20 + i), turn: 120.0 })
+  finding = find_pattern(line_of(traced(sides).map(point => point + paper.middle())))
+  expect finding.recipe.cards == [walk(20, growth: 1), turn(120)]
+  expect lay_trail(finding.recipe, finding.start).last() is some(leg)
+    and not paper.holds(leg.arc.end())
+}
+
 test "towers that gain a square each time grow" {
   stroke = on_grid("U30 R20 D30 R20 U40 R20 D40 R20 U50 R20 D50 R20 U60 R20 D60 R20")
   (side, across) = (walk(30, growth: 10), walk(20))
