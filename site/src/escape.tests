@@ -1,5 +1,5 @@
-import ./recipe { Angle, Steps }
-import ./shorthand { turn, walk }
+import ./recipe { Angle, Degrees, Steps }
+import ./shorthand { curve, turn, walk }
 
 test "small stairs are repeated until they're well off the paper" {
   stairs = Recipe { facing: 90, cards: [walk(6), turn(-90), walk(8), turn(90)] }
@@ -27,4 +27,36 @@ test "a recipe that was grown to escape ends up off the paper" (steps: Steps, an
   recipe = Recipe { facing: 0, cards: [walk(steps), :turn(angle)], repeats: 3 }
   grown = grown_to_escape(recipe, paper.middle()) else return
   expect lay_trail(grown, paper.middle()).last() is some(leg) and not paper.holds(leg.arc.end())
+}
+
+type Small = Int where 5 <= it <= 60
+type Gain = Int where 1 <= it <= 3
+type Bend = Int where 0 <= it <= 180
+
+fn leaves_paper(recipe: Recipe) -> Bool {
+  lay_trail(recipe, paper.middle()).any(leg => not paper.holds(leg.arc.end()))
+}
+
+test "any walk that grows or shrinks is repeated until it's off the paper, if it can get there" (
+  steps: Small,
+  bend: Bend,
+  angle: Angle,
+  gain: Gain,
+  facing: Degrees,
+) {
+  recipe = Recipe { facing, cards: [curve(steps, bend, growth: each(gain, -gain)), :turn(angle)] }
+  repeats = far_repeats(recipe, paper.middle(), 3)
+  expect leaves_paper(Recipe { ..recipe, repeats })
+    == leaves_paper(Recipe { ..recipe, repeats: max_repeats })
+}
+
+test "any steady walk that stays on the paper can be helped off it" (
+  steps: Small,
+  bend: Bend,
+  angle: Angle,
+  facing: Degrees,
+) {
+  recipe = Recipe { facing, cards: [curve(steps, bend), :turn(angle)], repeats: max_repeats }
+  if leaves_paper(recipe) { return }
+  expect grown_to_escape(recipe, paper.middle()) is some(grown) and leaves_paper(grown)
 }
