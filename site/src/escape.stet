@@ -42,8 +42,13 @@ pub fn repeated_anyway(recipe: Recipe, start: Point) -> Recipe? {
 // This is none if no number of repeats would get the tortoise away.
 fn rounds_to_escape(recipe: Recipe, start: Point) -> Int? {
   legs = lay_trail(Recipe { ..recipe, repeats: max_repeats }, start)
-  far = try legs.first_where(leg => leg.arc.end().distance_to(paper.middle()) > escape_distance)
-  far.move.round + 1
+  far = legs.first_where(leg => leg.arc.end().distance_to(paper.middle()) > escape_distance)
+  if far is some(leg) { return leg.move.round + 1 }
+
+  // A slow spiral runs out of repeats before it's that far, so it goes as far as it can.
+  if recipe.cards.all(card => card.gain() == 0) { return none }
+  last_outside = try legs.last_where(leg => not paper.holds(leg.arc.end()))
+  last_outside.move.round + 1
 }
 
 // The fewest rounds, from `least` up, after which the tortoise faces the way it began.

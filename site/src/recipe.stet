@@ -108,6 +108,9 @@ pub fn Card.with_angle(self, angle: Angle) -> Card {
 
 pub fn Card.grows(self) -> Bool { @stride()?.growth is not none }
 
+// The steps that the card adds each round, which are below zero if it shrinks.
+pub fn Card.gain(self) -> Int { @stride()?.growth?.signed() else 0 }
+
 pub fn Recipe.grows(self) -> Bool {
   claim result == any card in @cards {
     match card {

@@ -47,8 +47,8 @@ fn remark_on(recipe: Recipe, found: Recipe) -> Remark {
 
   if recipe != found { return :changed }
   if recipe.repeats is none { return :copied }
-  grows = recipe.cards.any(card => (card.stride()?.growth?.signed() else 0) > 0)
-  shrinks = recipe.cards.any(card => (card.stride()?.growth?.signed() else 0) < 0)
+  grows = recipe.cards.any(card => card.gain() > 0)
+  shrinks = recipe.cards.any(card => card.gain() < 0)
   if grows and shrinks { return :grows_and_shrinks }
   if grows { :grows } else if shrinks { :shrinks } else { :steady }
 }
