@@ -43,6 +43,11 @@ test "the winner repeats as often as the child did, and the tortoise goes on off
     and not paper.holds(leg.arc.end())
 }
 
+test "a zigzag right across the paper is one zig and one zag" {
+  sides = List.filled_by(124, i => Side { length: 20.0, turn: [170.0, -170.0][i % 2] })
+  expect recipe_for(traced(sides, 5.0)).cards == [walk(20), turn(170), walk(20), turn(-170)]
+}
+
 test "a star is a walk and a turn of 144 degrees, for three whole laps" {
   expect recipe_for(star()) == Recipe { facing: 90, cards: [walk(114), turn(144)], repeats: 15 }
 }
