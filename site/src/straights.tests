@@ -44,6 +44,20 @@ test "a short walk between two corners is a walk between two turns, and not a cu
   }
 }
 
+type Brief = Int where 9 <= it <= 30
+
+test "a pattern still repeats if it goes on until the pencil runs out" (
+  shape: Shape,
+  steps: Brief,
+  slant: Degrees,
+) {
+  set_time_limit(120s)
+  turns = shape.turns()
+  sides =
+    List.filled_by(3000 / steps, i => Side { length: F64(steps), turn: F64(turns[i % turns.size]) })
+  expect find_pattern(line_of(traced(sides, F64(slant)))).recipe.repeats is not none
+}
+
 // Angles are in twenty-fourths of a turn, so that walks often run right along a compass point.
 type Slant = Int where 0 <= it < 24
 type Sharpness = Int where 5 <= it <= 10
