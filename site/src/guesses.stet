@@ -8,14 +8,14 @@ import ./line { Line, Piece, swings, trimmings }
 import ./numbers { mean, mean_turn }
 import ./oval { oval_quarters }
 import ./reading { Reading, best_reading, longest_period }
-import ./recipe { Card, Degrees, Recipe, Repeats }
+import ./recipe { Card, Degrees, Recipe, Repeats, max_repeats }
 import ./ring { ring_lap }
 import ./rounding { Hunch, Rounding, cards_for }
 import ./sameness { lies_on_itself }
 import ./trail { lay_trail }
 
-// This is the most pieces in a whole line.
-const most_pieces = 120
+// This is the most pieces in a whole line. Each may be a round of its own.
+const most_pieces = max_repeats
 
 // Each piece is stood for by one of the recipe's walks, in order.
 pub data Guess {
