@@ -127,6 +127,15 @@ test "a number that's too big stops at the limit, and one that isn't whole is ig
   expect tab.value("the steps of move 3") == "7" and trail_of(tab) == [[(340, 150), (340, 143)]]
 }
 
+test "a card doesn't go on saying a number that the tortoise isn't walking" {
+  tab = open_stairs()
+  tab.type("the steps of move 1", "3000")
+  expect tab.value("the steps of move 1") == "300" and trail_of(tab)[0][0] == (340, 150)
+  tab.type("the steps of move 1", "2.5")
+  tab.press("enter")
+  expect tab.value("the steps of move 1") == "2" and trail_of(tab)[0][0] == (42, 150)
+}
+
 test "the card that's being followed lights up" {
   tab = open_stairs()
   lit = css("[aria-current=step] .before")
