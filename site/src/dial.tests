@@ -1,0 +1,23 @@
+import test_tabs { open_tab, wait }
+
+with test_tabs
+
+const keys: List<Text> = ["", "0", "9", "-", ".", "x"]
+
+// The slider has no text of its own, so it always has the number that the tortoise walks.
+test "whatever is typed, a field never shows another number, and Enter settles it" {
+  set_time_limit(120s)
+  name = each("the starting direction", "the repeats", "the growth of move 1")
+  start = each("", "999")
+  tab = open_tab("/")
+  tab.set_frame_rate(1)
+  tab.click("Maze")
+  wait(1500ms)
+  for text in keys.flat_map(first => keys.map(second => "{start}{first}{second}")) {
+    tab.type(name, text)
+    walked = tab.value("Slide {name}").to_int()
+    if tab.value(name).to_int() is some(shown) { expect shown == walked }
+    tab.press("enter")
+    expect tab.value(name).to_int() == walked
+  }
+}
