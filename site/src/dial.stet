@@ -13,7 +13,8 @@ pub view Dial(
   after: view(),
   on.change: Int,
 ) {
-  // The field may be empty or half typed for a while. It goes back to the number when it's left.
+  // The field may be empty or half typed for a while. It goes back to the number on Enter, or when
+  // it's left.
   var typed: Int? = number
 
   task follow_number {
@@ -22,7 +23,11 @@ pub view Dial(
     @typed = number
   }
 
-  fn choose(wanted: Int) { on.change(wanted.clamp(low, high)) }
+  fn choose(wanted: Int) {
+    chosen = wanted.clamp(low, high)
+    @typed = chosen
+    on.change(chosen)
+  }
 
   <div class="dial">
     <span class="before">children()</span>
@@ -36,6 +41,7 @@ pub view Dial(
         value={edit @typed}
         on.input={choose(@typed else return)}
         on.blur={@typed = number}
+        on.keydown.enter={@typed = number}
         on.keydown.up.prevent={choose(number + 1)}
         on.keydown.down.prevent={choose(number - 1)}
       />
