@@ -28,6 +28,21 @@ test "the tortoise walks off the paper, and the view draws back to keep it in si
     and left + width > 400.0
 }
 
+fn is_in_sight(tab: BrowserTab) -> Bool {
+  (x, y, _) = tortoise_of(tab)
+  view_of(tab) is [left, top, width, height]
+    and left <= F64(x) <= left + width
+    and top <= F64(y) <= top + height
+}
+
+test "the view follows the tortoise on its very first walk" {
+  tab = open_stairs()
+  tab.type("the steps of move 1", "300")
+  tab.click("Walk again")
+  wait(4500ms)
+  expect tortoise_of(tab).0 > 260 and is_in_sight(tab)
+}
+
 test "Pause holds the tortoise still, and Walk again starts it over" {
   tab = open_stairs()
   wait(2s)
