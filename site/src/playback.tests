@@ -43,6 +43,19 @@ test "the view follows the tortoise on its very first walk" {
   expect tortoise_of(tab).0 > 260 and is_in_sight(tab)
 }
 
+test "the tortoise is in sight all the way, whichever walk is long and whichever way it goes" {
+  set_time_limit(120s)
+  tab = open_stairs()
+  tab.type("Slide the repeats", "2")
+  tab.type("Slide the starting direction", each("0", "135", "270"))
+  tab.type("Slide the steps of move {each(1, 3)}", "300")
+  tab.click("Walk again")
+  while not tab.is_visible("Walk again") {
+    expect is_in_sight(tab)
+    wait(500ms)
+  }
+}
+
 test "Pause holds the tortoise still, and Walk again starts it over" {
   tab = open_stairs()
   wait(2s)
