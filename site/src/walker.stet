@@ -1,6 +1,6 @@
 // Walks the tortoise along its trail, and keeps it in view.
 import ./camera { Camera, home }
-import ./geometry { Arc }
+import ./geometry { Arc, Bounds }
 import ./moves { Move }
 import ./pencil
 import ./session
@@ -29,8 +29,8 @@ live wanted_camera = framing()
 fn framing() -> Camera {
   walked = @stretch else return home
   if @place is none { return Camera.framing(@reaches[@leg_index]) }
-  if @leg_index == 0 { return home }
-  Camera.framing(@reaches[@leg_index - 1].including(walked.end()))
+  behind = if @leg_index == 0 { Bounds.around([walked.start]) } else { @reaches[@leg_index - 1] }
+  Camera.framing(behind.including(walked.end()))
 }
 
 fn prefers_stillness() -> Bool { Window.matches_media("(prefers-reduced-motion: reduce)") }
