@@ -24,7 +24,7 @@ pub view Panel() {
       <svg viewBox="-12 -13 24 24" aria-hidden="true">
         <g transform="rotate(40)"><Tortoise/></g>
       </svg>
-      <p role="status">{@words}</p>
+      <p role="status"><span>{@words}</span></p>
     </div>
     if session.scene is some(scene) {
       <section aria-label="The cards" inert={pencil.is_drawing}>
