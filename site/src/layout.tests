@@ -31,3 +31,21 @@ test "the longest speech fits its bubble on a narrow phone" {
   tab = open_at(320, 600)
   expect is_inside(tab.bounding_box(css(".speech span")), tab.bounding_box(css(".speech p")))
 }
+
+test "in any window there's room to draw, and nothing is cut off" {
+  set_time_limit(120s)
+  tab = open_at(1280, 800)
+  for width in [320, 375, 430, 540, 600, 700, 900, 1280] {
+    for height in [320, 520, 530, 700, 1000] {
+      // No screen is this small both ways.
+      if width < 540 and height < 520 { continue }
+      tab.resize(width, height)
+      stage = tab.bounding_box(picture)
+      expect stage.width >= 230.0 and stage.height >= 170.0
+      expect is_inside(tab.bounding_box(css(".playback")), stage)
+      expect is_inside(tab.bounding_box(css(".speech span")), tab.bounding_box(css(".speech p")))
+      expect not tab.overflows_horizontally(css("html"))
+        and not tab.overflows_horizontally(css("section"))
+    }
+  }
+}
