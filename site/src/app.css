@@ -27,8 +27,8 @@ main {
   background: var(--grass);
 }
 
-/* On a phone the picture stays at the top while the cards scroll, so a change can be watched. */
-@media (max-width: 900px) and (orientation: portrait) {
+/* In a narrow window the picture stays at the top while the cards scroll, so a change can be watched. */
+@media (max-width: 900px) and (orientation: portrait), (max-width: 760px) and (min-height: 521px) {
   .page { display: block; height: auto; min-height: 100dvh; padding: 6px 8px 16px }
   header { margin-bottom: 6px }
   main { display: flex; flex-direction: column; gap: 8px }

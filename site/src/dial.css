@@ -48,3 +48,9 @@
   .stepper button { width: 32px }
   .stepper input { width: 40px; font-size: 1.07rem }
 }
+
+@container (max-width: 330px) {
+  .dial { grid-template-columns: 4.4em auto minmax(0, 1fr) }
+  .before :global(svg) { display: none }
+  .after { flex-wrap: wrap }
+}

@@ -1,6 +1,6 @@
 aside { grid-area: panel; display: flex; flex-direction: column; gap: 8px; min-height: 0 }
 
-.speech { display: flex; align-items: center; gap: 10px; flex: none }
+.speech { container-type: inline-size; display: flex; align-items: center; gap: 10px; flex: none }
 .speech svg { width: 60px; height: 60px; flex: none }
 
 /* Its height is fixed, so that the cards don't move under a finger when the words change. */
@@ -56,4 +56,9 @@ section { container-type: inline-size; display: grid; align-content: start; gap:
   aside { overflow-y: auto }
   section { flex: none }
   .speech p { font-size: 0.92rem }
+}
+
+@container (max-width: 350px) {
+  .speech svg { width: 46px; height: 46px }
+  .speech p { height: 96px; padding: 0 10px; font-size: 0.85rem }
 }
