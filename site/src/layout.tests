@@ -49,3 +49,15 @@ test "in any window there's room to draw, and nothing is cut off" {
     }
   }
 }
+
+fn is_focus_hidden(tab: BrowserTab) -> Bool {
+  tab.bounding_box(css(":focus")).overlaps(tab.bounding_box(picture))
+}
+
+test "Shift+Tab doesn't take the focus behind the picture" {
+  set_time_limit(120s)
+  tab = open_at(700, 600)
+  tab.focus("How did you know?")
+  for _ in 0..20 { tab.press("shift+tab") }
+  expect not is_focus_hidden(tab)
+}
