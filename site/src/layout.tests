@@ -9,6 +9,7 @@ with test_tabs
 // This line gets the tortoise's longest speech.
 fn open_at(width: Int, height: Int) -> BrowserTab {
   tab = open_tab("/")
+  tab.set_frame_rate(4)
   draw(tab, on_grid("R20 U60 R35 U50 R50 U40 R65 U30", start: Point { x: 10.0, y: 180.0 }))
   tab.click("Skip to the end")
   tab.resize(width, height)
@@ -60,4 +61,19 @@ test "Shift+Tab doesn't take the focus behind the picture" {
   tab.focus("How did you know?")
   for _ in 0..20 { tab.press("shift+tab") }
   expect not is_focus_hidden(tab)
+}
+
+test "each control of the cards can be seen when the keyboard reaches it, going either way" {
+  set_time_limit(120s)
+  (width, height) = each((360, 640), (700, 600), (640, 360))
+  tab = open_at(width, height)
+  window = BoundingBox { x: 0.0, y: 0.0, width: F64(width), height: F64(height) }
+  (first, last) = ("Lower the starting direction", "How did you know?")
+  tab.focus(first)
+  for (key, end) in [("tab", last), ("shift+tab", first)] {
+    while not tab.is_focused(end) {
+      tab.press(key)
+      expect tab.bounding_box(css(":focus")).overlaps(window) and not is_focus_hidden(tab)
+    }
+  }
 }
