@@ -33,6 +33,9 @@ main {
   header { margin-bottom: 6px }
   main { display: flex; flex-direction: column; gap: 8px }
   .stage { position: sticky; top: 0; z-index: 1; height: min(100vw, 48svh) }
+
+  /* A control that gets the focus is scrolled out from behind the picture. */
+  main :global(:is(aside, .gallery) *) { scroll-margin-top: calc(min(100vw, 48svh) + 8px) }
 }
 
 /* A phone on its side has no height to spare, so the examples go over the cards. */
