@@ -21,7 +21,9 @@ const full_turn = 360.0
 // The number of steps after which a ring is back at its beginning. It's none for any other line.
 // A line's end is only known to within a step, so each limit allows one more.
 pub fn ring_lap(line: Line) -> Int? {
-  // A line is only taken for a ring if it comes back to within a tenth of its size, and a step.
+  // A line is only taken for a ring if its last quarter comes back to within a tenth of its size,
+  // and a step.
+  claim if result is some(steps) { line.length() * 3 / 4 <= steps <= line.length() }
   claim if result is some(steps) {
     line.at(steps).distance_to(line.at(0)) - 1.0
       <= 0.1 * max(Bounds.around(line.points).width(), Bounds.around(line.points).height())
