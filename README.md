@@ -8,7 +8,7 @@ works out the short recipe behind it, shows it as a few cards, and follows them 
   place of a star's 144.
 - **How did you know?** shows the pieces of your line, how they were rounded, and some recipes that lost.
 - **Undo** (Ctrl+Z) brings back a line or a number, and **Save picture** downloads the trail as SVG.
-  Nothing is kept after a reload.
+  Undo goes back 50 changes, and nothing is kept after a reload.
 
 It's written in Stet, whose pages are experimental. It has only been tried in Chromium.
 
@@ -17,26 +17,47 @@ It's written in Stet, whose pages are experimental. It has only been tried in Ch
     stet test --thorough --scripts    # needs Node 22.15 or later, and Chromium
     stet release                      # writes the site to site/dist
 
+## Open questions
+
+The brief doesn't settle these. Each says what the page does, and then what it could do instead.
+
+1. **Should a drawing outlive a reload?** It's lost, with no warning. The line and its cards could be
+   kept in the browser, where the next child at that computer would see them.
+2. **Should the keyboard be able to draw?** It can only pick an example and change its cards. The arrow
+   keys could draw along the squares.
+3. **Should a star escape by itself?** It goes round and round until **Help me escape** is pressed. It
+   could grow from the start, but then its cards wouldn't be what was drawn.
+4. **Should a fit be stricter?** That would copy more rough patterns. As it is:
+   - About one random doodle in ten, of three to eight walks, is taken for a pattern.
+   - A tall wave is read as a zigzag, and a wobbly octagon usually as a circle.
+   - Loops or zigzags that move along by only a little each time are said to go round and round.
+5. **Should growth take more evidence?** Wobbly steady patterns are read as growing about once in a
+   hundred, and up to one time in ten if they have walks of about 10 steps. Asking for a fourth walk,
+   or for more steps of growth, would miss some patterns that do end half as long again.
+6. **Should a closed shape always close?** Tidying can open it. A triangle of 60, 80 and 100 that's
+   drawn twice gets two turns of 135, and slides off the paper. Cards that close could win a tie.
+
 ## The rules
 
 | Rule | Proved | Only tested |
 |-|-|-|
 | The trail is exactly what the cards say, in whole steps, degrees and repeats. | The tortoise's moves have every card, in order, as often as the Repeat card says, with that card's steps, growth and degrees. The trail has a leg for each move, with its numbers, which sets off where and how the last one ended. The types hold only whole numbers. | Working out where a leg ends, writing it as SVG, and that the page prints the right numbers. |
 | Changing a number changes nothing else. | A change sets the number or flips the word that it names, and leaves the rest of that card and all other cards alone. | That each control asks for the right change. |
-| Among the recipes tried that fit, the one with the fewest cards wins. | The cards that the page is given are those of a recipe that was tried and judged to fit. None that was judged to fit has fewer, or as few and less doubt. A fit is refused if any one measured miss is clearly over its limit. | Which recipes are tried, measuring the misses, the limits on their averages, that a near recipe is let in, and adding up doubt. |
-| A ring is never shown as growing or shrinking. | If a line is judged to be a ring, no card that's found for it grows or shrinks, so each walks as far in every round. Only a line that comes back to its beginning is judged to be one. | The rest of judging what's a ring, on ovals, lopsided ovals, shapes with corners, and lines that stop short or run on. |
+| Among the recipes tried that fit, the one with the fewest cards wins. | The cards that the page is given are those of a recipe that was tried and judged to fit. None in the contest that was judged to fit has fewer, or as few and less doubt. Recipes that grow are kept out of it for a ring, and for a line that lies on itself. A fit is refused if any one measured miss is clearly over its limit. | Which recipes are tried, measuring the misses, the limits on their averages, that a near recipe is let in, and adding up doubt. |
+| Straight walks between sharp corners aren't shown as curves. | Nothing. | All of it, on exact stairs, zigzags, towers and oblongs with walks of 6 steps or more. A wobbly short walk may be read as a curve. |
+| A ring is never shown as growing or shrinking. | If a line is judged to be a ring, no card that's found for it grows or shrinks, so each walks as far in every round. Only a line whose last quarter comes back to its beginning is judged to be one. | The rest of judging what's a ring, on ovals, lopsided ovals, shapes with corners, and lines that stop short or run on. |
 | A smooth oval gets a Repeat card, and a long one isn't shown as a circle. | Nothing. | All of it, on ovals that are 20 to 220 steps long, and up to twice as long as they're wide. |
 | Any other pattern that plainly changes in size is never shown as one size. | No recipe fits unless it passes the check for every plain change that was found in the line, apart from growth in a ring or in a line that lies on itself. So if other growth was found, the winner has a card that grows or shrinks, and if long and short were, it has at least two walks. | Finding the changes, and that the check asks for the right sizes, on fourteen straight and curved shapes, at any slant and from either end, with a hook, half a step or neither. |
 | A steady pattern isn't shown as growing. | If a line is judged to lie on itself, no card that's found for it grows or shrinks. | Judging that, on eleven straight and curved shapes, whole or begun and ended partway. Wobbly ones are only seldom wrong. |
 | What the tortoise says is true of the cards. | It picks "grows" just when a card gets longer, "shrinks" just when one gets shorter, "copy" just when there's no Repeat card, and "new numbers", in place of those, just when the cards were changed. | The sentences themselves, walking backward, "round and round", and all of **How did you know?** |
-| If nothing repeats, the tortoise copies the line. | The copy is chosen exactly when no recipe was judged to fit. It has no Repeat card, and sets off where the child did. | That the copy stays within three steps of the line. |
-| The tortoise goes far past where the child stopped. | The winner's count is the number of rounds in the pieces that it kept, counting one that's only begun. Those are at least two whole rounds, in three pieces. The Repeat card starts at no less than three times that, or else at its limit of 360. | That the pieces are the walks that the child drew, and that the trail leaves the paper. |
+| If nothing repeats, the tortoise copies the line. | The copy is chosen exactly when no recipe was judged to fit. It has no Repeat card, and sets off where the child did. | That the copy stays within three steps of the line, and that a line which does repeat isn't copied. |
+| The tortoise goes far past where the child stopped. | The winner's count is the number of rounds in the pieces that it kept, counting one that's only begun. Those are at least two whole rounds, in three pieces. The Repeat card starts at no less than three times that, or else at its limit of 360. | That the pieces are the walks that the child drew, and that the trail leaves the paper, even if it grows slowly. |
 
 The proofs are about calls that return. That the search always ends, and never panics, is only tested.
 
 Finding patterns is guesswork. It's tested on exact shapes and on drawings by a simulated hand, and
-no child has tried it. A very lopsided drawing may be copied or get a longer recipe, a tall wave is
-read as a zigzag, and now and then a doodle is taken for a pattern.
+no child has tried it. A very lopsided drawing may be copied or get a longer recipe, and the open
+questions above list the other ways that it goes wrong.
 
 ## Half as long again
 
@@ -93,9 +114,13 @@ long again isn't shown as a circle. An oval under about 12 steps long is now and
   and twice the share of the line that it leaves out. If that's level to a thousandth, the first tried wins.
 - **The copy isn't a contestant.** So a circle is a repeating quarter, even if a copy would be as short.
 - **A star or a square closes,** so its own cards never leave the paper. The tortoise says so, and
-  **Help me escape** makes its walks grow.
+  **Help me escape** makes its walks grow. Cards that creep along by under a step a round may count as
+  closing too.
+- **An escape** is getting 260 steps from the middle of the paper. A spiral that's too slow for that is
+  walked up to its last round that's off the paper.
 - **The limits** are 300 steps, 60 steps of growth, 360 degrees and 360 repeats. The paper is 240 steps
-  by 180, and the pencil runs out after 3,000. A copy of up to 48 moves can be given a Repeat card.
+  by 180, and the pencil runs out after 3,000. A copy of up to 48 moves can be given a Repeat card. A line
+  is copied if its round has over 8 walks, or if it has over 360 in all.
 
 ## The code
 
