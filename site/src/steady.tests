@@ -74,6 +74,14 @@ test "stars, waves and petals whose unfinished walks once passed for growth" {
   expect stays_steady(drawing.stroke(head, tail))
 }
 
+test "small arches and petals whose uneven cuts once passed for growth" {
+  (drawing, head, tail): (Drawing, Share, Share) = each(
+    (Drawing { shape: :arches, size: 25, rounds: 4, slant: 0 }, 44, 43),
+    (Drawing { shape: :petals, size: 53, rounds: 3, slant: 0 }, 68, 46),
+  )
+  expect stays_steady(drawing.stroke(head, tail))
+}
+
 type Spacing = Int where 40 <= it <= 80
 type Height = Int where 10 <= it <= 30
 type Hundredths = Int where 200 <= it <= 500
