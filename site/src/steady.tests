@@ -82,6 +82,15 @@ test "small arches and petals whose uneven cuts once passed for growth" {
   expect stays_steady(drawing.stroke(head, tail))
 }
 
+// These are the hardest, since they're cut into the shortest parts and have the fewest to compare.
+test "every three small curves stay steady, wherever they begin and end" {
+  set_time_limit(120s)
+  drawing = Drawing { shape: each(:arches, :petals), size: each(25..=30), rounds: 3, slant: 0 }
+  for head in 0..=90 by 5 {
+    for tail in 0..=90 by 5 { expect stays_steady(drawing.stroke(head, tail)) }
+  }
+}
+
 type Spacing = Int where 40 <= it <= 80
 type Height = Int where 10 <= it <= 30
 type Hundredths = Int where 200 <= it <= 500
