@@ -43,12 +43,12 @@ The brief doesn't settle these. Each says what the page does, and then what it c
 |-|-|-|
 | The trail is exactly what the cards say, in whole steps, degrees and repeats. | The tortoise's moves have every card, in order, as often as the Repeat card says, with that card's steps, growth and degrees. The trail has a leg for each move, with its numbers, which sets off where and how the last one ended. The types hold only whole numbers. | Working out where a leg ends, writing it as SVG, and that the page prints the right numbers. |
 | Changing a number changes nothing else. | A change sets the number or flips the word that it names, and leaves the rest of that card and all other cards alone. | That each control asks for the right change. |
-| Among the recipes tried that fit, the one with the fewest cards wins. | The cards that the page is given are those of a recipe that was tried and judged to fit. None in the contest that was judged to fit has fewer, or as few and less doubt. Recipes that grow are kept out of it for a ring, and for a line that lies on itself. A fit is refused if any one measured miss is clearly over its limit. | Which recipes are tried, measuring the misses, the limits on their averages, that a near recipe is let in, and adding up doubt. |
+| Among the recipes tried that fit, the one with the fewest cards wins. | The cards that the page is given are those of a recipe that was tried and judged to fit. None in the contest that was judged to fit has fewer, or as few and less doubt. Recipes that grow are kept out of it for a ring, and for a line that lies on itself or has one radius. A fit is refused if any one measured miss is clearly over its limit. | Which recipes are tried, measuring the misses, the limits on their averages, that a near recipe is let in, and adding up doubt. |
 | Straight walks between sharp corners aren't shown as curves. | Nothing. | All of it, on exact stairs, zigzags, towers and oblongs with walks of 6 steps or more. A wobbly short walk may be read as a curve. |
 | A ring is never shown as growing or shrinking. | If a line is judged to be a ring, no card that's found for it grows or shrinks, so each walks as far in every round. Only a line whose last quarter comes back to its beginning is judged to be one. | The rest of judging what's a ring, on ovals, lopsided ovals, shapes with corners, and lines that stop short or run on. |
 | A smooth oval gets a Repeat card, and a long one isn't shown as a circle. | Nothing. | All of it, on ovals that are 20 to 220 steps long, and up to twice as long as they're wide. |
 | Any other pattern that plainly changes in size is never shown as one size. | No recipe fits unless it passes the check for every plain change that was found in the line, apart from growth in a ring or in a line that lies on itself. So if other growth was found, the winner has a card that grows or shrinks, and if long and short were, it has at least two walks. | Finding the changes, and that the check asks for the right sizes, on fourteen straight and curved shapes, at any slant and from either end, with a hook, half a step or neither. |
-| A steady pattern isn't shown as growing. | If a line is judged to lie on itself, no card that's found for it grows or shrinks. | Judging that, on eleven straight and curved shapes, whole or begun and ended partway. Wobbly ones are only seldom wrong. |
+| A steady pattern isn't shown as growing. | If a line is judged to lie on itself or to have one radius, no card that's found for it grows or shrinks. | Judging that, on eleven straight and curved shapes, whole or begun and ended partway. Wobbly ones are only seldom wrong. |
 | What the tortoise says is true of the cards. | It picks "grows" just when a card gets longer, "shrinks" just when one gets shorter, "copy" just when there's no Repeat card, and "new numbers", in place of those, just when the cards were changed. | The sentences themselves, walking backward, "round and round", and all of **How did you know?** |
 | If nothing repeats, the tortoise copies the line. | The copy is chosen exactly when no recipe was judged to fit. It has no Repeat card, and sets off where the child did. | That the copy stays within three steps of the line, and that a line which does repeat isn't copied. |
 | The tortoise goes far past where the child stopped. | The winner's count is the number of rounds in the pieces that it kept, counting one that's only begun. Those are at least two whole rounds, in three pieces. The Repeat card starts at no less than three times that, or else at its limit of 360. | That the pieces are the walks that the child drew, and that the trail leaves the paper, even if it grows slowly. |
@@ -69,6 +69,8 @@ A fit forgives a wobble, but not a plain change of size. The limit is **half as 
   This doesn't apply to a ring.
 - **A line that lies on itself** when it's slid along by a quarter to a half of its length, to within
   about a step, never gets a card that grows. It has to be 48 steps long. sameness.stet has the details.
+- **A line of one radius,** whose every stretch from corner to corner is an arc of the same circle, never
+  gets one either. If its walks seem to grow all the same, it's copied.
 - **Long and short.** If long and short walks take turns, at least twice each, and every long one is at
   least half as long again as every short one, cards that give them one size don't fit.
 - This is judged once, on the whole line, apart from a hook or half a step at an end. If no cards can

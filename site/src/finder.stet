@@ -6,7 +6,7 @@ import ./guesses { Guess, changes_in, guesses_for, is_seen_twice, repeats_as_dra
 import ./line { Line }
 import ./recipe { Recipe, max_repeats }
 import ./ring { ring_lap }
-import ./sameness { lies_on_itself }
+import ./sameness { has_one_radius, lies_on_itself }
 
 pub data Finding {
   recipe: Recipe,
@@ -59,8 +59,11 @@ pub fn find_pattern(line: Line) -> Finding {
     every change in changes_in(line) { shows(winner, change) }
   }
 
-  // A ring is never shown as growing or shrinking, and nor is a line that lies on itself.
-  claim if ring_lap(line) is not none or lies_on_itself(line) { not result.recipe.grows() }
+  // A ring is never shown as growing or shrinking. Nor is a line that lies on itself, or that's all
+  // arcs of one circle.
+  claim if ring_lap(line) is not none or lies_on_itself(line) or has_one_radius(line) {
+    not result.recipe.grows()
+  }
 
   guesses = guesses_for(line)
   winner = fewest_cards(guesses)

@@ -11,7 +11,7 @@ import ./reading { Reading, best_reading, longest_period }
 import ./recipe { Card, Degrees, Recipe, Repeats, max_repeats }
 import ./ring { ring_lap }
 import ./rounding { Hunch, Rounding, cards_for }
-import ./sameness { lies_on_itself }
+import ./sameness { has_one_radius, lies_on_itself }
 import ./trail { lay_trail }
 
 // This is the most pieces in a whole line. Each may be a round of its own.
@@ -97,12 +97,13 @@ pub fn guesses_for(line: Line) -> List<Guess> {
     }
   }
 
-  claim if ring_lap(line) is not none or lies_on_itself(line) {
+  claim if ring_lap(line) is not none or lies_on_itself(line) or has_one_radius(line) {
     not result.any(guess => guess.recipe.grows())
   }
 
   lap = ring_lap(line) else {
     if lies_on_itself(line) { return steady_ones(guesses_along(line, [:long_and_short])) }
+    if has_one_radius(line) { return steady_ones(guesses_along(line, Kind.all)) }
     return guesses_along(line, Kind.all)
   }
 

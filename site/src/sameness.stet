@@ -1,6 +1,7 @@
-// Tells whether a line lies on itself when it's slid along. Then nothing in it grows, though its
-// pieces may seem to, if it begins or ends partway through a walk or is cut unevenly.
-import ./cuts { corners, least_wave }
+// Tells whether a line lies on itself when it's slid along, or is all arcs of one circle. Then
+// nothing in it grows, though its pieces may seem to, if it begins or ends partway through a walk
+// or is cut unevenly.
+import ./cuts { corners, least_wave, sharp_corners }
 import ./line { Line }
 
 // A line's shape at a point is judged from each of these many steps either side.
@@ -8,6 +9,9 @@ const reaches = [8, 16, 32]
 
 // Two shapes match if they differ by no more than sliding a corner this many steps would make them.
 const slack = 1.2
+
+// A piece of fewer steps than this is too short to have its radius measured.
+const shortest_arc = 10.0
 
 // Whatever is drawn twice or more has a whole number of rounds in a quarter to a half of its
 // length. A shorter slide could hide slow growth.
@@ -48,4 +52,16 @@ fn match_after(sizes: [F64], slide: Int, limit: F64) -> Bool {
   }
 
   true
+}
+
+// A curve that grows keeps its bend, so it gets wider. That can't be true of a line that's made of
+// arcs of one radius, from corner to corner. A stub at either end is overlooked.
+pub fn has_one_radius(line: Line) -> Bool {
+  arcs = line.cut_at(sharp_corners(line)).filter(piece => {
+    piece.length() >= shortest_arc or (piece.from > 0 and piece.to() < line.length())
+  })
+
+  radii = arcs.map(piece => (piece.arc.length / piece.arc.bend.to_radians()).abs())
+  arcs.all(piece => piece.arc.bend.abs() >= least_wave / 2.0 and piece.gap <= 0.5)
+    and (radii.max() else return false) <= 1.15 * (radii.min() else return false)
 }
