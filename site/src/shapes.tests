@@ -1,11 +1,17 @@
 // Exact shapes for tests. They're made without cards, so they share no mistakes with the tortoise.
 import math { tau }
-import ./geometry { Point }
+import ./geometry { Bounds, Point, paper }
 import ./line { Line }
 
 pub fn through(corners: [(F64, F64)]) -> List<Point> { corners.map(((x, y)) => Point { x, y }) }
 
 pub fn line_of(stroke: [Point]) -> Line { Line.from_stroke(stroke) else panic("it's too short") }
+
+// The same stroke, in the middle of the paper.
+pub fn centered(stroke: [Point]) -> List<Point> {
+  shift = paper.middle() - Bounds.around(stroke).middle()
+  stroke.map(point => point + shift)
+}
 
 // Samples a curve for `laps` turns of its parameter.
 pub fn plot(laps: F64, at: fn(F64) -> (F64, F64)) -> List<Point> {

@@ -1,0 +1,105 @@
+// Draws lines that come back to their own beginning, and checks that the tortoise does too.
+import ./escape { grown_to_escape }
+import ./finder { Finding, find_pattern }
+import ./geometry { Point }
+import ./recipe { Recipe, Repeats }
+import ./shapes { Side, centered, line_of, through, traced }
+import ./shorthand { turn, walk }
+import ./speech { describe }
+import ./trail { Leg, lay_trail }
+
+// Each corner is so many steps to the right of the first, and so many above it.
+fn lap_through(corners: [(F64, F64)]) -> List<Point> {
+  centered(through((corners + [corners[0]]).map(((x, y)) => (x, -y))))
+}
+
+fn finding_for(lap: [Point], laps: Int) -> Finding { find_pattern(line_of(lap.repeat(laps))) }
+
+fn length_of(points: [Point]) -> F64 {
+  List.filled_by(points.size - 1, i => points[i].distance_to(points[i + 1])).sum()
+}
+
+fn walks_in(recipe: Recipe) -> List<Int> { recipe.cards.filter_map(card => card.stride()?.steps) }
+
+// The rounds in which the tortoise walks about as far as one lap of the child's.
+fn first_lap(finding: Finding, lap: [Point]) -> List<Leg> {
+  rounds = (length_of(lap) / F64(walks_in(finding.recipe).sum())).round().to_int_clamped()
+  repeats = Repeats.of(rounds) else panic("a round is far longer than a lap")
+  lay_trail(Recipe { ..finding.recipe, repeats }, finding.start)
+}
+
+fn goes_round_and_round(finding: Finding) -> Bool {
+  describe(finding.recipe, finding).contains("round and round")
+    and grown_to_escape(finding.recipe, finding.start) is not none
+}
+
+fn expect_to_close(finding: Finding, lap: [Point]) {
+  expect finding.recipe.repeats is not none and not finding.recipe.grows()
+  legs = first_lap(finding, lap)
+  expect legs[legs.size - 1].arc.end().distance_to(finding.start) <= 1.0
+  expect legs.sum(leg => leg.move.degrees) % 360 == 0
+  expect goes_round_and_round(finding)
+}
+
+// The farthest that the tortoise's first lap gets from the child's.
+fn stray(finding: Finding, lap: [Point]) -> F64 {
+  drawn = line_of(lap).points
+  var farthest = 0.0
+  for leg in first_lap(finding, lap) {
+    for tenth in 0..=10 {
+      spot = leg.arc.at(F64(tenth) / 10.0)
+      farthest = max(farthest, drawn.map(point => point.distance_to(spot)).min() else 0.0)
+    }
+  }
+
+  farthest
+}
+
+fn are_about(found: [Int], wanted: [Int]) -> Bool {
+  found.size == wanted.size
+    and List.filled_by(found.size, i => (found[i] - wanted[i]).abs()).all(miss => miss <= 2)
+}
+
+const house = [(0.0, 0.0), (0.0, 60.0), (40.0, 100.0), (80.0, 60.0), (80.0, 0.0)]
+
+test "a triangle that's drawn twice or three times keeps its three sides, and closes" {
+  (height, laps, walks) =
+    each((60.0, 2, [60, 100, 80]), (60.0, 3, [60, 100, 80]), (80.0, 2, [80, 113, 80]))
+  lap = lap_through([(0.0, 0.0), (0.0, height), (80.0, 0.0)])
+  finding = finding_for(lap, laps)
+  expect finding.recipe.card_count() == 8 and are_about(walks_in(finding.recipe), walks)
+  expect_to_close(finding, lap)
+}
+
+test "a house that's drawn twice or three times, from any corner, is still a house" {
+  first = each(0..5)
+  lap = lap_through(house[first..] + house[..first])
+  finding = finding_for(lap, each(2, 3))
+  expect_to_close(finding, lap)
+  expect stray(finding, lap) <= 10.0
+}
+
+test "a house that's drawn once closes in one lap, or is copied" {
+  lap = lap_through(house)
+  finding = finding_for(lap, 1)
+  if finding.winner is not none { expect_to_close(finding, lap) }
+}
+
+test "a bow tie that's drawn twice closes" {
+  lap = lap_through([(0.0, 0.0), (0.0, 60.0), (120.0, 0.0), (120.0, 60.0)])
+  finding = finding_for(lap, 2)
+  expect finding.recipe.card_count() == 10
+  expect_to_close(finding, lap)
+}
+
+test "seven equal sides get the nearest whole degree" {
+  finding = finding_for(centered(traced([Side { length: 61.0, turn: 360.0 / 7.0 }].repeat(7))), 1)
+  expect finding.recipe.cards == [walk(61), turn(51)] and goes_round_and_round(finding)
+}
+
+test "three trips there and back are a walk and a half turn" {
+  lap = lap_through([(0.0, 0.0), (100.0, 0.0)])
+  finding = finding_for(lap, 3)
+  expect finding.recipe.cards is [:walk(_), :turn(angle)] and angle.degrees == 180
+  expect_to_close(finding, lap)
+}
