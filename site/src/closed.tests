@@ -1,9 +1,10 @@
 // Draws lines that come back to their own beginning, and checks that the tortoise does too.
+import random
 import ./escape { grown_to_escape }
 import ./finder { Finding, find_pattern }
-import ./geometry { Point }
-import ./recipe { Recipe, Repeats }
-import ./shapes { Side, centered, line_of, through, traced }
+import ./geometry { Bounds, Point }
+import ./recipe { Degrees, Recipe, Repeats }
+import ./shapes { Side, centered, line_of, plot, slanted, through, traced }
 import ./shorthand { turn, walk }
 import ./speech { describe }
 import ./trail { Leg, lay_trail }
@@ -102,4 +103,119 @@ test "three trips there and back are a walk and a half turn" {
   finding = finding_for(lap, 3)
   expect finding.recipe.cards is [:walk(_), :turn(angle)] and angle.degrees == 180
   expect_to_close(finding, lap)
+}
+
+type Shape =
+  | wedge
+  | scalene
+  | oblong
+  | kite
+  | trapezium
+  | house
+  | hexagon
+  | bow_tie
+  | boot
+  | arrow
+  | dome
+  | oval
+  | eight
+
+// One lap, in a box that's 1 across.
+fn Shape.outline(self) -> List<Point> {
+  corners: List<(F64, F64)> = match self {
+    :wedge => [(0.0, 0.0), (0.0, 1.0), (1.0, 0.0)]
+    :scalene => [(0.0, 0.0), (0.3, 1.0), (1.0, 0.2)]
+    :oblong => [(0.0, 0.0), (0.0, 1.0), (1.0, 1.0), (1.0, 0.0)]
+    :kite => [(0.5, 0.0), (0.0, 0.7), (0.5, 1.0), (1.0, 0.7)]
+    :trapezium => [(0.0, 0.0), (0.25, 1.0), (0.75, 1.0), (1.0, 0.0)]
+    :house => [(0.0, 0.0), (0.0, 0.55), (0.5, 1.0), (1.0, 0.55), (1.0, 0.0)]
+    :hexagon => [(0.0, 0.5), (0.3, 1.0), (0.7, 1.0), (1.0, 0.5), (0.7, 0.0), (0.3, 0.0)]
+    :bow_tie => [(0.0, 0.0), (0.0, 1.0), (1.0, 0.0), (1.0, 1.0)]
+    :boot => [(0.0, 0.0), (0.0, 1.0), (0.4, 1.0), (0.4, 0.4), (1.0, 0.4), (1.0, 0.0)]
+    :arrow => [(0.0, 0.0), (0.5, 1.0), (1.0, 0.0), (0.5, 0.35)]
+    :dome => return plot(0.5, t => (t.cos() / 2.0, t.sin() * 0.6)) + [Point { x: 0.5 }]
+    :oval => return plot(1.0, t => (t.cos() / 2.0, t.sin() / 2.0))
+    :eight => return plot(1.0, t => (t.sin() / 2.0, (2.0 * t).sin() / 3.0))
+  }
+
+  through(corners + [corners[0]])
+}
+
+type Span = Int where 60 <= it <= 120
+type Share = Int where 0 <= it < 100
+type Laps = Int where 2 <= it <= 4
+
+// It's begun this share of the way round.
+data Drawing {
+  shape: Shape,
+  width: Span,
+  height: Span,
+  slant: Degrees,
+  begun_at: Share,
+  is_reversed: Bool,
+}
+
+fn Drawing.lap(self) -> List<Point> {
+  corners =
+    @shape.outline().map(point => Point { x: point.x * F64(@width), y: point.y * F64(@height) })
+  points = List
+    .filled_by(corners.size - 1, i => {
+      count = corners[i].distance_to(corners[i + 1]).ceil()
+      List.filled_by(count.to_int_clamped(), step => {
+        corners[i] + (corners[i + 1] - corners[i]) * (F64(step) / count)
+      })
+    })
+    .flat_map(side => side)
+
+  first = points.size * @begun_at / 100
+  lap = centered(slanted(points[first..] + points[..=first], F64(@slant)))
+  if @is_reversed { lap.reversed() } else { lap }
+}
+
+fn tenth_of(stroke: [Point]) -> F64 {
+  max(Bounds.around(stroke).width(), Bounds.around(stroke).height()) / 10.0
+}
+
+test "any outline that's drawn twice or more gets cards that close, and keep to it" (
+  drawing: Drawing,
+  laps: Laps,
+  run_on: Share,
+) {
+  set_time_limit(120s)
+  lap = drawing.lap()
+  finding = find_pattern(line_of(lap.repeat(laps) + lap[..lap.size * run_on / 100]))
+  expect_to_close(finding, lap)
+  expect stray(finding, lap) <= tenth_of(lap)
+}
+
+test "any ring gets cards that close in one lap, or is copied" (drawing: Drawing) {
+  set_time_limit(120s)
+  if drawing.shape is :bow_tie | :boot | :arrow | :eight { return }
+  finding = finding_for(drawing.lap(), 1)
+  if finding.winner is not none { expect_to_close(finding, drawing.lap()) }
+}
+
+test "later laps may wander by nearly a tenth, and the cards still close or are a copy" (
+  drawing: Drawing,
+  laps: Laps,
+  seed: u8,
+) {
+  set_time_limit(120s)
+  lap = drawing.lap()
+  var dice = random.new(seed)
+  var stroke = copy lap, offset = Point {}
+  for _ in 1..laps {
+    // The pencil slips to a new place in the first quarter of each lap.
+    next = Point.toward(360.0 * dice.float(), 0.95 * tenth_of(lap) * dice.float())
+    for i, point in lap {
+      stroke.push(point + offset + (next - offset) * min(4.0 * F64(i) / F64(lap.size), 1.0))
+    }
+
+    offset = next
+  }
+
+  finding = find_pattern(line_of(stroke))
+  if finding.winner is none { return }
+  expect_to_close(finding, lap)
+  expect stray(finding, lap) <= tenth_of(stroke)
 }

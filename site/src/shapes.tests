@@ -13,6 +13,11 @@ pub fn centered(stroke: [Point]) -> List<Point> {
   stroke.map(point => point + shift)
 }
 
+// The same stroke, turned clockwise about the origin.
+pub fn slanted(stroke: [Point], degrees: F64) -> List<Point> {
+  stroke.map(point => Point.toward(degrees + 90.0, point.x) - Point.toward(degrees, point.y))
+}
+
 // Samples a curve for `laps` turns of its parameter.
 pub fn plot(laps: F64, at: fn(F64) -> (F64, F64)) -> List<Point> {
   through(List.filled_by(401, i => at(tau * laps * F64(i) / 400.0)))
