@@ -1,0 +1,77 @@
+// Tells whether a line goes round one outline twice or more.
+import ./geometry { Bounds, Point }
+import ./line { Line }
+
+// A line may stray from its first lap by this share of its width or height, whichever is greater.
+const most_strayed = 0.1
+
+// The points are those of the first lap, and `leeway` is how many steps anything may stray from it.
+// `lap` is the number of steps in an average lap.
+pub data Outline { points: List<Point>, leeway: F64, lap: F64 }
+
+// As with a ring, the last lap may stop a little short, and each limit allows one more step.
+pub fn outline_of(line: Line) -> Outline? {
+  bounds = Bounds.around(line.points)
+  leeway = most_strayed * max(bounds.width(), bounds.height())
+  for steps in returns(line, 2.0 * leeway + 1.0) {
+    points = line.points[..steps]
+    covered = F64(steps_along(points, line, 3.0 * leeway + 1.0) else continue)
+    if covered + 2.0 * leeway + 1.0 >= 2.0 * F64(steps)
+        and keeps_near(line.points, points, leeway + 1.0) {
+      return Outline { points, leeway, lap: F64(line.length() * steps) / covered }
+    }
+  }
+
+  none
+}
+
+// Each time that the line comes back within reach of its beginning, this is where it's nearest.
+fn returns(line: Line, reach: F64) -> List<Int> {
+  gaps = line.points.map(point => point.distance_to(line.at(0)))
+  var found = List<Int>()
+  for at in 1..gaps.size {
+    if gaps[at] > reach { continue }
+    if gaps[at - 1] > reach {
+      found.push(at)
+    } else if found.last() is some(nearest) and gaps[at] < gaps[nearest] {
+      found[found.size - 1] = at
+    }
+  }
+
+  found
+}
+
+// Goes round and round the lap beside the line, never turning back, and counts the steps. It's none
+// if the line gets out of reach, as one does that only wanders about near the lap.
+fn steps_along(lap: [Point], line: Line, reach: F64) -> Int? {
+  var steps = 0
+  for point in line.points {
+    gaps = List.filled_by(reach.to_int_clamped(2), ahead => {
+      (ahead, lap[(steps + ahead) % lap.size].distance_to(point))
+    })
+
+    (ahead, gap) = try gaps.min_by(((_, gap)) => gap.ordered_bits())
+    if gap > reach { return none }
+    steps += ahead
+  }
+
+  steps
+}
+
+// Whether each of the points is within `limit` of some point of the lap. The search for each goes
+// on from where the last one ended, so it's quick if they run the same way.
+pub fn keeps_near(points: [Point], lap: [Point], limit: F64) -> Bool {
+  claim if result {
+    every point in points {
+      any other in lap { other.distance_to(point) <= limit }
+    }
+  }
+
+  var at = 0
+  for point in points {
+    at = lap[at..].find_where(other => other.distance_to(point) <= limit).map(ahead => at + ahead)
+      else (lap.find_where(other => other.distance_to(point) <= limit) else return false)
+  }
+
+  true
+}

@@ -1,0 +1,29 @@
+import ./shapes { flourish, line_of, loops, on_grid, oval, spiral, stairs, star }
+
+fn lap_of(stroke: [Point]) -> Int? { outline_of(line_of(stroke))?.lap.round().to_int() }
+
+test "an outline is found however often it's gone round, and even if it crosses itself" {
+  expect lap_of(on_grid("U40 R100 D40 L100 ".repeat(each(2, 3, 7)))) == 280
+  expect lap_of(on_grid("U40 R40 D80 R40 U40 L80 ".repeat(2) + "U40")) == 320
+  expect lap_of(on_grid("R100 L100 ".repeat(3))) == 200
+  expect lap_of(oval(100.0, 100.0, 30.0, 900.0)) is some(313 | 314)
+}
+
+test "a later lap may stray by a tenth of the width or height, inward or outward" {
+  first = "U40 R100 D40 L100"
+  expect lap_of(on_grid("{first} U50 R100 D50 L100")) is not none
+  expect lap_of(on_grid("{first} U52 R100 D52 L100")) is none
+  expect lap_of(on_grid("{first} U30 R100 D30 L100")) is not none
+  expect lap_of(on_grid("{first} U28 R100 D28 L100")) is none
+}
+
+test "the second lap may stop a little short, but has to go round" {
+  first = "U40 R100 D40 L100"
+  expect lap_of(on_grid("{first} U40 R100 D40 L90")) is not none
+  expect lap_of(on_grid("{first} U40 R100 D40 L50")) is none
+  expect lap_of(on_grid("{first} R100 L100 R100 L100")) is none
+}
+
+test "other lines have no outline" {
+  expect lap_of(each(star(), stairs(), spiral(), loops(), flourish(), on_grid("R9"))) is none
+}
