@@ -1,4 +1,5 @@
 // Chooses the number on the Repeat card, so that the tortoise walks far past the child's line.
+import ./course { closes }
 import ./geometry { Point, paper }
 import ./recipe { Card, Recipe, Repeats, Stride, max_repeats }
 import ./trail { lay_trail }
@@ -41,6 +42,8 @@ pub fn repeated_anyway(recipe: Recipe, start: Point) -> Recipe? {
 
 // This is none if no number of repeats would get the tortoise away.
 fn rounds_to_escape(recipe: Recipe, start: Point) -> Int? {
+  // Whole numbers seldom close exactly, and what's left over would add up to a smear.
+  if closes(recipe, 1) { return none }
   legs = lay_trail(Recipe { ..recipe, repeats: max_repeats }, start)
   far = legs.first_where(leg => leg.arc.end().distance_to(paper.middle()) > escape_distance)
   if far is some(leg) { return leg.move.round + 1 }
@@ -53,7 +56,6 @@ fn rounds_to_escape(recipe: Recipe, start: Point) -> Int? {
 
 // The fewest rounds, from `least` up, after which the tortoise faces the way it began.
 fn whole_laps(recipe: Recipe, least: Int) -> Int {
-  turned = recipe.cards.sum(card => card.angle()?.signed() else 0)
-  lap = 360 / Int(turned.floor_mod(360).gcd(360))
+  lap = 360 / Int(recipe.total_turn().floor_mod(360).gcd(360))
   least.ceil_div(lap) * lap
 }

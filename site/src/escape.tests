@@ -12,6 +12,13 @@ test "a shape that closes can't escape, and is walked for whole laps" {
   expect far_repeats(square, paper.middle(), 3) == 12
 }
 
+test "nor can one that closes to within a step, though it would creep away in the end" {
+  cards = [walk(60), turn(127), walk(100), turn(143), walk(79), turn(90)]
+  triangle = Recipe { facing: 0, cards, repeats: max_repeats }
+  expect leaves_paper(triangle) and far_repeats(triangle, paper.middle(), 2) == 6
+  expect grown_to_escape(triangle, paper.middle()) is not none
+}
+
 test "a shape that would take hundreds of rounds to close stops sooner" {
   expect far_repeats(Recipe { facing: 0, cards: [walk(50), turn(143)] }, paper.middle(), 5) == 60
 }

@@ -118,4 +118,5 @@ table complaint(flaw: Flaw) -> Str {
   :corners => "Misses a corner"
   :drift   => "Wanders off"
   :changes => "Misses a change of size"
+  :gap     => "Doesn't join up"
 }

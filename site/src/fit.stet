@@ -5,18 +5,19 @@ import ./line { Piece, swings }
 import ./numbers { mean }
 
 // The ways in which a recipe can be unlike a line.
-pub type Flaw = lengths | turns | curves | corners | drift | changes
+pub type Flaw = lengths | turns | curves | corners | drift | changes | gap
 
 // A miss of 1 is as far off as a hand is allowed to be.
 pub data Fit { worst_flaw: Flaw, worst_miss: F64, mean_miss: F64 }
 
 pub fn Fit.is_close(self) -> Bool { @worst_miss <= 1.0 }
 
-// However near a recipe is in other ways, it doesn't fit if it misses a plain change of size.
-pub fn Fit.missing_a_change(self) -> Fit {
+// However near a recipe is in other ways, it doesn't fit if it misses a plain change of size, or
+// doesn't keep to the line's course.
+pub fn Fit.refused_for(self, flaw: Flaw) -> Fit {
   claim not result.is_close()
 
-  if @is_close() { Fit { ..self, worst_flaw: :changes, worst_miss: 2.0 } } else { self }
+  if @is_close() { Fit { ..self, worst_flaw: flaw, worst_miss: 2.0 } } else { self }
 }
 
 // `choices` counts the lengths and growths that were chosen to suit the pieces. With enough of them

@@ -1,10 +1,11 @@
 // Looks for repeats in a line. Every way of cutting it is tried with each likely length of round,
 // with and without growth, and each recipe that comes of that is measured against the line.
 import ./changes { Change, Kind, growing_beats, plain_changes }
+import ./course { Course, course_of }
 import ./cuts { Cuts, exact_ways_to_cut, ways_to_cut }
 import ./fit { Fit, corner_offsets, measure_fit }
 import ./geometry { Arc, Point, shortest_turn }
-import ./line { Line, Piece, swings, trimmings }
+import ./line { Line, Piece, round_steps, swings, trimmings }
 import ./numbers { mean, mean_turn }
 import ./oval { oval_quarters }
 import ./reading { Reading, best_reading, longest_period }
@@ -129,7 +130,7 @@ fn guesses_for_oval(line: Line, lap: Int) -> List<Guess> {
 
   pieces = oval_quarters(line, lap) else return []
   changes = plain_changes(Reading { way: 0, pieces, period: 1 })
-  guesses_from(pieces, changes.filter(change => change.kind == :long_and_short))
+  guesses_from(pieces, changes.filter(change => change.kind == :long_and_short), course_of(line))
 }
 
 // A recipe only fits if it shows the line's plain changes of these kinds.
@@ -147,20 +148,21 @@ fn guesses_along(line: Line, kinds: [Kind]) -> List<Guess> {
   reading = best_reading(exact + usual) else return []
   prove identical(changes_in(line), plain_changes(reading))
   changes = plain_changes(reading).filter(change => kinds.has(change.kind))
-  guesses = usual.flat_map(whole => guesses_from(whole, changes))
+  course = course_of(line, grows: changes.any(change => change.kind == :growth))
+  guesses = usual.flat_map(whole => guesses_from(whole, changes, course))
 
   // The usual cuts may blur long curves with short ones, or leave too few whole ones to show
   // growth. Then the cut that was read is tried too, if it isn't one of them.
   any_fit = guesses.any(guess => guess.fit.is_close())
   if changes.all(change => change.kind == :growth and any_fit) { return guesses }
-  guesses + guesses_from(exact.get(reading.way) else return guesses, changes)
+  guesses + guesses_from(exact.get(reading.way) else return guesses, changes, course)
 }
 
 fn cut_up(line: Line, ways: [Cuts]) -> List<List<Piece>> {
   ways.filter(cuts => cuts.size < most_pieces).map(cuts => line.cut_at(cuts))
 }
 
-fn guesses_from(whole: [Piece], changes: [Change]) -> List<Guess> {
+fn guesses_from(whole: [Piece], changes: [Change], course: Course) -> List<Guess> {
   claim every guess in result { repeats_as_drawn(guess) and is_seen_twice(guess) }
   claim every guess in result {
     every change in changes {
@@ -171,8 +173,8 @@ fn guesses_from(whole: [Piece], changes: [Change]) -> List<Guess> {
   var guesses = List<Guess>()
   for (pieces, left_out) in trimmings(whole) {
     shared = Frozen.of(pieces)
-    for hunch in hunches_for(pieces, changes) {
-      if try_hunch(shared, left_out, hunch, changes) is some(guess) { guesses.push(guess) }
+    for hunch in hunches_for(pieces, changes, course) {
+      if try_hunch(shared, left_out, hunch, changes, course) is some(guess) { guesses.push(guess) }
     }
   }
 
@@ -181,7 +183,7 @@ fn guesses_from(whole: [Piece], changes: [Change]) -> List<Guess> {
 
 // A repeat has to be seen twice. Any two lengths would pass for growth, so that takes more, unless
 // the line is known to grow.
-fn hunches_for(pieces: [Piece], changes: [Change]) -> List<Hunch> {
+fn hunches_for(pieces: [Piece], changes: [Change], course: Course) -> List<Hunch> {
   claim every hunch in result { 1 <= hunch.period <= pieces.size / 2 }
 
   turns = swings(pieces)
@@ -189,10 +191,11 @@ fn hunches_for(pieces: [Piece], changes: [Change]) -> List<Hunch> {
   for period in 1..=min(pieces.size / 2, longest_period) {
     if period > 2 and not echoes(turns, period) { continue }
     growing = growing_beats(changes, pieces, period)
+    lap = course.rounds_in_lap(round_steps(pieces, period))
     for rounding in Rounding.all {
-      hunches.push(Hunch { period, grows: false, rounding, growing })
+      hunches.push(Hunch { period, grows: false, rounding, growing, lap })
       if growing.has(true) or pieces.size >= max(3 * period - 1, 4) {
-        hunches.push(Hunch { period, grows: true, rounding, growing })
+        hunches.push(Hunch { period, grows: true, rounding, growing, lap })
       }
     }
   }
@@ -213,6 +216,7 @@ fn try_hunch(
   left_out: F64,
   hunch: Hunch,
   changes: [Change],
+  course: Course,
 ) -> Guess? {
   proved require pieces.size >= max(2 * hunch.period, 3) and left_out <= 0.25
   claim if result is some(guess) { repeats_as_drawn(guess) and is_seen_twice(guess) }
@@ -239,7 +243,12 @@ fn try_hunch(
   var fit = measure_fit(pieces, placed, choices: hunch.period + cards.count(card => card.grows()))
   grown = grown_beats(cards, hunch)
   if not changes.all(change => change.is_shown_by(pieces, walks, grown)) {
-    fit = fit.missing_a_change()
+    fit = fit.refused_for(:changes)
+  }
+
+  if fit.is_close()
+      and course.flaw_in(recipe, start, round_steps(pieces, hunch.period)) is some(flaw) {
+    fit = fit.refused_for(flaw)
   }
 
   Guess { recipe, start, pieces, left_out, hunch, fit }

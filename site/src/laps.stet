@@ -1,13 +1,18 @@
 // Tells whether a line goes round one outline twice or more.
-import ./geometry { Bounds, Point }
+import ./geometry { Bounds, Point, centroid }
 import ./line { Line }
+import ./ring { slice_area }
 
 // A line may stray from its first lap by this share of its width or height, whichever is greater.
 const most_strayed = 0.1
 
+// If a walk ends half as long again, one of the first and last laps goes round some 1.3 times the
+// area that the other does, or more. This is a little lower, for measuring.
+const least_change = 1.2
+
 // The points are those of the first lap, and `leeway` is how many steps anything may stray from it.
 // `lap` is the number of steps in an average lap.
-pub data Outline { points: List<Point>, leeway: F64, lap: F64 }
+pub data Outline { points: List<Point>, leeway: F64, lap: F64, changes_size: Bool }
 
 // As with a ring, the last lap may stop a little short, and each limit allows one more step.
 pub fn outline_of(line: Line) -> Outline? {
@@ -15,10 +20,17 @@ pub fn outline_of(line: Line) -> Outline? {
   leeway = most_strayed * max(bounds.width(), bounds.height())
   for steps in returns(line, 2.0 * leeway + 1.0) {
     points = line.points[..steps]
-    covered = F64(steps_along(points, line, 3.0 * leeway + 1.0) else continue)
-    if covered + 2.0 * leeway + 1.0 >= 2.0 * F64(steps)
-        and keeps_near(line.points, points, leeway + 1.0) {
-      return Outline { points, leeway, lap: F64(line.length() * steps) / covered }
+    progress = steps_along(points, line, 3.0 * leeway + 1.0) else continue
+    covered = progress[line.length()]
+    if F64(2 * steps - covered) > 2.0 * leeway + 1.0 { continue }
+    if not keeps_near(line.points, points, leeway + 1.0) { continue }
+    last_lap = line.points[progress.partition_point(along => along < covered - steps)..]
+    (first, last) = (slice_area(points, centroid(points)), slice_area(last_lap, centroid(last_lap)))
+    return Outline {
+      points,
+      leeway,
+      lap: F64(line.length() * steps) / F64(covered),
+      changes_size: max(first, last) > least_change * min(first, last),
     }
   }
 
@@ -41,10 +53,11 @@ fn returns(line: Line, reach: F64) -> List<Int> {
   found
 }
 
-// Goes round and round the lap beside the line, never turning back, and counts the steps. It's none
-// if the line gets out of reach, as one does that only wanders about near the lap.
-fn steps_along(lap: [Point], line: Line, reach: F64) -> Int? {
-  var steps = 0
+// Goes round and round the lap beside the line, never turning back, and gives the steps that
+// it has taken at each point. It's none if the line gets out of reach, as one does that only
+// wanders about near the lap.
+fn steps_along(lap: [Point], line: Line, reach: F64) -> List<Int>? {
+  var progress = List<Int>(), steps = 0
   for point in line.points {
     gaps = List.filled_by(reach.to_int_clamped(2), ahead => {
       (ahead, lap[(steps + ahead) % lap.size].distance_to(point))
@@ -53,9 +66,10 @@ fn steps_along(lap: [Point], line: Line, reach: F64) -> Int? {
     (ahead, gap) = try gaps.min_by(((_, gap)) => gap.ordered_bits())
     if gap > reach { return none }
     steps += ahead
+    progress.push(steps)
   }
 
-  steps
+  progress
 }
 
 // Whether each of the points is within `limit` of some point of the lap. The search for each goes

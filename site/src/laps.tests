@@ -27,3 +27,9 @@ test "the second lap may stop a little short, but has to go round" {
 test "other lines have no outline" {
   expect lap_of(each(star(), stairs(), spiral(), loops(), flourish(), on_grid("R9"))) is none
 }
+
+test "the laps of a tight spiral change in size, and those of a wobbly oblong don't" {
+  spiralling = on_grid("U25 R70 D29 L70 U33 R70 D37 L70")
+  expect outline_of(line_of(each(spiralling, spiralling.reversed())))?.changes_size == true
+  expect outline_of(line_of(on_grid("U25 R70 D27 L72 U28 R71 D26 L70")))?.changes_size == false
+}

@@ -116,6 +116,15 @@ pub fn swings(pieces: [Piece]) -> List<F64> {
   )
 }
 
+// How many steps of the line there are in a round of this many pieces. The first and last pieces
+// may be unfinished, so they aren't counted.
+pub fn round_steps(pieces: [Piece], period: Int) -> F64 {
+  require 1 <= period <= pieces.size - 2
+
+  rounds = (pieces.size - 2) / period
+  F64(pieces[1 + rounds * period].from - pieces[1].from) / F64(rounds)
+}
+
 pub fn Piece.to(self) -> Int { @from + @points.size - 1 }
 pub fn Piece.length(self) -> F64 { F64(@points.size - 1) }
 pub fn Piece.start(self) -> Point { @points[0] }

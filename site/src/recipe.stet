@@ -130,4 +130,7 @@ pub fn Recipe.card_count(self) -> Int {
   1 + repeat_cards + @cards.size
 }
 
+// The degrees to the right that the tortoise turns in one round.
+pub fn Recipe.total_turn(self) -> Int { @cards.sum(card => card.angle()?.signed() else 0) }
+
 pub fn Recipe.rounds(self) -> Repeats { @repeats else 1 }

@@ -61,7 +61,7 @@ fn is_little_of_lap(run_on: [Point], lap: [Point]) -> Bool {
 }
 
 // The area between some of a ring and its middle.
-fn slice_area(points: [Point], middle: Point) -> F64 {
+pub fn slice_area(points: [Point], middle: Point) -> F64 {
   var doubled = 0.0
   for i in 1..points.size {
     (from, to) = (points[i - 1] - middle, points[i] - middle)

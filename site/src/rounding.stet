@@ -2,7 +2,7 @@
 import ./geometry { chord_share, shortest_turn }
 import ./line { Piece, swings }
 import ./numbers { by_beat, favorite_turn, mean, mean_turn, round_together, tidy_angle, trend }
-import ./recipe { Angle, Card, Growth, Steps, Stride, max_growth }
+import ./recipe { Angle, Card, Growth, Repeats, Steps, Stride, max_growth }
 
 // A bend or a turn below its least is taken for a wobble. Bold rounding also makes similar numbers
 // equal, and prefers turns such as 90 degrees.
@@ -12,14 +12,21 @@ pub table Rounding | least_bend: F64 | least_turn: F64 {
 }
 
 // `period` is the number of pieces in a round. `growing` tells which of them are known to grow.
-pub data Hunch { period: Int, grows: Bool, rounding: Rounding, growing: List<Bool> = [] }
+// If there's a `lap`, the tortoise has to face the way it set off after that many rounds.
+pub data Hunch {
+  period: Int,
+  grows: Bool,
+  rounding: Rounding,
+  growing: List<Bool> = [],
+  lap: Repeats? = none,
+}
 
 // Returns none if a walk is too long for a card.
 pub fn cards_for(pieces: [Piece], hunch: Hunch) -> List<Card>? {
   require 1 <= hunch.period < pieces.size
   claim if result is some(cards) { cards.count(card => card is not :turn(_)) == hunch.period }
 
-  angles = round_angles(measure_angles(pieces, hunch), hunch.rounding)
+  angles = round_angles(measure_angles(pieces, hunch), hunch)
   lengths = List.filled_by(pieces.size, i => {
     pieces[i].chord() / chord_share(F64(angles[2 * (i % hunch.period)]))
   })
@@ -75,11 +82,14 @@ fn turns_between(bends: [F64], swung: [F64]) -> List<F64> {
 
 // The total matters most, since it decides whether a staircase runs straight and a star closes. So
 // it's rounded by itself, and the last angle makes up the difference.
-fn round_angles(angles: [F64], rounding: Rounding) -> List<Int> {
-  (tidied, total) = match rounding {
-    :careful => (angles.list(), angles.sum())
-    :bold =>
-      (round_together(angles, size => size + 16.0).map(tidy_angle), favorite_turn(angles.sum()))
+fn round_angles(angles: [F64], hunch: Hunch) -> List<Int> {
+  closing = hunch.lap.map(rounds => closing_turn(angles.sum(), rounds))
+  (tidied, total) = match hunch.rounding {
+    :careful => (shared_out(angles, closing else angles.sum()), closing else angles.sum())
+    :bold => (
+      round_together(angles, size => size + 16.0).map(tidy_angle),
+      closing else favorite_turn(angles.sum()),
+    )
   }
 
   var whole = tidied.map(angle => angle.round())
@@ -88,6 +98,18 @@ fn round_angles(angles: [F64], rounding: Rounding) -> List<Int> {
   }
 
   whole.map(angle => angle.to_int_clamped(-330, 330))
+}
+
+// The nearest turn that adds up to whole turns when it's made this many times.
+fn closing_turn(degrees: F64, times: Repeats) -> F64 {
+  share = 360.0 / F64(times)
+  (degrees / share).round() * share
+}
+
+// Makes the angles add up to `total`, by changing all but the zeros alike.
+fn shared_out(angles: [F64], total: F64) -> List<F64> {
+  share = (total - angles.sum()) / F64(angles.count(angle => angle != 0.0))
+  angles.map(angle => if angle == 0.0 { 0.0 } else { angle + share })
 }
 
 // Each list of lengths has those of one piece, from round to round.

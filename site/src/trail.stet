@@ -1,7 +1,10 @@
 // Lays the tortoise's moves on the paper, end to end.
 import ./geometry { Arc, Point }
 import ./moves { Move, follow }
-import ./recipe { Recipe }
+import ./recipe { Recipe, Repeats }
+
+// A trail closes if it comes back to within this many steps of where it set off.
+pub const most_gap = 1.0
 
 pub data Leg { move: Move, arc: Arc }
 
@@ -32,6 +35,11 @@ pub fn lay_trail(recipe: Recipe, start: Point) -> List<Leg> {
   }
 
   legs
+}
+
+// The way from where the tortoise sets off to where it is after so many rounds.
+pub fn way_moved(recipe: Recipe, rounds: Repeats) -> Point {
+  lay_trail(Recipe { ..recipe, repeats: rounds }, Point {}).last()?.arc.end() else Point {}
 }
 
 // Enough points along the legs to tell where they reach.

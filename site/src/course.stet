@@ -1,0 +1,65 @@
+// Tells whether a line is closed, and holds a recipe to that. A fit forgives each walk a little,
+// and that's enough to open a triangle.
+import ./fit { Flaw }
+import ./geometry { Point }
+import ./laps { Outline, keeps_near, outline_of }
+import ./line { Line }
+import ./recipe { Recipe, Repeats }
+import ./ring { ring_lap }
+import ./trail { lay_trail, most_gap, way_moved }
+
+// A closed line has a lap of so many steps. It has an outline too, unless it's a ring.
+pub type Course = open | closed(lap: F64, outline: Outline?)
+
+// `grows` tells whether a walk plainly grows or shrinks. If the laps do too, the line is a spiral,
+// and doesn't go round one outline, however near it keeps to its first lap.
+pub fn course_of(line: Line, grows: Bool = false) -> Course {
+  claim (result is :closed(_, _))
+    == (ring_lap(line) is not none
+      or (outline_of(line) is some(outline) and not (grows and outline.changes_size)))
+
+  if ring_lap(line) is some(lap) {
+    return :closed(F64(lap) + line.at(lap).distance_to(line.at(0)), none)
+  }
+
+  outline = outline_of(line) else return :open
+  if grows and outline.changes_size { :open } else { :closed(outline.lap, outline) }
+}
+
+// The rounds after which the tortoise has to face the way it set off, if the child drew
+// `round_steps` for each. It's none if it needn't, or if a round is much more than a lap.
+pub fn Course.rounds_in_lap(self, round_steps: F64) -> Repeats? {
+  :closed(lap, _) = self else return none
+  if lap < 0.75 * round_steps { return none }
+  Repeats.of(try (lap / round_steps).round().to_int())
+}
+
+// This is none if the recipe keeps to the course.
+pub fn Course.flaw_in(self, recipe: Recipe, start: Point, round_steps: F64) -> Flaw? {
+  :closed(_, drawn) = self else return none
+  rounds = @rounds_in_lap(round_steps) else return :gap
+  if not closes(recipe, rounds) { return :gap }
+  outline = drawn else return none
+
+  // Both are only known at every step, which can hide half a step between them.
+  if keeps_near(lap_points(recipe, start, rounds), outline.points, outline.leeway - 0.5) {
+    none
+  } else {
+    :drift
+  }
+}
+
+// After so many rounds the tortoise is back where it set off, and faces the same way. If no whole
+// number of degrees in a round would do that, the nearest will do.
+pub fn closes(recipe: Recipe, rounds: Repeats) -> Bool {
+  overturned = (rounds * recipe.total_turn() + 180).floor_mod(360) - 180
+  if recipe.grows() or 2 * overturned.abs() > rounds { return false }
+  overturned != 0 or way_moved(recipe, rounds).distance_to(Point {}) <= most_gap
+}
+
+// A point for each step of the tortoise's first lap.
+fn lap_points(recipe: Recipe, start: Point, rounds: Repeats) -> List<Point> {
+  lay_trail(Recipe { ..recipe, repeats: rounds }, start).flat_map(leg => {
+    List.filled_by(leg.move.steps, step => leg.arc.at(F64(step + 1) / F64(leg.move.steps)))
+  })
+}
