@@ -4,6 +4,7 @@ import ./escape { grown_to_escape }
 import ./finder { Finding, find_pattern }
 import ./geometry { Bounds, Point }
 import ./recipe { Degrees, Recipe, Repeats }
+import ./ring { ring_lap }
 import ./shapes { Side, centered, line_of, plot, slanted, through, traced }
 import ./shorthand { turn, walk }
 import ./speech { describe }
@@ -22,10 +23,17 @@ fn length_of(points: [Point]) -> F64 {
 
 fn walks_in(recipe: Recipe) -> List<Int> { recipe.cards.filter_map(card => card.stride()?.steps) }
 
-// The rounds in which the tortoise walks about as far as one lap of the child's.
+// The rounds in which the tortoise goes once round a ring, or else walks about as far as one lap of
+// the child's.
 fn first_lap(finding: Finding, lap: [Point]) -> List<Leg> {
-  rounds = (length_of(lap) / F64(walks_in(finding.recipe).sum())).round().to_int_clamped()
-  repeats = Repeats.of(rounds) else panic("a round is far longer than a lap")
+  rounds = if ring_lap(line_of(lap)) is not none {
+    360.0 / F64(finding.recipe.total_turn().abs())
+  } else {
+    length_of(lap) / F64(walks_in(finding.recipe).sum())
+  }
+
+  repeats =
+    Repeats.of(rounds.round().to_int_clamped()) else panic("a round is far longer than a lap")
   lay_trail(Recipe { ..finding.recipe, repeats }, finding.start)
 }
 

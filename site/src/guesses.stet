@@ -6,6 +6,7 @@ import ./cuts { Cuts, exact_ways_to_cut, ways_to_cut }
 import ./fit { Fit, corner_offsets, measure_fit }
 import ./geometry { Arc, Point, shortest_turn }
 import ./line { Line, Piece, round_steps, swings, trimmings }
+import ./nudges { nudged_to }
 import ./numbers { mean, mean_turn }
 import ./oval { oval_quarters }
 import ./reading { Reading, best_reading, longest_period }
@@ -234,6 +235,13 @@ fn try_hunch(
 
   // The recipe is turned and then slid, to lie over the line as well as it can.
   recipe.facing = best_facing(pieces, walks_of(recipe, pieces.size), hunch.rounding)
+
+  // A lap of several rounds closes if its turns do. One of a single round needs its walks to add
+  // up as well. Tidy numbers have to do that by themselves.
+  if hunch.lap == 1 and hunch.rounding == :careful and not hunch.grows {
+    recipe = nudged_to(recipe, Point {})
+  }
+
   walks = walks_of(recipe, pieces.size)
   offsets = corner_offsets(pieces, walks)
   var start = Point {}
