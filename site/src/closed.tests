@@ -101,6 +101,13 @@ test "a bow tie that's drawn twice closes" {
   expect_to_close(finding, lap)
 }
 
+test "a shape that's begun partway along a side is finished off, and has its own sides" {
+  triangle = lap_through([(0.0, 30.0), (0.0, 60.0), (80.0, 0.0), (0.0, 0.0)])
+  expect are_about(walks_in(finding_for(triangle, 2).recipe), [60, 100, 80])
+  oblong = lap_through([(50.0, 0.0), (100.0, 0.0), (100.0, 40.0), (0.0, 40.0), (0.0, 0.0)])
+  expect walks_in(finding_for(oblong, 1).recipe) == [100, 40]
+}
+
 test "seven equal sides get the nearest whole degree" {
   finding = finding_for(centered(traced([Side { length: 61.0, turn: 360.0 / 7.0 }].repeat(7))), 1)
   expect finding.recipe.cards == [walk(61), turn(51)] and goes_round_and_round(finding)

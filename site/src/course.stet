@@ -11,19 +11,27 @@ import ./trail { lay_trail, most_gap, way_moved }
 // A closed line has a lap of so many steps. It has an outline too, unless it's a ring.
 pub type Course = open | closed(lap: F64, outline: Outline?)
 
-// `grows` tells whether a walk plainly grows or shrinks. If the laps do too, the line is a spiral,
-// and doesn't go round one outline, however near it keeps to its first lap.
-pub fn course_of(line: Line, grows: Bool = false) -> Course {
-  claim (result is :closed(_, _))
-    == (ring_lap(line) is not none
-      or (outline_of(line) is some(outline) and not (grows and outline.changes_size)))
+pub fn course_of(line: Line) -> Course {
+  claim (result is :closed(_, _)) == (ring_lap(line) is not none or outline_of(line) is not none)
 
   if ring_lap(line) is some(lap) {
     return :closed(F64(lap) + line.at(lap).distance_to(line.at(0)), none)
   }
 
   outline = outline_of(line) else return :open
-  if grows and outline.changes_size { :open } else { :closed(outline.lap, outline) }
+  :closed(outline.lap, outline)
+}
+
+// The steps in a lap, unless the laps change in size.
+pub fn Course.steady_lap(self) -> F64? {
+  :closed(lap, outline) = self else return none
+  if outline?.changes_size == true { none } else { lap }
+}
+
+// The course of a line in which a walk plainly grows or shrinks. If its laps do too, it's a spiral,
+// and doesn't go round one outline, however near it keeps to the first.
+pub fn Course.if_growing(self) -> Course {
+  if self is :closed(_, _) and @steady_lap() is none { :open } else { self }
 }
 
 // The rounds after which the tortoise has to face the way it set off, if the child drew

@@ -3,6 +3,7 @@
 import ./changes { Change, Kind, growing_beats, plain_changes }
 import ./course { Course, course_of }
 import ./cuts { Cuts, exact_ways_to_cut, ways_to_cut }
+import ./finishing { Finished, finished_off }
 import ./fit { Fit, corner_offsets, measure_fit }
 import ./geometry { Arc, Point, shortest_turn }
 import ./line { Line, Piece, round_steps, swings, trimmings }
@@ -44,9 +45,10 @@ pub spec fn is_seen_twice(guess: Guess) -> Bool {
 
 // The plain changes of size in the whole line, however a guess cuts or trims it.
 pub spec fn changes_in(line: Line) -> [Change] {
-  usual = ways_to_cut(line)
-  exact = exact_ways_to_cut(line).filter(cuts => not usual.has(cuts))
-  reading = best_reading(cut_up(line, exact) + cut_up(line, usual)) else return []
+  finished = finished_off(line, course_of(line))
+  usual = ways_to_cut(finished.line)
+  exact = exact_ways_to_cut(finished.line).filter(cuts => not usual.has(cuts))
+  reading = best_reading(cut_up(finished, exact) + cut_up(finished, usual)) else return []
   plain_changes(reading)
 }
 
@@ -143,13 +145,16 @@ fn guesses_along(line: Line, kinds: [Kind]) -> List<Guess> {
     }
   }
 
-  usual_cuts = ways_to_cut(line)
-  usual = cut_up(line, usual_cuts)
-  exact = cut_up(line, exact_ways_to_cut(line).filter(cuts => not usual_cuts.has(cuts)))
+  var course = course_of(line)
+  finished = finished_off(line, course)
+  usual_cuts = ways_to_cut(finished.line)
+  usual = cut_up(finished, usual_cuts)
+  exact =
+    cut_up(finished, exact_ways_to_cut(finished.line).filter(cuts => not usual_cuts.has(cuts)))
   reading = best_reading(exact + usual) else return []
   prove identical(changes_in(line), plain_changes(reading))
   changes = plain_changes(reading).filter(change => kinds.has(change.kind))
-  course = course_of(line, grows: changes.any(change => change.kind == :growth))
+  if changes.any(change => change.kind == :growth) { course = course.if_growing() }
   guesses = usual.flat_map(whole => guesses_from(whole, changes, course))
 
   // The usual cuts may blur long curves with short ones, or leave too few whole ones to show
@@ -159,8 +164,10 @@ fn guesses_along(line: Line, kinds: [Kind]) -> List<Guess> {
   guesses + guesses_from(exact.get(reading.way) else return guesses, changes, course)
 }
 
-fn cut_up(line: Line, ways: [Cuts]) -> List<List<Piece>> {
-  ways.filter(cuts => cuts.size < most_pieces).map(cuts => line.cut_at(cuts))
+fn cut_up(finished: Finished, ways: [Cuts]) -> List<List<Piece>> {
+  ways
+    .filter(cuts => cuts.count(at => finished.from < at < finished.to) < most_pieces)
+    .map(cuts => finished.cut_at(cuts))
 }
 
 fn guesses_from(whole: [Piece], changes: [Change], course: Course) -> List<Guess> {

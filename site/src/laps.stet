@@ -1,6 +1,6 @@
 // Tells whether a line goes round one outline twice or more.
 import ./geometry { Bounds, Point, centroid }
-import ./line { Line }
+import ./line { Line, corner_blur }
 import ./ring { slice_area }
 
 // A line may stray from its first lap by this share of its width or height, whichever is greater.
@@ -37,15 +37,18 @@ pub fn outline_of(line: Line) -> Outline? {
   none
 }
 
-// Each time that the line comes back within reach of its beginning, this is where it's nearest.
+// Each time that the line has been well away, and comes back within reach of its beginning, this is
+// where it's nearest.
 fn returns(line: Line, reach: F64) -> List<Int> {
-  gaps = line.points.map(point => point.distance_to(line.at(0)))
-  var found = List<Int>()
-  for at in 1..gaps.size {
-    if gaps[at] > reach { continue }
-    if gaps[at - 1] > reach {
+  gaps = List.filled_by(line.points.size, at => line.gap_between(at + corner_blur, corner_blur))
+  var found = List<Int>(), is_away = false
+  for at, gap in gaps {
+    if gap > 1.5 * reach {
+      is_away = true
+    } else if is_away and gap <= reach {
       found.push(at)
-    } else if found.last() is some(nearest) and gaps[at] < gaps[nearest] {
+      is_away = false
+    } else if not is_away and found.last() is some(nearest) and gap < gaps[nearest] {
       found[found.size - 1] = at
     }
   }

@@ -9,6 +9,11 @@ test "an outline is found however often it's gone round, and even if it crosses 
   expect lap_of(oval(100.0, 100.0, 30.0, 900.0)) is some(313 | 314)
 }
 
+test "a lap isn't cut short where the line passes near its beginning" {
+  expect lap_of(on_grid("R28 L32 R4 ".repeat(4))) == 64
+  expect lap_of(on_grid("R79 D20 L100 U20 R21 ".repeat(2))) == 240
+}
+
 test "a later lap may stray by a tenth of the width or height, inward or outward" {
   first = "U40 R100 D40 L100"
   expect lap_of(on_grid("{first} U50 R100 D50 L100")) is not none

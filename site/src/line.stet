@@ -84,6 +84,26 @@ pub fn Line.restarted_at(self, steps: Int) -> Line {
   Line { points: @points[steps..@length()] + @points[..=steps] }
 }
 
+pub fn Line.reversed(self) -> Line { Line { points: @points.reversed() } }
+
+// The line with its last lap drawn again. A lap has about this many steps, but they vary, so the
+// last is taken to begin wherever the line runs most nearly as it does at its end.
+pub fn Line.with_another_lap(self, steps: F64) -> Line {
+  end = @length()
+  var from = max(end - (1.1 * steps).to_int_clamped(), 0)
+  for at in from..=end - (0.9 * steps).to_int_clamped() {
+    if @gap_between(at, end) < @gap_between(from, end) { from = at }
+  }
+
+  Line { points: @points + @points[from + 1..].map(point => point + @at(end) - @at(from)) }
+}
+
+// How far apart two places on the line are. A line that goes to and fro passes each place both
+// ways, so the steps just before them count too.
+pub fn Line.gap_between(self, one: Int, other: Int) -> F64 {
+  mean([0, corner_blur].map(back => @at(one - back).distance_to(@at(other - back))))
+}
+
 // The cuts are in order, and leave out the line's two ends.
 pub fn Line.cut_at(self, cuts: [Int]) -> List<Piece> {
   ends = [0] + cuts + [@length()]
