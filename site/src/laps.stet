@@ -23,7 +23,10 @@ pub fn outline_of(line: Line) -> Outline? {
     progress = steps_along(points, line, 3.0 * leeway + 1.0) else continue
     covered = progress[line.length()]
     if F64(2 * steps - covered) > 2.0 * leeway + 1.0 { continue }
-    if not keeps_near(line.points, points, leeway + 1.0) { continue }
+
+    // A wobbly lap has no exact end, so it may be taken to run on a little.
+    run_on = line.points.first_items(steps + (2.0 * leeway).to_int_clamped())
+    if not keeps_near(line.points, run_on, leeway + 1.0) { continue }
     last_lap = line.points[progress.partition_point(along => along < covered - steps)..]
     (first, last) = (slice_area(points, centroid(points)), slice_area(last_lap, centroid(last_lap)))
     return Outline {
