@@ -1,5 +1,5 @@
-// Tells whether a line is closed, and holds a recipe to that. A fit forgives each walk a little,
-// and that's enough to open a triangle.
+// Tells whether a line is closed or travels, and holds a recipe to that. A fit forgives each walk a
+// little, and that's enough to open a triangle, or to bring a zigzag to a stop.
 import ./fit { Flaw }
 import ./geometry { Point }
 import ./laps { Outline, keeps_near, outline_of }
@@ -7,17 +7,28 @@ import ./line { Line }
 import ./recipe { Recipe, Repeats }
 import ./ring { ring_lap }
 import ./trail { lay_trail, most_gap, way_moved }
+import ./travel { Travel, travel_of }
+
+// A round may miss its aim by this share of the way, or by this many steps if that's more.
+const most_off_aim = 0.15
+const least_leeway = 1.5
+
+// At this many steps a round, the tortoise escapes from anywhere on the paper.
+const least_move = 2.0
 
 // A closed line has a lap of so many steps. It has an outline too, unless it's a ring.
-pub type Course = open | closed(lap: F64, outline: Outline?)
+pub type Course = open | closed(lap: F64, outline: Outline?) | travelling(Travel)
 
 pub fn course_of(line: Line) -> Course {
-  claim (result is :closed(_, _)) == (ring_lap(line) is not none or outline_of(line) is not none)
+  claim (result is :closed(_, _))
+    == (ring_lap(line) is not none or (outline_of(line) is not none and travel_of(line) is none))
+  claim (result is :travelling(_)) == (travel_of(line) is not none and ring_lap(line) is none)
 
   if ring_lap(line) is some(lap) {
     return :closed(F64(lap) + line.at(lap).distance_to(line.at(0)), none)
   }
 
+  if travel_of(line) is some(travel) { return :travelling(travel) }
   outline = outline_of(line) else return :open
   :closed(outline.lap, outline)
 }
@@ -37,24 +48,45 @@ pub fn Course.if_growing(self) -> Course {
 // The rounds after which the tortoise has to face the way it set off, if the child drew
 // `round_steps` for each. It's none if it needn't, or if a round is much more than a lap.
 pub fn Course.rounds_in_lap(self, round_steps: F64) -> Repeats? {
+  if self is :travelling(_) { return 1 }
   :closed(lap, _) = self else return none
   if lap < 0.75 * round_steps { return none }
   Repeats.of(try (lap / round_steps).round().to_int())
 }
 
-// This is none if the recipe keeps to the course.
-pub fn Course.flaw_in(self, recipe: Recipe, start: Point, round_steps: F64) -> Flaw? {
-  :closed(_, drawn) = self else return none
-  rounds = @rounds_in_lap(round_steps) else return :gap
-  if not closes(recipe, rounds) { return :gap }
-  outline = drawn else return none
+// The way that a round has to move the tortoise, if the child drew `round_steps` for each.
+pub fn Course.aim(self, round_steps: F64) -> Point {
+  :travelling(travel) = self else return Point {}
+  travel.shift * (round_steps / F64(travel.round))
+}
 
-  // Both are only known at every step, which can hide half a step between them.
-  if keeps_near(lap_points(recipe, start, rounds), outline.points, outline.leeway - 0.5) {
-    none
-  } else {
-    :drift
+// This is none if the recipe keeps to the course. Its Repeat card counts the rounds that were
+// drawn.
+pub fn Course.flaw_in(self, recipe: Recipe, start: Point, round_steps: F64) -> Flaw? {
+  match self {
+    :open => none
+    :travelling(_) => if moves_on(recipe, @aim(round_steps)) { none } else { :standstill }
+    :closed(_, drawn) => {
+      rounds = @rounds_in_lap(round_steps) else return :gap
+      if not closes(recipe, rounds) { return :gap }
+      outline = drawn else return none
+
+      // Both are only known at every step, which can hide half a step between them.
+      if keeps_near(lap_points(recipe, start, rounds), outline.points, outline.leeway - 0.5) {
+        none
+      } else {
+        :drift
+      }
+    }
   }
+}
+
+// Each round leaves the tortoise facing the same way, and on average moves it about as `aim` does.
+pub fn moves_on(recipe: Recipe, aim: Point) -> Bool {
+  moved = way_moved(recipe, recipe.rounds()) / F64(recipe.rounds())
+  recipe.total_turn() % 360 == 0
+    and moved.distance_to(Point {}) >= least_move
+    and moved.distance_to(aim) <= max(least_leeway, most_off_aim * aim.distance_to(Point {}))
 }
 
 // After so many rounds the tortoise is back where it set off, and faces the same way. If no whole

@@ -26,3 +26,31 @@ test "cards that close are refused if they stray by over a tenth from an outline
   expect course_of(line_of(on_grid(lap))).flaw_in(recipe, Point {}, 140.0) is none
   expect course_of(line_of(on_grid(lap))).flaw_in(recipe, Point {}, 280.0) == :gap
 }
+
+test "cards move on if they go about the same way and as far, and don't turn the tortoise" {
+  (across, degrees, is_moving_on) = each(
+    (20, 90, true),
+    (22, 90, true),
+    (24, 90, false),
+    (16, 90, false),
+    (20, 91, false),
+    (0, 90, false),
+  )
+  cards = [
+    walk(50),
+    turn(90),
+    walk(30 + across),
+    turn(90),
+    walk(50),
+    turn(90),
+    walk(30),
+    turn(degrees),
+  ]
+  expect moves_on(Recipe { facing: 0, cards }, Point { x: 20.0 }) == is_moving_on
+  expect not moves_on(Recipe { facing: each(15, 180), cards }, Point { x: 20.0 })
+}
+
+test "a line that travels isn't closed, even if it keeps within a tenth of its first lap" {
+  line = line_of(on_grid("U40 R220 D40 L215 ".repeat(5)))
+  expect outline_of(line) is not none and course_of(line) is :travelling(_)
+}

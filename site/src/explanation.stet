@@ -112,11 +112,12 @@ view Rival(line: Line, guess: Guess, has_won: Bool) {
 }
 
 table complaint(flaw: Flaw) -> Str {
-  :lengths => "Wrong lengths"
-  :turns   => "Wrong turns"
-  :curves  => "Wrong shape"
-  :corners => "Misses a corner"
-  :drift   => "Wanders off"
-  :changes => "Misses a change of size"
-  :gap     => "Doesn't join up"
+  :lengths    => "Wrong lengths"
+  :turns      => "Wrong turns"
+  :curves     => "Wrong shape"
+  :corners    => "Misses a corner"
+  :drift      => "Wanders off"
+  :changes    => "Misses a change of size"
+  :gap        => "Doesn't join up"
+  :standstill => "Doesn't move along with it"
 }

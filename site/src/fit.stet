@@ -5,7 +5,7 @@ import ./line { Piece, swings }
 import ./numbers { mean }
 
 // The ways in which a recipe can be unlike a line.
-pub type Flaw = lengths | turns | curves | corners | drift | changes | gap
+pub type Flaw = lengths | turns | curves | corners | drift | changes | gap | standstill
 
 // A miss of 1 is as far off as a hand is allowed to be.
 pub data Fit { worst_flaw: Flaw, worst_miss: F64, mean_miss: F64 }

@@ -53,7 +53,7 @@ fn fit_with(flaw: Flaw, amount: F64, count: Int, choices: Int = 1) -> Fit {
       :curves => walks[i] = Arc.between(walks[i].start, walks[i].end(), amount)
       :corners => drawn[i].kink = amount
       :drift => walks[i].start.x += amount
-      :changes | :gap => panic("that's judged elsewhere")
+      :changes | :gap | :standstill => panic("that's judged elsewhere")
     }
   }
 

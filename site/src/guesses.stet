@@ -243,10 +243,10 @@ fn try_hunch(
   // The recipe is turned and then slid, to lie over the line as well as it can.
   recipe.facing = best_facing(pieces, walks_of(recipe, pieces.size), hunch.rounding)
 
-  // A lap of several rounds closes if its turns do. One of a single round needs its walks to add
-  // up as well. Tidy numbers have to do that by themselves.
+  // A lap of several rounds closes if its turns do. A single round that has to close or move on
+  // needs its walks to add up as well. Tidy numbers have to do that by themselves.
   if hunch.lap == 1 and hunch.rounding == :careful and not hunch.grows {
-    recipe = nudged_to(recipe, Point {})
+    recipe = nudged_to(recipe, course.aim(round_steps(pieces, hunch.period)))
   }
 
   walks = walks_of(recipe, pieces.size)
