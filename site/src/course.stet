@@ -65,6 +65,8 @@ pub fn Course.aim(self, round_steps: F64) -> Point {
 pub fn Course.flaw_in(self, recipe: Recipe, start: Point, round_steps: F64) -> Flaw? {
   match self {
     :open => none
+    // A round that grows isn't just moved on, and its middle doesn't go the way that its end does.
+    :travelling(travel) if travel.changes_size and recipe.grows() => none
     :travelling(_) => if moves_on(recipe, @aim(round_steps)) { none } else { :standstill }
     :closed(_, drawn) => {
       rounds = @rounds_in_lap(round_steps) else return :gap

@@ -203,7 +203,7 @@ fn hunches_for(pieces: [Piece], changes: [Change], course: Course) -> List<Hunch
     for rounding in Rounding.all {
       hunches.push(Hunch { period, grows: false, rounding, growing, lap })
       if growing.has(true) or pieces.size >= max(3 * period - 1, 4) {
-        hunches.push(Hunch { period, grows: true, rounding, growing, lap })
+        hunches.push(Hunch { period, grows: true, rounding, growing })
       }
     }
   }
@@ -245,7 +245,7 @@ fn try_hunch(
 
   // A lap of several rounds closes if its turns do. A single round that has to close or move on
   // needs its walks to add up as well. Tidy numbers have to do that by themselves.
-  if hunch.lap == 1 and hunch.rounding == :careful and not hunch.grows {
+  if hunch.lap == 1 and hunch.rounding == :careful {
     recipe = nudged_to(recipe, course.aim(round_steps(pieces, hunch.period)))
   }
 

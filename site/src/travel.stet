@@ -23,8 +23,11 @@ const most_turned = 9.0
 // As in a fit, a hook or a tail may be left out. These are the shares of the line at each end.
 const trims = [(0.0, 0.0), (0.125, 0.125), (0.25, 0.0), (0.0, 0.25)]
 
+// The rounds change in size if the first or the last is this many times as spread out as the other.
+const least_change = 1.08
+
 // Each round has about this many steps, and is moved on from the one before by `shift`.
-pub data Travel { round: Int, shift: Point }
+pub data Travel { round: Int, shift: Point, changes_size: Bool }
 
 pub fn travel_of(line: Line) -> Travel? {
   headings = List.filled_by(line.points.size - reach, at => line.at(at + reach) - line.at(at))
@@ -33,8 +36,16 @@ pub fn travel_of(line: Line) -> Travel? {
     for shares in trims {
       head = (shares.0 * F64(line.length())).to_int_clamped()
       tail = (shares.1 * F64(line.length())).to_int_clamped()
-      shift = shift_of(line.points[head..line.points.size - tail], round) else continue
-      if shift.distance_to(Point {}) >= least_shift { return Travel { round, shift } }
+      points = line.points[head..line.points.size - tail]
+      shift = shift_of(points, round) else continue
+      if shift.distance_to(Point {}) >= least_shift {
+        (first, last) = (spread(points[..round]), spread(points[points.size - round..]))
+        return Travel {
+          round,
+          shift,
+          changes_size: max(first, last) > least_change * min(first, last),
+        }
+      }
 
       // Two rounds may count as one, as a long tooth and a short one do, but no more than two.
       if shift.distance_to(Point {}) < least_shift / 2.0 { return none }
@@ -42,6 +53,11 @@ pub fn travel_of(line: Line) -> Travel? {
   }
 
   none
+}
+
+fn spread(points: [Point]) -> F64 {
+  middle = centroid(points)
+  mean(points.map(point => point.distance_to(middle)))
 }
 
 // The numbers of steps after which the headings come round again, from the least up.

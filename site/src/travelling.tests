@@ -5,7 +5,7 @@ import ./finder { Finding, find_pattern }
 import ./geometry { Point, paper }
 import ./hand { draw_by_hand }
 import ./recipe { Card, Degrees, Recipe }
-import ./shapes { centered, line_of, plot, slanted, through }
+import ./shapes { Side, centered, line_of, plot, slanted, through, traced }
 import ./shorthand { curve, turn, walk }
 import ./speech { describe }
 import ./trail { lay_trail }
@@ -45,6 +45,13 @@ test "a spring moves along, and off the paper" {
   spring =
     plot(5.0, t => (10.0 * t / tau + 25.0 * (from + way * t).cos(), 25.0 * (from + way * t).sin()))
   expect_to_travel(finding_for(spring), Point { x: 10.0 }, 2.0)
+}
+
+test "a tight zigzag or a wide spiral that shrinks still gets cards that do" {
+  zigzag =
+    List.filled_by(12, i => Side { length: 105.0 - 7.0 * F64(i / 2), turn: [168.0, -168.0][i % 2] })
+  spiral = List.filled_by(12, i => Side { length: 120.0 - 4.6 * F64(i), turn: -90.0 })
+  expect finding_for(traced(each(zigzag, spiral))).recipe.cards.any(card => card.gain() < 0)
 }
 
 type Shape = zigzag | saw | spring | tall_spring | squares | triangles
