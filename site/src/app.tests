@@ -40,6 +40,33 @@ test "a closed oval sends the tortoise round and round, until it's helped to esc
   expect trail_of(tab).last()?.last() is some(end) and not is_on_paper(end)
 }
 
+test "a triangle that's drawn twice stays where it was drawn, until it's helped to escape" {
+  tab = open_tab("/")
+  corners = [(80.0, 120.0), (80.0, 60.0), (160.0, 120.0)]
+  draw(tab, through(corners.repeat(2) + [corners[0]]))
+  expect tab.has_text(role(:status), "just 8 cards, but they send me round and round")
+  tab.click("Skip to the end")
+  expect trail_of(tab).size == 6
+  for round in trail_of(tab) {
+    for i, (x, y) in round {
+      expect through([corners[(i + 1) % 3]])[0].distance_to(Point { x: F64(x), y: F64(y) }) <= 3.0
+    }
+  }
+
+  tab.click("Help me escape")
+  tab.click("Skip to the end")
+  expect trail_of(tab).last()?.any(corner => not is_on_paper(corner)) == true
+}
+
+test "a tight zigzag walks off the paper with no help" {
+  tab = open_tab("/")
+  draw(tab, through(List.filled_by(13, i => (40.0 + 7.0 * F64(i), 130.0 - 70.0 * F64(i % 2)))))
+  expect tab.has_text(role(:status), "I found your pattern! It takes just 6 cards.")
+  expect not tab.is_visible("Help me escape")
+  tab.click("Skip to the end")
+  expect trail_of(tab).last()?.last() is some((x, y)) and x > 240 and (y - 130).abs() <= 15
+}
+
 fn is_on_paper(corner: (Int, Int)) -> Bool {
   paper.holds(Point { x: F64(corner.0), y: F64(corner.1) })
 }

@@ -63,6 +63,21 @@ pub fn Course.aim(self, round_steps: F64) -> Point {
 // This is none if the recipe keeps to the course. Its Repeat card counts the rounds that were
 // drawn.
 pub fn Course.flaw_in(self, recipe: Recipe, start: Point, round_steps: F64) -> Flaw? {
+  claim if result is none and self is :travelling(travel) {
+    moves_on(recipe, @aim(round_steps)) or (travel.changes_size and recipe.grows())
+  }
+
+  claim if result is none and self is :closed(_, _) {
+    not recipe.grows() and @rounds_in_lap(round_steps) is some(rounds) and closes(recipe, rounds)
+  }
+
+  claim if result is none and self is :closed(_, some(outline)) {
+    @rounds_in_lap(round_steps) is some(rounds)
+      and every point in lap_points(recipe, start, rounds) {
+        any drawn in outline.points { drawn.distance_to(point) <= outline.leeway - 0.5 }
+      }
+  }
+
   match self {
     :open => none
     // A round that grows isn't just moved on, and its middle doesn't go the way that its end does.
@@ -85,6 +100,11 @@ pub fn Course.flaw_in(self, recipe: Recipe, start: Point, round_steps: F64) -> F
 
 // Each round leaves the tortoise facing the same way, and on average moves it about as `aim` does.
 pub fn moves_on(recipe: Recipe, aim: Point) -> Bool {
+  claim if result {
+    recipe.total_turn() % 360 == 0
+      and (way_moved(recipe, recipe.rounds()) / F64(recipe.rounds())).distance_to(Point {}) >= 2.0
+  }
+
   moved = way_moved(recipe, recipe.rounds()) / F64(recipe.rounds())
   recipe.total_turn() % 360 == 0
     and moved.distance_to(Point {}) >= least_move
@@ -94,6 +114,17 @@ pub fn moves_on(recipe: Recipe, aim: Point) -> Bool {
 // After so many rounds the tortoise is back where it set off, and faces the same way. If no whole
 // number of degrees in a round would do that, the nearest will do.
 pub fn closes(recipe: Recipe, rounds: Repeats) -> Bool {
+  claim if result {
+    2 * min(
+      (rounds * recipe.total_turn()).floor_mod(360),
+      (-rounds * recipe.total_turn()).floor_mod(360),
+    ) <= rounds
+  }
+
+  claim if result and (rounds * recipe.total_turn()) % 360 == 0 {
+    way_moved(recipe, rounds).distance_to(Point {}) <= 1.0
+  }
+
   overturned = (rounds * recipe.total_turn() + 180).floor_mod(360) - 180
   if recipe.grows() or 2 * overturned.abs() > rounds { return false }
   overturned != 0 or way_moved(recipe, rounds).distance_to(Point {}) <= most_gap

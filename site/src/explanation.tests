@@ -31,6 +31,15 @@ test "a shorter recipe that misses the growth is shown as losing for that" {
   expect tab.texts(css(".rivals span")) == ["Misses a change of size", "The winner!"]
 }
 
+test "a shorter recipe that stays put is shown as losing for that" {
+  tab = open_tab("/")
+  draw(tab, on_grid("U80 R80 D80 L73 ".repeat(4), start: Point { x: 60.0, y: 130.0 }))
+  tab.click("How did you know?")
+  expect tab.texts(css(".rivals b")).first() == "6 cards"
+  expect tab.texts(css(".rivals span")).first() == "Doesn't move along with it"
+  expect tab.texts(css(".won b")) == ["10 cards"]
+}
+
 test "the tortoise says why it copied a line" {
   tab = open_tab("/")
   draw(tab, flourish())

@@ -1,8 +1,11 @@
 // Picks the recipe for a line.
 import ./copying { copy_line }
+import ./course { course_of }
 import ./escape { far_repeats }
 import ./geometry { Point }
-import ./guesses { Guess, changes_in, guesses_for, is_seen_twice, repeats_as_drawn, shows }
+import ./guesses {
+  Guess, changes_in, guesses_for, is_seen_twice, is_tight_spiral, keeps_to, repeats_as_drawn, shows,
+}
 import ./line { Line }
 import ./recipe { Recipe, max_repeats }
 import ./ring { ring_lap }
@@ -57,6 +60,12 @@ pub fn find_pattern(line: Line) -> Finding {
   // No recipe wins if it misses a plain change of size that was found in the line.
   claim if result.winner is some(winner) and ring_lap(line) is none and not lies_on_itself(line) {
     every change in changes_in(line) { shows(winner, change) }
+  }
+
+  // Only cards that close can win for a closed line, and only ones that move on with it for a line
+  // that travels. `flaw_in` claims what that comes to.
+  claim every guess in result.guesses {
+    if guess.fit.is_close() { keeps_to(guess, course_of(line)) or is_tight_spiral(line) }
   }
 
   // A ring is never shown as growing or shrinking. Nor is a line that lies on itself, or that's all

@@ -67,8 +67,25 @@ pub spec fn shows(guess: Guess, change: Change) -> Bool {
     }
 }
 
+// The guess's own cards pass the course's check.
+pub spec fn keeps_to(guess: Guess, course: Course) -> Bool {
+  course.flaw_in(guess.recipe, guess.start, round_steps(guess.pieces, guess.hunch.period)) is none
+}
+
+// The line keeps near to its first lap, but its laps change in size, and so does a walk, plainly.
+pub spec fn is_tight_spiral(line: Line) -> Bool {
+  course_of(line) is :closed(_, some(outline))
+    and outline.changes_size
+    and changes_in(line).any(change => change.kind == :growth)
+}
+
 pub fn guesses_for(line: Line) -> List<Guess> {
   claim every guess in result { repeats_as_drawn(guess) and is_seen_twice(guess) }
+
+  // No guess fits a closed line unless it closes, or a line that travels unless it moves on.
+  claim every guess in result {
+    if guess.fit.is_close() { keeps_to(guess, course_of(line)) or is_tight_spiral(line) }
+  }
 
   // No guess fits if it misses a plain change of size.
   claim if ring_lap(line) is none and not lies_on_itself(line) {
@@ -124,6 +141,10 @@ fn steady_ones(guesses: [Guess]) -> List<Guess> {
 fn guesses_for_oval(line: Line, lap: Int) -> List<Guess> {
   claim every guess in result { repeats_as_drawn(guess) and is_seen_twice(guess) }
   claim every guess in result {
+    if guess.fit.is_close() { keeps_to(guess, course_of(line)) }
+  }
+
+  claim every guess in result {
     if guess.fit.is_close() {
       oval_quarters(line, lap) is some(quarters) and every change in changes_in_oval(quarters) {
         change.kind == :growth or shows(guess, change)
@@ -139,6 +160,10 @@ fn guesses_for_oval(line: Line, lap: Int) -> List<Guess> {
 // A recipe only fits if it shows the line's plain changes of these kinds.
 fn guesses_along(line: Line, kinds: [Kind]) -> List<Guess> {
   claim every guess in result { repeats_as_drawn(guess) and is_seen_twice(guess) }
+  claim every guess in result {
+    if guess.fit.is_close() { keeps_to(guess, course_of(line)) or is_tight_spiral(line) }
+  }
+
   claim every guess in result {
     every change in changes_in(line) {
       if guess.fit.is_close() and kinds.has(change.kind) { shows(guess, change) }
@@ -172,6 +197,10 @@ fn cut_up(finished: Finished, ways: [Cuts]) -> List<List<Piece>> {
 
 fn guesses_from(whole: [Piece], changes: [Change], course: Course) -> List<Guess> {
   claim every guess in result { repeats_as_drawn(guess) and is_seen_twice(guess) }
+  claim every guess in result {
+    if guess.fit.is_close() { keeps_to(guess, course) }
+  }
+
   claim every guess in result {
     every change in changes {
       if guess.fit.is_close() { shows(guess, change) }
@@ -228,27 +257,15 @@ fn try_hunch(
 ) -> Guess? {
   proved require pieces.size >= max(2 * hunch.period, 3) and left_out <= 0.25
   claim if result is some(guess) { repeats_as_drawn(guess) and is_seen_twice(guess) }
+  claim if result is some(guess) and guess.fit.is_close() { keeps_to(guess, course) }
   claim if result is some(guess) and guess.fit.is_close() {
     every change in changes { shows(guess, change) }
   }
 
-  cards = try cards_for(pieces, hunch)
-  if hunch.grows and not cards.any(card => card.grows()) { return none }
-  var recipe = Recipe {
-    facing: 0,
-    cards,
-    repeats: try Repeats.of(pieces.size.ceil_div(hunch.period)),
-  }
+  recipe = try recipe_for(pieces, hunch, course)
+  cards = recipe.cards
 
-  // The recipe is turned and then slid, to lie over the line as well as it can.
-  recipe.facing = best_facing(pieces, walks_of(recipe, pieces.size), hunch.rounding)
-
-  // A lap of several rounds closes if its turns do. A single round that has to close or move on
-  // needs its walks to add up as well. Tidy numbers have to do that by themselves.
-  if hunch.lap == 1 and hunch.rounding == :careful {
-    recipe = nudged_to(recipe, course.aim(round_steps(pieces, hunch.period)))
-  }
-
+  // The recipe is slid to lie over the line as well as it can.
   walks = walks_of(recipe, pieces.size)
   offsets = corner_offsets(pieces, walks)
   var start = Point {}
@@ -267,6 +284,30 @@ fn try_hunch(
   }
 
   Guess { recipe, start, pieces, left_out, hunch, fit }
+}
+
+// The recipe is turned to lie along the pieces, and counts the rounds in them.
+fn recipe_for(pieces: [Piece], hunch: Hunch, course: Course) -> Recipe? {
+  claim if result is some(found) {
+    found.cards.count(card => card is not :turn(_)) == hunch.period
+      and found.repeats is some(repeats)
+      and repeats == pieces.size.ceil_div(hunch.period)
+  }
+
+  cards = try cards_for(pieces, hunch)
+  if hunch.grows and not cards.any(card => card.grows()) { return none }
+  var recipe = Recipe {
+    facing: 0,
+    cards,
+    repeats: try Repeats.of(pieces.size.ceil_div(hunch.period)),
+  }
+
+  recipe.facing = best_facing(pieces, walks_of(recipe, pieces.size), hunch.rounding)
+
+  // A lap of several rounds closes if its turns do. A single round that has to close or move on
+  // needs its walks to add up as well. Tidy numbers have to do that by themselves.
+  if hunch.lap != 1 or hunch.rounding == :bold or recipe.total_turn() % 360 != 0 { return recipe }
+  nudged_to(recipe, course.aim(round_steps(pieces, hunch.period)))
 }
 
 // For each beat, whether its card grows, and stands only for walks that do.

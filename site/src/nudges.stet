@@ -17,8 +17,18 @@ type Knob = steps(Size) | swing(Size)
 // One click of a knob, how far that moves the end of the round, and what it adds to the cost.
 data Nudge { knob: Knob, click: Int, effect: Point, cost: F64 }
 
+// Nudging never adds a card or takes one away, and leaves the Repeat card alone.
+spec fn is_alike(one: Recipe, other: Recipe) -> Bool {
+  one.repeats == other.repeats
+    and one.cards.size == other.cards.size
+    and one.cards.count(card => card is not :turn(_))
+      == other.cards.count(card => card is not :turn(_))
+}
+
 // `aim` is the way that one round should move the tortoise.
 pub fn nudged_to(take recipe: Recipe, aim: Point) -> Recipe {
+  claim is_alike(result, old recipe)
+
   var clicks = Map<Knob, Int>()
   for _ in 0..most_passes {
     chosen = best_nudges(nudges_for(recipe, clicks), aim - way_moved(recipe, 1))
@@ -68,6 +78,8 @@ fn squared(way: Point) -> F64 { way.x * way.x + way.y * way.y }
 
 // This is none if the card has no such number, or if a number would reach zero or pass its limit.
 fn clicked(take recipe: Recipe, knob: Knob, click: Int) -> Recipe? {
+  claim if result is some(changed) { is_alike(changed, old recipe) }
+
   match knob {
     :steps(at) => {
       stride = try recipe.cards[at].stride()
@@ -90,6 +102,8 @@ fn clicked(take recipe: Recipe, knob: Knob, click: Int) -> Recipe? {
 }
 
 fn with_more_turn(take recipe: Recipe, at: Size, more: Int) -> Recipe? {
+  claim if result is some(changed) { is_alike(changed, old recipe) }
+
   degrees = (try recipe.cards[at].angle()).signed() + more
   if degrees == 0 or degrees.abs() > 360 { return none }
   recipe.cards[at] = recipe.cards[at].with_angle(Angle.from_signed(degrees))

@@ -83,7 +83,7 @@ fn turns_between(bends: [F64], swung: [F64]) -> List<F64> {
 // The total matters most, since it decides whether a staircase runs straight and a star closes. So
 // it's rounded by itself, and the last angle makes up the difference.
 fn round_angles(angles: [F64], hunch: Hunch) -> List<Int> {
-  closing = hunch.lap.map(rounds => closing_turn(angles.sum(), rounds))
+  closing = if hunch.lap is some(rounds) { closing_turn(angles.sum(), rounds) } else { none }
   (tidied, total) = match hunch.rounding {
     :careful => (shared_out(angles, closing else angles.sum()), closing else angles.sum())
     :bold => (
@@ -100,10 +100,12 @@ fn round_angles(angles: [F64], hunch: Hunch) -> List<Int> {
   whole.map(angle => angle.to_int_clamped(-330, 330))
 }
 
-// The nearest turn that adds up to whole turns when it's made this many times.
-fn closing_turn(degrees: F64, times: Repeats) -> F64 {
+// The nearest turn that adds up to whole turns when it's made this many times. One that's far
+// off would be another pattern altogether.
+fn closing_turn(degrees: F64, times: Repeats) -> F64? {
   share = 360.0 / F64(times)
-  (degrees / share).round() * share
+  nearest = (degrees / share).round() * share
+  if (nearest - degrees).abs() <= 45.0 { nearest } else { none }
 }
 
 // Makes the angles add up to `total`, by changing all but the zeros alike.
