@@ -3,12 +3,13 @@
 Draw the start of a pattern in one line, such as a rough staircase, a star or a spiral. A tortoise
 works out the short recipe behind it, shows it as a few cards, and follows them off the paper.
 
-- **Draw** with a mouse, a pen or a finger, or try one of the eight examples.
+- **Draw** with a mouse, a pen or a finger, or try one of the eight examples. The keyboard can pick an
+  example and change its cards, but doesn't draw.
 - **Change any number** by its buttons, its field or its slider, and the trail is redrawn. Try 143 in
   place of a star's 144.
 - **How did you know?** shows the pieces of your line, how they were rounded, and some recipes that lost.
 - **Undo** (Ctrl+Z) brings back a line or a number, and **Save picture** downloads the trail as SVG.
-  Undo goes back 50 changes, and nothing is kept after a reload.
+  Undo goes back 50 changes. A reload starts on clean paper, since children share computers.
 
 It's written in Stet, whose pages are experimental. It has only been tried in Chromium.
 
@@ -19,23 +20,10 @@ It's written in Stet, whose pages are experimental. It has only been tried in Ch
 
 ## Open questions
 
-The brief doesn't settle these. Each says what the page does, and then what it could do instead.
-
-1. **Should a drawing outlive a reload?** It's lost, with no warning. The line and its cards could be
-   kept in the browser, where the next child at that computer would see them.
-2. **Should the keyboard be able to draw?** It can only pick an example and change its cards. The arrow
-   keys could draw along the squares.
-3. **Should a star escape by itself?** It goes round and round until **Help me escape** is pressed. It
-   could grow from the start, but then its cards wouldn't be what was drawn.
-4. **Should a fit be stricter?** That would copy more rough patterns. As it is:
-   - About one random doodle in ten, of three to eight walks, is taken for a pattern.
-   - A tall wave is read as a zigzag, and a wobbly octagon usually as a circle.
-   - Loops or zigzags that move along by only a little each time are said to go round and round.
-5. **Should growth take more evidence?** Wobbly steady patterns are read as growing about once in a
-   hundred, and up to one time in ten if they have walks of about 10 steps. Asking for a fourth walk,
-   or for more steps of growth, would miss some patterns that do end half as long again.
-6. **Should a closed shape always close?** Tidying can open it. A triangle of 60, 80 and 100 that's
-   drawn twice gets two turns of 135, and slides off the paper. Cards that close could win a tie.
+1. **Is a tight spiral a closed line?** A triangle whose sides shrink from 90 to 60 in two laps keeps
+   within a tenth of its first lap, and its walks plainly shrink. It keeps its shrinking cards, since it
+   doesn't go round one outline. It could be called closed, but then it would have to be copied, as no
+   cards both close and shrink. About one wobbly closed drawing in a thousand is taken for such a spiral.
 
 ## The rules
 
@@ -44,6 +32,8 @@ The brief doesn't settle these. Each says what the page does, and then what it c
 | The trail is exactly what the cards say, in whole steps, degrees and repeats. | The tortoise's moves have every card, in order, as often as the Repeat card says, with that card's steps, growth and degrees. The trail has a leg for each move, with its numbers, which sets off where and how the last one ended. The types hold only whole numbers. | Working out where a leg ends, writing it as SVG, and that the page prints the right numbers. |
 | Changing a number changes nothing else. | A change sets the number or flips the word that it names, and leaves the rest of that card and all other cards alone. | That each control asks for the right change. |
 | Among the recipes tried that fit, the one with the fewest cards wins. | The cards that the page is given are those of a recipe that was tried and judged to fit. None in the contest that was judged to fit has fewer, or as few and less doubt. Recipes that grow are kept out of it for a ring, and for a line that lies on itself or has one radius. A fit is refused if any one measured miss is clearly over its limit. | Which recipes are tried, measuring the misses, the limits on their averages, that a near recipe is let in, and adding up doubt. |
+| A closed line gets cards that close, or is copied. | No recipe fits a line that's judged to be closed, apart from a tight spiral, unless it keeps one size and after a lap is within a step and faces the same way, or turns by the nearest whole degree. If the line went round twice, each step of that lap ends within a tenth of the outline. | Judging what's closed, how many rounds make a lap, that cards are found and the line isn't just copied, and that the tortoise says "round and round" and offers help. That's on thirteen outlines, at any slant, from any start and either way round. |
+| A line that travels is never told that it goes round and round. | No recipe fits a line that's judged to travel unless each round leaves the tortoise facing the same way, and moves it by 2 steps or more, about as the line's rounds were measured to move. The exception is cards that grow or shrink, for rounds that were judged to change in size. | Judging what travels and by how much, that cards are found, what the tortoise then says, and that it leaves the paper. That's on six tight patterns, at any slant, from any start and either way round. |
 | Straight walks between sharp corners aren't shown as curves. | Nothing. | All of it, on exact stairs, zigzags, towers and oblongs with walks of 6 steps or more. A wobbly short walk may be read as a curve. |
 | A ring is never shown as growing or shrinking. | If a line is judged to be a ring, no card that's found for it grows or shrinks, so each walks as far in every round. Only a line whose last quarter comes back to its beginning is judged to be one. | The rest of judging what's a ring, on ovals, lopsided ovals, shapes with corners, and lines that stop short or run on. |
 | A smooth oval gets a Repeat card, and a long one isn't shown as a circle. | Nothing. | All of it, on ovals that are 20 to 220 steps long, and up to twice as long as they're wide. |
@@ -56,8 +46,43 @@ The brief doesn't settle these. Each says what the page does, and then what it c
 The proofs are about calls that return. That the search always ends, and never panics, is only tested.
 
 Finding patterns is guesswork. It's tested on exact shapes and on drawings by a simulated hand, and
-no child has tried it. A very lopsided drawing may be copied or get a longer recipe, and the open
-questions above list the other ways that it goes wrong.
+no child has tried it. These are its known limits:
+
+- A very lopsided drawing may be copied or get a longer recipe.
+- About one random doodle in ten, of three to eight walks, is taken for a pattern.
+- A tall wave is read as a zigzag, and a wobbly octagon usually as a circle.
+- Wobbly steady patterns are read as growing about once in a hundred, and up to one time in ten if they
+  have walks of about 10 steps. If such a line is closed or travels, it's usually copied instead.
+
+## Closed lines, and lines that travel
+
+Both rules hold at any slant, from any start, and either way round. Where a round is seen twice and cards
+can say it, they do. Otherwise the line is copied.
+
+A line is **closed** if it's a ring, or if it goes round one outline twice or more and never strays from
+its first lap by over **a tenth** of its width or height, whichever is greater.
+
+- Cards fit it only if they close. After one lap the tortoise is within a step of where it set off, and
+  faces the same way. It says that it goes round and round, and offers **Help me escape**.
+- Where equal turns can't close in whole degrees, as with seven equal sides, the nearest will do.
+- If the line went round twice or more, the tortoise's lap also keeps within that tenth of the first lap.
+  So a house that's nearly a regular pentagon may be shown as one.
+- A walk that's begun or ended partway is read as if it were finished, as it is in another lap.
+- A **tight spiral** isn't closed. That's a line in which a walk plainly grows or shrinks, and whose first
+  or last lap goes round a fifth more area than the other.
+
+A line **travels** if its round is drawn **three times** or more, each moved on the same way by about the
+same amount, which is at least **5 steps**, and the last is at least **20 steps** from the first. Such a
+line isn't closed.
+
+- Cards fit it only if each round leaves the tortoise facing the same way, and moves it on as the line's
+  do, to within 15% or a step and a half, whichever is more.
+- A round that turns by over 9 degrees each time isn't moved on the same way.
+- If the rounds change in size, cards that grow or shrink are judged as for any other line.
+
+**Between closed and travelling, either reading may be given.** Both are noticed a little outside their
+limits, for measuring, and a wobble can take a line that's right at a limit to either side of it. laps.stet
+and travel.stet have the numbers. A child can still change the cards so that a shape opens or stays put.
 
 ## Half as long again
 
@@ -108,16 +133,16 @@ long again isn't shown as a circle. An oval under about 12 steps long is now and
 - **The cards** are Start, Repeat, Walk and Turn, and all of them count. A Walk may curve, and may get
   longer or shorter each time. Below zero steps, the tortoise walks backward.
 - **A recipe fits** if its lengths, turns, curves and corners are near those of the line, and it doesn't
-  wander away from it or miss a plain change of size. fit.stet has the limits. A repeat has to be seen
-  twice, in at least three pieces. A hook or half a step at either end may be left out, up to a quarter
-  of the line.
+  wander away from it or miss a plain change of size. It also has to close or move on, if the line does.
+  fit.stet has the limits. A repeat has to be seen twice, in at least three pieces. A hook or half a
+  step at either end may be left out, up to a quarter of the line.
 - **A tie** on cards goes to the recipe with the least doubt. That's its average miss, where 1 is as far
   off as a hand may be, plus 0.35 if its numbers weren't tidied, 0.15 for each card that grows or shrinks,
   and twice the share of the line that it leaves out. If that's level to a thousandth, the first tried wins.
 - **The copy isn't a contestant.** So a circle is a repeating quarter, even if a copy would be as short.
 - **A star or a square closes,** so its own cards never leave the paper. The tortoise says so, and
-  **Help me escape** makes its walks grow. Cards that creep along by under a step a round may count as
-  closing too.
+  waits for **Help me escape**, which makes its walks grow. Cards that creep along by up to a step a round
+  count as closing too.
 - **An escape** is getting 260 steps from the middle of the paper. A spiral that's too slow for that is
   walked up to its last round that's off the paper.
 - **The limits** are 300 steps, 60 steps of growth, 360 degrees and 360 repeats. The paper is 240 steps
@@ -131,7 +156,7 @@ It's all in site/src. The first three groups have no vars or views.
 | Job | Files |
 |-|-|
 | From cards to a trail | recipe, tweaks, moves, trail, geometry, paths |
-| From a line to cards | line, ring, sameness, oval, cuts, reading, changes, rounding, numbers, guesses, fit, finder, copying, escape |
+| From a line to cards | line, ring, laps, travel, course, finishing, sameness, oval, cuts, reading, changes, rounding, nudges, numbers, guesses, fit, finder, copying, escape |
 | Helpers for the page | stroll, camera, speech, working, keepsake, examples, hand, shorthand |
 | State | session, pencil, walker |
 | Views | app, stage, scenery, tortoise, playback, panel, cards, dial, gallery, toolbar, explanation |
