@@ -91,7 +91,11 @@ test "a house that's drawn twice or three times, from any corner, is still a hou
 test "a house that's drawn once closes in one lap, or is copied" {
   lap = lap_through(house)
   finding = finding_for(lap, 1)
-  if finding.winner is not none { expect_to_close(finding, lap) }
+  if finding.recipe.repeats is none {
+    expect are_about(walks_in(finding.recipe), [60, 57, 57, 60, 80])
+  } else {
+    expect_to_close(finding, lap)
+  }
 }
 
 test "a bow tie that's drawn twice closes" {
