@@ -141,7 +141,7 @@ long again isn't shown as a circle. An oval under about 12 steps long is now and
   and twice the share of the line that it leaves out. If that's level to a thousandth, the first tried wins.
 - **The copy isn't a contestant.** So a circle is a repeating quarter, even if a copy would be as short.
 - **A star or a square closes,** so its own cards never leave the paper. The tortoise says so, and
-  waits for **Help me escape**, which makes its walks grow. Cards that creep along by up to a step a round
+  waits for **Help me escape**, which makes its walks grow. Cards that creep along by under a step a round
   count as closing too.
 - **An escape** is getting 260 steps from the middle of the paper. A spiral that's too slow for that is
   walked up to its last round that's off the paper.

@@ -2,8 +2,13 @@ import ./shapes { line_of, on_grid }
 import ./shorthand { turn, walk }
 
 test "a lap closes if it ends within a step, facing the same way, and nothing in it grows" {
-  (last, degrees, growth, is_closed) =
-    each((50, 90, 0, true), (48, 90, 0, false), (50, 91, 0, false), (50, 90, 1, false))
+  (last, degrees, growth, is_closed) = each(
+    (50, 90, 0, true),
+    (49, 90, 0, false),
+    (48, 90, 0, false),
+    (50, 91, 0, false),
+    (50, 90, 1, false),
+  )
   cards = [walk(50), turn(90)].repeat(3) + [walk(last, growth: growth), turn(degrees)]
   expect closes(Recipe { facing: 0, cards }, 1) == is_closed
 }

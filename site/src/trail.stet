@@ -3,8 +3,10 @@ import ./geometry { Arc, Point }
 import ./moves { Move, follow }
 import ./recipe { Recipe, Repeats }
 
-// A trail closes if it comes back to within this many steps of where it set off.
-pub const most_gap = 1.0
+// A trail closes if it comes back to within this many steps of where it set off. It's just
+// under a step, so that walks which differ by a whole one don't close at some slants and not
+// others.
+pub const most_gap = 0.95
 
 pub data Leg { move: Move, arc: Arc }
 
