@@ -18,13 +18,6 @@ It's written in Stet, whose pages are experimental. It has only been tried in Ch
     stet test --thorough --scripts    # needs Node 22.15 or later, and Chromium
     stet release                      # writes the site to site/dist
 
-## Open questions
-
-1. **Is a tight spiral a closed line?** A triangle whose sides shrink from 90 to 60 in two laps keeps
-   within a tenth of its first lap, and its walks plainly shrink. It keeps its shrinking cards, since it
-   doesn't go round one outline. It could be called closed, but then it would have to be copied, as no
-   cards both close and shrink. About one wobbly closed drawing in a thousand is taken for such a spiral.
-
 ## The rules
 
 | Rule | Proved | Only tested |
@@ -54,6 +47,27 @@ no child has tried it. These are its known limits:
 - Wobbly steady patterns are read as growing about once in a hundred, and up to one time in ten if they
   have walks of about 10 steps. If such a line is closed or travels, it's usually copied instead.
 
+## Building with the cards
+
+**Start with cards** gives a lone Start card on clean paper. Found and copied cards can be built on too.
+
+- A card can be **added** anywhere below Start: Walk 30, Walk 30 curving 90 right, Turn 90 right, or an
+  empty Repeat 2. Any card but Start can be **moved** or **removed**. A Repeat takes its cards along when
+  it's moved, and leaves them where it stood when it's removed. No other card changes.
+- Each of those is one Undo, and redraws the trail at once from the same starting point. A card that's
+  put back where it was hasn't moved, so there's nothing to undo.
+- **Each time** counts the rounds of the nearest Repeat, and starts over whenever that does. Outside every
+  Repeat, a growing card keeps its growth and is walked at its first size. Growth can't be turned on there.
+- The trail changes color with each round of an outermost Repeat. The cards before, between or after
+  those Repeats get a color of their own. The counter shows each Repeat that the tortoise is in.
+- **The limits** are Repeats two deep, 60 cards and 18,000 moves. A longer copy can't be added to, but can
+  be changed in any other way. A change that would break a limit is refused whole, and the tortoise says
+  why. That goes for **Help me escape** too, and for all the digits of a number that's typed.
+- The cards are **the child's own** if there's no line, or if their kinds, order or nesting aren't those
+  that were found. So they are after **Repeat it anyway**, but not after two Walks swap places.
+- **Put the cards back** and **How did you know?** need a line. **Help me escape** needs just one Repeat,
+  which holds every other card. **Repeat it anyway** needs no Repeat, a Walk, and at most 48 moves.
+
 ## Closed lines, and lines that travel
 
 Both rules hold at any slant, from any start, and either way round. Where a round is seen twice and cards
@@ -69,7 +83,8 @@ its first lap by over **a tenth** of its width or height, whichever is greater.
   So a house that's nearly a regular pentagon may be shown as one.
 - A walk that's begun or ended partway is read as if it were finished, as it is in another lap.
 - A **tight spiral** isn't closed. That's a line in which a walk plainly grows or shrinks, and whose first
-  or last lap goes round a fifth more area than the other.
+  or last lap goes round a fifth more area than the other. It keeps its growing or shrinking cards. About
+  one wobbly closed drawing in a thousand is taken for one.
 
 A line **travels** if its round is drawn **three times** or more, each moved on the same way by about the
 same amount, which is at least **5 steps**, and the last is at least **20 steps** from the first. Such a
