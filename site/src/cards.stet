@@ -43,13 +43,13 @@ pub view Cards(recipe: Recipe) {
 }
 
 view Deck(cards: [Card], can_grow: Bool) {
-  live current = if walker.place is none { none } else { walker.move?.card }
+  live current = if walker.place is none { none } else { walker.move?.visit.card }
 
   <ol class="deck">
     for i, card in cards key i {
       <li
         class="slip {card_class(card)}"
-        aria-current={if @current == i { "step" } else { "false" }}
+        aria-current={if @current == (if can_grow { i + 1 } else { i }) { "step" } else { "false" }}
       >
         <Face
           card={card}

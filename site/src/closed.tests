@@ -1,5 +1,6 @@
 // Draws lines that come back to their own beginning, and checks that the tortoise does too.
 import random
+import ./deck { deck_of }
 import ./escape { grown_to_escape }
 import ./finder { Finding, find_pattern }
 import ./geometry { Bounds, Point }
@@ -34,7 +35,7 @@ fn first_lap(finding: Finding, lap: [Point]) -> List<Leg> {
 
   repeats =
     Repeats.of(rounds.round().to_int_clamped()) else panic("a round is far longer than a lap")
-  lay_trail(Recipe { ..finding.recipe, repeats }, finding.start)
+  lay_trail(deck_of(Recipe { ..finding.recipe, repeats }), finding.start)
 }
 
 fn goes_round_and_round(finding: Finding) -> Bool {

@@ -1,10 +1,11 @@
+import ./deck { deck_of }
 import ./shapes { line_of, loops, spiral, through }
 import ./shorthand { turn, walk }
 import ./trail { lay_trail }
 
 // How far the copy strays from the line, or the line from the copy, whichever is more.
 fn widest_gap(line: Line) -> F64 {
-  walked = lay_trail(copy_line(line), line.at(0)).flat_map(leg => {
+  walked = lay_trail(deck_of(copy_line(line)), line.at(0)).flat_map(leg => {
     List.filled_by(
       2 * leg.move.steps + 1,
       i => leg.arc.at(F64(i) / F64(max(2 * leg.move.steps, 1))),

@@ -1,5 +1,6 @@
 // Tells whether a line is closed or travels, and holds a recipe to that. A fit forgives each walk a
 // little, and that's enough to open a triangle, or to bring a zigzag to a stop.
+import ./deck { deck_of }
 import ./fit { Flaw }
 import ./geometry { Point }
 import ./laps { Outline, keeps_near, outline_of }
@@ -132,7 +133,7 @@ pub fn closes(recipe: Recipe, rounds: Repeats) -> Bool {
 
 // A point for each step of the tortoise's first lap.
 fn lap_points(recipe: Recipe, start: Point, rounds: Repeats) -> List<Point> {
-  lay_trail(Recipe { ..recipe, repeats: rounds }, start).flat_map(leg => {
+  lay_trail(deck_of(Recipe { ..recipe, repeats: rounds }), start).flat_map(leg => {
     List.filled_by(leg.move.steps, step => leg.arc.at(F64(step + 1) / F64(leg.move.steps)))
   })
 }

@@ -1,5 +1,6 @@
 // Chooses the number on the Repeat card, so that the tortoise walks far past the child's line.
 import ./course { closes }
+import ./deck { deck_of }
 import ./geometry { Point, paper }
 import ./recipe { Card, Recipe, Repeats, Stride, max_repeats }
 import ./trail { lay_trail }
@@ -44,14 +45,14 @@ pub fn repeated_anyway(recipe: Recipe, start: Point) -> Recipe? {
 fn rounds_to_escape(recipe: Recipe, start: Point) -> Int? {
   // Whole numbers seldom close exactly, and what's left over would add up to a smear.
   if closes(recipe, 1) { return none }
-  legs = lay_trail(Recipe { ..recipe, repeats: max_repeats }, start)
+  legs = lay_trail(deck_of(Recipe { ..recipe, repeats: max_repeats }), start)
   far = legs.first_where(leg => leg.arc.end().distance_to(paper.middle()) > escape_distance)
-  if far is some(leg) { return leg.move.round + 1 }
+  if far is some(leg) { return leg.move.visit.round() + 1 }
 
   // A slow spiral runs out of repeats before it's that far, so it goes as far as it can.
   if recipe.cards.all(card => card.gain() == 0) { return none }
   last_outside = try legs.last_where(leg => not paper.holds(leg.arc.end()))
-  last_outside.move.round + 1
+  last_outside.move.visit.round() + 1
 }
 
 // The fewest rounds, from `least` up, after which the tortoise faces the way it began.

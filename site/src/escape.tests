@@ -33,7 +33,8 @@ test "a star grows to escape, but stairs need no help" {
 test "a recipe that was grown to escape ends up off the paper" (steps: Steps, angle: Angle) {
   recipe = Recipe { facing: 0, cards: [walk(steps), :turn(angle)], repeats: 3 }
   grown = grown_to_escape(recipe, paper.middle()) else return
-  expect lay_trail(grown, paper.middle()).last() is some(leg) and not paper.holds(leg.arc.end())
+  expect lay_trail(deck_of(grown), paper.middle()).last() is some(leg)
+    and not paper.holds(leg.arc.end())
 }
 
 type Small = Int where 5 <= it <= 60
@@ -41,7 +42,7 @@ type Gain = Int where 1 <= it <= 3
 type Bend = Int where 0 <= it <= 180
 
 fn leaves_paper(recipe: Recipe) -> Bool {
-  lay_trail(recipe, paper.middle()).any(leg => not paper.holds(leg.arc.end()))
+  lay_trail(deck_of(recipe), paper.middle()).any(leg => not paper.holds(leg.arc.end()))
 }
 
 test "any walk that grows or shrinks is repeated until it's off the paper, if it can get there" (

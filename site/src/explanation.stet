@@ -1,6 +1,7 @@
 // A dialog in which the tortoise shows how it got its cards.
 import icons { Icon }
 import widgets/dialog { Dialog }
+import ./deck { deck_of }
 import ./finder { Finding }
 import ./fit { Flaw }
 import ./guesses { Guess }
@@ -91,7 +92,7 @@ view Contest(line: Line, finding: Finding) {
 }
 
 view Rival(line: Line, guess: Guess, has_won: Bool) {
-  live legs = lay_trail(guess.recipe, guess.start)
+  live legs = lay_trail(deck_of(guess.recipe), guess.start)
 
   <li class.won={has_won}>
     <svg viewBox={box_around(line.points + outline(@legs))} aria-hidden="true">

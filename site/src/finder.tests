@@ -1,3 +1,4 @@
+import ./deck { deck_of }
 import ./fit { Fit }
 import ./geometry { paper }
 import ./hand { draw_by_hand }
@@ -39,7 +40,7 @@ test "the winner repeats as often as the child did, and the tortoise goes on off
   finding = find_pattern(line_of(traced(sides, F64(slant))))
   drawn = (walks + 1) / 2
   expect finding.winner?.recipe.repeats == drawn and finding.recipe.rounds() >= 3 * drawn
-  expect lay_trail(finding.recipe, finding.start).last() is some(leg)
+  expect lay_trail(deck_of(finding.recipe), finding.start).last() is some(leg)
     and not paper.holds(leg.arc.end())
 }
 
@@ -65,7 +66,7 @@ test "a spiral that gains one step each time still takes the tortoise off the pa
   sides = List.filled_by(15, i => Side { length: F64(20 + i), turn: 120.0 })
   finding = find_pattern(line_of(traced(sides).map(point => point + paper.middle())))
   expect finding.recipe.cards == [walk(20, growth: 1), turn(120)]
-  expect lay_trail(finding.recipe, finding.start).last() is some(leg)
+  expect lay_trail(deck_of(finding.recipe), finding.start).last() is some(leg)
     and not paper.holds(leg.arc.end())
 }
 

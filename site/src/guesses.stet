@@ -3,6 +3,7 @@
 import ./changes { Change, Kind, growing_beats, plain_changes }
 import ./course { Course, course_of }
 import ./cuts { Cuts, exact_ways_to_cut, ways_to_cut }
+import ./deck { deck_of }
 import ./finishing { Finished, finished_off }
 import ./fit { Fit, corner_offsets, measure_fit }
 import ./geometry { Arc, Point, shortest_turn }
@@ -320,7 +321,9 @@ fn grown_beats(cards: [Card], hunch: Hunch) -> List<Bool> {
 
 // The first of the recipe's walks and curves, when it starts at the origin.
 fn walks_of(recipe: Recipe, count: Size) -> List<Arc> {
-  legs = lay_trail(recipe, Point {}).filter(leg => recipe.cards[leg.move.card] is not :turn(_))
+  deck = deck_of(recipe)
+  legs = lay_trail(deck, Point {})
+    .filter(leg => deck.slips[leg.move.visit.card].face is not :card(:turn(_)))
   legs[..count].map(leg => leg.arc)
 }
 

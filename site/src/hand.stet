@@ -1,5 +1,6 @@
 // Draws a recipe as a hand would, with uneven steps, crooked turns and soft corners.
 import random
+import ./deck { deck_of }
 import ./geometry { Arc, Bounds, Point, paper }
 import ./moves { follow }
 import ./recipe { Recipe }
@@ -8,7 +9,7 @@ import ./recipe { Recipe }
 pub fn draw_by_hand(recipe: Recipe, roughness: F64, seed: Int) -> List<Point> {
   var dice = random.new(seed)
   var points: List<Point> = [Point {}]
-  for move in follow(recipe) {
+  for move in follow(deck_of(recipe)) {
     if move.steps == 0 { continue }
     length = F64(move.steps) * (1.0 + 0.06 * roughness * dice.normal())
     bow = 7.0 * roughness * dice.normal()

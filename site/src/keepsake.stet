@@ -1,5 +1,5 @@
 // The whole trail as a picture to keep.
-import ./paths { box_around, round_color, round_paths }
+import ./paths { box_around, round_color, stripes_of }
 import ./geometry { Bounds }
 import ./trail { Leg, outline }
 
@@ -9,8 +9,8 @@ pub fn picture_file(legs: [Leg]) -> Text {
   width = (max(Bounds.around(points).diagonal(), 100.0) / 250.0).round_to(2)
   var file = "<svg xmlns='http://www.w3.org/2000/svg' viewBox='{box_around(points)}' fill='none'"
     + " stroke-width='{width}' stroke-linecap='round' stroke-linejoin='round'>\n"
-  for round, path in round_paths(legs) {
-    file.add("<path stroke='{round_color(round)}' d='{path}'/>\n")
+  for i, stripe in stripes_of(legs) {
+    file.add("<path stroke='{round_color(i)}' d='{stripe.path}'/>\n")
   }
 
   file + "</svg>\n"

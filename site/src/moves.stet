@@ -1,12 +1,22 @@
-// Follows a recipe's cards, and lists each thing that the tortoise does. It's all in whole numbers,
+// Follows a deck's cards, and lists each thing that the tortoise does. It's all in whole numbers,
 // so nothing drifts, however long the walk.
-import ./recipe { Card, Recipe, max_repeats }
+import ./deck { Deck, Slip, end_of }
+import ./recipe { Card, max_repeats }
 
 pub type Round = Int where 0 <= it < max_repeats
 pub type Bearing = Int where 0 <= it < 360
 
+// One time through the Repeat that's at this place in the deck.
+pub data Lap { repeat: Size, round: Round }
+
+// The tortoise comes to the card at this place, in these rounds of the Repeats round it.
+pub data Visit { card: Size, outer: Lap? = none, inner: Lap? = none }
+
 // One card, followed once. Steps below zero are walked backward, and degrees are to the right.
-pub data Move { round: Round, card: Size, bearing: Bearing, steps: Int, degrees: Int }
+pub data Move { visit: Visit, bearing: Bearing, steps: Int, degrees: Int }
+
+// The round of the nearest Repeat, which is what "each time" counts.
+pub fn Visit.round(self) -> Round { @inner?.round else @outer?.round else 0 }
 
 // These two say what a card means, in the words that are printed on it.
 spec fn steps_said(card: Card, round: Int) -> Int {
@@ -31,63 +41,88 @@ spec fn degrees_said(card: Card) -> Int {
   }
 }
 
-spec fn obeys(move: Move, cards: [Card]) -> Bool {
-  move.card < cards.size
-    and move.steps == steps_said(cards[move.card], move.round)
-    and move.degrees == degrees_said(cards[move.card])
+spec fn obeys(move: Move, slips: [Slip]) -> Bool {
+  move.visit.card < slips.size
+    and slips[move.visit.card].face is :card(card)
+    and move.steps == steps_said(card, move.visit.inner?.round else move.visit.outer?.round else 0)
+    and move.degrees == degrees_said(card)
 }
 
-// The tortoise takes the next card, or else the top card of the next round, and it sets off the way
-// that the last move left it facing.
-spec fn leads_to(last: Move, card_count: Int, round: Int, card: Int, bearing: Int) -> Bool {
-  bearing == (last.bearing + last.degrees).floor_mod(360)
-    and if last.card + 1 < card_count {
-      round == last.round and card == last.card + 1
-    } else {
-      round == last.round + 1 and card == 0
+// The cards are taken from the top down. A Repeat stands for all that it holds, once in each round.
+spec fn route_said(slips: [Slip], from: Size, to: Size) -> [Visit] {
+  decreases slips.size - from
+
+  if from >= to or from >= slips.size { return [] }
+  end = end_of(slips, from)
+  match slips[from].face {
+    :card(_) => [Visit { card: from }] + route_said(slips, end, to)
+    :repeat(repeats) =>
+      rounds_said(route_said(slips, from + 1, end), from, repeats) + route_said(slips, end, to)
+  }
+}
+
+spec fn rounds_said(held: [Visit], repeat: Size, rounds: Int) -> [Visit] {
+  if rounds <= 0 or rounds > max_repeats { return [] }
+  lap = Lap { repeat, round: rounds - 1 }
+  rounds_said(held, repeat, rounds - 1)
+    + held.map(visit => Visit { card: visit.card, outer: lap, inner: visit.outer })
+}
+
+pub fn follow(deck: Deck) -> List<Move> {
+  claim result.map(move => move.visit) == route_said(deck.slips, 0, deck.slips.size)
+  claim every move in result { obeys(move, deck.slips) }
+
+  // The tortoise sets off as the Start card says, and then the way that the last move left it
+  // facing.
+  claim if result.first() is some(first) { first.bearing == deck.facing % 360 }
+  claim every i in 1..result.size {
+    result[i].bearing == (result[i - 1].bearing + result[i - 1].degrees).floor_mod(360)
+  }
+
+  // If no card is said to grow, each walks as far in every round as in the first.
+  claim if not deck.slips.any(slip => slip.card()?.grows() == true) {
+    every move in result {
+      deck.slips[move.visit.card].face is :card(card) and move.steps == steps_said(card, 0)
     }
-}
-
-spec fn is_in_order(moves: [Move], card_count: Int) -> Bool {
-  every i in 1..moves.size {
-    leads_to(moves[i - 1], card_count, moves[i].round, moves[i].card, moves[i].bearing)
-  }
-}
-
-pub fn follow(recipe: Recipe) -> List<Move> {
-  claim result.size == (recipe.repeats else 1) * recipe.cards.size
-  claim every move in result { obeys(move, recipe.cards) }
-  claim if result.first() is some(first) {
-    first.round == 0 and first.card == 0 and first.bearing == recipe.facing % 360
-  }
-
-  claim is_in_order(result, recipe.cards.size)
-
-  // If a recipe is said not to grow, each card walks as far in every round as in the first.
-  claim if not recipe.grows() {
-    every move in result { move.steps == steps_said(recipe.cards[move.card], 0) }
   }
 
   var moves = List<Move>()
-  var bearing: Bearing = recipe.facing % 360
-  for round in 0..recipe.rounds() {
-    for index, card in recipe.cards {
-      // The last move leads to the card that comes next, which may be in the next round.
-      invariant if moves.last() is some(last) {
-        if index < recipe.cards.size {
-          leads_to(last, recipe.cards.size, round, index, bearing)
-        } else {
-          leads_to(last, recipe.cards.size, round + 1, 0, bearing)
-        }
-      }
-
-      degrees = card.angle()?.signed() else 0
-      moves.push(Move { round, card: index, bearing, steps: steps_in(card, round), degrees })
-      bearing = (bearing + degrees).floor_mod(360)
-    }
+  var bearing: Bearing = deck.facing % 360
+  for visit in route(deck.slips, 0, deck.slips.size) {
+    card = deck.slips[visit.card].card() else panic("a route only has Walks and Turns")
+    degrees = card.angle()?.signed() else 0
+    moves.push(Move { visit, bearing, steps: steps_in(card, visit.round()), degrees })
+    bearing = (bearing + degrees).floor_mod(360)
   }
 
   moves
+}
+
+// The Walks and Turns from one place up to another, in the order that the tortoise comes to them.
+fn route(slips: [Slip], from: Size, to: Size) -> List<Visit> {
+  require to <= slips.size
+  claim result == route_said(slips, from, to)
+
+  var visits = List<Visit>(), at = from
+  while at < to {
+    end = end_of(slips, at)
+    match slips[at].face {
+      :card(_) => visits.push(Visit { card: at })
+      :repeat(repeats) => {
+        held = route(slips, at + 1, end)
+        for round in 0..repeats {
+          lap = Lap { repeat: at, round }
+          for visit in held {
+            visits.push(Visit { card: visit.card, outer: lap, inner: visit.outer })
+          }
+        }
+      }
+    }
+
+    at = end
+  }
+
+  visits
 }
 
 fn steps_in(card: Card, round: Round) -> Int {

@@ -6,10 +6,18 @@ const round_colors: [Literal] = ["#e0443a", "#ee8a12", "#16996b", "#1f8fd6", "#7
 
 pub fn round_color(round: Int) -> Literal { round_colors[round % round_colors.size] }
 
-// A path for each round of the trail.
-pub fn round_paths(legs: [Leg]) -> List<Text> {
-  last = legs.last() else return []
-  legs.chunks(last.move.card + 1).map(trail_path)
+// A stretch of the trail that has one color. That's a round of an outermost Repeat, or else the
+// cards before, between or after those Repeats. `from` is its first leg.
+pub data Stripe { from: Size, path: Text }
+
+pub fn stripes_of(legs: [Leg]) -> List<Stripe> {
+  var stripes = List<Stripe>(), from = 0
+  for run in legs.chunks_by(leg => leg.move.visit.outer) {
+    stripes.push(Stripe { from, path: trail_path(run) })
+    from += run.size
+  }
+
+  stripes
 }
 
 pub fn trail_path(legs: [Leg]) -> Text { legs.map(leg => arc_path(leg.arc)).join("") }

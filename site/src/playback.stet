@@ -10,7 +10,7 @@ pub view Playback() {
   if pencil.is_drawing { return }
 
   if scene.recipe.repeats is some(repeats) and walker.move is some(move) {
-    <p class="counter">"Repeat {move.round + 1} of {repeats}"</p>
+    <p class="counter">"Repeat {move.visit.round() + 1} of {repeats}"</p>
   }
   <div class="playback" role="group" aria-label="The walk">
     <button

@@ -1,6 +1,7 @@
 // Draws lines that go once round and meet their own beginning, and some that only nearly do.
 import math { tau }
 import random
+import ./deck { deck_of }
 import ./finder { find_pattern }
 import ./geometry { Bounds, Point }
 import ./recipe { Degrees, Recipe, Repeats }
@@ -19,7 +20,7 @@ fn is_steady(recipe: Recipe) -> Bool { recipe.cards.all(card => card.stride()?.g
 fn stretch_of_lap(recipe: Recipe) -> F64 {
   turned = recipe.cards.sum(card => card.angle()?.signed() else 0).abs()
   repeats = Repeats.of((360 + turned / 2) / turned) else panic("a round turns by over two laps")
-  points = outline(lay_trail(Recipe { ..recipe, repeats }, Point {}))
+  points = outline(lay_trail(deck_of(Recipe { ..recipe, repeats }), Point {}))
   spans = List.filled_by(36, i => {
     way = Point.toward(5.0 * F64(i), 1.0)
     Bounds.around(points.map(point => Point { x: point.x * way.x + point.y * way.y })).width()

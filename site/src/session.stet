@@ -1,6 +1,7 @@
 // What's on the paper: the child's line, what the tortoise made of it, and the cards as they are
 // now.
 import extra/undo
+import ./deck { deck_of }
 import ./finder { Finding, find_pattern }
 import ./line { Line }
 import ./recipe { Recipe }
@@ -21,7 +22,7 @@ var last_changed: Part? = none
 
 // The trail is never stored, so it can't fall out of step with the cards.
 pub live legs: List<Leg> = match @scene {
-  some(shown) => lay_trail(shown.recipe, shown.finding.start)
+  some(shown) => lay_trail(deck_of(shown.recipe), shown.finding.start)
   none => []
 }
 

@@ -1,4 +1,5 @@
 // What the tortoise says about its cards.
+import ./deck { deck_of }
 import ./escape { grown_to_escape }
 import ./finder { Finding }
 import ./moves { follow }
@@ -7,7 +8,7 @@ import ./recipe { Card, Recipe, Way }
 type Remark = changed | copied | grows | shrinks | grows_and_shrinks | steady
 
 pub fn describe(recipe: Recipe, finding: Finding) -> Text {
-  goes_backward = follow(recipe).any(move => move.steps < 0)
+  goes_backward = follow(deck_of(recipe)).any(move => move.steps < 0)
   count = recipe.card_count()
   warning = "When my steps go below zero, I walk backward."
   rest = if goes_backward {

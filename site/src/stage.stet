@@ -2,7 +2,7 @@
 import ./camera { home }
 import ./examples { Example }
 import ./geometry { Arc, Point }
-import ./paths { arc_path, line_path, round_color, round_paths, trail_path }
+import ./paths { arc_path, line_path, round_color, stripes_of, trail_path }
 import ./pencil
 import ./scenery { Meadow, Paper }
 import ./session { Scene }
@@ -71,15 +71,16 @@ view Sketch(scene: Scene) {
 
 // Each round has a color of its own, so that the child can see what repeats.
 view Trail() {
-  live rounds = round_paths(session.legs)
-  live round = walker.move?.round else 0
-  live begun =
-    trail_path(session.legs[walker.leg_index - (walker.move?.card else 0)..walker.leg_index])
+  live stripes = stripes_of(session.legs)
+  live finished = max(@stripes.partition_point(stripe => stripe.from <= walker.leg_index) - 1, 0)
+  live begun = trail_path(session.legs[(@stripes.get(@finished)?.from else 0)..walker.leg_index])
 
   <g class="trail">
-    for i in 0..@round { <path stroke={round_color(i)} d={@rounds.get(i)}/> }
+    for i in 0..@finished {
+      <path stroke={round_color(i)} d={@stripes.get(i)?.path}/>
+    }
     if walker.stretch is some(stretch) {
-      <path stroke={round_color(@round)} d={@begun + arc_path(stretch)}/>
+      <path stroke={round_color(@finished)} d={@begun + arc_path(stretch)}/>
     }
   </g>
 }

@@ -31,7 +31,8 @@ pub fn Place.after(self, seconds: F64, legs: [Leg], zoom: F64) -> Place? {
 fn seconds_for(leg: Leg, zoom: F64) -> F64 {
   walking = leg.arc.length.abs() / (steps_a_second * zoom)
   turning = leg.arc.bend.abs() / degrees_a_second
-  max(max(walking, turning), shortest_leg) / (1.0 + F64(leg.move.round) / 10.0)
+  rounds = (leg.move.visit.outer?.round else 0) + (leg.move.visit.inner?.round else 0)
+  max(max(walking, turning), shortest_leg) / (1.0 + F64(rounds) / 10.0)
 }
 
 // For each leg, the bounds of the trail from its start to the end of that leg.

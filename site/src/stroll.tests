@@ -1,10 +1,14 @@
+import ./deck { deck_of }
 import ./geometry { Point }
 import ./recipe { Recipe }
 import ./shorthand { turn, walk }
 import ./trail { lay_trail }
 
 fn legs() -> List<Leg> {
-  lay_trail(Recipe { facing: 90, cards: [walk(110), turn(120), walk(0), walk(55)] }, Point {})
+  lay_trail(
+    deck_of(Recipe { facing: 90, cards: [walk(110), turn(120), walk(0), walk(55)] }),
+    Point {},
+  )
 }
 
 test "time that's left over from one leg goes to the next" {

@@ -1,4 +1,5 @@
 // Lays the tortoise's moves on the paper, end to end.
+import ./deck { Deck, deck_of }
 import ./geometry { Arc, Point }
 import ./moves { Move, follow }
 import ./recipe { Recipe, Repeats }
@@ -10,9 +11,9 @@ pub const most_gap = 0.95
 
 pub data Leg { move: Move, arc: Arc }
 
-pub fn lay_trail(recipe: Recipe, start: Point) -> List<Leg> {
+pub fn lay_trail(deck: Deck, start: Point) -> List<Leg> {
   // There's a leg for each move, and it's drawn with that move's numbers.
-  claim result.map(leg => leg.move) == follow(recipe)
+  claim result.map(leg => leg.move) == follow(deck)
   claim every leg in result {
     identical(leg.arc.bearing, F64(leg.move.bearing))
       and identical(leg.arc.length, F64(leg.move.steps))
@@ -24,7 +25,7 @@ pub fn lay_trail(recipe: Recipe, start: Point) -> List<Leg> {
   claim every i in 1..result.size { identical(result[i].arc.start, result[i - 1].arc.end()) }
 
   var legs = List<Leg>(), position = start
-  for move in follow(recipe) {
+  for move in follow(deck) {
     arc = Arc {
       start: position,
       bearing: F64(move.bearing),
@@ -41,7 +42,7 @@ pub fn lay_trail(recipe: Recipe, start: Point) -> List<Leg> {
 
 // The way from where the tortoise sets off to where it is after so many rounds.
 pub fn way_moved(recipe: Recipe, rounds: Repeats) -> Point {
-  lay_trail(Recipe { ..recipe, repeats: rounds }, Point {}).last()?.arc.end() else Point {}
+  lay_trail(deck_of(Recipe { ..recipe, repeats: rounds }), Point {}).last()?.arc.end() else Point {}
 }
 
 // Enough points along the legs to tell where they reach.

@@ -1,17 +1,19 @@
-import ./paths { round_paths }
+import ./paths { stripes_of }
+import ./piles { cards, repeat }
 import ./recipe { Card, Degrees }
 import ./shorthand { turn, walk }
 
 test "a growing staircase has its corners where the cards put them" {
-  cards = [walk(10, growth: 5), turn(-90), walk(4), turn(90)]
-  legs = lay_trail(Recipe { facing: 90, cards, repeats: 2 }, Point { x: 1.0, y: 50.0 })
+  slips = repeat(2, cards([walk(10, growth: 5), turn(-90), walk(4), turn(90)]))
+  legs = lay_trail(Deck { facing: 90, slips }, Point { x: 1.0, y: 50.0 })
   corners = legs.filter(leg => leg.move.steps != 0).map(leg => leg.arc.end())
   expect corners.map(corner => (corner.x.round_to(6), corner.y.round_to(6)))
     == [(11.0, 50.0), (11.0, 46.0), (26.0, 46.0), (26.0, 42.0)]
 }
 
 test "a star still closes after 360 repeats" {
-  legs = lay_trail(Recipe { facing: 18, cards: [walk(300), turn(144)], repeats: 360 }, Point {})
+  legs =
+    lay_trail(deck_of(Recipe { facing: 18, cards: [walk(300), turn(144)], repeats: 360 }), Point {})
   expect legs[legs.size - 1].arc.end().distance_to(Point {}) < 0.000001
 }
 
@@ -42,7 +44,7 @@ fn shuffle_through(recipe: Recipe) -> List<List<Point>> {
 
 test "each leg ends where a plain tortoise does" (facing: Degrees, a: Card, b: Card, c: Card) {
   recipe = Recipe { facing, cards: [a, b, c], repeats: 3 }
-  legs = lay_trail(recipe, Point {})
+  legs = lay_trail(deck_of(recipe), Point {})
   for i, track in shuffle_through(recipe) {
     expect legs[i].arc.end().distance_to(track[track.size - 1]) < 0.02
   }
@@ -80,7 +82,8 @@ test "each round's SVG lies on a plain tortoise's footprints" (
   c: Card,
 ) {
   recipe = Recipe { facing, cards: [a, b, c], repeats: 3 }
-  (paths, tracks) = (round_paths(lay_trail(recipe, Point {})), shuffle_through(recipe))
+  paths = stripes_of(lay_trail(deck_of(recipe), Point {})).map(stripe => stripe.path)
+  tracks = shuffle_through(recipe)
   expect paths.size == 3
   for round, path in paths {
     marks = path.split('M').list()[1..].map(points_along)
@@ -92,4 +95,18 @@ test "each round's SVG lies on a plain tortoise's footprints" (
       }
     }
   }
+}
+
+test "the color changes with each round of an outermost Repeat, and for the cards outside one" {
+  step = cards([walk(1)])
+  slips = step
+    + repeat(9, [])
+    + step
+    + repeat(2, repeat(3, step) + step)
+    + repeat(1, step)
+    + repeat(1, step)
+    + step
+  stripes = stripes_of(lay_trail(Deck { facing: 90, slips }, Point {}))
+  expect stripes.map(stripe => stripe.from) == [0, 2, 6, 10, 11, 12]
+  expect stripes[5].path == "M12 0L13 0"
 }

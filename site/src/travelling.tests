@@ -1,5 +1,6 @@
 // Draws patterns that move along by a little each time, and checks that the tortoise does too.
 import math { tau }
+import ./deck { deck_of }
 import ./escape { grown_to_escape }
 import ./finder { Finding, find_pattern }
 import ./geometry { Point, paper }
@@ -14,7 +15,7 @@ fn finding_for(stroke: [Point]) -> Finding { find_pattern(line_of(centered(strok
 
 // The way that one round of the cards moves the tortoise.
 fn move_of(recipe: Recipe) -> Point {
-  legs = lay_trail(Recipe { ..recipe, repeats: 1 }, Point {})
+  legs = lay_trail(deck_of(Recipe { ..recipe, repeats: 1 }), Point {})
   legs[legs.size - 1].arc.end()
 }
 
@@ -27,7 +28,7 @@ fn expect_to_travel(finding: Finding, shift: Point, leeway: F64) {
   expect finding.recipe.repeats is not none and not finding.recipe.grows()
   expect not goes_round_and_round(finding)
   expect move_of(finding.recipe).distance_to(shift) <= leeway
-  expect lay_trail(finding.recipe, finding.start).last() is some(leg)
+  expect lay_trail(deck_of(finding.recipe), finding.start).last() is some(leg)
     and not paper.holds(leg.arc.end())
 }
 
