@@ -129,3 +129,28 @@ fn steps_in(card: Card, round: Round) -> Int {
   stride = card.stride() else return 0
   stride.steps + round * (stride.growth?.signed() else 0)
 }
+
+// This is quick, even for a deck that would take millions of moves.
+pub fn move_count(deck: Deck) -> Int {
+  claim result == follow(deck).size
+
+  route_size(deck.slips, 0, deck.slips.size)
+}
+
+fn route_size(slips: [Slip], from: Size, to: Size) -> Int {
+  require to <= slips.size
+  claim result == route_said(slips, from, to).size
+
+  var size = 0, at = from
+  while at < to {
+    end = end_of(slips, at)
+    size += match slips[at].face {
+      :card(_) => 1
+      :repeat(repeats) => repeats * route_size(slips, at + 1, end)
+    }
+
+    at = end
+  }
+
+  size
+}

@@ -62,4 +62,5 @@ test "any arrangement is followed as a plain tortoise would" (seed: u16) {
   things = pile_of(seed)
   moves = follow(Deck { facing: 0, slips: laid_out(things) })
   expect moves.map(move => (move.steps, move.degrees)) == plainly_followed(things, 0)
+  expect move_count(Deck { facing: 0, slips: laid_out(things) }) == moves.size
 }
