@@ -1,73 +1,77 @@
 // The instruction cards. Each tells its parent what the child changed, and keeps nothing itself.
 import icons { Icon }
+import ./deck { Deck, end_of }
 import ./dial { Dial }
-import ./recipe { Angle, Card, Growth, Recipe, Stride, max_growth, max_repeats, max_steps }
+import ./recipe { Angle, Card, Growth, Repeats, Stride, max_growth, max_repeats, max_steps }
 import ./session
 import ./tweaks { CardTweak }
 import ./walker
 
-pub view Cards(recipe: Recipe) {
+live current = if walker.place is none { none } else { walker.move?.visit.card }
+
+pub view Cards(deck: Deck) {
   <div class="slip start">
     <Dial
       name="the starting direction"
-      number={recipe.facing}
+      number={deck.facing}
       low={0}
       high={360}
       on.change={session.change(:facing(value))}
     >
-      <Icon name={icons.navigation_2} style.rotate="{recipe.facing}deg"/>"Start facing"
+      <Icon name={icons.navigation_2} style.rotate="{deck.facing}deg"/>"Start facing"
       view after() { "degrees" }
     </Dial>
   </div>
-  if recipe.repeats is some(repeats) {
-    <div class="loop">
-      <div class="slip repeat">
-        <Dial
-          name="the repeats"
-          number={repeats}
-          low={1}
-          high={max_repeats}
-          on.change={session.change(:repeats(value))}
-        >
-          <Icon name={icons.repeat}/>"Repeat"
-          view after() {
-            if repeats == 1 { "time" } else { "times" }
-          }
-        </Dial>
-      </div>
-      <Deck cards={recipe.cards} can_grow={true}/>
-    </div>
-  } else {
-    <Deck cards={recipe.cards} can_grow={false}/>
-  }
+  <Pile deck={deck} from={0} to={deck.slips.size} depth={0}/>
 }
 
-view Deck(cards: [Card], can_grow: Bool) {
-  live current = if walker.place is none { none } else { walker.move?.visit.card }
-
+// The cards that one Repeat holds, or at a depth of 0 all of them.
+view Pile(deck: Deck, from: Size, to: Size, depth: Int) {
   <ol class="deck">
-    for i, card in cards key i {
-      <li
-        class="slip {card_class(card)}"
-        aria-current={if @current == (if can_grow { i + 1 } else { i }) { "step" } else { "false" }}
-      >
-        <Face
-          card={card}
-          place={i + 1}
-          can_grow={can_grow}
-          on.change={session.change(:card(i, value))}
-        />
+    for at in from..to {
+      slip = deck.slips.get(at) else continue
+      if slip.depth != depth { continue }
+      place = deck.number_of(at)
+      <li>
+        match slip.face {
+          :card(card) => {
+            <div
+              class="slip {slip.face.kind().name}"
+              aria-current={if @current == at { "step" } else { "false" }}
+            >
+              <Face
+                card={card}
+                place={place}
+                can_grow={depth > 0 or card.grows()}
+                on.change={session.change(:card(at, value))}
+              />
+            </div>
+          }
+          :repeat(repeats) => {
+            <div class="loop">
+              <div class="slip repeat"><RepeatDial repeats={repeats} place={place} at={at}/></div>
+              <Pile deck={deck} from={at + 1} to={end_of(deck.slips, at)} depth={depth + 1}/>
+            </div>
+          }
+        }
       </li>
     }
   </ol>
 }
 
-fn card_class(card: Card) -> Literal {
-  match card {
-    :walk(_) => "walk"
-    :curve(_, _) => "curve"
-    :turn(_) => "turn"
-  }
+view RepeatDial(repeats: Repeats, place: Int, at: Size) {
+  <Dial
+    name={if place == 1 { "the repeats" } else { "the repeats of Repeat {place}" }}
+    number={repeats}
+    low={1}
+    high={max_repeats}
+    on.change={session.change(:repeats(at, value))}
+  >
+    <Icon name={icons.repeat}/>"Repeat"
+    view after() {
+      if repeats == 1 { "time" } else { "times" }
+    }
+  </Dial>
 }
 
 view Face(card: Card, place: Int, can_grow: Bool, on.change: CardTweak) {

@@ -39,7 +39,7 @@ fn first_lap(finding: Finding, lap: [Point]) -> List<Leg> {
 }
 
 fn goes_round_and_round(finding: Finding) -> Bool {
-  describe(finding.recipe, finding).contains("round and round")
+  describe(deck_of(finding.recipe), finding).contains("round and round")
     and grown_to_escape(finding.recipe, finding.start) is not none
 }
 

@@ -71,3 +71,32 @@ pub fn deck_of(recipe: Recipe) -> Deck {
 
 // Counts every card that the child sees, including the Start card and the Repeats.
 pub fn Deck.card_count(self) -> Int { 1 + @slips.size }
+
+// This is none unless there's no Repeat, or else just one that holds every other card.
+pub fn Deck.as_recipe(self) -> Recipe? {
+  claim if result is some(recipe) { deck_of(recipe) == self }
+
+  cards = @slips.filter_map(slip => slip.card())
+  repeats: Repeats? = if @slips.first()?.face is some(:repeat(repeats)) { repeats } else { none }
+  recipe = Recipe { facing: @facing, cards, repeats }
+  if deck_of(recipe) == self { recipe } else { none }
+}
+
+pub type Kind = walk | curve | turn | repeat
+
+pub fn Face.kind(self) -> Kind {
+  match self {
+    :card(:walk(_)) => :walk
+    :card(:curve(_, _)) => :curve
+    :card(:turn(_)) => :turn
+    :repeat(_) => :repeat
+  }
+}
+
+// What's left of the cards without their numbers and words.
+pub fn Deck.arrangement(self) -> List<(Kind, Int)> { @slips.map(slip => (slip.face.kind(), slip.depth)) }
+
+// The Repeats are numbered from 1, and so are the other cards, to tell them apart by ear.
+pub fn Deck.number_of(self, at: Size) -> Int {
+  @slips[..=at].count(slip => slip.is_repeat() == @slips[at].is_repeat())
+}

@@ -35,9 +35,10 @@ fn growing(card: Card) -> Card {
   card.with_stride(Stride { steps: stride.steps }.with_growth_toggled())
 }
 
-// Gives a copied line a Repeat card.
+// Puts a Repeat card round cards that have none, if any of them walks.
 pub fn repeated_anyway(recipe: Recipe, start: Point) -> Recipe? {
   if recipe.repeats is not none or recipe.cards.size > most_cards_to_repeat { return none }
+  if recipe.cards.all(card => card is :turn(_)) { return none }
   Recipe { ..recipe, repeats: far_repeats(recipe, start, 2) }
 }
 

@@ -68,3 +68,6 @@ test "any steady walk that stays on the paper can be helped off it" (
   if leaves_paper(recipe) { return }
   expect grown_to_escape(recipe, paper.middle()) is some(grown) and leaves_paper(grown)
 }
+
+expect repeated_anyway(Recipe { facing: 0, cards: [turn(90)] }, paper.middle()) is none
+expect repeated_anyway(Recipe { facing: 0, cards: [curve(9, 90)] }, paper.middle()) is not none

@@ -1,6 +1,7 @@
 // The column beside the picture, where the tortoise speaks and shows its cards.
 import icons { Icon }
 import ./cards { Cards }
+import ./deck { deck_of }
 import ./escape { grown_to_escape, repeated_anyway }
 import ./explanation { Explanation }
 import ./pencil
@@ -13,7 +14,7 @@ live words = if pencil.is_drawing {
 } else if pencil.was_too_short {
   "That's too short for me. Press down, and draw a longer line without letting go."
 } else if session.scene is some(scene) {
-  describe(scene.recipe, scene.finding)
+  describe(scene.deck, scene.drawing?.finding)
 } else {
   "Draw me the start of a pattern, all in one line. I'll work out the rest!"
 }
@@ -28,10 +29,13 @@ pub view Panel() {
     </div>
     if session.scene is some(scene) {
       <section aria-label="The cards" inert={pencil.is_drawing}>
-        <Cards recipe={scene.recipe}/>
+        <Cards deck={scene.deck}/>
       </section>
       <Ideas scene={scene}/>
     } else {
+      <div class="ideas" inert={pencil.is_drawing}>
+        <button on.click={session.start_with_cards()}><Icon name={icons.layers}/>"Start with cards"</button>
+      </div>
       <HowToPlay/>
     }
   </aside>
@@ -39,8 +43,9 @@ pub view Panel() {
 
 view Ideas(scene: Scene) {
   var is_explaining = false
-  live grown = grown_to_escape(scene.recipe, scene.finding.start)
-  live repeated = repeated_anyway(scene.recipe, scene.finding.start)
+  live plain = scene.deck.as_recipe()
+  live grown = if @plain is some(recipe) { grown_to_escape(recipe, scene.start()) } else { none }
+  live repeated = if @plain is some(recipe) { repeated_anyway(recipe, scene.start()) } else { none }
 
   <div class="ideas" inert={pencil.is_drawing}>
     if @grown is some(recipe) {
@@ -53,17 +58,19 @@ view Ideas(scene: Scene) {
         <Icon name={icons.repeat}/>"Repeat it anyway"
       </button>
     }
-    if scene.recipe != scene.finding.recipe {
-      <button on.click={session.set_recipe(scene.finding.recipe)}>
-        <Icon name={icons.rotate_ccw}/>"Put the cards back"
+    if scene.drawing is some(drawing) {
+      if scene.deck != deck_of(drawing.finding.recipe) {
+        <button on.click={session.set_recipe(drawing.finding.recipe)}>
+          <Icon name={icons.rotate_ccw}/>"Put the cards back"
+        </button>
+      }
+      <button on.click={@is_explaining = true}>
+        <Icon name={icons.lightbulb}/>"How did you know?"
       </button>
     }
-    <button on.click={@is_explaining = true}>
-      <Icon name={icons.lightbulb}/>"How did you know?"
-    </button>
   </div>
-  if @is_explaining {
-    <Explanation line={scene.line} finding={scene.finding} on.close={@is_explaining = false}/>
+  if @is_explaining and scene.drawing is some(drawing) {
+    <Explanation line={drawing.line} finding={drawing.finding} on.close={@is_explaining = false}/>
   }
 }
 

@@ -1,4 +1,4 @@
-// The buttons that pause and hurry the tortoise, and its count of repeats.
+// The buttons that pause and hurry the tortoise, and its count of each Repeat that it's in.
 import icons { Icon }
 import ./pencil
 import ./session
@@ -6,12 +6,17 @@ import ./walker
 
 pub view Playback() {
   scene = session.scene else return
+  move = walker.move else return
 
   if pencil.is_drawing { return }
 
-  if scene.recipe.repeats is some(repeats) and walker.move is some(move) {
-    <p class="counter">"Repeat {move.visit.round() + 1} of {repeats}"</p>
-  }
+  <div class="counters">
+    for i, within in [move.visit.outer, move.visit.inner] key i {
+      if within is some(lap) and scene.deck.slips[lap.repeat].face is :repeat(repeats) {
+        <p class="counter">"Repeat {lap.round + 1} of {repeats}"</p>
+      }
+    }
+  </div>
   <div class="playback" role="group" aria-label="The walk">
     <button
       class="primary"

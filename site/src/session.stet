@@ -1,18 +1,25 @@
 // What's on the paper: the child's line, what the tortoise made of it, and the cards as they are
 // now.
 import extra/undo
-import ./deck { deck_of }
+import ./deck { Deck, deck_of }
 import ./finder { Finding, find_pattern }
+import ./geometry { Point, paper }
+import ./limits { Allowed, allowed }
 import ./line { Line }
 import ./recipe { Recipe }
 import ./trail { Leg, lay_trail }
 import ./tweaks { Tweak, tweaked }
 import ./walker
 
-pub data Scene { line: Frozen<Line>, finding: Frozen<Finding>, recipe: Recipe }
+pub data Drawing { line: Frozen<Line>, finding: Frozen<Finding> }
 
-// The part of a recipe that was changed.
-type Part = facing | repeats | card(Size)
+// There's no drawing if the child started with cards.
+pub data Scene { drawing: Drawing?, deck: Allowed }
+
+pub fn Scene.start(self) -> Point { @drawing?.finding.start else paper.middle() }
+
+// The part of a deck that was changed.
+type Part = facing | card(Size)
 
 pub var scene: Scene? = none
 pub var history = undo.History<Scene?>.new(max_steps: 50)
@@ -22,14 +29,17 @@ var last_changed: Part? = none
 
 // The trail is never stored, so it can't fall out of step with the cards.
 pub live legs: List<Leg> = match @scene {
-  some(shown) => lay_trail(deck_of(shown.recipe), shown.finding.start)
+  some(shown) => lay_trail(shown.deck, shown.start())
   none => []
 }
 
 pub fn study(line: Line) {
   finding = find_pattern(line)
-  show(Scene { line: Frozen.of(line), recipe: finding.recipe, finding: Frozen.of(finding) })
+  deck = allowed(deck_of(finding.recipe)) catch _ { panic("the pencil runs out long before that") }
+  show(Scene { drawing: Drawing { line: Frozen.of(line), finding: Frozen.of(finding) }, deck })
 }
+
+pub fn start_with_cards() { show(Scene { drawing: none, deck: Deck { facing: 0 } }) }
 
 pub fn clear() { show(none) }
 
@@ -41,21 +51,23 @@ fn show(take next: Scene?) {
 }
 
 // Swaps in other cards for the same line, and walks them from the start.
-pub fn set_recipe(recipe: Recipe) { show(Scene { ..(@scene else return), recipe }) }
+pub fn set_recipe(recipe: Recipe) {
+  deck = allowed(deck_of(recipe)) catch _ { return }
+  show(Scene { ..(@scene else return), deck })
+}
 
 // The whole of the new trail is shown at once, so that it can be watched as a slider moves.
 pub fn change(tweak: Tweak) {
   shown = @scene else return
-  recipe = tweaked(shown.recipe, tweak)
-  if recipe == shown.recipe { return }
+  deck = allowed(tweaked(shown.deck, tweak)) catch _ { return }
+  if deck == shown.deck { return }
   part: Part = match tweak {
     :facing(_) => :facing
-    :repeats(_) => :repeats
-    :card(index, _) => :card(index)
+    :repeats(at, _) | :card(at, _) => :card(at)
   }
 
   if @last_changed != part { @history.record(@scene) }
-  @scene = Scene { ..shown, recipe }
+  @scene = Scene { ..shown, deck }
   @last_changed = part
   walker.skip_to_end()
 }

@@ -1,15 +1,16 @@
 // What the tortoise says about its cards.
-import ./deck { deck_of }
+import ./deck { Deck, deck_of }
 import ./escape { grown_to_escape }
 import ./finder { Finding }
 import ./moves { follow }
 import ./recipe { Card, Recipe, Way }
 
-type Remark = changed | copied | grows | shrinks | grows_and_shrinks | steady
+type Remark = own | changed | copied | grows | shrinks | grows_and_shrinks | steady
 
-pub fn describe(recipe: Recipe, finding: Finding) -> Text {
-  goes_backward = follow(deck_of(recipe)).any(move => move.steps < 0)
-  count = recipe.card_count()
+// There's no finding if there's no line.
+pub fn describe(deck: Deck, finding: read Finding?) -> Text {
+  goes_backward = follow(deck).any(move => move.steps < 0)
+  count = deck.card_count()
   warning = "When my steps go below zero, I walk backward."
   rest = if goes_backward {
     "It takes {count} cards. {warning}"
@@ -17,7 +18,10 @@ pub fn describe(recipe: Recipe, finding: Finding) -> Text {
     "It takes just {count} cards. Try changing a number."
   }
 
-  match remark_on(recipe, finding.recipe) {
+  match remark_on(deck, finding?.recipe) {
+    :own if count == 1 => "This is your own 1 card. Add some more, and I'll follow them!"
+    :own if goes_backward => "These are your own {count} cards! {warning}"
+    :own => "These are your own {count} cards! I do just what they say."
     :changed if goes_backward => "New numbers, new trail! {warning}"
     :changed => "New numbers, new trail! I do just what the cards say."
     :copied =>
@@ -26,7 +30,7 @@ pub fn describe(recipe: Recipe, finding: Finding) -> Text {
     :shrinks if goes_backward => "Your pattern shrinks! {rest}"
     :shrinks => "Your pattern shrinks each time! {rest}"
     :grows_and_shrinks => "Part of your pattern grows, and part shrinks! {rest}"
-    :steady if grown_to_escape(recipe, finding.start) is not none => "I found it! It takes just {count} cards, but they send me round and round. Can you help me escape?"
+    :steady if finding is some(found) and grown_to_escape(found.recipe, found.start) is not none => "I found it! It takes just {count} cards, but they send me round and round. Can you help me escape?"
     :steady => "I found your pattern! {rest}"
   }
 }
@@ -38,15 +42,28 @@ spec fn says(recipe: Recipe, way: Way) -> Bool {
   }
 }
 
-fn remark_on(recipe: Recipe, found: Recipe) -> Remark {
-  claim (result == :changed) == (recipe != found)
-  claim (result == :copied) == (recipe == found and recipe.repeats is none)
-  claim if recipe == found and recipe.repeats is not none {
+// The two differ only in their numbers and words, if at all.
+spec fn is_arranged_like(deck: Deck, other: Deck) -> Bool {
+  deck.slips.size == other.slips.size and every i, slip in deck.slips {
+    slip.depth == other.slips[i].depth and slip.face.kind() == other.slips[i].face.kind()
+  }
+}
+
+fn remark_on(deck: Deck, found: read Recipe?) -> Remark {
+  claim (result == :own) == not (found is some(recipe) and is_arranged_like(deck, deck_of(recipe)))
+  claim if found is some(recipe) {
+    (result is :own | :changed) == (deck != deck_of(recipe))
+      and (result == :copied) == (deck == deck_of(recipe) and recipe.repeats is none)
+  }
+
+  claim if found is some(recipe) and deck == deck_of(recipe) and recipe.repeats is not none {
     (result is :grows | :grows_and_shrinks) == says(recipe, :longer)
       and (result is :shrinks | :grows_and_shrinks) == says(recipe, :shorter)
   }
 
-  if recipe != found { return :changed }
+  recipe = found else return :own
+  if deck.arrangement() != deck_of(recipe).arrangement() { return :own }
+  if deck != deck_of(recipe) { return :changed }
   if recipe.repeats is none { return :copied }
   grows = recipe.cards.any(card => card.gain() > 0)
   shrinks = recipe.cards.any(card => card.gain() < 0)

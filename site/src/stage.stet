@@ -5,7 +5,7 @@ import ./geometry { Arc, Point }
 import ./paths { arc_path, line_path, round_color, stripes_of, trail_path }
 import ./pencil
 import ./scenery { Meadow, Paper }
-import ./session { Scene }
+import ./session { Drawing, Scene }
 import ./tortoise { Tortoise }
 import ./walker
 
@@ -15,6 +15,11 @@ const waiting_spot = Arc {
   bearing: 50.0,
   length: 0.0,
   bend: 0.0,
+}
+
+// It stands here if its cards have no moves.
+fn starting_spot(scene: Scene) -> Arc {
+  Arc { start: scene.start(), bearing: F64(scene.deck.facing), length: 0.0, bend: 0.0 }
 }
 
 pub view Stage() {
@@ -33,9 +38,9 @@ pub view Stage() {
     <Meadow/>
     <Paper/>
     if not pencil.is_drawing and session.scene is some(scene) {
-      <Sketch scene={scene}/>
+      if scene.drawing is some(drawing) { <Sketch drawing={drawing}/> }
       <Trail/>
-      <Walker stretch={walker.stretch else waiting_spot} zoom={@camera.zoom}/>
+      <Walker stretch={walker.stretch else starting_spot(scene)} zoom={@camera.zoom}/>
     } else {
       if not pencil.is_drawing { <Invitation/> }
       <Walker stretch={waiting_spot} zoom={1.0}/>
@@ -60,9 +65,9 @@ view Invitation() {
 }
 
 // The dots show where the tortoise cut the line.
-view Sketch(scene: Scene) {
-  <path class="sketch" d={line_path(scene.line.points)}/>
-  if scene.finding.winner is some(winner) {
+view Sketch(drawing: Drawing) {
+  <path class="sketch" d={line_path(drawing.line.points)}/>
+  if drawing.finding.winner is some(winner) {
     for i, piece in winner.pieces key i {
       <circle class="cut" cx={piece.end().x} cy={piece.end().y} r="2"/>
     }

@@ -58,7 +58,7 @@ pub view Toolbar() {
     <Tool
       label="Save picture"
       icon={icons.download}
-      disabled={session.scene is none}
+      disabled={session.legs.is_empty()}
       on.click={save_picture()}
     />
   </div>

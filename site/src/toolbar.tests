@@ -58,6 +58,7 @@ test "a copied line can be repeated anyway" {
   tab.click("Repeat it anyway")
   tab.click("Skip to the end")
   expect trail_of(tab)[1] == [(70, 40), (60, 40)] and tab.value("the repeats") == "8"
+  expect tab.has_text(role(:status), "These are your own 5 cards!")
 }
 
 test "the saved picture has the whole trail, even while the tortoise is still walking" {
@@ -68,4 +69,17 @@ test "the saved picture has the whole trail, even while the tortoise is still wa
   picture = tab.downloads()[0].text()
   expect picture.lines().count(line => line.starts_with("<path")) == 12
   expect picture.contains("d='M370 -70L400 -70M400 -70L400 -90'/>\n</svg>")
+}
+
+test "Start with cards gives a lone Start card, with the tortoise in the middle, and is one Undo" {
+  tab = open_tab("/")
+  tab.click("Start with cards")
+  expect tab.count(css(".slip")) == 1 and tab.has_text(role(:status), "your own 1 card.")
+  expect trail_of(tab) == [] and tortoise_of(tab) == (120, 90, 0)
+  expect tab.count(css(".ideas button")) == 0 and tab.is_disabled("Save picture")
+  tab.type("the starting direction", "45")
+  expect tortoise_of(tab) == (120, 90, 45)
+  tab.click("Undo")
+  tab.click("Undo")
+  expect tab.is_visible("Start with cards") and tab.is_disabled("Undo")
 }

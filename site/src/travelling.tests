@@ -20,7 +20,7 @@ fn move_of(recipe: Recipe) -> Point {
 }
 
 fn goes_round_and_round(finding: Finding) -> Bool {
-  describe(finding.recipe, finding).contains("round and round")
+  describe(deck_of(finding.recipe), finding).contains("round and round")
     or grown_to_escape(finding.recipe, finding.start) is not none
 }
 

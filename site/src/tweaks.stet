@@ -1,9 +1,8 @@
 // The changes that a child can make to the cards. Each alters one number or word, and no other.
-import ./recipe {
-  Angle, Card, Degrees, ExtraSteps, Growth, Recipe, Repeats, Side, Steps, Stride, Way,
-}
+import ./deck { Deck }
+import ./recipe { Angle, Card, Degrees, ExtraSteps, Growth, Repeats, Side, Steps, Stride, Way }
 
-pub type Tweak = facing(Degrees) | repeats(Repeats) | card(Size, CardTweak)
+pub type Tweak = facing(Degrees) | repeats(Size, Repeats) | card(Size, CardTweak)
 
 pub type CardTweak =
   | steps(Steps)
@@ -52,26 +51,28 @@ spec fn is_just_tweaked(was: Print, tweak: CardTweak, now: Print) -> Bool {
   }
 }
 
-pub fn tweaked(recipe: Recipe, tweak: Tweak) -> Recipe {
-  claim result.facing == if tweak is :facing(facing) { facing } else { recipe.facing }
-  claim result.repeats == if tweak is :repeats(repeats) { some(repeats) } else { recipe.repeats }
-  claim result.cards.size == recipe.cards.size
-  claim every i, card in recipe.cards {
-    if tweak is :card(index, change) and index == i {
-      is_just_tweaked(print_on(card), change, print_on(result.cards[i]))
-    } else {
-      result.cards[i] == card
+pub fn tweaked(deck: Deck, tweak: Tweak) -> Deck {
+  claim result.facing == if tweak is :facing(facing) { facing } else { deck.facing }
+  claim result.slips.size == deck.slips.size
+  claim every i, slip in deck.slips {
+    result.slips[i].depth == slip.depth and match (tweak, slip.face) {
+      (:repeats(at, repeats), :repeat(_)) if at == i => result.slips[i].face == :repeat(repeats)
+      (:card(at, change), :card(was)) if at == i => result.slips[i].face is :card(now)
+        and is_just_tweaked(print_on(was), change, print_on(now))
+      else => result.slips[i].face == slip.face
     }
   }
 
-  var changed = recipe
+  var slips = deck.slips
   match tweak {
-    :facing(facing) => changed.facing = facing
-    :repeats(repeats) => changed.repeats = repeats
-    :card(index, change) => changed.cards[index] = tweaked_card(recipe.cards[index], change)
+    :facing(facing) => return Deck { ..deck, facing }
+    :repeats(at, repeats) => if slips[at].is_repeat() { slips[at].face = :repeat(repeats) }
+    :card(at, change) => if slips[at].card() is some(card) {
+      slips[at].face = :card(tweaked_card(card, change))
+    }
   }
 
-  changed
+  Deck { ..deck, slips }
 }
 
 fn tweaked_card(card: Card, tweak: CardTweak) -> Card {
