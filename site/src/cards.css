@@ -10,16 +10,65 @@
 .slip[aria-current="step"] { box-shadow: 0 0 0 3px var(--card-ink) }
 
 .start { --card-ink: #57534a; --card-paper: #f1ecdd }
-.walk { --card-ink: #14609c; --card-paper: #e2f1fc }
-.turn { --card-ink: #ad3a24; --card-paper: #ffe9e0 }
-.curve { --card-ink: #5d3fb8; --card-paper: #eee8fd }
-.repeat { --card-ink: #6f4e00; --card-paper: #ffe08a; padding-left: 22px; padding-right: 20px; box-shadow: none }
+.repeat { background: none; box-shadow: none }
 
-/* The Repeat card wraps round the cards that it repeats. */
-.loop { border-radius: 14px; background: #ffe08a }
-.loop .deck { padding: 4px 8px 8px 10px }
+/* The Repeat card wraps round the cards that it repeats, and its foot shows where they end. */
+.loop { padding-bottom: 10px; border-radius: 14px; background: #ffe08a }
+.loop .loop { background: #fff3c9; box-shadow: 0 0 0 1px #6f4e0055 }
+.held { padding: 0 4px 0 12px }
 
-.deck { display: grid; gap: 6px; margin: 0; padding: 0; list-style: none }
+.deck { margin: 0; padding: 0; list-style: none }
+.deck > li { container-type: inline-size }
+
+/* A card's two buttons stand at the ends of its last slider. */
+.movable { position: relative; --tool-height: 24px }
+.movable > :global(.dial:last-of-type [type="range"]) {
+  width: calc(100% - 116px);
+  height: var(--tool-height);
+  margin: 4px 0 3px 76px;
+}
+
+.grip, .bin {
+  position: absolute;
+  bottom: 5px;
+  gap: 2px;
+  min-height: 0;
+  height: var(--tool-height);
+  padding: 0;
+  border: 0;
+  border-radius: 9px;
+  background: color-mix(in srgb, var(--card-ink) 12%, transparent);
+  color: inherit;
+  font-size: 0.87rem;
+  box-shadow: none;
+}
+
+.grip { left: 8px; width: 68px }
+.bin { right: 8px; width: 34px }
+.grip:hover, .bin:hover, .grip[aria-pressed="true"] { background: var(--card-ink); color: white }
+
+.lifted { opacity: 0.65; outline: 2px dashed var(--ink); outline-offset: -2px }
+
+.gap { display: grid; padding: 3px 0 }
+
+.slot {
+  display: grid;
+  place-content: center;
+  min-height: 0;
+  height: 36px;
+  margin: 3px 0;
+  border: 2px dashed #57534a66;
+  border-radius: 12px;
+  color: #57534a;
+  box-shadow: none;
+}
+
+button.slot { border-color: #2f7d4f; background: #fff6; color: #26562f; font-weight: 700 }
+button.slot:is(:hover, :focus-visible) { background: #2f7d4f; color: white }
+
+@media (pointer: coarse) {
+  .movable { --tool-height: 34px }
+}
 
 .word {
   min-height: 0;
@@ -37,9 +86,8 @@
 .grow { background: none; font-weight: 400 }
 .grow[aria-pressed="true"] { background: var(--card-ink); color: white }
 
-@container (max-width: 420px) {
+@container (max-width: 398px) {
   .slip { padding-inline: 8px; font-size: 0.87rem }
-  .repeat { padding-inline: 14px 12px }
-  .loop .deck { padding: 4px 4px 6px 6px }
+  .held { padding: 0 3px 0 8px }
   .word { padding: 0 5px; font-size: inherit }
 }

@@ -1,6 +1,8 @@
-// The instruction cards. Each tells its parent what the child changed, and keeps nothing itself.
+// The instruction cards. Each passes on what the child changed, and keeps nothing itself.
 import icons { Icon }
-import ./deck { Deck, end_of }
+import ./building { Gap }
+import ./carrying { grip_id, slot_id }
+import ./deck { Deck, Slip, end_of }
 import ./dial { Dial }
 import ./recipe { Angle, Card, Growth, Repeats, Stride, max_growth, max_repeats, max_steps }
 import ./session
@@ -22,41 +24,99 @@ pub view Cards(deck: Deck) {
       view after() { "degrees" }
     </Dial>
   </div>
-  <Pile deck={deck} from={0} to={deck.slips.size} depth={0}/>
+  <Pile deck={deck} holder={none}/>
 }
 
-// The cards that one Repeat holds, or at a depth of 0 all of them.
-view Pile(deck: Deck, from: Size, to: Size, depth: Int) {
+// The cards that one Repeat holds, or else all of them.
+view Pile(deck: Deck, holder: Size?) {
+  (from, to, depth) = match holder {
+    none => (0, deck.slips.size, 0)
+    some(at) => (at + 1, end_of(deck.slips, at), deck.slips[at].depth + 1)
+  }
+
   <ol class="deck">
     for at in from..to {
-      slip = deck.slips.get(at) else continue
+      slip = deck.slips[at]
       if slip.depth != depth { continue }
-      place = deck.number_of(at)
       <li>
-        match slip.face {
-          :card(card) => {
-            <div
-              class="slip {slip.face.kind().name}"
-              aria-current={if @current == at { "step" } else { "false" }}
-            >
-              <Face
-                card={card}
-                place={place}
-                can_grow={depth > 0 or card.grows()}
-                on.change={session.change(:card(at, value))}
-              />
-            </div>
-          }
-          :repeat(repeats) => {
-            <div class="loop">
-              <div class="slip repeat"><RepeatDial repeats={repeats} place={place} at={at}/></div>
-              <Pile deck={deck} from={at + 1} to={end_of(deck.slips, at)} depth={depth + 1}/>
-            </div>
-          }
+        <Space gap={Gap { at, depth }} whereabouts={"above {deck.name_of(at)}"}/>
+        if slip.is_repeat() {
+          <div class="loop" class.lifted={carrying.load == :card(at)}>
+            <Piece slip={slip} at={at} place={deck.number_of(at)} name={deck.name_of(at)}/>
+            <div class="held"><Pile deck={deck} holder={at}/></div>
+          </div>
+        } else {
+          <Piece slip={slip} at={at} place={deck.number_of(at)} name={deck.name_of(at)}/>
         }
       </li>
     }
   </ol>
+  <Space
+    gap={Gap { at: to, depth }}
+    whereabouts={
+      if holder is some(at) { "at the end of {deck.name_of(at)}" } else { "at the very end" }
+    }
+    is_alone={from == to}
+  />
+}
+
+// A gap is only a sliver until a card has been picked up, unless it's all that there is.
+view Space(gap: Gap, whereabouts: Str, is_alone: Bool = false) {
+  <div class="gap">
+    if carrying.offered.has(gap) {
+      <button
+        class="slot"
+        id={slot_id(gap)}
+        aria-label="Put it here, {whereabouts}"
+        on.click={carrying.put_down(gap)}
+        on.keydown.up.prevent={carrying.focus_slot_beside(gap, -1)}
+        on.keydown.down.prevent={carrying.focus_slot_beside(gap, 1)}
+      >
+        "Put it here"
+      </button>
+    } else if is_alone {
+      <p class="slot">
+        if gap.depth == 0 { "Your cards go here" } else { "Cards in here are repeated" }
+      </p>
+    }
+  </div>
+}
+
+// It takes the focus if one of its own buttons goes, as "grow" can.
+view Piece(slip: Slip, at: Size, place: Int, name: Str) {
+  live is_carried = carrying.load == :card(at)
+
+  <div
+    class="slip movable {slip.face.kind().name}"
+    class.lifted={@is_carried and not slip.is_repeat()}
+    data-kind={slip.face.kind().name}
+    tabindex="-1"
+    aria-current={if @current == at { "step" } else { "false" }}
+  >
+    <button
+      class="grip"
+      id={grip_id(at)}
+      aria-label="Move {name}"
+      aria-pressed={@is_carried}
+      on.click={carrying.pick_up(:card(at))}
+      on.keydown.up.prevent={carrying.focus_card(max(at - 1, 0))}
+      on.keydown.down.prevent={carrying.focus_card(at + 1)}
+    >
+      <Icon name={icons.move_vertical}/>"move"
+    </button>
+    match slip.face {
+      :card(card) => <Face
+        card={card}
+        place={place}
+        can_grow={slip.depth > 0 or card.grows()}
+        on.change={session.change(:card(at, value))}
+      />
+      :repeat(repeats) => <RepeatDial repeats={repeats} place={place} at={at}/>
+    }
+    <button class="bin" aria-label="Remove {name}" data-tip="Remove" on.click={carrying.remove(at)}>
+      <Icon name={icons.trash_2}/>
+    </button>
+  </div>
 }
 
 view RepeatDial(repeats: Repeats, place: Int, at: Size) {

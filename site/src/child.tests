@@ -54,3 +54,57 @@ pub fn tortoise_of(tab: BrowserTab) -> (Int, Int, Int) {
     else panic("the tortoise's transform has another form")
   (x, y, bearing.floor_mod(360))
 }
+
+// The corners of the whole trail, as steps to the right of the paper's middle and above it.
+pub fn corners_from_middle(tab: BrowserTab) -> List<(Int, Int)> {
+  trail_of(tab).flat_map(corners => corners).map(((x, y)) => (x - 120, 90 - y))
+}
+
+// Reads the cards below Start off the page. Square brackets show what a Repeat holds.
+pub fn deck_on(tab: BrowserTab) -> Text {
+  var words = "", open = 0
+  for at in 0..tab.count(css(".grip")) {
+    is_repeat = tab.count(css(".repeat > #grip-{at}")) == 1
+    depth = tab.count(css(".held #grip-{at}")) + tab.count(css(".held .held #grip-{at}"))
+    words.add("]".repeat(open - depth))
+    if at > 0 and not words.ends_with("[") { words.add(", ") }
+    lines = List.filled_by(tab.count(css("#grip-{at} ~ .dial")), i => {
+      dial = "#grip-{at} ~ .dial:nth-of-type({i + 1})"
+      said = tab.texts(css("{dial} .before")) + [tab.value(css("{dial} .stepper input"))]
+      (said + tab.texts(css("{dial} .word:not(.grow)"))).join(" ")
+    })
+
+    words.add(lines.join(" ") + if is_repeat { " [" } else { "" })
+    open = if is_repeat { depth + 1 } else { depth }
+  }
+
+  words + "]".repeat(open)
+}
+
+pub fn add_card(tab: BrowserTab, kind: Str, whereabouts: Str = "at the very end") {
+  tab.click("Add a {kind}")
+  tab.click("Put it here, {whereabouts}")
+}
+
+pub fn move_card(tab: BrowserTab, name: Str, whereabouts: Str) {
+  tab.click("Move {name}")
+  tab.click("Put it here, {whereabouts}")
+}
+
+pub const nested_growth_said =
+  "Repeat 2 [Repeat 3 [Walk 10 each time 5 longer, Turn 90 right], Walk 40 each time 20 longer]"
+
+pub fn build_nested_growth(tab: BrowserTab) {
+  tab.click("Start with cards")
+  add_card(tab, "Repeat")
+  add_card(tab, "Repeat", whereabouts: "at the end of Repeat 1")
+  tab.type("the repeats of Repeat 2", "3")
+  add_card(tab, "Walk", whereabouts: "at the end of Repeat 2")
+  add_card(tab, "Turn", whereabouts: "at the end of Repeat 2")
+  add_card(tab, "Walk", whereabouts: "at the end of Repeat 1")
+  for (place, steps, growth) in [(1, 10, 5), (3, 40, 20)] {
+    tab.type("the steps of move {place}", "{steps}")
+    tab.click("Grow move {place}")
+    tab.type("the growth of move {place}", "{growth}")
+  }
+}

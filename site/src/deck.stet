@@ -1,6 +1,7 @@
 // The cards as they lie on the table. The tortoise only ever finds one Repeat round all the rest,
 // which is a Recipe, but a deck may have Repeats anywhere.
 import ./recipe { Card, Degrees, Recipe, Repeats }
+import ./shorthand { curve, turn, walk }
 
 pub const deepest = 2
 
@@ -93,10 +94,27 @@ pub fn Face.kind(self) -> Kind {
   }
 }
 
+// What a card says when it's added.
+pub fn Kind.new_face(self) -> Face {
+  match self {
+    :walk => :card(walk(30))
+    :curve => :card(curve(30, 90))
+    :turn => :card(turn(90))
+    :repeat => :repeat(2)
+  }
+}
+
 // What's left of the cards without their numbers and words.
-pub fn Deck.arrangement(self) -> List<(Kind, Int)> { @slips.map(slip => (slip.face.kind(), slip.depth)) }
+pub fn Deck.arrangement(self) -> List<(Kind, Int)> {
+  @slips.map(slip => (slip.face.kind(), slip.depth))
+}
 
 // The Repeats are numbered from 1, and so are the other cards, to tell them apart by ear.
 pub fn Deck.number_of(self, at: Size) -> Int {
   @slips[..=at].count(slip => slip.is_repeat() == @slips[at].is_repeat())
+}
+
+pub fn Deck.name_of(self, at: Size) -> Text {
+  number = @number_of(at)
+  if @slips[at].is_repeat() { "Repeat {number}" } else { "{@slips[at].face.kind().name} {number}" }
 }

@@ -41,7 +41,7 @@
   [type="range"] { height: 28px; touch-action: pan-y }
 }
 
-@container (max-width: 420px) {
+@container (max-width: 398px) {
   .dial { grid-template-columns: 5.9em auto minmax(0, 1fr); gap: 0 5px }
   .before, .after { gap: 4px }
   .before { white-space: normal; line-height: 1.1 }
@@ -49,7 +49,7 @@
   .stepper input { width: 40px; font-size: 1.07rem }
 }
 
-@container (max-width: 330px) {
+@container (max-width: 320px) {
   .dial { grid-template-columns: 4.4em auto minmax(0, 1fr) }
   .before :global(svg) { display: none }
   .after { flex-wrap: wrap }

@@ -30,7 +30,8 @@ aside { grid-area: panel; display: flex; flex-direction: column; gap: 8px; min-h
   background: white;
 }
 
-section { container-type: inline-size; display: grid; align-content: start; gap: 6px; padding: 4px; overflow-y: auto }
+.workbench { display: flex; flex-direction: column; min-height: 0 }
+section { container-type: inline-size; padding: 4px 4px 0; overflow-y: auto; outline: none }
 [inert] { opacity: 0.35 }
 
 .ideas { display: flex; flex-wrap: wrap; gap: 6px; padding: 0 4px 3px }
@@ -54,7 +55,7 @@ section { container-type: inline-size; display: grid; align-content: start; gap:
 
 @media (max-height: 520px) and (orientation: landscape) {
   aside { overflow-y: auto }
-  section { flex: none }
+  .workbench { flex: none }
   .speech p { font-size: 0.92rem }
 }
 

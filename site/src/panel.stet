@@ -1,6 +1,7 @@
 // The column beside the picture, where the tortoise speaks and shows its cards.
 import icons { Icon }
 import ./cards { Cards }
+import ./carrying
 import ./deck { deck_of }
 import ./escape { grown_to_escape, repeated_anyway }
 import ./explanation { Explanation }
@@ -8,15 +9,23 @@ import ./pencil
 import ./session { Scene }
 import ./speech { describe }
 import ./tortoise { Tortoise }
+import ./tray { Tray }
 
 live words = if pencil.is_drawing {
   "I'm watching…"
 } else if pencil.was_too_short {
   "That's too short for me. Press down, and draw a longer line without letting go."
+} else if carrying.load is not none {
+  "Where shall it go? Pick a space, or use the arrow keys and Enter."
 } else if session.scene is some(scene) {
   describe(scene.deck, scene.drawing?.finding)
 } else {
   "Draw me the start of a pattern, all in one line. I'll work out the rest!"
+}
+
+fn start_with_cards() {
+  session.start_with_cards()
+  carrying.focus_place()
 }
 
 pub view Panel() {
@@ -28,13 +37,16 @@ pub view Panel() {
       <p role="status"><span>{@words}</span></p>
     </div>
     if session.scene is some(scene) {
-      <section aria-label="The cards" inert={pencil.is_drawing}>
-        <Cards deck={scene.deck}/>
-      </section>
+      <div class="workbench" inert={pencil.is_drawing}>
+        <section class="cards" aria-label="The cards" tabindex="-1">
+          <Cards deck={scene.deck}/>
+        </section>
+        <Tray/>
+      </div>
       <Ideas scene={scene}/>
     } else {
       <div class="ideas" inert={pencil.is_drawing}>
-        <button on.click={session.start_with_cards()}><Icon name={icons.layers}/>"Start with cards"</button>
+        <button on.click={start_with_cards()}><Icon name={icons.layers}/>"Start with cards"</button>
       </div>
       <HowToPlay/>
     }

@@ -1,7 +1,8 @@
 // What's on the paper: the child's line, what the tortoise made of it, and the cards as they are
 // now.
 import extra/undo
-import ./deck { Deck, deck_of }
+import ./building { Gap, added, moved, removed }
+import ./deck { Deck, Face, deck_of }
 import ./finder { Finding, find_pattern }
 import ./geometry { Point, paper }
 import ./limits { Allowed, allowed }
@@ -13,8 +14,13 @@ import ./walker
 
 pub data Drawing { line: Frozen<Line>, finding: Frozen<Finding> }
 
-// There's no drawing if the child started with cards.
-pub data Scene { drawing: Drawing?, deck: Allowed }
+pub data Scene {
+  // There's none if the child started with cards.
+  drawing: Drawing?,
+  deck: Allowed,
+  // The card where the child last built. It's kept here so that Undo brings it back.
+  place: Size? = none,
+}
 
 pub fn Scene.start(self) -> Point { @drawing?.finding.start else paper.middle() }
 
@@ -53,7 +59,7 @@ fn show(take next: Scene?) {
 // Swaps in other cards for the same line, and walks them from the start.
 pub fn set_recipe(recipe: Recipe) {
   deck = allowed(deck_of(recipe)) catch _ { return }
-  show(Scene { ..(@scene else return), deck })
+  show(Scene { drawing: @scene?.drawing, deck })
 }
 
 // The whole of the new trail is shown at once, so that it can be watched as a slider moves.
@@ -70,6 +76,35 @@ pub fn change(tweak: Tweak) {
   @scene = Scene { ..shown, deck }
   @last_changed = part
   walker.skip_to_end()
+}
+
+// These two return false if the cards stay as they were.
+pub fn add(face: Face, gap: Gap) -> Bool {
+  shown = @scene else return false
+  deck = added(shown.deck, face, gap) catch _ { return false }
+  rebuild(shown, deck, gap.at)
+  true
+}
+
+pub fn move(at: Size, gap: Gap) -> Bool {
+  shown = @scene else return false
+  if gap.is_beside(shown.deck.slips, at) { return false }
+  deck = moved(shown.deck, at, gap) catch _ { return false }
+  rebuild(Scene { ..shown, place: at }, deck, gap.landing(shown.deck.slips, at))
+  true
+}
+
+// The child's place is then the card that followed it, or else the last.
+pub fn remove(at: Size) {
+  shown = @scene else return
+  deck = removed(shown.deck, at) catch _ { panic("fewer cards never take more moves") }
+  rebuild(Scene { ..shown, place: at }, deck, Size.of(min(at, deck.slips.size - 1)))
+}
+
+fn rebuild(before: Scene, deck: Allowed, place: Size?) {
+  @history.record(before)
+  @scene = Scene { ..before, deck, place }
+  settle()
 }
 
 pub fn go_back() {

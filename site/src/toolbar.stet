@@ -2,6 +2,7 @@
 import browser
 import icons { Icon }
 import widgets/shortcuts { Command, Listener }
+import ./carrying
 import ./keepsake { picture_file }
 import ./pencil
 import ./session
@@ -20,9 +21,11 @@ pub fn press_key(event: KeyEvent) {
   if @listener.press(event, commands) is some(deed) { carry_out(deed) }
 }
 
-// A line that's half drawn would land on top of the change, so it's dropped first.
+// A line that's half drawn would land on top of the change, so it's dropped first. So is a
+// card that has been picked up.
 fn carry_out(deed: Deed) {
   pencil.drop()
+  carrying.put_back()
   match deed {
     :undo => session.go_back()
     :redo => session.go_forward()

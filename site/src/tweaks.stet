@@ -57,8 +57,8 @@ pub fn tweaked(deck: Deck, tweak: Tweak) -> Deck {
   claim every i, slip in deck.slips {
     result.slips[i].depth == slip.depth and match (tweak, slip.face) {
       (:repeats(at, repeats), :repeat(_)) if at == i => result.slips[i].face == :repeat(repeats)
-      (:card(at, change), :card(was)) if at == i => result.slips[i].face is :card(now)
-        and is_just_tweaked(print_on(was), change, print_on(now))
+      (:card(at, change), :card(was)) if at == i =>
+        result.slips[i].face is :card(now) and is_just_tweaked(print_on(was), change, print_on(now))
       else => result.slips[i].face == slip.face
     }
   }

@@ -1,0 +1,93 @@
+// The card that the child has picked up, and their place among the cards. The deck doesn't change
+// until the card is put down, so that's one move, however far it goes.
+import page
+import ./building { Gap, gaps_in }
+import ./deck { Kind, Slip }
+import ./pencil
+import ./session
+
+pub type Load = new(Kind) | card(Size)
+
+pub var load: Load? = none
+
+live slips: List<Slip> = session.scene?.deck.slips else []
+live arrangement = session.scene?.deck.arrangement()
+
+// The gaps that the load can go in. Those that would break a limit are offered too, so that the
+// tortoise can say why. The gap just above a card stands for the one just below it.
+pub live offered: List<Gap> = match @load {
+  none => []
+  some(:new(_)) => gaps_in(@slips)
+  some(:card(at)) if at >= @slips.size => []
+  some(:card(at)) => gaps_in(@slips).filter(gap => {
+    not gap.is_inside(@slips, at) and (gap.at == at or not gap.is_beside(@slips, at))
+  })
+}
+
+// Undo or a new line can change the cards under the child's hand, or take away the one that has the
+// focus.
+task keep_up {
+  restart on @arrangement, pencil.is_drawing
+
+  @load = none
+  await next_draw()
+  if page.exists(".cards:focus-within") { focus_place() }
+}
+
+pub fn grip_id(at: Size) -> HtmlName { "grip-{at}" }
+pub fn tray_id(kind: Kind) -> HtmlName { "tray-{kind.name}" }
+pub fn slot_id(gap: Gap) -> HtmlName { "slot-{gap.at}-{gap.depth}" }
+
+// Pressing the same card again puts it back.
+pub fn pick_up(load: Load) {
+  if @load == load { return put_back() }
+  @load = load
+  Window.focus(slot_id(match load {
+    :card(at) => Gap { at, depth: @slips[at].depth }
+    :new(_) => gap_below_place()
+  }))
+}
+
+// A new card is first offered the gap below the last that was built, or else the very end.
+fn gap_below_place() -> Gap {
+  at = session.scene?.place else return Gap { at: @slips.size, depth: 0 }
+  Gap { at: at + 1, depth: @slips[at].depth_below() }
+}
+
+pub fn put_back() {
+  match @load.take() else return {
+    :new(kind) => Window.focus(tray_id(kind))
+    :card(at) => Window.focus(grip_id(at))
+  }
+}
+
+pub fn put_down(gap: Gap) {
+  is_done = match @load else return {
+    :new(kind) => session.add(kind.new_face(), gap)
+    :card(at) => session.move(at, gap)
+  }
+
+  if not is_done { return put_back() }
+  @load = none
+  focus_place()
+}
+
+pub fn remove(at: Size) {
+  @load = none
+  session.remove(at)
+  focus_place()
+}
+
+pub fn focus_place() {
+  if session.scene?.place is some(at) { focus_card(at) } else { focus_card(@slips.size) }
+}
+
+// The tray comes after the last card.
+pub fn focus_card(at: Size) {
+  Window.focus(if at < @slips.size { grip_id(at) } else { tray_id(:walk) })
+}
+
+pub fn focus_slot_beside(gap: Gap, way: Int) {
+  index = @offered.find(gap) else return
+  Window.focus(slot_id(@offered.get(index + way) else return))
+}
