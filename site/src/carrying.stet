@@ -42,6 +42,7 @@ pub fn slot_id(gap: Gap) -> HtmlName { "slot-{gap.at}-{gap.depth}" }
 pub fn pick_up(load: Load) {
   if @load == load { return put_back() }
   @load = load
+  session.forget_refusal()
   Window.focus(slot_id(match load {
     :card(at) => Gap { at, depth: @slips[at].depth }
     :new(_) => gap_below_place()

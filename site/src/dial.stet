@@ -3,7 +3,7 @@
 import icons { Icon }
 
 // `on.change` only hears numbers from `low` to `high`. The children are the words before the
-// number.
+// number. `on.type` comes before each change that's typed, and `on.settle` once the typing is over.
 pub view Dial(
   name: Str,
   number: Int,
@@ -12,40 +12,57 @@ pub view Dial(
   children: view(),
   after: view(),
   on.change: Int,
+  on.type,
+  on.settle,
 ) {
   // The field may be empty or half typed for a while. It goes back to the number on Enter, or when
   // it's left.
   var typed: Int? = number
 
+  var choices = 0
+
+  // A choice may be refused, and then the number stays as it was.
   task follow_number {
-    restart on number
+    restart on number, @choices
 
     @typed = number
   }
 
   fn choose(wanted: Int) {
-    chosen = wanted.clamp(low, high)
-    @typed = chosen
-    on.change(chosen)
+    @choices += 1
+    on.change(wanted.clamp(low, high))
+  }
+
+  fn settle() {
+    @typed = number
+    on.settle()
+  }
+
+  fn nudge(wanted: Int) {
+    on.settle()
+    choose(wanted)
   }
 
   <div class="dial">
     <span class="before">children()</span>
     <span class="stepper">
-      <button aria-label="Lower {name}" disabled={number == low} on.click={choose(number - 1)}>
+      <button aria-label="Lower {name}" disabled={number == low} on.click={nudge(number - 1)}>
         <Icon name={icons.minus}/>
       </button>
       <input
         inputmode="numeric"
         aria-label={name}
         value={edit @typed}
-        on.input={choose(@typed else return)}
-        on.blur={@typed = number}
-        on.keydown.enter={@typed = number}
-        on.keydown.up.prevent={choose(number + 1)}
-        on.keydown.down.prevent={choose(number - 1)}
+        on.input={
+          on.type()
+          choose(@typed else return)
+        }
+        on.blur={settle()}
+        on.keydown.enter={settle()}
+        on.keydown.up.prevent={nudge(number + 1)}
+        on.keydown.down.prevent={nudge(number - 1)}
       />
-      <button aria-label="Raise {name}" disabled={number == high} on.click={choose(number + 1)}>
+      <button aria-label="Raise {name}" disabled={number == high} on.click={nudge(number + 1)}>
         <Icon name={icons.plus}/>
       </button>
     </span>
@@ -56,7 +73,7 @@ pub view Dial(
       min={low}
       max={high}
       value={number}
-      on.input={choose(value)}
+      on.input={nudge(value)}
     />
   </div>
 }

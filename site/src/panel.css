@@ -30,6 +30,8 @@ aside { grid-area: panel; display: flex; flex-direction: column; gap: 8px; min-h
   background: white;
 }
 
+.refusing p, .refusing p::before { background: #ffe9e0 }
+
 .workbench { display: flex; flex-direction: column; min-height: 0 }
 section { container-type: inline-size; padding: 4px 4px 0; overflow-y: auto; outline: none }
 [inert] { opacity: 0.35 }

@@ -7,7 +7,7 @@ import ./escape { grown_to_escape, repeated_anyway }
 import ./explanation { Explanation }
 import ./pencil
 import ./session { Scene }
-import ./speech { describe }
+import ./speech { describe, explain }
 import ./tortoise { Tortoise }
 import ./tray { Tray }
 
@@ -15,6 +15,8 @@ live words = if pencil.is_drawing {
   "I'm watching…"
 } else if pencil.was_too_short {
   "That's too short for me. Press down, and draw a longer line without letting go."
+} else if session.refusal is some(refusal) {
+  explain(refusal)
 } else if carrying.load is not none {
   "Where shall it go? Pick a space, or use the arrow keys and Enter."
 } else if session.scene is some(scene) {
@@ -30,7 +32,7 @@ fn start_with_cards() {
 
 pub view Panel() {
   <aside>
-    <div class="speech">
+    <div class="speech" class.refusing={session.refusal is not none}>
       <svg viewBox="-12 -13 24 24" aria-hidden="true">
         <g transform="rotate(40)"><Tortoise/></g>
       </svg>

@@ -5,7 +5,7 @@ import ./building { Gap, added, moved, removed }
 import ./deck { Deck, Face, deck_of }
 import ./finder { Finding, find_pattern }
 import ./geometry { Point, paper }
-import ./limits { Allowed, allowed }
+import ./limits { Allowed, Refusal, allowed }
 import ./line { Line }
 import ./recipe { Recipe }
 import ./trail { Leg, lay_trail }
@@ -33,6 +33,13 @@ pub var history = undo.History<Scene?>.new(max_steps: 50)
 // Changes to the same card, one after another, are undone together.
 var last_changed: Part? = none
 
+// Why the last change wasn't made.
+pub var refusal: Refusal? = none
+
+// Each digit of a Repeat's number is a change as it's typed. If the number is refused, they're all taken back.
+data Untyped { scene: Scene?, history: undo.History<Scene?>, last_changed: Part? }
+var untyped: Untyped? = none
+
 // The trail is never stored, so it can't fall out of step with the cards.
 pub live legs: List<Leg> = match @scene {
   some(shown) => lay_trail(shown.deck, shown.start())
@@ -52,20 +59,30 @@ pub fn clear() { show(none) }
 fn show(take next: Scene?) {
   @history.record(@scene)
   @scene = next
-  @last_changed = none
+  forget_changes()
   walker.set_off()
 }
 
 // Swaps in other cards for the same line, and walks them from the start.
 pub fn set_recipe(recipe: Recipe) {
-  deck = allowed(deck_of(recipe)) catch _ { return }
+  deck = allowed(deck_of(recipe)) catch reason {
+    @refusal = reason
+    return
+  }
+
   show(Scene { drawing: @scene?.drawing, deck })
 }
 
 // The whole of the new trail is shown at once, so that it can be watched as a slider moves.
 pub fn change(tweak: Tweak) {
   shown = @scene else return
-  deck = allowed(tweaked(shown.deck, tweak)) catch _ { return }
+  if tweak is not :repeats(_, _) { end_typing() }
+  deck = allowed(tweaked(shown.deck, tweak)) catch reason {
+    @refusal = reason
+    return take_back_typing()
+  }
+
+  @refusal = none
   if deck == shown.deck { return }
   part: Part = match tweak {
     :facing(_) => :facing
@@ -81,7 +98,11 @@ pub fn change(tweak: Tweak) {
 // These two return false if the cards stay as they were.
 pub fn add(face: Face, gap: Gap) -> Bool {
   shown = @scene else return false
-  deck = added(shown.deck, face, gap) catch _ { return false }
+  deck = added(shown.deck, face, gap) catch reason {
+    @refusal = reason
+    return false
+  }
+
   rebuild(shown, deck, gap.at)
   true
 }
@@ -89,7 +110,11 @@ pub fn add(face: Face, gap: Gap) -> Bool {
 pub fn move(at: Size, gap: Gap) -> Bool {
   shown = @scene else return false
   if gap.is_beside(shown.deck.slips, at) { return false }
-  deck = moved(shown.deck, at, gap) catch _ { return false }
+  deck = moved(shown.deck, at, gap) catch reason {
+    @refusal = reason
+    return false
+  }
+
   rebuild(Scene { ..shown, place: at }, deck, gap.landing(shown.deck.slips, at))
   true
 }
@@ -116,6 +141,29 @@ pub fn go_forward() {
 }
 
 fn settle() {
-  @last_changed = none
+  forget_changes()
   walker.skip_to_end()
 }
+
+fn forget_changes() {
+  @last_changed = none
+  @untyped = none
+  @refusal = none
+}
+
+pub fn forget_refusal() { @refusal = none }
+
+fn take_back_typing() {
+  before = @untyped.take() else return
+  @scene = before.scene
+  @history = before.history
+  @last_changed = before.last_changed
+}
+
+pub fn begin_typing() {
+  if @untyped is none {
+    @untyped = Untyped { scene: @scene, history: @history, last_changed: @last_changed }
+  }
+}
+
+pub fn end_typing() { @untyped = none }

@@ -2,6 +2,7 @@
 import ./deck { Deck, deck_of }
 import ./escape { grown_to_escape }
 import ./finder { Finding }
+import ./limits { Refusal, max_cards, max_moves }
 import ./moves { follow }
 import ./recipe { Card, Recipe, Way }
 
@@ -69,6 +70,14 @@ fn remark_on(deck: Deck, found: read Recipe?) -> Remark {
   shrinks = recipe.cards.any(card => card.gain() < 0)
   if grows and shrinks { return :grows_and_shrinks }
   if grows { :grows } else if shrinks { :shrinks } else { :steady }
+}
+
+pub fn explain(refusal: Refusal) -> Text {
+  match refusal {
+    :too_deep => "That's too many Repeats inside each other. I can only go two deep."
+    :too_many_cards => "I can't add cards past {max_cards}. Take some away first."
+    :too_many_moves => "That's too far for me! I can't make more than {max_moves.with_commas()} moves."
+  }
 }
 
 pub fn read_aloud(card: Card) -> Text {
