@@ -36,6 +36,9 @@ main {
 
   /* A control that gets the focus is scrolled out from behind the picture. */
   main :global(:is(aside, .gallery) *) { scroll-margin-top: calc(min(100vw, 48svh) + 8px) }
+
+  /* A refusal is said over the picture, if the tortoise's bubble has scrolled out of sight. */
+  main :global(.refusing) { position: sticky; top: 6px; z-index: 2; pointer-events: none }
 }
 
 /* A phone on its side has no height to spare, so the examples go over the cards. */

@@ -13,7 +13,7 @@
 .repeat { background: none; box-shadow: none }
 
 /* The Repeat card wraps round the cards that it repeats, and its foot shows where they end. */
-.loop { padding-bottom: 10px; border-radius: 14px; background: #ffe08a }
+.loop { padding-bottom: 14px; border-radius: 14px; background: #ffe08a }
 .loop .loop { background: #fff3c9; box-shadow: 0 0 0 1px #6f4e0055 }
 .held { padding: 0 4px 0 12px }
 
@@ -43,13 +43,14 @@
   box-shadow: none;
 }
 
-.grip { left: 8px; width: 68px }
+.grip { left: 8px; width: 68px; cursor: grab; touch-action: none }
 .bin { right: 8px; width: 34px }
 .grip:hover, .bin:hover, .grip[aria-pressed="true"] { background: var(--card-ink); color: white }
 
 .lifted { opacity: 0.65; outline: 2px dashed var(--ink); outline-offset: -2px }
 
-.gap { display: grid; padding: 3px 0 }
+.gap { display: grid; padding: 3px 0; border-radius: 6px }
+.aimed:empty { background: #2f7d4f; box-shadow: 0 0 0 2px #2f7d4f }
 
 .slot {
   display: grid;
@@ -64,7 +65,7 @@
 }
 
 button.slot { border-color: #2f7d4f; background: #fff6; color: #26562f; font-weight: 700 }
-button.slot:is(:hover, :focus-visible) { background: #2f7d4f; color: white }
+button.slot:is(:hover, :focus-visible), .aimed .slot { background: #2f7d4f; color: white }
 
 @media (pointer: coarse) {
   .movable { --tool-height: 34px }

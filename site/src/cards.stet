@@ -6,6 +6,7 @@ import ./deck { Deck, Slip, end_of }
 import ./dial { Dial }
 import ./recipe { Angle, Card, Growth, Repeats, Stride, max_growth, max_repeats, max_steps }
 import ./session
+import ./towing { gap_id }
 import ./tweaks { CardTweak }
 import ./walker
 
@@ -62,7 +63,7 @@ view Pile(deck: Deck, holder: Size?) {
 
 // A gap is only a sliver until a card has been picked up, unless it's all that there is.
 view Space(gap: Gap, whereabouts: Str, is_alone: Bool = false) {
-  <div class="gap">
+  <div class="gap" id={gap_id(gap)} class.aimed={towing.target == :gap(gap)}>
     if carrying.offered.has(gap) {
       <button
         class="slot"
@@ -91,6 +92,7 @@ view Piece(slip: Slip, at: Size, place: Int, name: Str) {
     class.lifted={@is_carried and not slip.is_repeat()}
     data-kind={slip.face.kind().name}
     tabindex="-1"
+    on.pointerdown={towing.press(:card(at), event, false)}
     aria-current={if @current == at { "step" } else { "false" }}
   >
     <button
@@ -98,6 +100,7 @@ view Piece(slip: Slip, at: Size, place: Int, name: Str) {
       id={grip_id(at)}
       aria-label="Move {name}"
       aria-pressed={@is_carried}
+      on.pointerdown={towing.press(:card(at), event, true)}
       on.click={carrying.pick_up(:card(at))}
       on.keydown.up.prevent={carrying.focus_card(max(at - 1, 0))}
       on.keydown.down.prevent={carrying.focus_card(at + 1)}

@@ -10,18 +10,27 @@ pub type Load = new(Kind) | card(Size)
 
 pub var load: Load? = none
 
-live slips: List<Slip> = session.scene?.deck.slips else []
-live arrangement = session.scene?.deck.arrangement()
+pub live is_dragged = @load is not none and @was_lifted
+var was_lifted = false
 
-// The gaps that the load can go in. Those that would break a limit are offered too, so that the
-// tortoise can say why. The gap just above a card stands for the one just below it.
-pub live offered: List<Gap> = match @load {
+live slips: List<Slip> = session.scene?.deck.slips else []
+pub live arrangement = session.scene?.deck.arrangement()
+
+// The gaps that the load can go in. Those that would break a limit count too, so that the tortoise
+// can say why.
+pub live gaps: List<Gap> = match @load {
   none => []
   some(:new(_)) => gaps_in(@slips)
-  some(:card(at)) if at >= @slips.size => []
-  some(:card(at)) => gaps_in(@slips).filter(gap => {
-    not gap.is_inside(@slips, at) and (gap.at == at or not gap.is_beside(@slips, at))
-  })
+  some(:card(at)) =>
+    gaps_in(@slips).filter(gap => at < @slips.size and not gap.is_inside(@slips, at))
+}
+
+// Unless the card is dragged, each gap has a button. The one just above a card stands for the one
+// just below it.
+pub live offered: List<Gap> = match @load {
+  _ if @is_dragged => []
+  some(:card(at)) => @gaps.filter(gap => gap.at == at or not gap.is_beside(@slips, at))
+  else => @gaps
 }
 
 // Undo or a new line can change the cards under the child's hand, or take away the one that has the
@@ -38,11 +47,19 @@ pub fn grip_id(at: Size) -> HtmlName { "grip-{at}" }
 pub fn tray_id(kind: Kind) -> HtmlName { "tray-{kind.name}" }
 pub fn slot_id(gap: Gap) -> HtmlName { "slot-{gap.at}-{gap.depth}" }
 
+pub fn lift(load: Load) {
+  @load = load
+  @was_lifted = true
+  session.forget_refusal()
+}
+
+pub fn let_go() { @load = none }
+
 // Pressing the same card again puts it back.
 pub fn pick_up(load: Load) {
   if @load == load { return put_back() }
-  @load = load
-  session.forget_refusal()
+  lift(load)
+  @was_lifted = false
   Window.focus(slot_id(match load {
     :card(at) => Gap { at, depth: @slips[at].depth }
     :new(_) => gap_below_place()

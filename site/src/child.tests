@@ -108,3 +108,17 @@ pub fn build_nested_growth(tab: BrowserTab) {
     tab.type("the growth of move {place}", "{growth}")
   }
 }
+
+// Drags with the mouse, to the middle of the target.
+pub fn begin_dragging(tab: BrowserTab, handle: Str, to: Str) {
+  tab.point_at(handle, 10.0, 10.0)
+  tab.pointer_down()
+  tab.point_at(handle, 20.0, 20.0)
+  box = tab.bounding_box(to)
+  tab.point_at(to, box.width / 2.0, box.height / 2.0)
+}
+
+pub fn drag(tab: BrowserTab, handle: Str, to: Str) {
+  begin_dragging(tab, handle, to)
+  tab.pointer_up()
+}

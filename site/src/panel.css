@@ -32,8 +32,12 @@ aside { grid-area: panel; display: flex; flex-direction: column; gap: 8px; min-h
 
 .refusing p, .refusing p::before { background: #ffe9e0 }
 
-.workbench { display: flex; flex-direction: column; min-height: 0 }
-section { container-type: inline-size; padding: 4px 4px 0; overflow-y: auto; outline: none }
+.workbench { display: flex; flex-direction: column; min-height: 0; user-select: none }
+section { container-type: inline-size; padding: 4px 4px 10px; overflow-y: auto; outline: none }
+
+/* A control that gets the focus is scrolled out from behind the tray. */
+section :global(*) { scroll-margin-bottom: 64px }
+
 [inert] { opacity: 0.35 }
 
 .ideas { display: flex; flex-wrap: wrap; gap: 6px; padding: 0 4px 3px }
@@ -58,6 +62,7 @@ section { container-type: inline-size; padding: 4px 4px 0; overflow-y: auto; out
 @media (max-height: 520px) and (orientation: landscape) {
   aside { overflow-y: auto }
   .workbench { flex: none }
+  .refusing { position: sticky; top: 0; z-index: 2; pointer-events: none }
   .speech p { font-size: 0.92rem }
 }
 

@@ -9,7 +9,7 @@ import ./pencil
 import ./session { Scene }
 import ./speech { describe, explain }
 import ./tortoise { Tortoise }
-import ./tray { Tray }
+import ./tray { Towed, Tray }
 
 live words = if pencil.is_drawing {
   "I'm watching…"
@@ -17,6 +17,8 @@ live words = if pencil.is_drawing {
   "That's too short for me. Press down, and draw a longer line without letting go."
 } else if session.refusal is some(refusal) {
   explain(refusal)
+} else if carrying.is_dragged {
+  "Where shall it go? Let go when the green line is there."
 } else if carrying.load is not none {
   "Where shall it go? Pick a space, or use the arrow keys and Enter."
 } else if session.scene is some(scene) {
@@ -39,12 +41,13 @@ pub view Panel() {
       <p role="status"><span>{@words}</span></p>
     </div>
     if session.scene is some(scene) {
-      <div class="workbench" inert={pencil.is_drawing}>
+      <div class="workbench" inert={pencil.is_drawing} on.touchmove={if carrying.is_dragged { event.prevent_default() }}>
         <section class="cards" aria-label="The cards" tabindex="-1">
           <Cards deck={scene.deck}/>
         </section>
         <Tray/>
       </div>
+      <Towed/>
       <Ideas scene={scene}/>
     } else {
       <div class="ideas" inert={pencil.is_drawing}>

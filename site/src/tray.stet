@@ -1,8 +1,9 @@
-// The new cards that a child can add.
+// The new cards that a child can add, and the card that's being dragged.
 import icons { Icon }
 import ./carrying { tray_id }
 import ./deck { Kind }
 import ./session
+import ./towing
 
 table label(kind: Kind) -> Str {
   :walk   => "Walk"
@@ -27,11 +28,30 @@ pub view Tray() {
         data-kind={kind.name}
         aria-label="Add a {label(kind)}"
         aria-pressed={carrying.load == :new(kind)}
+        on.pointerdown={towing.press(:new(kind), event, true)}
         on.click={carrying.pick_up(:new(kind))}
         on.keydown.up.prevent={carrying.focus_card(session.scene?.place else 0)}
       >
         <Icon name={icon(kind)}/>{label(kind)}
       </button>
     }
+    if carrying.is_dragged and carrying.load is some(:card(_)) {
+      <div class="cover">
+        <p class="dump" class.aimed={towing.target == :bin}><Icon name={icons.trash_2}/>"Remove it"</p>
+      </div>
+    }
   </div>
+}
+
+// This follows the pointer.
+pub view Towed() {
+  if not carrying.is_dragged { return }
+  kind = match carrying.load else return {
+    :new(new) => new
+    :card(at) => session.scene?.deck.slips.get(at)?.face.kind() else return
+  }
+
+  <p class="towed" data-kind={kind.name} aria-hidden="true" style.left="{towing.pointer.x}px" style.top="{towing.pointer.y}px">
+    <Icon name={icon(kind)}/>{label(kind)}
+  </p>
 }
