@@ -136,7 +136,7 @@ test "pressing things at random does no harm" {
   set_time_limit(120s)
   tab = open_tab("/")
   tab.set_frame_rate(4)
-  tab.click(each("Maze", "Flower"))
+  tab.click(each("Maze", "Flower", "Start with cards"))
   wait(1500ms)
   tab.run_random_steps(60)
 }

@@ -87,7 +87,7 @@ button.slot:is(:hover, :focus-visible), .aimed .slot { background: #2f7d4f; colo
 .grow { background: none; font-weight: 400 }
 .grow[aria-pressed="true"] { background: var(--card-ink); color: white }
 
-@container (max-width: 398px) {
+@container (max-width: 26.5em) {
   .slip { padding-inline: 8px; font-size: 0.87rem }
   .held { padding: 0 3px 0 8px }
   .word { padding: 0 5px; font-size: inherit }

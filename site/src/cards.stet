@@ -1,7 +1,7 @@
 // The instruction cards. Each passes on what the child changed, and keeps nothing itself.
 import icons { Icon }
 import ./building { Gap }
-import ./carrying { grip_id, slot_id }
+import ./carrying { card_id, grip_id, slot_id }
 import ./deck { Deck, Slip, end_of }
 import ./dial { Dial }
 import ./recipe { Angle, Card, Growth, Repeats, Stride, max_growth, max_repeats, max_steps }
@@ -91,6 +91,7 @@ view Piece(slip: Slip, at: Size, place: Int, name: Str) {
     class="slip movable {slip.face.kind().name}"
     class.lifted={@is_carried and not slip.is_repeat()}
     data-kind={slip.face.kind().name}
+    id={card_id(at)}
     tabindex="-1"
     on.pointerdown={towing.press(:card(at), event, false)}
     aria-current={if @current == at { "step" } else { "false" }}
@@ -101,7 +102,7 @@ view Piece(slip: Slip, at: Size, place: Int, name: Str) {
       aria-label="Move {name}"
       aria-pressed={@is_carried}
       on.pointerdown={towing.press(:card(at), event, true)}
-      on.click={carrying.pick_up(:card(at))}
+      on.click={carrying.pick_up(:card(at), Gap { at, depth: slip.depth })}
       on.keydown.up.prevent={carrying.focus_card(max(at - 1, 0))}
       on.keydown.down.prevent={carrying.focus_card(at + 1)}
     >

@@ -43,6 +43,7 @@ task keep_up {
   if page.exists(".cards:focus-within") { focus_place() }
 }
 
+pub fn card_id(at: Size) -> HtmlName { "card-{at}" }
 pub fn grip_id(at: Size) -> HtmlName { "grip-{at}" }
 pub fn tray_id(kind: Kind) -> HtmlName { "tray-{kind.name}" }
 pub fn slot_id(gap: Gap) -> HtmlName { "slot-{gap.at}-{gap.depth}" }
@@ -55,19 +56,16 @@ pub fn lift(load: Load) {
 
 pub fn let_go() { @load = none }
 
-// Pressing the same card again puts it back.
-pub fn pick_up(load: Load) {
+// The focus goes to the gap's button. Pressing the same card again puts it back.
+pub fn pick_up(load: Load, gap: Gap) {
   if @load == load { return put_back() }
   lift(load)
   @was_lifted = false
-  Window.focus(slot_id(match load {
-    :card(at) => Gap { at, depth: @slips[at].depth }
-    :new(_) => gap_below_place()
-  }))
+  Window.focus(slot_id(gap))
 }
 
-// A new card is first offered the gap below the last that was built, or else the very end.
-fn gap_below_place() -> Gap {
+// This is the very end, until the child has built something.
+pub fn gap_below_place() -> Gap {
   at = session.scene?.place else return Gap { at: @slips.size, depth: 0 }
   Gap { at: at + 1, depth: @slips[at].depth_below() }
 }
@@ -102,7 +100,9 @@ pub fn focus_place() {
 
 // The tray comes after the last card.
 pub fn focus_card(at: Size) {
-  Window.focus(if at < @slips.size { grip_id(at) } else { tray_id(:walk) })
+  if at >= @slips.size { return Window.focus(tray_id(:walk)) }
+  Window.scroll_into_view(card_id(at))
+  Window.focus(grip_id(at))
 }
 
 pub fn focus_slot_beside(gap: Gap, way: Int) {

@@ -41,7 +41,7 @@
   [type="range"] { height: 28px; touch-action: pan-y }
 }
 
-@container (max-width: 398px) {
+@container (max-width: 26.5em) {
   .dial { grid-template-columns: 5.9em auto minmax(0, 1fr); gap: 0 5px }
   .before, .after { gap: 4px }
   .before { white-space: normal; line-height: 1.1 }

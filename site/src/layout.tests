@@ -1,6 +1,6 @@
 // Looks at the page in windows of many sizes.
-import test_tabs { BoundingBox, BrowserTab, css, open_tab }
-import ./child { draw, picture }
+import test_tabs { BoundingBox, BrowserTab, css, open_blank_tab, open_tab }
+import ./child { add_card, build_nested_growth, draw, picture }
 import ./geometry { Point }
 import ./shapes { on_grid }
 
@@ -52,7 +52,9 @@ test "in any window there's room to draw, and nothing is cut off" {
 }
 
 fn is_focus_hidden(tab: BrowserTab) -> Bool {
-  tab.bounding_box(css(":focus")).overlaps(tab.bounding_box(picture))
+  focus = tab.bounding_box(css(":focus"))
+  focus.overlaps(tab.bounding_box(picture))
+    or (tab.count(css(".tray :focus")) == 0 and focus.overlaps(tab.bounding_box(css(".tray"))))
 }
 
 test "Shift+Tab doesn't take the focus behind the picture" {
@@ -76,4 +78,55 @@ test "each control of the cards can be seen when the keyboard reaches it, going 
       expect tab.bounding_box(css(":focus")).overlaps(window) and not is_focus_hidden(tab)
     }
   }
+}
+
+fn open_built(width: Int, height: Int, has_touch: Bool = true) -> BrowserTab {
+  tab = open_blank_tab()
+  if has_touch { tab.add_touch_screen() }
+  tab.visit("/")
+  tab.set_frame_rate(4)
+  tab.resize(width, height)
+  build_nested_growth(tab)
+  tab
+}
+
+test "the wordiest card can be read whole two Repeats deep, at any width" {
+  set_time_limit(120s)
+  tab = open_built(1280, 800, has_touch: each(true, false))
+  add_card(tab, "Curve", whereabouts: "at the end of Repeat 2")
+  tab.click("Grow move 3")
+  tab.click("Move 3 gets longer")
+  for width in [320, 340, 360, 375, 390, 412, 430, 450, 600, 1280] {
+    tab.resize(width, 740)
+    expect not tab.overflows_horizontally(
+      css("html, section, .dial, .before, .after, .tray button")
+    )
+  }
+}
+
+test "a card that's carried by the keys stays in sight, and so does the whole of it once it's down" {
+  set_time_limit(120s)
+  (width, height) = each((360, 640), (1280, 600))
+  tab = open_built(width, height)
+  window = BoundingBox { x: 0.0, y: 0.0, width: F64(width), height: F64(height) }
+  tab.press_in("Move walk 3", "enter")
+  for _ in 0..5 {
+    tab.press("up")
+    expect is_inside(tab.bounding_box(css(":focus")), window) and not is_focus_hidden(tab)
+  }
+
+  tab.press("enter")
+  card = tab.bounding_box(css("#card-1"))
+  expect tab.is_focused("Move walk 1") and is_inside(card, window)
+  expect not card.overlaps(tab.bounding_box(picture))
+    and not card.overlaps(tab.bounding_box(css(".tray")))
+}
+
+test "a tap on the tray offers the gaps where the child has scrolled to" {
+  set_time_limit(120s)
+  tab = open_built(360, 740)
+  tab.focus("Lower the repeats")
+  tab.tap("Add a Turn")
+  expect tab.count(css("#slot-4-1:focus, #slot-5-1:focus, #slot-5-0:focus")) == 0
+  expect tab.count(css(".slot:focus")) == 1 and not is_focus_hidden(tab)
 }

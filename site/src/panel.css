@@ -37,6 +37,7 @@ section { container-type: inline-size; padding: 4px 4px 10px; overflow-y: auto; 
 
 /* A control that gets the focus is scrolled out from behind the tray. */
 section :global(*) { scroll-margin-bottom: 64px }
+section :global(.repeat) { scroll-margin-bottom: 130px }
 
 [inert] { opacity: 0.35 }
 

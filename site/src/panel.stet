@@ -41,7 +41,11 @@ pub view Panel() {
       <p role="status"><span>{@words}</span></p>
     </div>
     if session.scene is some(scene) {
-      <div class="workbench" inert={pencil.is_drawing} on.touchmove={if carrying.is_dragged { event.prevent_default() }}>
+      <div
+        class="workbench"
+        inert={pencil.is_drawing}
+        on.touchmove={if carrying.is_dragged { event.prevent_default() }}
+      >
         <section class="cards" aria-label="The cards" tabindex="-1">
           <Cards deck={scene.deck}/>
         </section>

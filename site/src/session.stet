@@ -36,7 +36,8 @@ var last_changed: Part? = none
 // Why the last change wasn't made.
 pub var refusal: Refusal? = none
 
-// Each digit of a Repeat's number is a change as it's typed. If the number is refused, they're all taken back.
+// Each digit of a Repeat's number is a change as it's typed. If the number is refused, they're all
+// taken back.
 data Untyped { scene: Scene?, history: undo.History<Scene?>, last_changed: Part? }
 var untyped: Untyped? = none
 

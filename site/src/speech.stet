@@ -76,7 +76,8 @@ pub fn explain(refusal: Refusal) -> Text {
   match refusal {
     :too_deep => "That's too many Repeats inside each other. I can only go two deep."
     :too_many_cards => "I can't add cards past {max_cards}. Take some away first."
-    :too_many_moves => "That's too far for me! I can't make more than {max_moves.with_commas()} moves."
+    :too_many_moves =>
+      "That's too far for me! I can't make more than {max_moves.with_commas()} moves."
   }
 }
 

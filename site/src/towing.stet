@@ -3,8 +3,9 @@
 import browser
 import page
 import extra/sortable/dragging
-import ./building { Gap }
+import ./building { Gap, gaps_in }
 import ./carrying { Load }
+import ./session
 
 pub type Target = gap(Gap) | bin
 
@@ -88,6 +89,11 @@ fn target_under_pointer() -> Target? {
   // Gaps that are scrolled out of sight don't draw the card to them.
   y = max(min(@pointer.y, (try page.rect(".tray")).y), cards.y)
   :gap(try carrying.gaps.min_by(gap => pixels_from(y, gap)))
+}
+
+pub fn gap_by_tray() -> Gap? {
+  tray = try page.rect(".tray")
+  gaps_in((try session.scene).deck.slips).min_by(gap => pixels_from(tray.y, gap))
 }
 
 fn pixels_from(y: F64, gap: Gap) -> Int {

@@ -19,6 +19,13 @@ table icon(kind: Kind) -> icons.Drawing {
   :repeat => icons.repeat
 }
 
+// The keys go back to where the child last built. A finger or a mouse may have scrolled since, and
+// stays there.
+fn pick_up(kind: Kind, event: PointerEvent) {
+  in_sight = if event.click_count == 0 { none } else { towing.gap_by_tray() }
+  carrying.pick_up(:new(kind), in_sight else carrying.gap_below_place())
+}
+
 pub view Tray() {
   <div class="tray" role="group" aria-label="New cards">
     <span>"Add a card"</span>
@@ -29,7 +36,7 @@ pub view Tray() {
         aria-label="Add a {label(kind)}"
         aria-pressed={carrying.load == :new(kind)}
         on.pointerdown={towing.press(:new(kind), event, true)}
-        on.click={carrying.pick_up(:new(kind))}
+        on.click={pick_up(kind, event)}
         on.keydown.up.prevent={carrying.focus_card(session.scene?.place else 0)}
       >
         <Icon name={icon(kind)}/>{label(kind)}
@@ -37,7 +44,9 @@ pub view Tray() {
     }
     if carrying.is_dragged and carrying.load is some(:card(_)) {
       <div class="cover">
-        <p class="dump" class.aimed={towing.target == :bin}><Icon name={icons.trash_2}/>"Remove it"</p>
+        <p class="dump" class.aimed={towing.target == :bin}>
+          <Icon name={icons.trash_2}/>"Remove it"
+        </p>
       </div>
     }
   </div>
@@ -46,12 +55,19 @@ pub view Tray() {
 // This follows the pointer.
 pub view Towed() {
   if not carrying.is_dragged { return }
+
   kind = match carrying.load else return {
     :new(new) => new
     :card(at) => session.scene?.deck.slips.get(at)?.face.kind() else return
   }
 
-  <p class="towed" data-kind={kind.name} aria-hidden="true" style.left="{towing.pointer.x}px" style.top="{towing.pointer.y}px">
+  <p
+    class="towed"
+    data-kind={kind.name}
+    aria-hidden="true"
+    style.left="{towing.pointer.x}px"
+    style.top="{towing.pointer.y}px"
+  >
     <Icon name={icon(kind)}/>{label(kind)}
   </p>
 }
