@@ -1,6 +1,6 @@
 // Follows a deck's cards, and lists each thing that the tortoise does. It's all in whole numbers,
 // so nothing drifts, however long the walk.
-import ./deck { Deck, Slip, end_of }
+import ./deck { Deck, Slip, depth_above, end_of, is_nested }
 import ./recipe { Card, max_repeats }
 
 pub type Round = Int where 0 <= it < max_repeats
@@ -62,15 +62,33 @@ spec fn route_said(slips: [Slip], from: Size, to: Size) -> [Visit] {
 }
 
 spec fn rounds_said(held: [Visit], repeat: Size, rounds: Int) -> [Visit] {
+  claim if 0 <= rounds <= max_repeats { result.size == rounds * held.size }
+
   if rounds <= 0 or rounds > max_repeats { return [] }
   lap = Lap { repeat, round: rounds - 1 }
   rounds_said(held, repeat, rounds - 1)
     + held.map(visit => Visit { card: visit.card, outer: lap, inner: visit.outer })
 }
 
+// The lap is a round of the Repeat at this depth that holds the card, or is none if no Repeat does.
+spec fn is_lap_at(depth: Int, within: Lap?, slips: [Slip], card: Size) -> Bool {
+  if card >= slips.size { return false }
+  lap = within else return slips[card].depth <= depth
+  lap.repeat < card < end_of(slips, lap.repeat)
+    and slips[lap.repeat].depth == depth
+    and slips[lap.repeat].face is :repeat(repeats)
+    and lap.round < repeats
+}
+
 pub fn follow(deck: Deck) -> List<Move> {
   claim result.map(move => move.visit) == route_said(deck.slips, 0, deck.slips.size)
   claim every move in result { obeys(move, deck.slips) }
+
+  // Each move is in a round of just the Repeats that hold its card, and none goes past its last.
+  claim every move in result {
+    is_lap_at(0, move.visit.outer, deck.slips, move.visit.card)
+      and is_lap_at(1, move.visit.inner, deck.slips, move.visit.card)
+  }
 
   // The tortoise sets off as the Start card says, and then the way that the last move left it
   // facing.
@@ -100,21 +118,40 @@ pub fn follow(deck: Deck) -> List<Move> {
 
 // The Walks and Turns from one place up to another, in the order that the tortoise comes to them.
 fn route(slips: [Slip], from: Size, to: Size) -> List<Visit> {
-  require to <= slips.size
+  require from <= to <= slips.size
+  spec depth = depth_above(slips, from)
+  proved require is_nested(slips) and every at in from..to { slips[at].depth >= depth }
+  proved require to == slips.size or slips[to].depth < depth
   claim result == route_said(slips, from, to)
+  claim every visit in result {
+    from <= visit.card < slips.size and visit.card < to and not slips[visit.card].is_repeat()
+  }
+
+  claim every visit in result {
+    is_lap_at(depth, visit.outer, slips, visit.card)
+      and is_lap_at(depth + 1, visit.inner, slips, visit.card)
+  }
 
   var visits = List<Visit>(), at = from
   while at < to {
+    invariant visits + route_said(slips, at, to) == route_said(slips, from, to)
+    invariant at == to or slips[at].depth == depth
+
     end = end_of(slips, at)
     match slips[at].face {
       :card(_) => visits.push(Visit { card: at })
       :repeat(repeats) => {
         held = route(slips, at + 1, end)
+        spec before = visits
         for round in 0..repeats {
+          invariant visits == before + rounds_said(held, at, round)
+
           lap = Lap { repeat: at, round }
-          for visit in held {
-            visits.push(Visit { card: visit.card, outer: lap, inner: visit.outer })
-          }
+          visits.append(held.map(visit => Visit {
+            card: visit.card,
+            outer: lap,
+            inner: visit.outer,
+          }))
         }
       }
     }
@@ -132,17 +169,21 @@ fn steps_in(card: Card, round: Round) -> Int {
 
 // This is quick, even for a deck that would take millions of moves.
 pub fn move_count(deck: Deck) -> Int {
-  claim result == follow(deck).size
+  claim if follow(deck) returns moves { result == moves.size }
 
   route_size(deck.slips, 0, deck.slips.size)
 }
 
 fn route_size(slips: [Slip], from: Size, to: Size) -> Int {
-  require to <= slips.size
+  require from <= to <= slips.size
   claim result == route_said(slips, from, to).size
+  decreases slips.size - from
 
   var size = 0, at = from
   while at < to {
+    invariant at >= from
+      and size + route_said(slips, at, to).size == route_said(slips, from, to).size
+
     end = end_of(slips, at)
     size += match slips[at].face {
       :card(_) => 1
