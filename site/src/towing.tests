@@ -177,3 +177,15 @@ test "a long deck scrolls while a card is held at its edge" {
   tab.pointer_up()
   expect deck_on(tab) == "Turn 90 right, ".repeat(9) + "Walk 30"
 }
+
+test "a dragged card is let go if another is removed meanwhile, and no other is moved for it" {
+  set_time_limit(120s)
+  tab = open_phone()
+  tab.finger_down("Move walk 3", 20.0, 15.0)
+  tab.finger_move(css("#gap-5-0"), 30.0, 10.0)
+  expect tab.count(css(".towed")) == 1
+  tab.press_in("Remove turn 2", "enter")
+  expect tab.count(css(".towed")) == 0
+  tab.finger_up()
+  expect deck_on(tab) == nested_growth_said.replace(", Turn 90 right", "")
+}
