@@ -104,9 +104,11 @@ pub fn follow(deck: Deck) -> List<Move> {
     }
   }
 
+  visits = route(deck.slips, 0, deck.slips.size)
   var moves = List<Move>()
+  moves.reserve(visits.size)
   var bearing: Bearing = deck.facing % 360
-  for visit in route(deck.slips, 0, deck.slips.size) {
+  for visit in visits {
     card = deck.slips[visit.card].card() else panic("a route only has Walks and Turns")
     degrees = card.angle()?.signed() else 0
     moves.push(Move { visit, bearing, steps: steps_in(card, visit.round()), degrees })
@@ -142,16 +144,15 @@ fn route(slips: [Slip], from: Size, to: Size) -> List<Visit> {
       :card(_) => visits.push(Visit { card: at })
       :repeat(repeats) => {
         held = route(slips, at + 1, end)
+        visits.reserve(repeats * held.size)
         spec before = visits
         for round in 0..repeats {
           invariant visits == before + rounds_said(held, at, round)
 
           lap = Lap { repeat: at, round }
-          visits.append(held.map(visit => Visit {
-            card: visit.card,
-            outer: lap,
-            inner: visit.outer,
-          }))
+          for visit in held {
+            visits.push(Visit { card: visit.card, outer: lap, inner: visit.outer })
+          }
         }
       }
     }

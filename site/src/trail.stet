@@ -24,8 +24,10 @@ pub fn lay_trail(deck: Deck, start: Point) -> List<Leg> {
   claim if result.first() is some(first) { identical(first.arc.start, start) }
   claim every i in 1..result.size { identical(result[i].arc.start, result[i - 1].arc.end()) }
 
+  moves = follow(deck)
   var legs = List<Leg>(), position = start
-  for move in follow(deck) {
+  legs.reserve(moves.size)
+  for move in moves {
     arc = Arc {
       start: position,
       bearing: F64(move.bearing),
