@@ -4,11 +4,12 @@ Draw the start of a pattern in one line, such as a rough staircase, a star or a 
 works out the short recipe behind it, shows it as a few cards, and follows them off the paper.
 
 - **Draw** with a mouse, a pen or a finger, or try one of the eight examples. The keyboard can pick an
-  example and change its cards, but doesn't draw.
+  example, change its cards and build with them, but doesn't draw.
 - **Change any number** by its buttons, its field or its slider, and the trail is redrawn. Try 143 in
   place of a star's 144.
+- **Build** with the cards: add, move and remove them, or **Start with cards** and draw nothing.
 - **How did you know?** shows the pieces of your line, how they were rounded, and some recipes that lost.
-- **Undo** (Ctrl+Z) brings back a line or a number, and **Save picture** downloads the trail as SVG.
+- **Undo** (Ctrl+Z) brings back a line, a card or a number, and **Save picture** downloads the trail as SVG.
   Undo goes back 50 changes. A reload starts on clean paper, since children share computers.
 
 It's written in Stet, whose pages are experimental. It has only been tried in Chromium.
@@ -22,8 +23,10 @@ It's written in Stet, whose pages are experimental. It has only been tried in Ch
 
 | Rule | Proved | Only tested |
 |-|-|-|
-| The trail is exactly what the cards say, in whole steps, degrees and repeats. | The tortoise's moves have every card, in order, as often as the Repeat card says, with that card's steps, growth and degrees. The trail has a leg for each move, with its numbers, which sets off where and how the last one ended. The types hold only whole numbers. | Working out where a leg ends, writing it as SVG, and that the page prints the right numbers. |
+| The trail is exactly what the cards say, in whole steps, degrees and repeats, however they're arranged. | The tortoise's moves have every Walk and Turn, from the top down, once in each round of just the Repeats that hold it. Each has that card's steps and degrees, and its growth by the nearest Repeat's round. The trail has a leg for each move, with its numbers, which sets off where and how the last one ended. The types hold only whole numbers. | Working out where a leg ends, writing it as SVG, its colors, the counter, the lit card, and that the page prints the right numbers. |
 | Changing a number changes nothing else. | A change sets the number or flips the word that it names, and leaves the rest of that card and all other cards alone. | That each control asks for the right change. |
+| Adding, removing or moving a card changes no other. | If the change is made, the rest keep their numbers, words and order, and none is lost or doubled. A new Repeat is empty, a moved one holds just what it did, and a removed one's cards come out by one level. | That a press, a key or a drag asks for the right card and gap, that it's one Undo, and where the focus goes. |
+| No change takes a recipe past a limit. | A card is only added if that makes at most 60. The check on moves refuses just the cards that the tortoise would take over 18,000 moves to follow. That limit and the one on depth are in the type of the page's cards, so they're checked on every change. | That nothing else is refused, that a refusal leaves nothing to undo, and what the tortoise says. **Repeat it anyway** keeps under 60 cards by its own limit. |
 | Among the recipes tried that fit, the one with the fewest cards wins. | The cards that the page is given are those of a recipe that was tried and judged to fit. None in the contest that was judged to fit has fewer, or as few and less doubt. Recipes that grow are kept out of it for a ring, and for a line that lies on itself or has one radius. A fit is refused if any one measured miss is clearly over its limit. | Which recipes are tried, measuring the misses, the limits on their averages, that a near recipe is let in, and adding up doubt. |
 | A closed line gets cards that close, or is copied. | No recipe fits a line that's judged to be closed, apart from a tight spiral, unless it keeps one size and after a lap is within a step and faces the same way, or turns by the nearest whole degree. If the line went round twice, each step of that lap ends within a tenth of the outline. | Judging what's closed, how many rounds make a lap, that cards are found and the line isn't just copied, and that the tortoise says "round and round" and offers help. That's on thirteen outlines, at any slant, from any start and either way round. |
 | A line that travels is never told that it goes round and round. | No recipe fits a line that's judged to travel unless each round leaves the tortoise facing the same way, and moves it by 2 steps or more, about as the line's rounds were measured to move. The exception is cards that grow or shrink, for rounds that were judged to change in size. | Judging what travels and by how much, that cards are found, what the tortoise then says, and that it leaves the paper. That's on six tight patterns, at any slant, from any start and either way round. |
@@ -32,7 +35,7 @@ It's written in Stet, whose pages are experimental. It has only been tried in Ch
 | A smooth oval gets a Repeat card, and a long one isn't shown as a circle. | Nothing. | All of it, on ovals that are 20 to 220 steps long, and up to twice as long as they're wide. |
 | Any other pattern that plainly changes in size is never shown as one size. | No recipe fits unless it passes the check for every plain change that was found in the line, apart from growth in a ring or in a line that lies on itself. So if other growth was found, the winner has a card that grows or shrinks, and if long and short were, it has at least two walks. | Finding the changes, and that the check asks for the right sizes, on fourteen straight and curved shapes, at any slant and from either end, with a hook, half a step or neither. |
 | A steady pattern isn't shown as growing. | If a line is judged to lie on itself or to have one radius, no card that's found for it grows or shrinks. | Judging that, on eleven straight and curved shapes, whole or begun and ended partway. Wobbly ones are only seldom wrong. |
-| What the tortoise says is true of the cards. | It picks "grows" just when a card gets longer, "shrinks" just when one gets shorter, "copy" just when there's no Repeat card, and "new numbers", in place of those, just when the cards were changed. | The sentences themselves, walking backward, "round and round", and all of **How did you know?** |
+| What the tortoise says is true of the cards. | It picks "your own" just when there's no line or the cards' kinds, order or nesting have changed, and "new numbers" just when they've changed in some other way. For the cards as they were found, it picks "grows" just when a card gets longer, "shrinks" just when one gets shorter, and "copy" just when there's no Repeat card. | The sentences themselves, walking backward, "round and round", and all of **How did you know?** |
 | If nothing repeats, the tortoise copies the line. | The copy is chosen exactly when no recipe was judged to fit. It has no Repeat card, and sets off where the child did. | That the copy stays within three steps of the line, and that a line which does repeat isn't copied. |
 | The tortoise goes far past where the child stopped. | The winner's count is the number of rounds in the pieces that it kept, counting one that's only begun. Those are at least two whole rounds, in three pieces. The Repeat card starts at no less than three times that, or else at its limit of 360. | That the pieces are the walks that the child drew, and that the trail leaves the paper, even if it grows slowly. |
 
@@ -54,19 +57,26 @@ no child has tried it. These are its known limits:
 - A card can be **added** anywhere below Start: Walk 30, Walk 30 curving 90 right, Turn 90 right, or an
   empty Repeat 2. Any card but Start can be **moved** or **removed**. A Repeat takes its cards along when
   it's moved, and leaves them where it stood when it's removed. No other card changes.
-- Each of those is one Undo, and redraws the trail at once from the same starting point. A card that's
-  put back where it was hasn't moved, so there's nothing to undo.
+- **Drag** a card from the tray, or by its **move** button or its words, to where the green line shows.
+  A finger has to rest on the words first, so that it can still scroll. To remove a card, press its bin,
+  or drag it to **Remove it**.
+- Or **press** a card in the tray or a **move** button, and then a **Put it here**. The arrow keys go from
+  one of those to the next, or from card to card and on to the tray. Escape puts a card back.
+- Each add, move or removal is one Undo, and redraws the trail at once from the same starting point. A
+  card that's put back where it was hasn't moved, so there's nothing to undo.
 - **Each time** counts the rounds of the nearest Repeat, and starts over whenever that does. Outside every
   Repeat, a growing card keeps its growth and is walked at its first size. Growth can't be turned on there.
 - The trail changes color with each round of an outermost Repeat. The cards before, between or after
   those Repeats get a color of their own. The counter shows each Repeat that the tortoise is in.
 - **The limits** are Repeats two deep, 60 cards and 18,000 moves. A longer copy can't be added to, but can
   be changed in any other way. A change that would break a limit is refused whole, and the tortoise says
-  why. That goes for **Help me escape** too, and for all the digits of a number that's typed.
+  why until the next one. That goes for **Help me escape** too, and for all the digits of a number that's
+  typed. A slider stops at the last number that was allowed.
 - The cards are **the child's own** if there's no line, or if their kinds, order or nesting aren't those
   that were found. So they are after **Repeat it anyway**, but not after two Walks swap places.
 - **Put the cards back** and **How did you know?** need a line. **Help me escape** needs just one Repeat,
   which holds every other card. **Repeat it anyway** needs no Repeat, a Walk, and at most 48 moves.
+  **Save picture** needs a move.
 
 ## Closed lines, and lines that travel
 
@@ -166,20 +176,24 @@ long again isn't shown as a circle. An oval under about 12 steps long is now and
 
 ## The code
 
-It's all in site/src. The first three groups have no vars or views.
+It's all in site/src. The first four groups have no vars or views. A *recipe* is what the tortoise finds,
+with one Repeat at most, and a *deck* is any arrangement of cards.
 
 | Job | Files |
 |-|-|
-| From cards to a trail | recipe, tweaks, moves, trail, geometry, paths |
+| From cards to a trail | recipe, deck, moves, trail, geometry, paths |
+| Changing the cards | tweaks, building, limits |
 | From a line to cards | line, ring, laps, travel, course, finishing, sameness, oval, cuts, reading, changes, rounding, nudges, numbers, guesses, fit, finder, copying, escape |
 | Helpers for the page | stroll, camera, speech, working, keepsake, examples, hand, shorthand |
-| State | session, pencil, walker |
-| Views | app, stage, scenery, tortoise, playback, panel, cards, dial, gallery, toolbar, explanation |
+| State | session, pencil, walker, carrying, towing |
+| Views | app, stage, scenery, tortoise, playback, panel, cards, tray, dial, gallery, toolbar, explanation |
 
-Of Stet's parts it uses the look, icons, dialog, tooltips, shortcuts and extra/undo. It leaves out:
+Of Stet's parts it uses the look, icons, dialog, tooltips, shortcuts, extra/undo and
+extra/sortable/dragging. It leaves out:
 
 - extra/zoomable and extra/gestures, since a drag has to draw, and the camera follows the tortoise.
-- extra/sortable, since the cards' order is the tortoise's answer, and only their numbers are the child's.
+- extra/sortable's lists, since they move one row in a flat list, and a Repeat takes its cards along.
+- extra/tree_view, since its rows are a line of text and it keeps the arrow keys, which a card's dials need.
 - extra/panes, since the cards need just one width.
 - extra/data_table, since the working out is a few lines with nothing to sort or filter.
 - toasts, since the tortoise has a speech bubble.
