@@ -7,7 +7,8 @@ works out the short recipe behind it, shows it as a few cards, and follows them 
   example, change its cards and build with them, but doesn't draw.
 - **Change any number** by its buttons, its field or its slider, and the trail is redrawn. Try 143 in
   place of a star's 144.
-- **Build** with the cards: add, move and remove them, or **Start with cards** and draw nothing.
+- **Build** with the cards: add, move and remove them, give one a **Twin**, or **Start with cards** and
+  draw nothing.
 - **How did you know?** shows the pieces of your line, how they were rounded, and some recipes that lost.
 - **Undo** (Ctrl+Z) brings back a line, a card or a number, and **Save picture** downloads the trail as SVG.
   Undo goes back 50 changes. A reload starts on clean paper, since children share computers.
@@ -64,6 +65,12 @@ no child has tried it. These are its known limits:
   one of those to the next, or from card to card and on to the tray. Escape puts a card back.
 - Each add, move or removal is one Undo, and redraws the trail at once from the same starting point. A
   card that's put back where it was hasn't moved, so there's nothing to undo.
+- **Twin** puts a second card just like any but Start directly below it, in the same Repeat, with the same
+  numbers, words, curve and growth. A Repeat's twin comes after that whole Repeat, and holds twins of all
+  that it holds. No other card changes, and from then on a twin is an ordinary card.
+- Each press of **Twin** is one Undo, however many cards it makes, and redraws the trail at once. The twin
+  is brought into sight and becomes the child's place, and Undo goes back to the card that it came from.
+  A card that had been picked up is put back.
 - **Each time** counts the rounds of the nearest Repeat, and starts over whenever that does. Outside every
   Repeat, a growing card keeps its growth and is walked at its first size. Growth can't be turned on there.
 - The trail changes color with each round of an outermost Repeat. The cards before, between or after
@@ -71,7 +78,8 @@ no child has tried it. These are its known limits:
 - **The limits** are Repeats two deep, 60 cards and 18,000 moves. A longer copy can't be added to, but can
   be changed in any other way. A change that would break a limit is refused whole, and the tortoise says
   why until the next one. That goes for **Help me escape** too, and for all the digits of a number that's
-  typed. A slider stops at the last number that was allowed.
+  typed. A slider stops at the last number that was allowed. Twins count as added cards, so a Repeat only
+  gets one if there's room for all that it holds.
 - The cards are **the child's own** if there's no line, or if their kinds, order or nesting aren't those
   that were found. So they are after **Repeat it anyway**, but not after two Walks swap places.
 - **Put the cards back** and **How did you know?** need a line. **Help me escape** needs just one Repeat,
