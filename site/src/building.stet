@@ -1,4 +1,4 @@
-// Adds, removes and moves cards. Each gives a whole new deck, or else fails with a Refusal.
+// Adds, twins, removes and moves cards. Each gives a whole new deck, or else fails with a Refusal.
 import ./deck { Deck, Face, Slip, deepest, depth_above, end_of }
 import ./limits { Allowed, Refusal, allowed, max_cards }
 
@@ -51,6 +51,41 @@ pub fn added(deck: Deck, face: Face, gap: Gap) -> Allowed {
 
   if deck.card_count() >= max_cards { fail Refusal.too_many_cards }
   put_in(deck, [Slip { face, depth: 0 }], gap)
+}
+
+// A Repeat's twin comes after all that it holds, and holds twins of those.
+pub fn twinned(deck: Deck, at: Size) -> Allowed {
+  require at < deck.slips.size
+  spec twin = end_of(deck.slips, at)
+  spec size = twin - at
+  claim if succeeds {
+    result.facing == deck.facing and result.slips.size == deck.slips.size + size
+  }
+
+  // The twin says just what its card says, as deep, and neither holds any of the other's cards.
+  claim if succeeds { result.slips[twin..twin + size] == deck.slips[at..twin] }
+  claim if succeeds {
+    end_of(result.slips, at) == twin and end_of(result.slips, twin) == twin + size
+  }
+
+  // The rest are as they were, and in the same order.
+  claim if succeeds {
+    result.slips[..twin] + result.slips[twin + size..] == deck.slips
+  }
+
+  // No Repeat above loses a card, and only those that hold the card get its twin.
+  claim if succeeds {
+    every above in 0..at {
+      end_of(result.slips, above)
+        == end_of(deck.slips, above) + (if end_of(deck.slips, above) > at { size } else { 0 })
+    }
+  }
+
+  claim if succeeds { result.card_count() <= 60 }
+
+  end = end_of(deck.slips, at)
+  if deck.card_count() + (end - at) > max_cards { fail Refusal.too_many_cards }
+  allowed(Deck { ..deck, slips: deck.slips[..end] + deck.slips[at..end] + deck.slips[end..] })
 }
 
 // A Repeat leaves its cards where it stood.

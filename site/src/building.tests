@@ -41,6 +41,24 @@ test "there can be 18,000 moves and no more, whether a card is added or moved in
   expect added(full, :repeat(2), Gap { at: 4, depth: 1 }).card_count() == 6
 }
 
+test "a twin is made only if all of its cards fit in 60" {
+  square = repeat(4, cards([walk(60), turn(90)]))
+  expect twinned(deck(square + cards(List.filled(53, turn(1)))), 0).card_count() == 60
+  tight = deck(square + cards(List.filled(54, turn(1))))
+  expect twinned(tight, 0) fails Refusal.too_many_cards
+  full = twinned(twinned(tight, 1), 1)
+  expect full.card_count() == 60
+  expect twinned(full, 1) fails Refusal.too_many_cards
+  expect twinned(deck(cards(List.filled(99, turn(90)))), 0) fails Refusal.too_many_cards
+}
+
+test "a twin may bring the moves to 18,000 and no more" {
+  at = each(0, 1, 2)
+  half = repeat(100, repeat(90, cards([walk(1)])))
+  expect follow(twinned(deck(half), at)).size == 18_000
+  expect twinned(deck(half + cards([turn(90)])), at) fails Refusal.too_many_moves
+}
+
 // The model writes the cards in a row, with a bracket where each Repeat ends. So every place in the
 // row is a gap, and it needs no depths.
 type Mark = face(Face) | bracket
@@ -126,6 +144,24 @@ test "every add, removal and move of any cards comes out as it does with bracket
       }
 
       expect_like(after, () => moved(before, at, gap))
+    }
+  }
+}
+
+test "the twin of any card comes out as it does with brackets" (seed: u16) {
+  // Some of these are near the limit on moves, and some near the one on cards.
+  heavy: Thing = :repeat(100, [:repeat(89, [:card(walk(1))])])
+  things = pile_of(seed)
+    + List.filled(Int(seed % 3), heavy)
+    + List.filled(Int(seed % 55), Thing.card(turn(90)))
+  (before, marks) = (deck(laid_out(things)), marks_of(things))
+  for at in 0..before.slips.size {
+    (from, to) = span_of(marks, at)
+    after = marks[..to] + marks[from..]
+    if 1 + after.count(mark => mark != :bracket) > 60 {
+      expect twinned(before, at) fails Refusal.too_many_cards
+    } else {
+      expect_like(after, () => twinned(before, at))
     }
   }
 }
