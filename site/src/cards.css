@@ -20,15 +20,15 @@
 .deck { margin: 0; padding: 0; list-style: none }
 .deck > li { container-type: inline-size }
 
-/* A card's two buttons stand at the ends of its last slider. */
+/* A card's buttons stand at the ends of its last slider, with Twin well away from the bin. */
 .movable { position: relative; --tool-height: 24px }
 .movable > :global(.dial:last-of-type [type="range"]) {
-  width: calc(100% - 116px);
+  width: calc(100% - 186px);
   height: var(--tool-height);
-  margin: 4px 0 3px 76px;
+  margin: 4px 0 3px 146px;
 }
 
-.grip, .bin {
+.grip, .twin, .bin {
   position: absolute;
   bottom: 5px;
   gap: 2px;
@@ -44,8 +44,9 @@
 }
 
 .grip { left: 8px; width: 68px; cursor: grab; touch-action: none }
+.twin { left: 82px; width: 64px; touch-action: manipulation }
 .bin { right: 8px; width: 34px }
-.grip:hover, .bin:hover, .grip[aria-pressed="true"] { background: var(--card-ink); color: white }
+.grip:hover, .twin:hover, .bin:hover, .grip[aria-pressed="true"] { background: var(--card-ink); color: white }
 
 .lifted { opacity: 0.65; outline: 2px dashed var(--ink); outline-offset: -2px }
 

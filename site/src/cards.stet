@@ -117,6 +117,9 @@ view Piece(slip: Slip, at: Size, place: Int, name: Str) {
       />
       :repeat(repeats) => <RepeatDial repeats={repeats} place={place} at={at}/>
     }
+    <button class="twin" aria-label="Twin {name}" on.click={carrying.twin(at)}>
+      <Icon name={icons.copy_plus}/>"Twin"
+    </button>
     <button class="bin" aria-label="Remove {name}" data-tip="Remove" on.click={carrying.remove(at)}>
       <Icon name={icons.trash_2}/>
     </button>

@@ -88,6 +88,11 @@ pub fn put_down(gap: Gap) {
   focus_place()
 }
 
+pub fn twin(at: Size) {
+  @load = none
+  if session.twin(at) { focus_place() }
+}
+
 pub fn remove(at: Size) {
   @load = none
   session.remove(at)

@@ -2,7 +2,7 @@
 import test_tabs { BrowserTab, css, open_tab, role }
 import ./child {
   add_card, build_nested_growth, corners_from_middle, deck_on, draw, move_card, nested_growth_said,
-  tortoise_of, trail_of,
+  press_all, tab_to, tortoise_of, trail_of, walks_on,
 }
 import ./geometry { Point, paper }
 import ./shapes { flourish, on_grid }
@@ -13,18 +13,6 @@ fn open_paper() -> BrowserTab {
   tab = open_tab("/")
   tab.set_frame_rate(1)
   tab
-}
-
-fn tab_to(tab: BrowserTab, target: Str) {
-  for _ in 0..20 {
-    if not tab.is_focused(target) { tab.press("tab") }
-  }
-
-  expect tab.is_focused(target)
-}
-
-fn press_all(tab: BrowserTab, keys: Str) {
-  for key in keys.words() { tab.press(key) }
 }
 
 test "a square is built by keyboard alone" {
@@ -72,13 +60,6 @@ test "a removed Repeat leaves its cards where it stood" {
   expect deck_on(tab) == "Walk 50, Turn 90 right, {stair}, Walk 10"
   expect corners_from_middle(tab).last() == (30, 70)
   expect tab.texts(css(".ideas button")) == ["Repeat it anyway"]
-}
-
-fn walks_on(tab: BrowserTab) -> List<Int> {
-  corners = [(0, 0)] + corners_from_middle(tab)
-  List.filled_by(corners.size - 1, i => {
-    (corners[i + 1].0 - corners[i].0).abs() + (corners[i + 1].1 - corners[i].1).abs()
-  })
 }
 
 test "a growing card keeps its growth outside every Repeat, and is walked at its first size" {

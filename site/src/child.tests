@@ -60,6 +60,13 @@ pub fn corners_from_middle(tab: BrowserTab) -> List<(Int, Int)> {
   trail_of(tab).flat_map(corners => corners).map(((x, y)) => (x - 120, 90 - y))
 }
 
+pub fn walks_on(tab: BrowserTab) -> List<Int> {
+  corners = [(0, 0)] + corners_from_middle(tab)
+  List.filled_by(corners.size - 1, i => {
+    (corners[i + 1].0 - corners[i].0).abs() + (corners[i + 1].1 - corners[i].1).abs()
+  })
+}
+
 // Reads the cards below Start off the page. Square brackets show what a Repeat holds.
 pub fn deck_on(tab: BrowserTab) -> Text {
   var words = "", open = 0
@@ -79,6 +86,18 @@ pub fn deck_on(tab: BrowserTab) -> Text {
   }
 
   words + "]".repeat(open)
+}
+
+pub fn tab_to(tab: BrowserTab, target: Str) {
+  for _ in 0..20 {
+    if not tab.is_focused(target) { tab.press("tab") }
+  }
+
+  expect tab.is_focused(target)
+}
+
+pub fn press_all(tab: BrowserTab, keys: Str) {
+  for key in keys.words() { tab.press(key) }
 }
 
 pub fn add_card(tab: BrowserTab, kind: Str, whereabouts: Str = "at the very end") {

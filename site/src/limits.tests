@@ -125,6 +125,39 @@ test "a 61st card is refused, until one is removed" {
   expect tab.has_text(role(:status), "your own 60 cards") and tab.count(css(".walk")) == 1
 }
 
+test "a twin that would take over 18,000 moves is refused, and leaves nothing to undo" {
+  set_time_limit(120s)
+  tab = open_longest()
+  for name in ["walk 1", "Repeat 2", "Repeat 1"] {
+    tab.click("Add a Turn")
+    tab.click("Twin {name}")
+    expect tab.has_text(role(:status), "I can't make more than 18,000 moves.")
+    expect deck_on(tab) == "Repeat 100 [Repeat 180 [Walk 1]]" and tab.is_focused("Twin {name}")
+    expect tab.count(css("button.slot")) == 0
+  }
+
+  tab.click("Undo")
+  expect deck_on(tab) == "Repeat 100 [Repeat 180 [Walk 30]]"
+}
+
+test "a Repeat's twin is refused whole if its cards would pass 60" {
+  set_time_limit(120s)
+  tab = open_paper()
+  tab.click("Start with cards")
+  add_card(tab, "Repeat")
+  add_card(tab, "Turn", whereabouts: "at the end of Repeat 1")
+  for _ in 0..28 { tab.click("Twin turn 1") }
+  tab.click("Twin Repeat 1")
+  expect tab.has_text(role(:status), "I can't add cards past 60.") and tab.count(css(".slip")) == 31
+  tab.click("Undo")
+  tab.click("Twin Repeat 1")
+  expect tab.has_text(role(:status), "your own 59 cards")
+  tab.click("Twin turn 1")
+  expect tab.has_text(role(:status), "your own 60 cards")
+  tab.click("Twin turn 1")
+  expect tab.has_text(role(:status), "I can't add cards past 60.") and tab.count(css(".slip")) == 60
+}
+
 test "Help me escape is refused if getting away would take over 18,000 moves" {
   set_time_limit(120s)
   tab = open_paper()

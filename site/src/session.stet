@@ -1,8 +1,8 @@
 // What's on the paper: the child's line, what the tortoise made of it, and the cards as they are
 // now.
 import extra/undo
-import ./building { Gap, added, moved, removed }
-import ./deck { Deck, Face, deck_of }
+import ./building { Gap, added, moved, removed, twinned }
+import ./deck { Deck, Face, deck_of, end_of }
 import ./finder { Finding, find_pattern }
 import ./geometry { Point, paper }
 import ./limits { Allowed, Refusal, allowed }
@@ -96,7 +96,7 @@ pub fn change(tweak: Tweak) {
   walker.skip_to_end()
 }
 
-// These two return false if the cards stay as they were.
+// These three return false if the cards stay as they were.
 pub fn add(face: Face, gap: Gap) -> Bool {
   shown = @scene else return false
   deck = added(shown.deck, face, gap) catch reason {
@@ -105,6 +105,17 @@ pub fn add(face: Face, gap: Gap) -> Bool {
   }
 
   rebuild(shown, deck, gap.at)
+  true
+}
+
+pub fn twin(at: Size) -> Bool {
+  shown = @scene else return false
+  deck = twinned(shown.deck, at) catch reason {
+    @refusal = reason
+    return false
+  }
+
+  rebuild(Scene { ..shown, place: at }, deck, end_of(shown.deck.slips, at))
   true
 }
 
