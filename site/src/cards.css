@@ -20,13 +20,8 @@
 .deck { margin: 0; padding: 0; list-style: none }
 .deck > li { container-type: inline-size }
 
-/* A card's buttons stand at the ends of its last slider, with Twin well away from the bin. */
-.movable { position: relative; --tool-height: 24px }
-.movable > :global(.dial:last-of-type [type="range"]) {
-  width: calc(100% - 186px);
-  height: var(--tool-height);
-  margin: 4px 0 3px 146px;
-}
+/* A card's buttons have a row below its sliders, with Twin well away from the bin. */
+.movable { position: relative; padding-bottom: calc(var(--tool-height) + 7px); --tool-height: 24px }
 
 .grip, .twin, .bin {
   position: absolute;
@@ -44,9 +39,28 @@
 }
 
 .grip { left: 8px; width: 68px; cursor: grab; touch-action: none }
-.twin { left: 82px; width: 64px; touch-action: manipulation }
+.twin { left: calc(50% - 21px); width: 76px; touch-action: manipulation }
 .bin { right: 8px; width: 34px }
-.grip:hover, .twin:hover, .bin:hover, .grip[aria-pressed="true"] { background: var(--card-ink); color: white }
+.grip:hover, .bin:hover, .grip[aria-pressed="true"] { background: var(--card-ink); color: white }
+
+/* A finger's hover stays behind, and would make Twin look as if it were switched on. */
+@media (hover: hover) {
+  .twin:hover { background: var(--card-ink); color: white }
+}
+
+/* With a mouse and room to spare, they stand at the ends of the last slider. */
+@media (pointer: fine) {
+  @container (min-width: 25em) {
+    .movable { padding-bottom: 2px }
+    .movable > :global(.dial:last-of-type [type="range"]) {
+      width: calc(100% - 188px);
+      height: var(--tool-height);
+      margin: 4px 0 3px 148px;
+    }
+
+    .twin { left: 82px; width: 68px }
+  }
+}
 
 .lifted { opacity: 0.65; outline: 2px dashed var(--ink); outline-offset: -2px }
 

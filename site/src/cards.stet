@@ -117,7 +117,13 @@ view Piece(slip: Slip, at: Size, place: Int, name: Str) {
       />
       :repeat(repeats) => <RepeatDial repeats={repeats} place={place} at={at}/>
     }
-    <button class="twin" aria-label="Twin {name}" on.click={carrying.twin(at)}>
+    // A slow press mustn't reach the card, which would be lifted.
+    <button
+      class="twin"
+      aria-label="Twin {name}"
+      on.pointerdown={event.stop_propagation()}
+      on.click={carrying.twin(at)}
+    >
       <Icon name={icons.copy_plus}/>"Twin"
     </button>
     <button class="bin" aria-label="Remove {name}" data-tip="Remove" on.click={carrying.remove(at)}>

@@ -1,6 +1,6 @@
 // Looks at the page in windows of many sizes.
-import test_tabs { BoundingBox, BrowserTab, css, open_blank_tab, open_tab }
-import ./child { add_card, build_nested_growth, draw, picture }
+import test_tabs { BoundingBox, BrowserTab, css, open_blank_tab, open_tab, role, wait }
+import ./child { add_card, build_nested_growth, deck_on, draw, picture }
 import ./geometry { Point }
 import ./shapes { on_grid }
 
@@ -116,7 +116,7 @@ test "a card that's carried by the keys stays in sight, and so does the whole of
   }
 
   tab.press("enter")
-  card = tab.bounding_box(css("#card-1"))
+  card = tab.bounding_box(css("#card-0"))
   expect tab.is_focused("Move walk 1") and is_inside(card, window)
   expect not card.overlaps(tab.bounding_box(picture))
     and not card.overlaps(tab.bounding_box(css(".tray")))
@@ -129,4 +129,70 @@ test "a tap on the tray offers the gaps where the child has scrolled to" {
   tab.tap("Add a Turn")
   expect tab.count(css("#slot-4-1:focus, #slot-5-1:focus, #slot-5-0:focus")) == 0
   expect tab.count(css(".slot:focus")) == 1 and not is_focus_hidden(tab)
+}
+
+test "on a phone a finger makes a twin, and can still move that card's sliders and press its bin" {
+  set_time_limit(120s)
+  tab = open_built(360, 740)
+  tab.tap("Twin Repeat 2")
+  expect tab.count(css(".slip")) == 9
+    and not tab.overflows_horizontally(css("html, section, .slip, .dial, .before, .after, .twin"))
+
+  // A slow press doesn't lift the card.
+  tab.focus("Twin walk 1")
+  tab.finger_down("Twin walk 1", 30.0, 15.0)
+  wait(1s)
+  expect tab.count(css(".towed")) == 0
+  tab.finger_up()
+  ten = "Walk 10 each time 5 longer"
+  rest = "Turn 90 right], Repeat 3 [{ten}, Turn 90 right], Walk 40 each time 20 longer]"
+  expect deck_on(tab) == "Repeat 2 [Repeat 3 [{ten}, {ten}, {rest}"
+
+  for name in ["Slide the steps of move 1", "Slide the growth of move 1"] {
+    tab.focus(name)
+    tab.finger_down(name, 20.0, 14.0)
+    tab.finger_move(name, tab.bounding_box(name).width + 5.0, 14.0)
+    tab.finger_up()
+  }
+
+  expect deck_on(tab) == "Repeat 2 [Repeat 3 [Walk 300 each time 60 longer, {ten}, {rest}"
+  tab.tap("Remove walk 1")
+  expect deck_on(tab) == "Repeat 2 [Repeat 3 [{ten}, {rest}"
+}
+
+test "Twin is clear of the slider and far from the bin, and a finger gets a slider of full width" {
+  set_time_limit(120s)
+  has_touch = each(true, false)
+  tab = open_built(1280, 800, has_touch: has_touch)
+  for width in [320, 360, 412, 430, 1280] {
+    tab.resize(width, 740)
+    for (name, number) in [("Repeat 1", "the repeats"), ("turn 2", "the degrees of move 2")] {
+      [grip, twin, bin, slider] = [
+        "Move {name}",
+        "Twin {name}",
+        "Remove {name}",
+        "Slide {number}",
+      ].map(label => tab.bounding_box(label)) else panic("there are four")
+      expect not twin.overlaps(grip) and not [grip, twin, bin].any(tool => tool.overlaps(slider))
+      expect bin.x - (twin.x + twin.width) >= 30.0
+      expect slider.width >= (if has_touch { bin.x + bin.width - grip.x - 10.0 } else { 160.0 })
+    }
+  }
+}
+
+test "a twin is brought into sight, even from below a long Repeat" {
+  set_time_limit(120s)
+  (width, height) = each((360, 640), (1280, 600))
+  tab = open_built(width, height)
+  window = BoundingBox { x: 0.0, y: 0.0, width: F64(width), height: F64(height) }
+  for (name, twin) in [("Repeat 1", 5), ("walk 1", 3)] {
+    // The page drops a quick second tap if another button has come under the finger.
+    wait(1s)
+    tab.tap("Twin {name}")
+    card = tab.bounding_box(css("#card-{twin}"))
+    expect tab.is_focused(css("#grip-{twin}")) and is_inside(card, window)
+    expect not [picture, css(".tray"), role(:status)].any(
+      cover => card.overlaps(tab.bounding_box(cover))
+    )
+  }
 }
