@@ -27,7 +27,8 @@ It's written in Stet, whose pages are experimental. It has only been tried in Ch
 | The trail is exactly what the cards say, in whole steps, degrees and repeats, however they're arranged. | The tortoise's moves have every Walk and Turn, from the top down, once in each round of just the Repeats that hold it. Each has that card's steps and degrees, and its growth by the nearest Repeat's round. The trail has a leg for each move, with its numbers, which sets off where and how the last one ended. The types hold only whole numbers. | Working out where a leg ends, writing it as SVG, its colors, the counter, the lit card, and that the page prints the right numbers. |
 | Changing a number changes nothing else. | A change sets the number or flips the word that it names, and leaves the rest of that card and all other cards alone. | That each control asks for the right change. |
 | Adding, removing or moving a card changes no other. | If the change is made, the rest keep their numbers, words and order, and none is lost or doubled. A new Repeat is empty, a moved one holds just what it did, and a removed one's cards come out by one level. | That a press, a key or a drag asks for the right card and gap, that it's one Undo, and where the focus goes. |
-| No change takes a recipe past a limit. | A card is only added if that makes at most 60. The check on moves refuses just the cards that the tortoise would take over 18,000 moves to follow. That limit and the one on depth are in the type of the page's cards, so they're checked on every change. | That nothing else is refused, that a refusal leaves nothing to undo, and what the tortoise says. **Repeat it anyway** keeps under 60 cards by its own limit. |
+| A twin says just what its card says, and making it changes no other card. | If a twin is made, it comes straight after its card and all that the card holds, as deep, with the same numbers, words and arrangement. The rest keep their numbers, words and order, and only the Repeats that hold the card get its twin. Changing a number or a word on either leaves the other alone, as it does every card. | That the button asks for the right card, that it's one Undo, that the twin gets the focus and is in sight, and that a finger can use it and the sliders. |
+| No change takes a recipe past a limit. | A card is only added, or given a twin, if that makes at most 60 in all. The check on moves refuses just the cards that the tortoise would take over 18,000 moves to follow. That limit and the one on depth are in the type of the page's cards, so they're checked on every change. | That nothing else is refused, that a refusal leaves nothing to undo, and what the tortoise says. **Repeat it anyway** keeps under 60 cards by its own limit. |
 | Among the recipes tried that fit, the one with the fewest cards wins. | The cards that the page is given are those of a recipe that was tried and judged to fit. None in the contest that was judged to fit has fewer, or as few and less doubt. Recipes that grow are kept out of it for a ring, and for a line that lies on itself or has one radius. A fit is refused if any one measured miss is clearly over its limit. | Which recipes are tried, measuring the misses, the limits on their averages, that a near recipe is let in, and adding up doubt. |
 | A closed line gets cards that close, or is copied. | No recipe fits a line that's judged to be closed, apart from a tight spiral, unless it keeps one size and after a lap is within a step and faces the same way, or turns by the nearest whole degree. If the line went round twice, each step of that lap ends within a tenth of the outline. | Judging what's closed, how many rounds make a lap, that cards are found and the line isn't just copied, and that the tortoise says "round and round" and offers help. That's on thirteen outlines, at any slant, from any start and either way round. |
 | A line that travels is never told that it goes round and round. | No recipe fits a line that's judged to travel unless each round leaves the tortoise facing the same way, and moves it by 2 steps or more, about as the line's rounds were measured to move. The exception is cards that grow or shrink, for rounds that were judged to change in size. | Judging what travels and by how much, that cards are found, what the tortoise then says, and that it leaves the paper. That's on six tight patterns, at any slant, from any start and either way round. |
@@ -70,7 +71,8 @@ no child has tried it. These are its known limits:
   that it holds. No other card changes, and from then on a twin is an ordinary card.
 - Each press of **Twin** is one Undo, however many cards it makes, and redraws the trail at once. The twin
   is brought into sight and becomes the child's place, and Undo goes back to the card that it came from.
-  A card that had been picked up is put back.
+  A card that had been picked up is put back. On a touch screen or a narrow one, **move**, **Twin** and the
+  bin have a row of their own, below the sliders.
 - **Each time** counts the rounds of the nearest Repeat, and starts over whenever that does. Outside every
   Repeat, a growing card keeps its growth and is walked at its first size. Growth can't be turned on there.
 - The trail changes color with each round of an outermost Repeat. The cards before, between or after
