@@ -22,29 +22,47 @@ It's written in Stet, whose pages are experimental. It has only been tried in Ch
 
 ## The rules
 
+### Following and changing the cards
+
+The proofs are about the cards and the tortoise's moves, and not about the screen. So for every rule here,
+it's only tested that a press, a key, a drag or a typed number asks for the right change, and that the page
+shows the answer. So are Undo, the focus and the layout.
+
 | Rule | Proved | Only tested |
 |-|-|-|
-| The trail is exactly what the cards say, in whole steps, degrees and repeats, however they're arranged. | The tortoise's moves have every Walk and Turn, from the top down, once in each round of just the Repeats that hold it. Each has that card's steps and degrees, and its growth by the nearest Repeat's round. The trail has a leg for each move, with its numbers, which sets off where and how the last one ended. The types hold only whole numbers. | Working out where a leg ends, writing it as SVG, its colors, the counter, the lit card, and that the page prints the right numbers. |
-| Changing a number changes nothing else. | A change sets the number or flips the word that it names, and leaves the rest of that card and all other cards alone. | That each control asks for the right change. |
-| Adding, removing or moving a card changes no other. | If the change is made, the rest keep their numbers, words and order, and none is lost or doubled. A new Repeat is empty, a moved one holds just what it did, and a removed one's cards come out by one level. | That a press, a key or a drag asks for the right card and gap, that it's one Undo, and where the focus goes. |
-| A twin says just what its card says, and making it changes no other card. | If a twin is made, it comes straight after its card and all that the card holds, as deep, with the same numbers, words and arrangement. The rest keep their numbers, words and order, and only the Repeats that hold the card get its twin. Changing a number or a word on either leaves the other alone, as it does every card. | That the button asks for the right card, that it's one Undo, that the twin gets the focus and is in sight, and that a finger can use it and the sliders. |
-| No change takes a recipe past a limit. | A card is only added, or given a twin, if that makes at most 60 in all. The check on moves refuses just the cards that the tortoise would take over 18,000 moves to follow. That limit and the one on depth are in the type of the page's cards, so they're checked on every change. | That nothing else is refused, that a refusal leaves nothing to undo, and what the tortoise says. **Repeat it anyway** keeps under 60 cards by its own limit. |
-| Among the recipes tried that fit, the one with the fewest cards wins. | The cards that the page is given are those of a recipe that was tried and judged to fit. None in the contest that was judged to fit has fewer, or as few and less doubt. Recipes that grow are kept out of it for a ring, and for a line that lies on itself or has one radius. A fit is refused if any one measured miss is clearly over its limit. | Which recipes are tried, measuring the misses, the limits on their averages, that a near recipe is let in, and adding up doubt. |
-| A closed line gets cards that close, or is copied. | No recipe fits a line that's judged to be closed, apart from a tight spiral, unless it keeps one size and after a lap is within a step and faces the same way, or turns by the nearest whole degree. If the line went round twice, each step of that lap ends within a tenth of the outline. | Judging what's closed, how many rounds make a lap, that cards are found and the line isn't just copied, and that the tortoise says "round and round" and offers help. That's on thirteen outlines, at any slant, from any start and either way round. |
-| A line that travels is never told that it goes round and round. | No recipe fits a line that's judged to travel unless each round leaves the tortoise facing the same way, and moves it by 2 steps or more, about as the line's rounds were measured to move. The exception is cards that grow or shrink, for rounds that were judged to change in size. | Judging what travels and by how much, that cards are found, what the tortoise then says, and that it leaves the paper. That's on six tight patterns, at any slant, from any start and either way round. |
-| Straight walks between sharp corners aren't shown as curves. | Nothing. | All of it, on exact stairs, zigzags, towers and oblongs with walks of 6 steps or more. A wobbly short walk may be read as a curve. |
-| A ring is never shown as growing or shrinking. | If a line is judged to be a ring, no card that's found for it grows or shrinks, so each walks as far in every round. Only a line whose last quarter comes back to its beginning is judged to be one. | The rest of judging what's a ring, on ovals, lopsided ovals, shapes with corners, and lines that stop short or run on. |
-| A smooth oval gets a Repeat card, and a long one isn't shown as a circle. | Nothing. | All of it, on ovals that are 20 to 220 steps long, and up to twice as long as they're wide. |
-| Any other pattern that plainly changes in size is never shown as one size. | No recipe fits unless it passes the check for every plain change that was found in the line, apart from growth in a ring or in a line that lies on itself. So if other growth was found, the winner has a card that grows or shrinks, and if long and short were, it has at least two walks. | Finding the changes, and that the check asks for the right sizes, on fourteen straight and curved shapes, at any slant and from either end, with a hook, half a step or neither. |
-| A steady pattern isn't shown as growing. | If a line is judged to lie on itself or to have one radius, no card that's found for it grows or shrinks. | Judging that, on eleven straight and curved shapes, whole or begun and ended partway. Wobbly ones are only seldom wrong. |
+| The trail is exactly what the cards say, in whole steps, degrees and repeats, however they're arranged. | The tortoise follows every Walk and Turn from the top down, once in each round of the Repeats that hold it. It uses that card's whole steps and degrees, grown by the nearest Repeat's round. Each move sets off where the last one ended, facing the same way. | Working out where a move ends on the paper, and drawing it. |
+| Changing a number changes nothing else. | A change sets one number or flips one word, and leaves the rest of that card and all other cards alone. | |
+| Adding, removing or moving a card changes no other. | If the change is made, the rest keep their numbers, words and order, and none is lost or doubled. A new Repeat is empty, a moved one holds just what it did, and a removed one's cards come out by one level. | |
+| A twin says just what its card says, and making it changes no other card. | If a twin is made, it comes straight after its card and all that the card holds, in the same Repeats and no others. It has the same numbers, words and arrangement. The rest keep their numbers, words and order. Changing either of the two leaves the other alone. | |
+| No change takes the cards past a limit. | A card is only added, or given a twin, if that makes at most 60 in all. The limit on moves refuses just the cards that would take over 18,000. That limit, and Repeats going only two deep, are checked on every change. | That nothing else is refused, that a refusal leaves the cards as they were, and that **Repeat it anyway** keeps under 60 cards. |
 | What the tortoise says is true of the cards. | It picks "your own" just when there's no line or the cards' kinds, order or nesting have changed, and "new numbers" just when they've changed in some other way. For the cards as they were found, it picks "grows" just when a card gets longer, "shrinks" just when one gets shorter, and "copy" just when there's no Repeat card. | The sentences themselves, walking backward, "round and round", and all of **How did you know?** |
-| If nothing repeats, the tortoise copies the line. | The copy is chosen exactly when no recipe was judged to fit. It has no Repeat card, and sets off where the child did. | That the copy stays within three steps of the line, and that a line which does repeat isn't copied. |
-| The tortoise goes far past where the child stopped. | The winner's count is the number of rounds in the pieces that it kept, counting one that's only begun. Those are at least two whole rounds, in three pieces. The Repeat card starts at no less than three times that, or else at its limit of 360. | That the pieces are the walks that the child drew, and that the trail leaves the paper, even if it grows slowly. |
 
-The proofs are about calls that return. That the search always ends, and never panics, is only tested.
+### Finding the pattern
+
+The tortoise first *judges* the line: where its walks are, whether it's closed or a ring, whether it travels,
+and whether it changes in size. Then it tries some recipes, and judges which of them fit. The sections below
+say what those words mean.
+
+The proofs say what it does with those judgments. **That it judges rightly, and tries the right recipes, is
+only tested.** So no proof says that a pattern is found, or that a line with no pattern is copied.
+
+| Rule | Proved | Only tested |
+|-|-|-|
+| Among the recipes tried that fit, the one with the fewest cards wins. | Unless the line is copied, its cards are those of a recipe that was tried and judged to fit, apart from the number on Repeat. No other that was judged to fit has fewer cards, or as few and less doubt, which settles a tie. Recipes that grow are left out where the rules below forbid them. | Measuring how near each recipe is to the line, and adding up its doubt. |
+| If nothing repeats, the tortoise copies the line. | The line is copied exactly when no recipe was judged to fit. The copy has no Repeat card, and sets off where the child did. | That the copy stays within three steps of the line. |
+| The tortoise goes far past where the child stopped. | The winner's round was counted at least twice in the line. The Repeat card starts at no less than three times that count, or else at its limit of 360. | That the trail leaves the paper, even if it grows slowly. |
+| A closed line gets cards that close, or is copied. | If a line is judged to be closed, and not a tight spiral, cards only fit if they keep one size and close. That means that a lap ends within a step and facing the same way, or else just that they turn by the nearest whole degree. | How many rounds make a lap, that the lap keeps within a tenth of the outline, and that the tortoise offers help. That's on thirteen outlines, at any slant, from any start and either way round. |
+| A line that travels is never told that it goes round and round. | If a line is judged to travel, cards only fit if each round leaves the tortoise facing the same way, and moves it by 2 steps or more on average. Cards that grow or shrink are let off, if the rounds were judged to change in size. | That it goes the same way and as far as the line's rounds do, what it then says, and that it leaves the paper. That's on six tight patterns, at any slant, from any start and either way round. |
+| A ring is never shown as growing or shrinking. | If a line is judged to be a ring, no card that's found for it grows or shrinks. Only a line whose last quarter comes back near its beginning is judged to be one. | The rest of judging what's a ring, on ovals, lopsided ovals, shapes with corners, and lines that stop short or run on. |
+| A steady pattern isn't shown as growing. | If a line is judged to lie on itself when it's slid along, or to be all arcs of one radius, no card that's found for it grows or shrinks. | Judging that, on eleven straight and curved shapes, whole or begun and ended partway. Wobbly ones are only seldom wrong. |
+| Any other pattern that plainly changes in size is never shown as one size. | If plain growth was found, any winner has a card that grows or shrinks, unless the line is a ring or lies on itself. If long and short walks were found to take turns, any winner has at least two walks. An oval may be judged by its own four curves instead. | That the cards have the right sizes, on fourteen straight and curved shapes, at any slant and from either end, with a hook, half a step or neither. |
+| Straight walks between sharp corners aren't shown as curves. | Nothing. | All of it, on exact stairs, zigzags, towers and oblongs with walks of 6 steps or more. A wobbly short walk may be read as a curve. |
+| A smooth oval gets a Repeat card, and a long one isn't shown as a circle. | Nothing. | All of it, on ovals that are 20 to 220 steps long, and up to twice as long as they're wide. |
+
+No proof says that the search always ends, or that the page never panics. That's only tested.
 
 Finding patterns is guesswork. It's tested on exact shapes and on drawings by a simulated hand, and
-no child has tried it. These are its known limits:
+no child has tried it. REVIEWS.md has some drawings that it gets wrong. These are its other known limits:
 
 - A very lopsided drawing may be copied or get a longer recipe.
 - About one random doodle in ten, of three to eight walks, is taken for a pattern.
