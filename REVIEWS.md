@@ -15,7 +15,7 @@ Below, a point (x, y) is in steps, with y pointing down, and lines are exact unl
 **1. A heart that's drawn once from its dip is told that it grows or shrinks.**
 - Input: set off facing 45, and draw a half circle of radius 40 to the right, 80 straight, a right angle
   to the right, 80 straight, and another such half circle. That ends where it began.
-- Right: a copy. Nothing in it is seen twice in a row, and its halves are the same size. SPEC.md says
+- Right: a copy. Its halves mirror each other, so nothing in it repeats or grows. SPEC.md says
   "If nothing repeats, the tortoise simply copies the line."
 - Seen: "Your pattern grows each time!", with Repeat 13 [Walk 34 curving 40 right each time 29 longer,
   Turn 50 right]. The trail is a spiral, and has no heart in it.
