@@ -71,3 +71,74 @@ Below, a point (x, y) is in steps, with y pointing down, and lines are exact unl
   the pointer.
 - **Should a reload warn first?** README.md says that it starts on clean paper, but a child can now lose
   60 cards that were built by hand, and Undo can't bring them back.
+
+## 2027-01-09, at 725ba9b
+
+A second look at the same code, in Chromium, where the first review didn't go. Its bugs still stand, and
+aren't repeated here. I drew some 130 round and cornered spirals, 70 other shapes, 100 rows whose round
+has three or four sizes in it, and 300 wobbly lines at three speeds of hand. I tried scrolling, a pinch
+and a resting hand in emulated touch, Ctrl+Z with the focus in different places, and 700 random presses,
+keys and drags with the animation on.
+
+Spirals of two turns or more that widen evenly, and wobbly five-pointed stars, were all found, but for
+one wobbly spiral. 72 copies kept within 2.5 steps of their lines. A copy of 750 cards answered each press
+within a second. Nothing panicked.
+
+Points are as above. An *arch* is a half circle over a level line, drawn from left to right, and its size
+is its width in steps.
+
+### Bugs, worst first
+
+**1. Small, small, big, drawn twice, is told that it grows and shrinks.**
+- Input: six arches in a row, of 20, 20, 40, 20, 20 and 40.
+- Right: a Repeat of those three arches, which is what arches of 15, 15 and 30 get. The second half is
+  just like the first, and README.md says that a line that lies on itself when it's slid along by half
+  its length "never gets a card that grows".
+- Seen: "Part of your pattern grows, and part shrinks!", with Repeat 12 [Walk 25 curving 159 right each
+  time 11 longer, Turn 168 left, Walk 61 curving 175 right each time 31 shorter, Turn 178 left]. Past the
+  child's line, the trail is a tangle of ever larger loops.
+- Arches of 25, 25 and 50 are told the same. So were 28 of 60 slightly wobbly drawings of the first row,
+  where README.md gives about one in a hundred.
+
+**2. On a phone, scrolling the cards changes their numbers.**
+- Input: on a touch screen of 360 by 740, press **Stairs**, and scroll to the cards. Put a finger on the
+  first Walk's slider, 270 pixels from the left and well away from its knob, and swipe straight up.
+- Right: the page scrolls, and the card still says Walk 26. A swipe is how a child gets to the next card,
+  and README.md has a finger rest before it lifts a card just "so that it can still scroll".
+- Seen: the page scrolls, and the card now says **Walk 240**. Lower down, Turn 90 becomes Turn 288.
+  Starting just above or below a slider does it too. Of 24 swipes that began 10 pixels apart down the
+  cards, 10 changed a number. Undo brings it back, if the child notices.
+- This was in Chromium's emulated touch, and not on a real phone.
+
+**3. Small, medium, big is shown as all one size, or as a ring.**
+- Input: nine teeth in a row, each 24 wide, and 30, 45 and 60 tall, three times over. That's by (0, 0),
+  (12, -30), (24, 0), (36, -45), (48, 0), (60, -60), (72, 0) and so on to (216, 0).
+- Right: a Repeat of the three teeth, which is what heights of 20, 40 and 60 get. The line is exact, and
+  its long walks are nearly twice its short ones. README.md says that a fit doesn't forgive "a plain
+  change of size", with a limit of half as long again, though its list of cases has none for three sizes.
+- Seen: "I found your pattern!", with Repeat 21 [Walk 46, Turn 150 right, Walk 46, Turn 150 left].
+  **How did you know?** calls "46, 61, 32, 46, 61, 32, 46" wobbles. Arches of 16, 24 and 32, three times
+  over, all become Walk 38 in the same way.
+- Those arches drawn twice get "they send me round and round", with Repeat 60 [Walk 28 curving 144 right,
+  Turn 159 left, Walk 43 curving 175 right, Turn 178 right]. The row is dead straight, and the trail is a
+  ring that's as wide as the paper.
+
+**4. Ctrl+Z does nothing while the caret is in a number.**
+- Input: draw three stairs of 30, click in the first Walk's number, press the up arrow twice, and then Ctrl+Z.
+- Right: Walk 30. README.md says "**Undo** (Ctrl+Z) brings back a line, a card or a number".
+- Seen: it stays at Walk 32. After a Tab, the same keys do undo it. Nor does Ctrl+Z in a number take back
+  a twin, a removal, or a typed 999 that became 300. It only takes back digits that were just typed there.
+
+### For the owner to decide
+
+- **Should short, short, long keep two sizes?** README.md only promises that where long and short take
+  turns. Arches of 20, 20 and 30, three times over, all become Walk 37. Stairs of 12, 20 and 20, three
+  times over, all become Walk 18.
+- **Should squares that get bigger stay squares?** Squares of 30, 55, 80 and 105, all from one corner,
+  get Repeat 52 [Walk 23 each time 6 longer, Turn 90 right], which is a spiral with no square in it.
+- **Should a resting hand stop a child from drawing?** If one touch is lying still on the paper, a finger
+  that then draws three stairs leaves no line, and the tortoise says "That's too short for me."
+- **Should a pinch on the picture replace the cards?** It's taken for a line, so the stairs became Start
+  facing 270, Walk 42. A child may well pinch to see a far-off trail.
+- **Should several changes to one card be one Undo?** Type a Walk's steps, press **Walk again**, and then
+  turn on its growth and change that. One Undo takes all of it away, which README.md doesn't mention.
