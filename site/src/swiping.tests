@@ -1,5 +1,6 @@
 // Scrolls the cards with a finger, on a phone.
-import test_tabs { BrowserTab, css, open_blank_tab, role, wait }
+import random
+import test_tabs { BoundingBox, BrowserTab, css, open_blank_tab, role, wait }
 import ./child { deck_on }
 
 with test_tabs
@@ -33,4 +34,76 @@ test "a swipe up from a slider scrolls the page, and changes nothing" {
   expect tab.has_text(role(:status), "I found your pattern!")
   tab.click("Undo")
   expect tab.is_visible("Draw here!")
+}
+
+const cards = css(".cards")
+
+// Scrolls until the point that's `y` pixels down the cards is between the picture and the tray.
+fn bring_into_sight(tab: BrowserTab, y: F64) {
+  tab.scroll_by(css(".stage"), 0.0, tab.bounding_box(cards).y + y - 520.0)
+  wait(300ms)
+}
+
+test "no swipe up or down changes anything, wherever it begins and however crooked it is" {
+  set_time_limit(240s)
+  tab = open_stairs()
+
+  // A change would also end the walk, and leave nothing to redo.
+  tab.click("Grow move 1")
+  tab.click("Twin turn 4")
+  tab.click("Undo")
+  tab.click("Walk again")
+  tab.click("Pause")
+  before = tab.screen()
+  var dice = random.new(each(1, 2))
+  for row in 0..tab.bounding_box(cards).height.to_int_clamped() / 10 {
+    (x, y) = (10.0 + 320.0 * dice.float(), 10.0 * (F64(row) + dice.float()))
+    bring_into_sight(tab, y)
+    box = tab.bounding_box(cards)
+    (left, top) = (box.x + x, box.y + y)
+
+    // A "move" button is there to be dragged.
+    spot = BoundingBox { x: left, y: top, width: 1.0, height: 1.0 }
+    if tab.bounding_boxes(css(".grip, .tray")).any(grip => grip.overlaps(spot)) { continue }
+
+    // A finger may roll to one side as it lands, and go off at a slant.
+    (roll, slant) = (20.0 * dice.float() - 10.0, 160.0 * dice.float() - 80.0)
+    tab.finger_down(cards, x, y)
+    tab.finger_move(cards, x + roll, y)
+    tab.finger_move(cards, x + slant, y + [-150.0, 150.0][dice.below(2)])
+    tab.finger_up()
+    expect tab.screen() == before
+  }
+}
+
+test "a tap on a slider sets its number, even a slow one, and so does a drag, as it goes" {
+  set_time_limit(120s)
+  tab = open_stairs()
+  (width, steps) = (tab.bounding_box(slider).width, "the steps of move 1")
+  tab.finger_down(slider, width / 2.0, 14.0)
+  wait(each(50ms, 1s))
+  tab.finger_up()
+  expect 148 <= (tab.value(steps).to_int() else 0) <= 152
+
+  // This one ends far below the slider.
+  tab.finger_down(slider, 100.0, 14.0)
+  tab.finger_move(slider, width + 5.0, 20.0)
+  expect tab.value(steps) == "300"
+  tab.finger_move(slider, -5.0, 100.0)
+  tab.finger_up()
+  expect tab.value(steps) == "0"
+  tab.click("Undo")
+  expect deck_on(tab) == stairs_said
+}
+
+test "after a swipe, the slider still answers to the keys and to a tap" {
+  set_time_limit(120s)
+  tab = open_stairs()
+  tab.finger_down(slider, 240.0, 14.0)
+  tab.finger_move(slider, 240.0, -60.0)
+  tab.finger_up()
+  tab.press_in(slider, "right")
+  expect tab.value("the steps of move 1") == "27"
+  tab.tap(slider)
+  expect 148 <= (tab.value("the steps of move 1").to_int() else 0) <= 152
 }
