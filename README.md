@@ -70,6 +70,12 @@ no child has tried it. REVIEWS.md has some drawings that it gets wrong. These ar
 - Wobbly steady patterns are read as growing about once in a hundred, and up to one time in ten if they
   have walks of about 10 steps. If such a line is closed or travels, it's usually copied instead.
 
+## Changing a number
+
+- **A swipe that scrolls changes no card,** even if it begins on a slider, and leaves nothing to undo. Nor
+  does a touch that only stops the page from coasting. A finger sets a slider by tapping it, or once it has
+  slid 16 pixels along it. A swipe from a **move** button doesn't scroll, since that drags the card.
+
 ## Building with the cards
 
 **Start with cards** gives a lone Start card on clean paper. Found and copied cards can be built on too.

@@ -33,12 +33,13 @@
   padding: 0;
   --input: #0003;
   cursor: pointer;
+  touch-action: pan-y;
 }
 
 @media (pointer: coarse) {
   .stepper > * { height: 40px }
   .stepper button { width: 36px }
-  [type="range"] { height: 28px; touch-action: pan-y }
+  [type="range"] { height: 28px }
 }
 
 @container (max-width: 26.5em) {

@@ -1,6 +1,13 @@
 // A whole number on a card, with buttons to nudge it, a field to type it in and a slider to sweep
 // it.
+import browser
 import icons { Icon }
+
+// By the time that a finger has gone this many pixels, the browser has chosen whether to scroll.
+const least_slide = 16.0
+
+// Where a finger came down on a slider, and the number that's under it.
+data Landing { x: F64, y: F64, wanted: Int? = none, may_be_tap: Bool = true }
 
 // `on.change` only hears numbers from `low` to `high`. The children are the words before the
 // number. `on.type` comes before each change that's typed, and `on.settle` once the typing is over.
@@ -67,13 +74,52 @@ pub view Dial(
       </button>
     </span>
     <span class="after">after()</span>
-    <input
-      type="range"
-      aria-label="Slide {name}"
-      min={low}
-      max={high}
-      value={number}
-      on.input={nudge(value)}
-    />
+    <Slider name={name} number={number} low={low} high={high} on.change={nudge(value)}/>
   </div>
 }
+
+// The browser moves a slider as soon as a finger lands on it, though the finger may be about to
+// scroll. So the number waits until the finger has slid along the slider, or has lifted from a tap.
+// Once the browser scrolls, it sends no more pointer events.
+view Slider(name: Str, number: Int, low: Int, high: Int, on.change: Int) {
+  var landing: Landing? = none
+
+  fn land(event: PointerEvent) {
+    @landing = none
+    if event.touch or event.pen { @landing = Landing { x: event.client_x, y: event.client_y } }
+  }
+
+  fn slide_to(wanted: Int) {
+    if edit @landing is some(waiting) { waiting.wanted = wanted } else { on.change(wanted) }
+  }
+
+  fn watch(event: PointerEvent) {
+    from = @landing else return
+    (along, across) = ((event.client_x - from.x).abs(), (event.client_y - from.y).abs())
+    if along > max(least_slide, across) { believe() } else if across > least_slide { rule_out_tap() }
+  }
+
+  fn rule_out_tap() {
+    if edit @landing is some(waiting) { waiting.may_be_tap = false }
+  }
+
+  fn believe() { on.change(@landing.take()?.wanted else return) }
+
+  <input
+    type="range"
+    aria-label="Slide {name}"
+    min={low}
+    max={high}
+    value={number}
+    on.input={slide_to(value)}
+    on.pointerdown={land(event)}
+    on.pointermove={watch(event)}
+    on.pointerup={if @landing?.may_be_tap == true { believe() }}
+    on.touchstart={if stops_a_scroll(event.handle) { rule_out_tap() }}
+    on.touchend={@landing = none}
+    on.touchcancel={@landing = none}
+  />
+}
+
+// A touch can't be canceled if the page is still coasting from the last swipe.
+fn stops_a_scroll(touch: EventHandle) -> Bool { browser.event_of(touch)?.cancelable == false }

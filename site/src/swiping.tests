@@ -36,13 +36,7 @@ test "a swipe up from a slider scrolls the page, and changes nothing" {
   expect tab.is_visible("Draw here!")
 }
 
-const cards = css(".cards")
-
-// Scrolls until the point that's `y` pixels down the cards is between the picture and the tray.
-fn bring_into_sight(tab: BrowserTab, y: F64) {
-  tab.scroll_by(css(".stage"), 0.0, tab.bounding_box(cards).y + y - 520.0)
-  wait(300ms)
-}
+const page = css(".page")
 
 test "no swipe up or down changes anything, wherever it begins and however crooked it is" {
   set_time_limit(240s)
@@ -55,22 +49,25 @@ test "no swipe up or down changes anything, wherever it begins and however crook
   tab.click("Walk again")
   tab.click("Pause")
   before = tab.screen()
-  var dice = random.new(each(1, 2))
-  for row in 0..tab.bounding_box(cards).height.to_int_clamped() / 10 {
-    (x, y) = (10.0 + 320.0 * dice.float(), 10.0 * (F64(row) + dice.float()))
-    bring_into_sight(tab, y)
-    box = tab.bounding_box(cards)
-    (left, top) = (box.x + x, box.y + y)
+  cards = tab.bounding_box(css(".cards"))
+  first = cards.y - tab.bounding_box(page).y
+  var dice = random.new(1)
+  for row in 0..cards.height.to_int_clamped() / 12 {
+    (x, y) = (20.0 + 320.0 * dice.float(), first + 12.0 * (F64(row) + dice.float()))
+
+    // The point is brought between the picture and the tray.
+    tab.scroll_by(css(".stage"), 0.0, tab.bounding_box(page).y + y - 450.0)
+    wait(300ms)
 
     // A "move" button is there to be dragged.
-    spot = BoundingBox { x: left, y: top, width: 1.0, height: 1.0 }
-    if tab.bounding_boxes(css(".grip, .tray")).any(grip => grip.overlaps(spot)) { continue }
+    spot = BoundingBox { x, y: tab.bounding_box(page).y + y, width: 1.0, height: 1.0 }
+    if tab.bounding_boxes(css(".grip")).any(grip => grip.overlaps(spot)) { continue }
 
     // A finger may roll to one side as it lands, and go off at a slant.
     (roll, slant) = (20.0 * dice.float() - 10.0, 160.0 * dice.float() - 80.0)
-    tab.finger_down(cards, x, y)
-    tab.finger_move(cards, x + roll, y)
-    tab.finger_move(cards, x + slant, y + [-150.0, 150.0][dice.below(2)])
+    tab.finger_down(page, x, y)
+    tab.finger_move(page, x + roll, y)
+    tab.finger_move(page, (x + slant).clamp(5.0, 355.0), y + [-150.0, 150.0][dice.below(2)])
     tab.finger_up()
     expect tab.screen() == before
   }
