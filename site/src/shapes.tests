@@ -109,3 +109,35 @@ pub fn on_grid(route: Str, start: Point = Point {}) -> List<Point> {
 
   points
 }
+
+// Half circles of these widths, in a level row.
+pub fn arches(widths: [F64]) -> List<Point> {
+  traced(widths.map(width => Side { length: width * tau / 4.0, bend: 180.0, turn: 180.0 }))
+}
+
+// The same stroke from a faster or slower hand, whose points are this many steps apart.
+pub fn sampled(stroke: [Point], apart: F64) -> List<Point> {
+  var points: List<Point> = [stroke[0]], ahead = apart
+  for i in 1..stroke.size {
+    (from, length) = (stroke[i - 1], stroke[i - 1].distance_to(stroke[i]))
+    while ahead <= length {
+      points.push(from + (stroke[i] - from) * (ahead / length))
+      ahead += apart
+    }
+
+    ahead -= length
+  }
+
+  points + [stroke[stroke.size - 1]]
+}
+
+type Slant = Int where 0 <= it < 360
+type HalfSteps = Int where 1 <= it <= 4
+
+// The ways to draw one shape: at any slant, from either end, and with points up to two steps apart.
+pub data Manner { slant: Slant = 0, is_reversed: Bool = false, apart: HalfSteps = 2 }
+
+pub fn Manner.line_of(self, stroke: [Point]) -> Line {
+  points = centered(slanted(sampled(stroke, F64(@apart) / 2.0), F64(@slant)))
+  line_of(if @is_reversed { points.reversed() } else { points })
+}
