@@ -1,8 +1,10 @@
 // Draws rounds whose walks are of several sizes, and checks that the cards keep them as they are.
 import ./finder { find_pattern }
 import ./geometry { Point }
+import ./hand { draw_by_hand }
 import ./recipe { Recipe }
-import ./shapes { Manner, arches }
+import ./shapes { Manner, Side, arches, line_of, traced }
+import ./shorthand { curve, turn }
 import ./trail { way_moved }
 
 fn walks_in(recipe: Recipe) -> List<Int> { recipe.cards.filter_map(card => card.stride()?.steps) }
@@ -33,4 +35,82 @@ test "small, small and big arches, drawn twice, get a Repeat of those three" (ma
   ] {
     expect_row(arches(widths.repeat(2)), manner, walks, Point { x: widths.sum() })
   }
+}
+
+type Shape = arches | scallops | petals | waves | bumps | stairs | risers | zigzag | towers | star
+
+// One of the shape, in a size. Some have a walk that's the same in every size.
+fn Shape.sides(self, length: F64) -> List<Side> {
+  match self {
+    :arches => [Side { length, bend: 180.0, turn: 180.0 }]
+    :scallops => [Side { length, bend: 120.0, turn: -120.0 }]
+    :petals => [Side { length, bend: 200.0, turn: -140.0 }]
+    :waves => [Side { length, bend: 160.0 }, Side { length, bend: -160.0 }]
+    :bumps => [Side { length, bend: 180.0, turn: -90.0 }, Side { length: 20.0, turn: -90.0 }]
+    :stairs => [Side { length, turn: -90.0 }, Side { length, turn: 90.0 }]
+    :risers => [Side { length: 30.0, turn: -90.0 }, Side { length, turn: 90.0 }]
+    :zigzag => [Side { length, turn: 130.0 }, Side { length, turn: -130.0 }]
+    :towers => [90.0, -90.0].flat_map(turn => [Side { length, turn }, Side { length: 20.0, turn }])
+    :star => [Side { length, turn: 144.0 }]
+  }
+}
+
+type Length = Int where 20 <= it <= 45
+
+// The largest size, as a percentage of the smallest.
+type Contrast = Int where 150 <= it <= 250
+
+// How far a size is from the smallest to the largest, in quarters.
+type Between = Int where 0 <= it <= 4
+
+type Place = Int where 0 <= it < 4
+type Rounds = Int where 2 <= it <= 4
+type End = clean | hook | half_step
+
+// A round has the smallest size, the largest and one or two more, and begins with any of them.
+data Drawing {
+  shape: Shape,
+  smallest: Length,
+  contrast: Contrast,
+  third: Between,
+  fourth: Between?,
+  first: Place,
+  rounds: Rounds,
+  end: End,
+  manner: Manner,
+}
+
+fn Drawing.round(self) -> List<Side> {
+  quarters = [some(0), @third, 4, @fourth].filter_map(quarter => quarter)
+  List.filled_by(quarters.size, i => quarters[(@first + i) % quarters.size]).flat_map(quarter => {
+    @shape.sides(F64(@smallest) * (1.0 + F64(quarter * (@contrast - 100)) / 400.0))
+  })
+}
+
+fn Drawing.recipe(self) -> Recipe {
+  var sides = @round().repeat(@rounds)
+  match @end {
+    :clean => {}
+    :half_step => sides.push(Side { length: sides[0].length / 2.0, bend: sides[0].bend / 2.0 })
+    :hook => {
+      sides[sides.size - 1].turn = -110.0
+      sides.push(Side { length: 8.0 })
+    }
+  }
+
+  find_pattern(@manner.line_of(traced(sides))).recipe
+}
+
+test "no round of several sizes grows or shrinks, if it's drawn twice or more" (drawing: Drawing) {
+  set_time_limit(120s)
+  expect not drawing.recipe().grows()
+}
+
+test "one that's drawn twice by hand seldom does" {
+  set_time_limit(120s)
+  lengths = each([31, 31, 63], [39, 39, 79], [31, 63, 63], [25, 38, 50])
+  cards = lengths.flat_map(steps => [curve(steps, 180), turn(180)])
+  strokes =
+    List.filled_by(50, seed => draw_by_hand(Recipe { facing: 0, cards, repeats: 2 }, 1.0, seed))
+  expect strokes.count(stroke => find_pattern(line_of(stroke)).recipe.grows()) <= 2
 }
