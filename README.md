@@ -54,7 +54,7 @@ only tested.** So no proof says that a pattern is found, or that a line with no 
 | A closed line gets cards that close, or is copied. | If a line is judged to be closed, and not a tight spiral, cards only fit if they keep one size and close. That means that a lap ends within a step and facing the same way, or else just that they turn by the nearest whole degree. | How many rounds make a lap, that the lap keeps within a tenth of the outline, and that the tortoise offers help. That's on thirteen outlines, at any slant, from any start and either way round. |
 | A line that travels is never told that it goes round and round. | If a line is judged to travel, cards only fit if each round leaves the tortoise facing the same way, and moves it by 2 steps or more on average. Cards that grow or shrink are let off, if the rounds were judged to change in size. | That it goes the same way and as far as the line's rounds do, what it then says, and that it leaves the paper. That's on six tight patterns, at any slant, from any start and either way round. |
 | A ring is never shown as growing or shrinking. | If a line is judged to be a ring, no card that's found for it grows or shrinks. Only a line whose last quarter comes back near its beginning is judged to be one. | The rest of judging what's a ring, on ovals, lopsided ovals, shapes with corners, and lines that stop short or run on. |
-| A steady pattern isn't shown as growing. | If a line is judged to lie on itself when it's slid along, or to be all arcs of one radius, no card that's found for it grows or shrinks. | Judging that, on eleven straight and curved shapes, whole or begun and ended partway. Wobbly ones are only seldom wrong. |
+| A steady pattern isn't shown as growing. | If a line is judged to lie on itself when it's slid along, to be a round that's drawn alike, or to be all arcs of one radius, no card that's found for it grows or shrinks. | Judging that, on eleven straight and curved shapes, whole or begun and ended partway, and on ten whose rounds have three or four sizes. Wobbly ones are a guess, whose odds are below. |
 | Any other pattern that plainly changes in size is never shown as one size. | If plain growth was found, any winner has a card that grows or shrinks, unless the line is a ring or lies on itself. If long and short walks were found to take turns, any winner has at least two walks. An oval may be judged by its own four curves instead. | That the cards have the right sizes, on fourteen straight and curved shapes, at any slant and from either end, with a hook, half a step or neither. |
 | Straight walks between sharp corners aren't shown as curves. | Nothing. | All of it, on exact stairs, zigzags, towers and oblongs with walks of 6 steps or more. A wobbly short walk may be read as a curve. |
 | A smooth oval gets a Repeat card, and a long one isn't shown as a circle. | Nothing. | All of it, on ovals that are 20 to 220 steps long, and up to twice as long as they're wide. |
@@ -153,8 +153,10 @@ A fit forgives a wobble, but not a plain change of size. The limit is **half as 
   This doesn't apply to a ring.
 - **A line that lies on itself** when it's slid along by a quarter to a half of its length, to within
   about a step, never gets a card that grows. It has to be 48 steps long. sameness.stet has the details.
+- **A round that's drawn alike** twice or more never gets one, however many sizes it has in it. That's a
+  round in which each walk keeps to within a tenth of its size, apart from a hook or half a step at an end.
 - **A line of one radius,** whose every stretch from corner to corner is an arc of the same circle, never
-  gets one either. If its walks seem to grow all the same, it's copied.
+  gets one. If its walks seem to grow all the same, it's copied.
 - **Long and short.** If long and short walks take turns, at least twice each, and every long one is at
   least half as long again as every short one, cards that give them one size don't fit.
 - This is judged once, on the whole line, apart from a hook or half a step at an end. If no cards can
@@ -217,7 +219,7 @@ with one Repeat at most, and a *deck* is any arrangement of cards.
 |-|-|
 | From cards to a trail | recipe, deck, moves, trail, geometry, paths |
 | Changing the cards | tweaks, building, limits |
-| From a line to cards | line, ring, laps, travel, course, finishing, sameness, oval, cuts, reading, changes, rounding, nudges, numbers, guesses, fit, finder, copying, escape |
+| From a line to cards | line, ring, laps, travel, course, finishing, sameness, oval, cuts, reading, rounds, changes, rounding, nudges, numbers, guesses, fit, finder, copying, escape |
 | Helpers for the page | stroll, camera, speech, working, keepsake, examples, hand, shorthand |
 | State | session, pencil, walker, carrying, towing |
 | Views | app, stage, scenery, tortoise, playback, panel, cards, tray, dial, gallery, toolbar, explanation |

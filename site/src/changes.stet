@@ -5,6 +5,7 @@ import ./geometry { Arc }
 import ./line { Piece }
 import ./numbers { by_beat, mean, trend }
 import ./reading { Reading, longest_period }
+import ./rounds { repeats_its_sizes }
 
 // The limit is half as long again. These are a little lower, since a walk's ends can't be placed
 // exactly, and least of all on a curve.
@@ -31,17 +32,23 @@ pub type Kind = growth | long_and_short
 
 pub type Change { pub readonly kind: Kind, walks: List<Walk> }
 
-// Each walk is compared with the next, then with the next but one, and so on.
 pub fn plain_changes(reading: Reading) -> List<Change> {
-  (pieces, period) = (reading.pieces, reading.period)
-  walks = List.filled_by(pieces.size, i => Walk {
+  changes = changes_along(walks_in(reading.pieces), reading.period)
+  if repeats_its_sizes(reading) { changes.filter(change => change.kind != :growth) } else { changes }
+}
+
+fn walks_in(pieces: [Piece]) -> List<Walk> {
+  List.filled_by(pieces.size, i => Walk {
     from: pieces[i].from,
     to: pieces[i].to(),
     length: pieces[i].arc.length,
     bend: pieces[i].arc.bend.abs(),
     is_at_end: i == 0 or i == pieces.size - 1,
   })
+}
 
+// Each walk is compared with the next, then with the next but one, and so on.
+fn changes_along(walks: [Walk], period: Int) -> List<Change> {
   var changes = List<Change>(), round = period
   for apart in 1..=min(walks.size / 2, longest_period) {
     beats = by_beat(walks, apart)

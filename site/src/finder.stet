@@ -4,7 +4,8 @@ import ./course { course_of }
 import ./escape { far_repeats }
 import ./geometry { Point }
 import ./guesses {
-  Guess, changes_in, guesses_for, is_seen_twice, is_tight_spiral, keeps_to, repeats_as_drawn, shows,
+  Guess, changes_in, guesses_for, is_drawn_alike, is_seen_twice, is_tight_spiral, keeps_to,
+  repeats_as_drawn, shows,
 }
 import ./line { Line }
 import ./recipe { Recipe, max_repeats }
@@ -73,6 +74,9 @@ pub fn find_pattern(line: Line) -> Finding {
   claim if ring_lap(line) is not none or lies_on_itself(line) or has_one_radius(line) {
     not result.recipe.grows()
   }
+
+  // Nor is a round whose walks keep their sizes each time that it's drawn.
+  claim if is_drawn_alike(line) { not result.recipe.grows() }
 
   guesses = guesses_for(line)
   winner = fewest_cards(guesses)

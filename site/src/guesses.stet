@@ -15,6 +15,7 @@ import ./reading { Reading, best_reading, longest_period }
 import ./recipe { Card, Degrees, Recipe, Repeats, max_repeats }
 import ./ring { ring_lap }
 import ./rounding { Hunch, Rounding, cards_for }
+import ./rounds { repeats_its_sizes }
 import ./sameness { has_one_radius, lies_on_itself }
 import ./trail { lay_trail }
 
@@ -44,17 +45,26 @@ pub spec fn is_seen_twice(guess: Guess) -> Bool {
   guess.pieces.size >= max(2 * guess.hunch.period, 3) and guess.left_out <= 0.25
 }
 
-// The plain changes of size in the whole line, however a guess cuts or trims it.
-pub spec fn changes_in(line: Line) -> [Change] {
+spec fn reading_of(line: Line) -> Reading? {
   finished = finished_off(line, course_of(line))
   usual = ways_to_cut(finished.line)
   exact = exact_ways_to_cut(finished.line).filter(cuts => not usual.has(cuts))
-  reading = best_reading(cut_up(finished, exact) + cut_up(finished, usual)) else return []
+  best_reading(cut_up(finished, exact) + cut_up(finished, usual))
+}
+
+// The plain changes of size in the whole line, however a guess cuts or trims it.
+pub spec fn changes_in(line: Line) -> [Change] {
+  reading = reading_of(line) else return []
   plain_changes(reading)
 }
 
+// The line has a round that's drawn twice or more, in which every walk keeps its size.
+pub spec fn is_drawn_alike(line: Line) -> Bool {
+  reading_of(line) is some(reading) and repeats_its_sizes(reading)
+}
+
 spec fn changes_in_oval(quarters: List<Piece>) -> [Change] {
-  plain_changes(Reading { way: 0, pieces: quarters, period: 1 })
+  plain_changes(Reading { way: 0, whole: quarters, pieces: quarters, period: 1 })
 }
 
 // The guess's own cards pass the change's check. Whatever that check says, growth takes a card that
@@ -123,6 +133,8 @@ pub fn guesses_for(line: Line) -> List<Guess> {
     not result.any(guess => guess.recipe.grows())
   }
 
+  claim if is_drawn_alike(line) { not result.any(guess => guess.recipe.grows()) }
+
   lap = ring_lap(line) else {
     if lies_on_itself(line) { return steady_ones(guesses_along(line, [:long_and_short])) }
     if has_one_radius(line) { return steady_ones(guesses_along(line, Kind.all)) }
@@ -154,7 +166,7 @@ fn guesses_for_oval(line: Line, lap: Int) -> List<Guess> {
   }
 
   pieces = oval_quarters(line, lap) else return []
-  changes = plain_changes(Reading { way: 0, pieces, period: 1 })
+  changes = plain_changes(Reading { way: 0, whole: pieces, pieces, period: 1 })
   guesses_from(pieces, changes.filter(change => change.kind == :long_and_short), course_of(line))
 }
 
@@ -171,6 +183,8 @@ fn guesses_along(line: Line, kinds: [Kind]) -> List<Guess> {
     }
   }
 
+  claim if is_drawn_alike(line) { not result.any(guess => guess.recipe.grows()) }
+
   var course = course_of(line)
   finished = finished_off(line, course)
   usual_cuts = ways_to_cut(finished.line)
@@ -181,13 +195,16 @@ fn guesses_along(line: Line, kinds: [Kind]) -> List<Guess> {
   prove identical(changes_in(line), plain_changes(reading))
   changes = plain_changes(reading).filter(change => kinds.has(change.kind))
   if changes.any(change => change.kind == :growth) { course = course.if_growing() }
-  guesses = usual.flat_map(whole => guesses_from(whole, changes, course))
+  var guesses = usual.flat_map(whole => guesses_from(whole, changes, course))
 
   // The usual cuts may blur long curves with short ones, or leave too few whole ones to show
   // growth. Then the cut that was read is tried too, if it isn't one of them.
   any_fit = guesses.any(guess => guess.fit.is_close())
-  if changes.all(change => change.kind == :growth and any_fit) { return guesses }
-  guesses + guesses_from(exact.get(reading.way) else return guesses, changes, course)
+  if reading.way < exact.size and not changes.all(change => change.kind == :growth and any_fit) {
+    guesses += guesses_from(reading.whole, changes, course)
+  }
+
+  if repeats_its_sizes(reading) { steady_ones(guesses) } else { guesses }
 }
 
 fn cut_up(finished: Finished, ways: [Cuts]) -> List<List<Piece>> {

@@ -7,9 +7,9 @@ import ./numbers { mean }
 // This is the most pieces in one round.
 pub const longest_period = 8
 
-// `way` is the position of the way that the pieces are from. Their turns and bends come round again
-// after `period` of them.
-pub data Reading { way: Size, pieces: List<Piece>, period: Int }
+// `way` is the position of the way that the pieces are from, and `whole` is all of it, with any
+// hooks. Their turns and bends come round again after `period` of them.
+pub data Reading { way: Size, whole: List<Piece>, pieces: List<Piece>, period: Int }
 
 // Each way is the whole line, in pieces. Any hooks are left out of the reading.
 pub fn best_reading(ways: [List<Piece>]) -> Reading? {
@@ -25,7 +25,9 @@ pub fn best_reading(ways: [List<Piece>]) -> Reading? {
       cost = roughness(pieces) + left_out + 0.05 * F64(whole.size - pieces.size)
       for period in 1..=min(pieces.size / 2, longest_period) {
         total = cost + irregularity(pieces, period)
-        if total < least { (best, least) = (Reading { way, pieces, period }, total) }
+        if total < least {
+          (best, least) = (Reading { way, whole, pieces, period }, total)
+        }
       }
     }
   }
@@ -43,12 +45,25 @@ fn roughness(pieces: [Piece]) -> F64 {
 // How far the angles are from coming round again. That's easier if the round is long, or if little
 // of the line is left to compare it with, so those cost too.
 fn irregularity(pieces: [Piece], period: Int) -> F64 {
-  (turns, bends) = (swings(pieces), pieces.map(piece => piece.arc.bend))
-  usual_bend = mean(bends.map(bend => bend.abs()))
-  mean(differences(turns, period).map(degrees => shortest_turn(degrees).abs())) / 17.0
-    + mean(differences(bends, period).map(degrees => degrees.abs())) / (40.0 + usual_bend)
+  turn_miss(pieces, period)
+    + bend_miss(pieces, period)
     + 0.25 * F64(period)
     + F64(period) / F64(pieces.size - period)
+}
+
+pub fn turns_come_round(pieces: [Piece], period: Int) -> Bool {
+  turn_miss(pieces, period) <= 1.0 and bend_miss(pieces, period) <= 0.5
+}
+
+// In these two, 1 is about as far off as a hand may be.
+fn turn_miss(pieces: [Piece], period: Int) -> F64 {
+  mean(differences(swings(pieces), period).map(degrees => shortest_turn(degrees).abs())) / 17.0
+}
+
+fn bend_miss(pieces: [Piece], period: Int) -> F64 {
+  bends = pieces.map(piece => piece.arc.bend)
+  usual_bend = mean(bends.map(bend => bend.abs()))
+  mean(differences(bends, period).map(degrees => degrees.abs())) / (40.0 + usual_bend)
 }
 
 fn differences(values: [F64], apart: Int) -> List<F64> {
