@@ -115,6 +115,13 @@ pub fn arches(widths: [F64]) -> List<Point> {
   traced(widths.map(width => Side { length: width * tau / 4.0, bend: 180.0, turn: 180.0 }))
 }
 
+// Teeth of these heights, each 24 steps wide, in a level row.
+pub fn teeth(heights: [F64]) -> List<Point> {
+  through(List.filled_by(2 * heights.size + 1, i => {
+    (12.0 * F64(i), if i % 2 == 0 { 0.0 } else { -heights[i / 2] })
+  }))
+}
+
 // The same stroke from a faster or slower hand, whose points are this many steps apart.
 pub fn sampled(stroke: [Point], apart: F64) -> List<Point> {
   var points: List<Point> = [stroke[0]], ahead = apart

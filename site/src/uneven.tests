@@ -3,7 +3,7 @@ import ./finder { find_pattern }
 import ./geometry { Point }
 import ./hand { draw_by_hand }
 import ./recipe { Recipe }
-import ./shapes { Manner, Side, arches, line_of, traced }
+import ./shapes { Manner, Side, arches, line_of, on_grid, teeth, traced }
 import ./shorthand { curve, turn }
 import ./trail { way_moved }
 
@@ -35,6 +35,24 @@ test "small, small and big arches, drawn twice, get a Repeat of those three" (ma
   ] {
     expect_row(arches(widths.repeat(2)), manner, walks, Point { x: widths.sum() })
   }
+}
+
+type Times = Int where 2 <= it <= 3
+
+test "small, medium and big teeth and arches keep their sizes, and go on in a row" (
+  manner: Manner,
+  times: Times,
+) {
+  set_time_limit(120s)
+  row = Point { x: 72.0 }
+  expect_row(teeth([30.0, 45.0, 60.0].repeat(times)), manner, [32, 32, 47, 47, 61, 61], row)
+  expect_row(arches([16.0, 24.0, 32.0].repeat(times)), manner, [25, 38, 50], row)
+}
+
+test "so do short, long and long stairs" (manner: Manner) {
+  set_time_limit(120s)
+  stairs = on_grid("R12 U12 R20 U20 R20 U20 ".repeat(3))
+  expect_row(stairs, manner, [12, 12, 20, 20, 20, 20], Point { x: 52.0, y: -52.0 })
 }
 
 type Shape = arches | scallops | petals | waves | bumps | stairs | risers | zigzag | towers | star
