@@ -1,9 +1,10 @@
 // Draws rounds whose walks are of several sizes, and checks that the cards keep them as they are.
+import math { tau }
 import ./finder { find_pattern }
 import ./geometry { Point }
 import ./hand { draw_by_hand }
 import ./recipe { Recipe }
-import ./shapes { Manner, Side, arches, line_of, on_grid, teeth, traced }
+import ./shapes { Manner, Side, arches, line_of, on_grid, plot, teeth, traced }
 import ./shorthand { curve, turn }
 import ./trail { way_moved }
 
@@ -124,7 +125,57 @@ test "no round of several sizes grows or shrinks, if it's drawn twice or more" (
   expect not drawing.recipe().grows()
 }
 
-test "one that's drawn twice by hand seldom does" {
+// Whether the cards' walks can be laid along the round, beginning with one of them, so that any
+// side that's half as long again as another gets a walk that's plainly longer.
+fn keeps_sizes_apart(walks: [Int], round: [Side]) -> Bool {
+  sides = round.repeat(walks.size)
+  List.filled_by(round.size, first => first).any(first => {
+    laid = List.filled_by(sides.size, i => (sides[i].length, walks[(first + i) % walks.size]))
+    laid.all(
+      ((long, its)) => laid.all(((short, other)) => long < 1.5 * short or 4 * its >= 5 * other)
+    )
+  })
+}
+
+test "no two walks of a round get one size, if one is half as long again" (drawing: Drawing) {
+  set_time_limit(120s)
+  (recipe, round) = (drawing.recipe(), drawing.round())
+  if recipe.repeats is none {
+    // Cards can't say a round of over eight walks, and a ring of petals or a star may not close.
+    expect round.size > 8 or drawing.shape is :petals | :star
+    return
+  }
+
+  walks = if drawing.manner.is_reversed { walks_in(recipe).reversed() } else { walks_in(recipe) }
+  expect keeps_sizes_apart(walks, round)
+}
+
+// Each loop flows into the next like handwriting, so there are no corners to cut at.
+fn loops_of(sizes: [F64]) -> List<Point> {
+  var points: List<Point> = [Point {}]
+  for size in sizes {
+    from = points[points.size - 1]
+    points += plot(1.0, t => (1.6 * t / tau + 0.75 * t.sin(), t.cos() - 1.0))
+      .map(point => { from + point * size })
+  }
+
+  points
+}
+
+test "flowing loops keep their sizes too, but loops of one size are still two curves" (
+  manner: Manner,
+  times: Times,
+) {
+  set_time_limit(120s)
+  for sizes in [[12.0, 12.0, 18.0], [12.0, 18.0, 24.0]] {
+    recipe = find_pattern(manner.line_of(loops_of(sizes.repeat(times)))).recipe
+    expect recipe.repeats is not none and not recipe.grows() and recipe.total_turn().abs() == 1080
+  }
+
+  expect find_pattern(manner.line_of(loops_of([15.0].repeat(3 * times)))).recipe.cards.size == 2
+}
+
+test "a round of several sizes that's drawn twice by hand seldom grows" {
   set_time_limit(120s)
   lengths = each([31, 31, 63], [39, 39, 79], [31, 63, 63], [25, 38, 50])
   cards = lengths.flat_map(steps => [curve(steps, 180), turn(180)])
