@@ -55,7 +55,7 @@ only tested.** So no proof says that a pattern is found, or that a line with no 
 | A line that travels is never told that it goes round and round. | If a line is judged to travel, cards only fit if each round leaves the tortoise facing the same way, and moves it by 2 steps or more on average. Cards that grow or shrink are let off, if the rounds were judged to change in size. | That it goes the same way and as far as the line's rounds do, what it then says, and that it leaves the paper. That's on six tight patterns, at any slant, from any start and either way round. |
 | A ring is never shown as growing or shrinking. | If a line is judged to be a ring, no card that's found for it grows or shrinks. Only a line whose last quarter comes back near its beginning is judged to be one. | The rest of judging what's a ring, on ovals, lopsided ovals, shapes with corners, and lines that stop short or run on. |
 | A steady pattern isn't shown as growing. | If a line is judged to lie on itself when it's slid along, to be a round that's drawn alike, or to be all arcs of one radius, no card that's found for it grows or shrinks. | Judging that, on eleven straight and curved shapes, whole or begun and ended partway, and on ten whose rounds have three or four sizes. Wobbly ones are a guess, whose odds are below. |
-| Any other pattern that plainly changes in size is never shown as one size. | If plain growth was found, any winner has a card that grows or shrinks, unless the line is a ring or lies on itself. If long and short walks were found to take turns, any winner has at least two walks. An oval may be judged by its own four curves instead. | That the cards have the right sizes, on fourteen straight and curved shapes, at any slant and from either end, with a hook, half a step or neither. |
+| Any other pattern that plainly changes in size is never shown as one size. | If plain growth was found, any winner has a card that grows or shrinks, unless the line is a ring or lies on itself. If long and short walks were found in a round, any winner has at least two walks. An oval may be judged by its own four curves instead. | That the cards have the right sizes, on fourteen straight and curved shapes, at any slant and from either end, with a hook, half a step or neither. That a round of three or four sizes keeps them apart, on ten shapes and on flowing loops. |
 | Straight walks between sharp corners aren't shown as curves. | Nothing. | All of it, on exact stairs, zigzags, towers and oblongs with walks of 6 steps or more. A wobbly short walk may be read as a curve. |
 | A smooth oval gets a Repeat card, and a long one isn't shown as a circle. | Nothing. | All of it, on ovals that are 20 to 220 steps long, and up to twice as long as they're wide. |
 
@@ -67,8 +67,16 @@ no child has tried it. REVIEWS.md has some drawings that it gets wrong. These ar
 - A very lopsided drawing may be copied or get a longer recipe.
 - About one random doodle in ten, of three to eight walks, is taken for a pattern.
 - A tall wave is read as a zigzag, and a wobbly octagon usually as a circle.
-- Wobbly steady patterns are read as growing about once in a hundred, and up to one time in ten if they
-  have walks of about 10 steps. If such a line is closed or travels, it's usually copied instead.
+- A wobbly steady pattern is sometimes read as growing or shrinking. These odds are for the simulated hand,
+  whose walks are usually 6% out if it's careful, and 12% if it's rough. If such a line is closed or
+  travels, it's usually copied instead.
+
+  | The pattern | A careful hand | A rough hand |
+  |-|-|-|
+  | One size, with walks of 20 steps or more | About 1 in 100 | About 1 in 20, and up to 1 in 8 |
+  | One size, with walks of about 10 steps | About 1 in 20, and up to 1 in 5 | About 1 in 10, and up to 1 in 5 |
+  | Several sizes, such as arches of 20, 20 and 40 drawn twice | Up to 3 in 100, or 1 in 10 for a coil with no corners | About 1 in 10, and up to 1 in 3 |
+
 
 ## Changing a number
 
@@ -157,15 +165,17 @@ A fit forgives a wobble, but not a plain change of size. The limit is **half as 
   round in which each walk keeps to within a tenth of its size, apart from a hook or half a step at an end.
 - **A line of one radius,** whose every stretch from corner to corner is an arc of the same circle, never
   gets one. If its walks seem to grow all the same, it's copied.
-- **Long and short.** If long and short walks take turns, at least twice each, and every long one is at
-  least half as long again as every short one, cards that give them one size don't fit.
+- **Long and short.** If a round is drawn twice or more, and one of its walks is every time at least half
+  as long again as another, cards that give those two one size don't fit. A curve that flows on without a
+  corner has no plain walks, so there a part of one loop is compared with the same part of the others in
+  its row. rounds.stet has the details.
 - This is judged once, on the whole line, apart from a hook or half a step at an end. If no cards can
-  say the change, because it's too fast or its round isn't drawn twice, the line is copied.
+  say the change, because it's too fast, or its round is too long or isn't drawn twice, the line is copied.
 - **Below the limit, either reading may be given.** The tortoise starts to notice a little below it, so
   that measuring doesn't hide a change that's just over. changes.stet has the numbers.
 
 A change near the limit can still be missed if the walks are under about 15 steps, or if they're wobbly
-curves with no corners between them. A very rough steady drawing is now and then read as growing.
+curves with no corners between them. So can one between curves whose corner is too blunt to be noticed.
 
 ## Rings
 

@@ -5,7 +5,7 @@ import ./geometry { Arc }
 import ./line { Piece }
 import ./numbers { by_beat, mean, trend }
 import ./reading { Reading, longest_period }
-import ./rounds { repeats_its_sizes }
+import ./rounds { longs_and_shorts, repeats_its_sizes }
 
 // The limit is half as long again. These are a little lower, since a walk's ends can't be placed
 // exactly, and least of all on a curve.
@@ -21,6 +21,9 @@ const least_growth_alongside = 1.15
 const least_contrast = 1.25
 const least_curved_contrast = 1.33
 
+// A longer round has more pairs of walks that could differ by chance, so it takes more.
+const least_contrast_in_round = 1.4
+
 // A walk that bends by this many degrees is a curve.
 const least_bend = 40.0
 
@@ -33,7 +36,13 @@ pub type Kind = growth | long_and_short
 pub type Change { pub readonly kind: Kind, walks: List<Walk> }
 
 pub fn plain_changes(reading: Reading) -> List<Change> {
-  changes = changes_along(walks_in(reading.pieces), reading.period)
+  walks = walks_in(reading.pieces)
+  least = if are_curved(walks) { least_curved_contrast } else { least_contrast_in_round }
+  in_round = longs_and_shorts(reading, least).map(pieces => {
+    Change { kind: :long_and_short, walks: walks_in(pieces) }
+  })
+
+  changes = changes_along(walks, reading.period) + in_round
   if repeats_its_sizes(reading) { changes.filter(change => change.kind != :growth) } else { changes }
 }
 

@@ -1,5 +1,6 @@
 // Finds the rounds after which a line's walks come round again in size, as well as in shape. A
 // reading's period goes by the shapes alone, so for small, small and big arches it's just one.
+import ./geometry { Arc, shortest_turn }
 import ./line { Piece }
 import ./numbers { by_beat }
 import ./reading { Reading, turns_come_round }
@@ -11,13 +12,49 @@ const most_echo = 1.33
 // a fifth in half of the line, and measuring may hide some of that.
 const most_wobble = 1.1
 
+// Rounds are as steady as each other if their wobbles are within about this.
+const wobble_step = 0.05
+
+// Two pieces may differ by this many steps just from where they were cut.
+const most_miscut = 2.5
+
+// A piece with a kink of this many degrees is really two walks.
+const most_kink = 30.0
+
+// A curve flows into the next if both bend the same way by this many degrees, and it turns by less
+// than twice that between them.
+const least_flow = 22.0
+
+// A piece is a true arc if its gap is at most this share of its length.
+const most_gap = 0.003
+
+// Two pieces face the same way if they're within this many degrees.
+const most_askew = 25.0
+
+// A round is in a row if it's moved on by this many steps.
+const least_shift = 20.0
+
 // Each beat has the positions of its pieces, one from each time round, apart from half steps.
 data Round { pieces: Frozen<List<Piece>>, beats: List<List<Int>> }
 
 // Whether some round is drawn twice or more, and every walk in it keeps its size. Then nothing
 // grows, though every second or third walk may seem to.
 pub fn repeats_its_sizes(reading: Reading) -> Bool {
-  rounds_in(reading).any(round => round.wobble() <= most_wobble)
+  rounds_in(reading).any(round => {
+    round.wobble() <= most_wobble and round.beats.all(beat => beat.size >= 2)
+  })
+}
+
+// For each two walks of a round, of which one is `least` times as long as the other every time,
+// this has their pieces, long and short in turn. It goes by the steadiest round that has any, since
+// a shorter one may mix two sizes in a beat.
+pub fn longs_and_shorts(reading: Reading, least: F64) -> List<List<Piece>> {
+  for round in rounds_in(reading).sorted_by(it => (it.wobble() / wobble_step).to_int_clamped()) {
+    found = round.contrasts(least)
+    if not found.is_empty() { return found }
+  }
+
+  []
 }
 
 // A small walk at an end may have been taken for a hook, so the whole line is tried too.
@@ -44,8 +81,7 @@ fn rounds_along(pieces: List<Piece>) -> List<Round> {
 }
 
 // This is none unless each of the beat's pieces is about as long as the one before. One at an end
-// of the line may be shorter, and is then left out. The beat still has to be seen twice, if only as
-// a whole walk between two half steps.
+// of the line may be shorter, and is then left out.
 fn echoing(pieces: [Piece], beat: [Int]) -> List<Int>? {
   last = beat.size - 1
   is_half_step = [(beat[0], beat[1]), (beat[last], beat[last - 1])].map(((at, next)) => {
@@ -53,7 +89,6 @@ fn echoing(pieces: [Piece], beat: [Int]) -> List<Int>? {
   })
 
   whole = beat[Int(is_half_step[0])..beat.size - Int(is_half_step[1])]
-  if whole.size < 2 and beat.size == 2 { return none }
   for i in 1..whole.size {
     if spread(pieces, whole[i - 1..=i]) > most_echo { return none }
   }
@@ -68,3 +103,52 @@ fn spread(pieces: [Piece], beat: [Int]) -> F64 {
 }
 
 fn Round.wobble(self) -> F64 { @beats.map(beat => spread(@pieces, beat)).max() else 1.0 }
+
+fn Round.contrasts(self, least: F64) -> List<List<Piece>> {
+  // Each beat's shape is judged from a piece that isn't at an end of the line.
+  beats = @beats.filter(beat => beat.size >= 2).map(beat => (beat, beat[Int(beat[0] == 0)]))
+  are_arcs = @pieces[1..@pieces.size - 1].all(piece => piece.gap <= most_gap * piece.length())
+  var found = List<List<Piece>>()
+  for (longs, long_at) in beats {
+    for (shorts, short_at) in beats {
+      if not @is_always_longer(longs, shorts, least) { continue }
+      if max(@pieces[long_at].kink, @pieces[short_at].kink) > most_kink { continue }
+      if not (are_arcs or @can_compare(long_at, short_at)) { continue }
+      found.push(List.filled_by(2 * min(longs.size, shorts.size), i => {
+        @pieces[if i % 2 == 0 { longs[i / 2] } else { shorts[i / 2] }]
+      }))
+    }
+  }
+
+  found
+}
+
+fn Round.is_always_longer(self, longs: [Int], shorts: [Int], least: F64) -> Bool {
+  for i in 0..min(longs.size, shorts.size) {
+    short = @pieces[shorts[i]].length()
+    if @pieces[longs[i]].length() < max(least * short, short + most_miscut) { return false }
+  }
+
+  true
+}
+
+// A flowing curve could have been cut anywhere, so the top of a loop isn't a shorter walk than its
+// side. It can only be compared with the top of another loop in the same row.
+fn Round.can_compare(self, one: Int, other: Int) -> Bool {
+  is_flowing = [one - 1, one, other - 1, other].any(at => {
+    flows_into(@pieces[at].arc, @pieces[at + 1].arc)
+  })
+
+  (first, next) = (@pieces[1].arc, @pieces[1 + @beats.size].arc)
+  is_in_row = face_alike(first, next) and first.start.distance_to(next.start) >= least_shift
+  not is_flowing or (is_in_row and face_alike(@pieces[one].arc, @pieces[other].arc))
+}
+
+fn flows_into(one: Arc, next: Arc) -> Bool {
+  (min(one.bend, next.bend) >= least_flow or max(one.bend, next.bend) <= -least_flow)
+    and shortest_turn(next.bearing - one.end_bearing()).abs() < 2.0 * least_flow
+}
+
+fn face_alike(one: Arc, other: Arc) -> Bool {
+  shortest_turn(one.chord_bearing() - other.chord_bearing()).abs() <= most_askew
+}

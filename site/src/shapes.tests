@@ -1,6 +1,6 @@
 // Exact shapes for tests. They're made without cards, so they share no mistakes with the tortoise.
 import math { tau }
-import ./geometry { Bounds, Point, paper }
+import ./geometry { Bounds, Point, paper, turn_at }
 import ./line { Line }
 
 pub fn through(corners: [(F64, F64)]) -> List<Point> { corners.map(((x, y)) => Point { x, y }) }
@@ -122,8 +122,9 @@ pub fn teeth(heights: [F64]) -> List<Point> {
   }))
 }
 
-// The same stroke from a faster or slower hand, whose points are this many steps apart.
-pub fn sampled(stroke: [Point], apart: F64) -> List<Point> {
+// The same stroke from a faster or slower hand, whose points are this many steps apart. That cuts
+// up to a step off each corner, unless it's kept.
+pub fn sampled(stroke: [Point], apart: F64, keeps_corners: Bool = false) -> List<Point> {
   var points: List<Point> = [stroke[0]], ahead = apart
   for i in 1..stroke.size {
     (from, length) = (stroke[i - 1], stroke[i - 1].distance_to(stroke[i]))
@@ -133,6 +134,10 @@ pub fn sampled(stroke: [Point], apart: F64) -> List<Point> {
     }
 
     ahead -= length
+    if keeps_corners and stroke.get(i + 1) is some(next) and turn_at(from, stroke[i], next).abs() > 30.0 {
+      points.push(stroke[i])
+      ahead = apart
+    }
   }
 
   points + [stroke[stroke.size - 1]]
@@ -144,7 +149,7 @@ type HalfSteps = Int where 1 <= it <= 4
 // The ways to draw one shape: at any slant, from either end, and with points up to two steps apart.
 pub data Manner { slant: Slant = 0, is_reversed: Bool = false, apart: HalfSteps = 2 }
 
-pub fn Manner.line_of(self, stroke: [Point]) -> Line {
-  points = centered(slanted(sampled(stroke, F64(@apart) / 2.0), F64(@slant)))
+pub fn Manner.line_of(self, stroke: [Point], keeps_corners: Bool = false) -> Line {
+  points = centered(slanted(sampled(stroke, F64(@apart) / 2.0, keeps_corners: keeps_corners), F64(@slant)))
   line_of(if @is_reversed { points.reversed() } else { points })
 }

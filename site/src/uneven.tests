@@ -4,7 +4,7 @@ import ./finder { find_pattern }
 import ./geometry { Point }
 import ./hand { draw_by_hand }
 import ./recipe { Recipe }
-import ./shapes { Manner, Side, arches, line_of, on_grid, plot, teeth, traced }
+import ./shapes { Manner, Side, arches, line_of, on_grid, plot, sampled, teeth, traced }
 import ./shorthand { curve, turn }
 import ./trail { way_moved }
 
@@ -13,7 +13,7 @@ fn walks_in(recipe: Recipe) -> List<Int> { recipe.cards.filter_map(card => card.
 // The cards are a Walk and a Turn for each of `walks`, to within two steps, and go on in a row.
 // `shift` is the way that a round of the stroke moves.
 fn expect_row(stroke: [Point], manner: Manner, walks: [Int], shift: Point) {
-  recipe = find_pattern(manner.line_of(stroke)).recipe
+  recipe = find_pattern(manner.line_of(stroke, keeps_corners: true)).recipe
   expect recipe.repeats is not none and not recipe.grows()
   found = if manner.is_reversed { walks_in(recipe).reversed() } else { walks_in(recipe) }
   expect recipe.cards.size == 2 * walks.size and found.size == walks.size
@@ -36,6 +36,12 @@ test "small, small and big arches, drawn twice, get a Repeat of those three" (ma
   ] {
     expect_row(arches(widths.repeat(2)), manner, walks, Point { x: widths.sum() })
   }
+}
+
+test "they don't grow if a fast hand cuts their corners, and the last is read as unfinished" {
+  line = line_of(sampled(arches([15.0, 15.0, 30.0].repeat(2)), each(2.0, 2.05, 2.1)).reversed())
+  recipe = find_pattern(line).recipe
+  expect not recipe.grows() and walks_in(recipe).size == 3
 }
 
 type Times = Int where 2 <= it <= 3
@@ -169,17 +175,22 @@ test "flowing loops keep their sizes too, but loops of one size are still two cu
   set_time_limit(120s)
   for sizes in [[12.0, 12.0, 18.0], [12.0, 18.0, 24.0]] {
     recipe = find_pattern(manner.line_of(loops_of(sizes.repeat(times)))).recipe
-    expect recipe.repeats is not none and not recipe.grows() and recipe.total_turn().abs() == 1080
+    expect recipe.repeats is not none and not recipe.grows()
+
+    // It takes three rounds to travel, so a row of two may bend a little.
+    expect (recipe.total_turn().abs() - 3 * 360).abs() <= (if times == 2 { 15 } else { 0 })
   }
 
   expect find_pattern(manner.line_of(loops_of([15.0].repeat(3 * times)))).recipe.cards.size == 2
 }
 
+// README.md gives these odds.
 test "a round of several sizes that's drawn twice by hand seldom grows" {
   set_time_limit(120s)
   lengths = each([31, 31, 63], [39, 39, 79], [31, 63, 63], [25, 38, 50])
+  (roughness, most) = each((1.0, 2), (2.0, 17))
   cards = lengths.flat_map(steps => [curve(steps, 180), turn(180)])
-  strokes =
-    List.filled_by(50, seed => draw_by_hand(Recipe { facing: 0, cards, repeats: 2 }, 1.0, seed))
-  expect strokes.count(stroke => find_pattern(line_of(stroke)).recipe.grows()) <= 2
+  recipe = Recipe { facing: 0, cards, repeats: 2 }
+  strokes = List.filled_by(50, seed => draw_by_hand(recipe, roughness, seed))
+  expect strokes.count(stroke => find_pattern(line_of(stroke)).recipe.grows()) <= most
 }
