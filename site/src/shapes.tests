@@ -153,3 +153,9 @@ pub fn Manner.line_of(self, stroke: [Point], keeps_corners: Bool = false) -> Lin
   points = centered(slanted(sampled(stroke, F64(@apart) / 2.0, keeps_corners: keeps_corners), F64(@slant)))
   line_of(if @is_reversed { points.reversed() } else { points })
 }
+
+// It's drawn once round from its dip, and has two half circles and two straight sides.
+pub fn heart() -> List<Point> {
+  lobe = Side { length: 20.0 * tau, bend: 180.0 }
+  traced([lobe, Side { length: 80.0, turn: 90.0 }, Side { length: 80.0 }, lobe], slant: 45.0)
+}
