@@ -54,8 +54,9 @@ only tested.** So no proof says that a pattern is found, or that a line with no 
 | A closed line gets cards that close, or is copied. | If a line is judged to be closed, and not a tight spiral, cards only fit if they keep one size and close. That means that a lap ends within a step and facing the same way, or else just that they turn by the nearest whole degree. | How many rounds make a lap, that the lap keeps within a tenth of the outline, and that the tortoise offers help. That's on thirteen outlines, at any slant, from any start and either way round. |
 | A line that travels is never told that it goes round and round. | If a line is judged to travel, cards only fit if each round leaves the tortoise facing the same way, and moves it by 2 steps or more on average. Cards that grow or shrink are let off, if the rounds were judged to change in size. | That it goes the same way and as far as the line's rounds do, what it then says, and that it leaves the paper. That's on six tight patterns, at any slant, from any start and either way round. |
 | A ring is never shown as growing or shrinking. | If a line is judged to be a ring, no card that's found for it grows or shrinks. Only a line whose last quarter comes back near its beginning is judged to be one. | The rest of judging what's a ring, on ovals, lopsided ovals, shapes with corners, and lines that stop short or run on. |
+| Nor is any other line that comes home just once, at its end. | If a line is judged to, no card that's found for it grows or shrinks. | Judging that, on outlines of three to nine sides and on spirals that are brought home, and that hearts and a T are copied. |
 | A steady pattern isn't shown as growing. | If a line is judged to lie on itself when it's slid along, to be a round that's drawn alike, or to be all arcs of one radius, no card that's found for it grows or shrinks. | Judging that, on eleven straight and curved shapes, whole or begun and ended partway, and on ten whose rounds have three or four sizes. Wobbly ones are a guess, whose odds are below. |
-| Any other pattern that plainly changes in size is never shown as one size. | If plain growth was found, any winner has a card that grows or shrinks, unless the line is a ring or lies on itself. If long and short walks were found in a round, any winner has at least two walks. An oval may be judged by its own four curves instead. | That the cards have the right sizes, on fourteen straight and curved shapes, at any slant and from either end, with a hook, half a step or neither. That a round of three or four sizes keeps them apart, on ten shapes and on flowing loops. |
+| Any other pattern that plainly changes in size is never shown as one size. | If plain growth was found, any winner has a card that grows or shrinks, unless the line is a ring or lies on itself. Where the rules above forbid growth too, there's no winner. If long and short walks were found in a round, any winner has at least two walks. An oval may be judged by its own four curves instead. | That the cards have the right sizes, on fourteen straight and curved shapes, at any slant and from either end, with a hook, half a step or neither. That a round of three or four sizes keeps them apart, on ten shapes and on flowing loops. |
 | Straight walks between sharp corners aren't shown as curves. | Nothing. | All of it, on exact stairs, zigzags, towers and oblongs with walks of 6 steps or more. A wobbly short walk may be read as a curve. |
 | A smooth oval gets a Repeat card, and a long one isn't shown as a circle. | Nothing. | All of it, on ovals that are 20 to 220 steps long, and up to twice as long as they're wide. |
 
@@ -158,7 +159,7 @@ A fit forgives a wobble, but not a plain change of size. The limit is **half as 
 - **Growth.** If a walk is drawn three times or more, gets longer each time by about the same amount,
   and ends at least half as long again as it began, cards that keep it one size don't fit. Nor do they
   if it shrinks by as much. The cards say the growth, and any other walk that keeps pace grows with it.
-  This doesn't apply to a ring.
+  This doesn't apply to a ring. Any other line that comes home just once is copied instead.
 - **A line that lies on itself** when it's slid along by a quarter to a half of its length, to within
   about a step, never gets a card that grows. It has to be 48 steps long. sameness.stet has the details.
 - **A round that's drawn alike** twice or more never gets one, however many sizes it has in it. That's a
@@ -198,6 +199,18 @@ it's wide. It's closed up and cut into its two sides and two ends, and the torto
 cut that's nearest to where the child began. Only if no recipe fits those four is it cut as other lines
 are. A smooth one that's up to twice as long as it's wide gets a Repeat card, and one that's half as
 long again isn't shown as a circle. An oval under about 12 steps long is now and then copied.
+
+## Other lines that come home
+
+A line that comes back to where it began **just once, at its end,** never gets a card that grows or shrinks,
+whichever way it turns. If no steady cards fit, it's copied, as a heart or the outline of a T is.
+
+- It may miss or run on by as much as a ring may. A run is only measured as a slice if it goes on round the outline.
+- It has been **back before** if it came within that tenth of its beginning, and went away again. So three
+  circles from one point can still grow.
+- That goes for a growing star or coil too, if it happens to end where it began.
+- Such a line has no stray tail, and nor has a ring. So cards that leave out over an eighth of either only
+  count if they fit the rest with a quarter of the usual allowance to spare.
 
 ## Where the brief was silent
 

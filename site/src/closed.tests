@@ -3,10 +3,10 @@ import random
 import ./deck { deck_of }
 import ./escape { grown_to_escape }
 import ./finder { Finding, find_pattern }
-import ./geometry { Bounds, Point }
+import ./geometry { Point }
 import ./recipe { Degrees, Recipe, Repeats }
 import ./ring { ring_lap }
-import ./shapes { Side, centered, line_of, plot, slanted, through, traced }
+import ./shapes { Side, centered, line_of, plot, slanted, tenth_of, through, traced }
 import ./shorthand { turn, walk }
 import ./speech { describe }
 import ./trail { Leg, lay_trail }
@@ -190,10 +190,6 @@ fn Drawing.lap(self) -> List<Point> {
   first = points.size * @begun_at / 100
   lap = centered(slanted(points[first..] + points[..=first], F64(@slant)))
   if @is_reversed { lap.reversed() } else { lap }
-}
-
-fn tenth_of(stroke: [Point]) -> F64 {
-  max(Bounds.around(stroke).width(), Bounds.around(stroke).height()) / 10.0
 }
 
 test "any outline that's drawn twice or more gets cards that close, and keep to it" (

@@ -9,7 +9,7 @@ import ./guesses {
 }
 import ./line { Line }
 import ./recipe { Recipe, max_repeats }
-import ./ring { ring_lap }
+import ./ring { comes_home_once, ring_lap }
 import ./sameness { has_one_radius, lies_on_itself }
 
 pub data Finding {
@@ -77,6 +77,9 @@ pub fn find_pattern(line: Line) -> Finding {
 
   // Nor is a round whose walks keep their sizes each time that it's drawn.
   claim if is_drawn_alike(line) { not result.recipe.grows() }
+
+  // Nor is a line that comes home just once, at its end.
+  claim if comes_home_once(line) { not result.recipe.grows() }
 
   guesses = guesses_for(line)
   winner = fewest_cards(guesses)

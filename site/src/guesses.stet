@@ -13,7 +13,7 @@ import ./numbers { mean, mean_turn }
 import ./oval { oval_quarters }
 import ./reading { Reading, best_reading, longest_period }
 import ./recipe { Card, Degrees, Recipe, Repeats, max_repeats }
-import ./ring { ring_lap }
+import ./ring { comes_home_once, ring_lap }
 import ./rounding { Hunch, Rounding, cards_for }
 import ./rounds { repeats_its_sizes }
 import ./sameness { has_one_radius, lies_on_itself }
@@ -133,22 +133,29 @@ pub fn guesses_for(line: Line) -> List<Guess> {
     not result.any(guess => guess.recipe.grows())
   }
 
-  claim if is_drawn_alike(line) { not result.any(guess => guess.recipe.grows()) }
+  claim if is_drawn_alike(line) or comes_home_once(line) {
+    not result.any(guess => guess.recipe.grows())
+  }
 
   lap = ring_lap(line) else {
     if lies_on_itself(line) { return steady_ones(guesses_along(line, [:long_and_short])) }
     if has_one_radius(line) { return steady_ones(guesses_along(line, Kind.all)) }
+    if comes_home_once(line) { return steady_ones(guesses_along(line, Kind.all).filter(is_ample)) }
     return guesses_along(line, Kind.all)
   }
 
   as_oval = steady_ones(guesses_for_oval(line, lap))
   if as_oval.any(guess => guess.fit.is_close()) { return as_oval }
-  steady_ones(guesses_along(line, [:long_and_short]))
+  steady_ones(guesses_along(line, [:long_and_short]).filter(is_ample))
 }
 
 fn steady_ones(guesses: [Guess]) -> List<Guess> {
   guesses.filter(guess => not guess.recipe.grows())
 }
+
+// A line that comes home has no stray tail, so a guess that leaves out more than it may run on has
+// to fit the rest well. Otherwise a heart without one lobe would just pass for a pattern.
+fn is_ample(guess: Guess) -> Bool { guess.left_out <= 0.125 or guess.fit.worst_miss <= 0.75 }
 
 // An oval is cut only into its own curves, since other cuts can blur it into a circle.
 fn guesses_for_oval(line: Line, lap: Int) -> List<Guess> {

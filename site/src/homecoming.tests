@@ -1,8 +1,8 @@
 // Draws lines that come back to where they began just once, at their end, and some that don't.
 import ./finder { find_pattern }
-import ./geometry { Arc, Bounds, Point }
+import ./geometry { Arc, Point }
 import ./recipe { Recipe }
-import ./shapes { Manner, Side, heart, line_of, on_grid, plot, teeth, traced }
+import ./shapes { Manner, Side, heart, line_of, on_grid, plot, returns_of, teeth, tenth_of, traced }
 import ./shorthand { turn, walk }
 
 fn recipe_for(stroke: [Point]) -> Recipe { find_pattern(line_of(stroke)).recipe }
@@ -22,6 +22,15 @@ test "a heart or a T is copied" (manner: Manner) {
   for stroke in [heart(), curvy_heart(), on_grid("R90 D30 L30 D60 L30 U60 L30 U30")] {
     expect find_pattern(manner.line_of(stroke)).recipe.repeats is none
   }
+}
+
+type Percent = Int where 30 <= it <= 110
+
+// Some are judged to be rings, whose ends aren't held to turning the same way.
+test "so is a heart of another size" (manner: Manner, percent: Percent) {
+  set_time_limit(120s)
+  stroke = heart().map(point => point * (F64(percent) / 100.0))
+  expect find_pattern(manner.line_of(stroke)).recipe.repeats is none
 }
 
 test "a line that misses its beginning, or comes back to it again and again, still grows" {
@@ -55,16 +64,6 @@ fn outline(corners: [Corner]) -> List<Point> {
   }
 
   points
-}
-
-fn tenth_of(points: [Point]) -> F64 {
-  max(Bounds.around(points).width(), Bounds.around(points).height()) / 10.0
-}
-
-// How many times the line comes within `reach` of its beginning, after it has left.
-fn returns_of(points: [Point], reach: F64) -> Int {
-  are_near = points.map(point => point.distance_to(points[0]) <= reach)
-  List.filled_by(points.size - 1, i => are_near[i + 1] and not are_near[i]).count(it => it)
 }
 
 test "no outline that comes home just once grows or shrinks, however it ends" (

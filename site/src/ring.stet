@@ -1,5 +1,6 @@
-// Tells whether a line is a ring. A ring keeps turning the same way, goes once round and meets its
-// own beginning, so nothing in it grows, however its walks compare.
+// Tells whether a line is a ring, which keeps turning the same way, goes once round and meets its
+// own beginning, or whether it comes home just once in some other way, as a heart does. Nothing in
+// either grows, however its walks compare.
 import ./cuts { bearings, least_wave }
 import ./geometry { Bounds, Point, centroid, shortest_turn }
 import ./line { Line }
@@ -10,6 +11,10 @@ const most_missed = 0.1
 // It may run on past its beginning for this share of a lap.
 const most_run_on = 0.125
 
+// A line has left its beginning once it's this many times as far off as it may miss by, so that a
+// wobble at that limit isn't taken for a return.
+const least_away = 1.5
+
 // Bearings are judged from this many steps either side, so that a shake isn't taken for a turn.
 const reach = 4
 
@@ -19,7 +24,6 @@ const longest_flick = 0.03
 const full_turn = 360.0
 
 // The number of steps after which a ring is back at its beginning. It's none for any other line.
-// A line's end is only known to within a step, so each limit allows one more.
 pub fn ring_lap(line: Line) -> Int? {
   // A line is only taken for a ring if its last quarter comes back to within a tenth of its size,
   // and a step.
@@ -29,15 +33,45 @@ pub fn ring_lap(line: Line) -> Int? {
       <= 0.1 * max(Bounds.around(line.points).width(), Bounds.around(line.points).height())
   }
 
+  lap = try steps_to_home(line)
+  if goes_once_round(line.points[..=lap]) and keeps_turning(line, lap) { lap } else { none }
+}
+
+// Whether the line is back at its beginning at its end, and hasn't been back and gone away before.
+pub fn comes_home_once(line: Line) -> Bool {
+  lap = steps_to_home(line) else return false
+  (near, run_on) = (leeway_of(line), line.length() - lap)
+
+  // A slice only measures a run that goes on round the outline, and not one that cuts across it.
+  goes_round = line.at(line.length()).distance_to(line.at(run_on)) <= 2.0 * near
+  if F64(run_on - 1) > most_run_on * F64(lap) and not goes_round { return false }
+
+  var has_left = false, has_returned = false
+  for point in line.points[..lap] {
+    gap = point.distance_to(line.at(0))
+    if gap > least_away * near + 1.0 {
+      if has_returned { return false }
+      has_left = true
+    } else if has_left and gap <= near {
+      has_returned = true
+    }
+  }
+
+  true
+}
+
+// This is none unless the line ends at its beginning, or misses or runs on by only a little. A
+// line's end is only known to within a step, so each limit allows one more.
+fn steps_to_home(line: Line) -> Int? {
   lap = nearest_return(line)
-  (first_lap, run_on) = (line.points[..=lap], line.points[lap + 1..])
+  is_home = line.at(lap).distance_to(line.at(0)) - 1.0 <= leeway_of(line)
+    and is_little_of_lap(line.points[lap + 1..], line.points[..=lap])
+  if is_home { lap } else { none }
+}
+
+fn leeway_of(line: Line) -> F64 {
   bounds = Bounds.around(line.points)
-  missed = line.at(lap).distance_to(line.at(0))
-  is_ring = missed - 1.0 <= most_missed * max(bounds.width(), bounds.height())
-    and is_little_of_lap(run_on, first_lap)
-    and goes_once_round(first_lap)
-    and keeps_turning(line, lap)
-  if is_ring { lap } else { none }
+  most_missed * max(bounds.width(), bounds.height())
 }
 
 // Where the last quarter of the line comes nearest to its beginning.

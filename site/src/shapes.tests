@@ -159,3 +159,14 @@ pub fn heart() -> List<Point> {
   lobe = Side { length: 20.0 * tau, bend: 180.0 }
   traced([lobe, Side { length: 80.0, turn: 90.0 }, Side { length: 80.0 }, lobe], slant: 45.0)
 }
+
+// A tenth of a stroke's width or height, whichever is greater.
+pub fn tenth_of(stroke: [Point]) -> F64 {
+  max(Bounds.around(stroke).width(), Bounds.around(stroke).height()) / 10.0
+}
+
+// How many times a line comes within `reach` of its beginning, after it has left.
+pub fn returns_of(points: [Point], reach: F64) -> Int {
+  are_near = points.map(point => point.distance_to(points[0]) <= reach)
+  List.filled_by(points.size - 1, i => are_near[i + 1] and not are_near[i]).count(it => it)
+}

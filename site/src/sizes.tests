@@ -2,8 +2,10 @@
 // so.
 import ./finder { find_pattern }
 import ./hand { draw_by_hand }
+import ./line { Line }
 import ./recipe { Card, Degrees, Recipe }
-import ./shapes { Side, line_of, traced }
+import ./ring { comes_home_once }
+import ./shapes { Side, line_of, returns_of, tenth_of, traced }
 import ./shorthand { turn, walk }
 
 type Shape =
@@ -65,9 +67,8 @@ data Drawing {
   is_reversed: Bool,
 }
 
-// The cards that walk, of those that are found. `length` gives that of the changing walks in each
-// round.
-fn Drawing.walks(self, rounds: Int, length: fn(Int) -> F64) -> List<Card> {
+// `length` gives that of the changing walks in each round.
+fn Drawing.line(self, rounds: Int, length: fn(Int) -> F64) -> Line {
   beats = @shape.round()
   var sides = List.filled_by(rounds * beats.size + 1, i => {
     beat = beats[i % beats.size]
@@ -89,7 +90,12 @@ fn Drawing.walks(self, rounds: Int, length: fn(Int) -> F64) -> List<Card> {
   }
 
   stroke = traced(sides, F64(@slant))
-  recipe = find_pattern(line_of(if @is_reversed { stroke.reversed() } else { stroke })).recipe
+  line_of(if @is_reversed { stroke.reversed() } else { stroke })
+}
+
+// The cards that walk, of those that are found.
+fn walks_for(line: Line) -> List<Card> {
+  recipe = find_pattern(line).recipe
   expect recipe.repeats is not none
   recipe.cards.filter(card => card is not :turn(_))
 }
@@ -103,7 +109,18 @@ test "walks that end half as long again get cards that grow as they do, and the 
 ) {
   set_time_limit(120s)
   gain = F64(drawing.shortest * (contrast - 100)) / F64(100 * (rounds - 1))
-  walks = drawing.walks(rounds, round => F64(drawing.shortest) + gain * F64(round))
+  line = drawing.line(rounds, round => F64(drawing.shortest) + gain * F64(round))
+
+  // A few end up back where they began, and then they mustn't grow.
+  if comes_home_once(line) {
+    (points, tenth) = (line.points, tenth_of(line.points))
+    expect points[points.size * 3 / 4 - 1..].any(it => it.distance_to(points[0]) <= tenth + 1.0)
+    expect returns_of(points[..points.size * 3 / 4], tenth) <= 1
+    expect not find_pattern(line).recipe.grows()
+    return
+  }
+
+  walks = walks_for(line)
   beats = drawing.shape.round()
   if drawing.shape.is_curved() {
     expect walks.all(card => card.grows() == (card is :curve(_, _)))
@@ -135,8 +152,12 @@ test "long and short walks that take turns get cards of two sizes" (
 ) {
   set_time_limit(120s)
   (short, long) = (F64(drawing.shortest), F64(drawing.shortest * contrast) / 100.0)
-  walks =
-    drawing.walks(2 * pairs, round => if (round % 2 == 0) == long_first { long } else { short })
+  walks = walks_for(drawing.line(2 * pairs, round => if (round % 2 == 0) == long_first {
+    long
+  } else {
+    short
+  }))
+
   expect not walks.any(card => card.grows())
   if drawing.shape.is_curved() {
     curves = walks.filter(card => card is :curve(_, _)).filter_map(card => card.stride()?.steps)
