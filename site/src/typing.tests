@@ -1,4 +1,5 @@
 // Types in the cards' numbers, a key at a time.
+import random
 import test_tabs { BrowserTab, open_tab, role }
 import ./child { add_card, deck_on, press_all }
 
@@ -72,4 +73,65 @@ test "so is one for the outer Repeat" {
   tab.type(outer, "300")
   tab.press("enter")
   expect deck_on(tab) == said(1, 360) and tab.has_text(role(:status), too_far)
+}
+
+// A field's text and caret, as any text field has them.
+data Field { text: Text, caret: Int }
+
+fn Field.press(edit self, key: Str) {
+  (before, after) = ("{@text[..@caret]}", "{@text[@caret..]}")
+  match key {
+    "left" => @caret = max(@caret - 1, 0)
+    "end" => @caret = @text.size
+    "backspace" => if @caret > 0 { (@text, @caret) = (before[..@caret - 1] + after, @caret - 1) }
+    else => (@text, @caret) = (before + key + after, @caret + 1)
+  }
+}
+
+const keys: List<Text> = ["0", "0", "1", "3", "9", "left", "end"] + List.filled(4, "backspace")
+
+// The deck is Repeat 100 [Repeat 3 [Walk 30 each time 3 longer, Turn 90]], so the inner Repeat is
+// refused past 90. Each number has its first value, its limits and the most that isn't refused.
+test "whatever keys are pressed, the field keeps them, and ends as they spell or as it began" {
+  set_time_limit(240s)
+  (name, first, low, high, most) = each(
+    ("the starting direction", 0, 0, 360, 360),
+    (outer, 100, 1, 360, 360),
+    (inner, 3, 1, 360, 90),
+    ("the steps of move 1", 30, 0, 300, 300),
+    ("the growth of move 1", 3, 0, 60, 60),
+    ("the degrees of move 2", 90, 0, 360, 360),
+  )
+  tab = open_nested(100, 3)
+  tab.click("Grow move 1")
+  tab.click("Twin turn 2")
+  tab.click("Undo")
+  var dice = random.new(first + high), is_refused = false
+  for _ in 0..10 {
+    tab.focus(name)
+    tab.press("end")
+    var field = Field { text: "{first}", caret: "{first}".size }, walked = first
+    for _ in 0..=dice.below(7) {
+      (key, was) = (keys[dice.below(keys.size)], copy field.text)
+      tab.press(key)
+      field.press(key)
+      if field.text != was and field.text.to_int()?.clamp(low, high) is some(wanted) {
+        is_refused = wanted > most
+        walked = if is_refused { first } else { wanted }
+      }
+
+      expect tab.has_text(role(:status), too_far) == is_refused
+      expect tab.value(name) == field.text and tab.value("Slide {name}") == "{walked}"
+    }
+
+    tab.press(["enter", "tab"][dice.below(2)])
+    if field.text.is_empty() { walked = first }
+    expect tab.value(name) == "{walked}" and tab.value("Slide {name}") == "{walked}"
+    expect tab.has_text(role(:status), too_far) == is_refused
+
+    // A change is one Undo, and if there was none then Redo is still there.
+    expect tab.is_disabled("Redo") == (walked != first)
+    if walked != first { tab.click("Undo") }
+    expect tab.value(name) == "{first}"
+  }
 }
