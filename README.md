@@ -84,6 +84,11 @@ no child has tried it. REVIEWS.md has some drawings that it gets wrong. These ar
 - **A swipe that scrolls changes no card,** even if it begins on a slider, and leaves nothing to undo. Nor
   does a touch that only stops the page from coasting. A finger sets a slider by tapping it, or once it has
   slid 16 pixels along it. A swipe from a **move** button doesn't scroll, since that drags the card.
+- **A field keeps what's typed** until Enter is pressed or it's left. Meanwhile the trail follows the number
+  so far, or its nearest limit, and waits if there's none. One that's refused shows the trail from before.
+- **Then the card has the number that was spelled,** or its nearest limit. If that's refused, or there's no
+  number, it has the one from before the typing began, and there's nothing to undo. A fraction or a word
+  after a number is ignored, so 7.5 gives 7, but 1o0 is no number.
 
 ## Building with the cards
 
@@ -112,7 +117,7 @@ no child has tried it. REVIEWS.md has some drawings that it gets wrong. These ar
   those Repeats get a color of their own. The counter shows each Repeat that the tortoise is in.
 - **The limits** are Repeats two deep, 60 cards and 18,000 moves. A longer copy can't be added to, but can
   be changed in any other way. A change that would break a limit is refused whole, and the tortoise says
-  why until the next one. That goes for **Help me escape** too, and for all the digits of a number that's
+  why until the next one. That goes for **Help me escape** too, and for a number that's
   typed. A slider stops at the last number that was allowed. Twins count as added cards, so a Repeat only
   gets one if there's room for all that it holds.
 - The cards are **the child's own** if there's no line, or if their kinds, order or nesting aren't those
@@ -241,7 +246,7 @@ with one Repeat at most, and a *deck* is any arrangement of cards.
 | Job | Files |
 |-|-|
 | From cards to a trail | recipe, deck, moves, trail, geometry, paths |
-| Changing the cards | tweaks, building, limits |
+| Changing the cards | tweaks, spelling, building, limits |
 | From a line to cards | line, ring, laps, travel, course, finishing, sameness, oval, cuts, reading, rounds, changes, rounding, nudges, numbers, guesses, fit, finder, copying, escape |
 | Helpers for the page | stroll, camera, speech, working, keepsake, examples, hand, shorthand |
 | State | session, pencil, walker, carrying, towing |

@@ -139,8 +139,6 @@ view RepeatDial(repeats: Repeats, place: Int, at: Size) {
     low={1}
     high={max_repeats}
     on.change={session.change(:repeats(at, value))}
-    on.type={session.begin_typing()}
-    on.settle={session.end_typing()}
   >
     <Icon name={icons.repeat}/>"Repeat"
     view after() {

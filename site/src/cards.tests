@@ -119,8 +119,10 @@ test "a number that's too big stops at the limit, and one that isn't whole is ig
   set_time_limit(120s)
   tab = open_stairs()
   tab.type("the steps of move 1", "999")
+  tab.press("enter")
   expect tab.value("the steps of move 1") == "300" and tab.is_disabled("Raise the steps of move 1")
   tab.type("the repeats", "0")
+  tab.press("enter")
   expect tab.value("the repeats") == "1" and tab.is_disabled("Lower the repeats")
   tab.type("the steps of move 3", each("7.5", "7 cats"))
   tab.press("tab")
@@ -130,6 +132,7 @@ test "a number that's too big stops at the limit, and one that isn't whole is ig
 test "a card doesn't go on saying a number that the tortoise isn't walking" {
   tab = open_stairs()
   tab.type("the steps of move 1", "3000")
+  tab.press("enter")
   expect tab.value("the steps of move 1") == "300" and trail_of(tab)[0][0] == (340, 150)
   tab.type("the steps of move 1", "2.5")
   tab.press("enter")

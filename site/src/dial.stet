@@ -2,6 +2,8 @@
 // it.
 import browser
 import icons { Icon }
+import ./session
+import ./spelling { spelled }
 
 // By the time that a finger has gone this many pixels, the browser has chosen whether to scroll.
 const least_slide = 16.0
@@ -9,72 +11,71 @@ const least_slide = 16.0
 // Where a finger came down on a slider, and the number that's under it.
 data Landing { x: F64, y: F64, wanted: Int? = none, may_be_tap: Bool = true }
 
+// What's in a field that's being typed in, and its number from before that began.
+data Entry { text: Text, before: Int }
+
 // `on.change` only hears numbers from `low` to `high`. The children are the words before the
-// number. `on.type` comes before each change that's typed, and `on.settle` once the typing is over.
+// number.
 pub view Dial(
   name: Str,
   number: Int,
-  low: Int,
-  high: Int,
+  low: Size,
+  high: Size,
   children: view(),
   after: view(),
   on.change: Int,
-  on.type,
-  on.settle,
 ) {
-  // The field may be empty or half typed for a while. It goes back to the number on Enter, or when
-  // it's left.
-  var typed: Int? = number
+  // The field keeps the child's own text until the typing ends, whatever the card makes of it.
+  var typed: Entry? = none
+  live entry = if session.is_typing { @typed } else { none }
 
-  var choices = 0
-
-  // A choice may be refused, and then the number stays as it was.
-  task follow_number {
-    restart on number, @choices
-
-    @typed = number
-  }
-
-  fn choose(wanted: Int) {
-    @choices += 1
-    on.change(wanted.clamp(low, high))
+  fn type_in(text: Str) {
+    @typed = Entry { text, before: @entry?.before else number }
+    wanted = spelled(text, low, high)
+    session.retype(has_number: wanted is not none)
+    on.change(wanted else return)
   }
 
   fn settle() {
-    @typed = number
-    on.settle()
+    @typed = none
+    session.end_typing()
   }
 
-  fn nudge(wanted: Int) {
-    on.settle()
-    choose(wanted)
+  fn choose(wanted: Int) {
+    settle()
+    on.change(wanted.clamp(low, high))
+  }
+
+  fn nudge(more: Int) {
+    if @entry is some(entry) and spelled(entry.text, low, high) is none {
+      return choose(entry.before + more)
+    }
+
+    choose(number + more)
   }
 
   <div class="dial">
     <span class="before">children()</span>
     <span class="stepper">
-      <button aria-label="Lower {name}" disabled={number == low} on.click={nudge(number - 1)}>
+      <button aria-label="Lower {name}" disabled={number == low} on.click={nudge(-1)}>
         <Icon name={icons.minus}/>
       </button>
       <input
         inputmode="numeric"
         aria-label={name}
-        value={edit @typed}
-        on.input={
-          on.type()
-          choose(@typed else return)
-        }
+        value={@entry?.text else "{number}"}
+        on.input={type_in(value)}
         on.blur={settle()}
         on.keydown.enter={settle()}
-        on.keydown.up.prevent={nudge(number + 1)}
-        on.keydown.down.prevent={nudge(number - 1)}
+        on.keydown.up.prevent={nudge(1)}
+        on.keydown.down.prevent={nudge(-1)}
       />
-      <button aria-label="Raise {name}" disabled={number == high} on.click={nudge(number + 1)}>
+      <button aria-label="Raise {name}" disabled={number == high} on.click={nudge(1)}>
         <Icon name={icons.plus}/>
       </button>
     </span>
     <span class="after">after()</span>
-    <Slider name={name} number={number} low={low} high={high} on.change={nudge(value)}/>
+    <Slider name={name} number={number} low={low} high={high} on.change={choose(value)}/>
   </div>
 }
 
@@ -96,7 +97,11 @@ view Slider(name: Str, number: Int, low: Int, high: Int, on.change: Int) {
   fn watch(event: PointerEvent) {
     from = @landing else return
     (along, across) = ((event.client_x - from.x).abs(), (event.client_y - from.y).abs())
-    if along > max(least_slide, across) { believe() } else if across > least_slide { rule_out_tap() }
+    if along > max(least_slide, across) {
+      believe()
+    } else if across > least_slide {
+      rule_out_tap()
+    }
   }
 
   fn rule_out_tap() {

@@ -89,6 +89,7 @@ test "a change that would take over 18,000 moves is refused whole, and leaves no
       else => tab.type("the repeats", "101")
     }
 
+    if way >= 4 { tab.press("enter") }
     expect tab.has_text(role(:status), "I can't make more than 18,000 moves.")
     expect deck_on(tab) == "Repeat 100 [Repeat 180 [Walk 1]]"
       and tab.value("Slide {inner}") == "180"
@@ -109,6 +110,7 @@ test "a refusal doesn't take back a number that was typed in full" {
   tab.press(each("enter", "tab", "up"))
   before = deck_on(tab)
   tab.type(each("the repeats", inner), "300")
+  tab.press("enter")
   expect deck_on(tab) == before and tab.has_text(role(:status), "too far")
 }
 

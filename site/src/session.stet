@@ -36,10 +36,11 @@ var last_changed: Part? = none
 // Why the last change wasn't made.
 pub var refusal: Refusal? = none
 
-// Each digit of a Repeat's number is a change as it's typed. If the number is refused, they're all
-// taken back.
-data Untyped { scene: Scene?, history: undo.History<Scene?>, last_changed: Part? }
-var untyped: Untyped? = none
+// A number is a change at each key as it's typed. This has how things stood before the first, and
+// whether the field spells a number now.
+data Typing { scene: Scene?, history: undo.History<Scene?>, last_changed: Part?, has_number: Bool }
+var typing: Typing? = none
+pub live is_typing = @typing is not none
 
 // The trail is never stored, so it can't fall out of step with the cards.
 pub live legs: List<Leg> = match @scene {
@@ -58,6 +59,7 @@ pub fn start_with_cards() { show(Scene { drawing: none, deck: Deck { facing: 0 }
 pub fn clear() { show(none) }
 
 fn show(take next: Scene?) {
+  end_typing()
   @history.record(@scene)
   @scene = next
   forget_changes()
@@ -76,11 +78,11 @@ pub fn set_recipe(recipe: Recipe) {
 
 // The whole of the new trail is shown at once, so that it can be watched as a slider moves.
 pub fn change(tweak: Tweak) {
+  if tweak is :card(_, :flip_side | :flip_way | :toggle_growth) { end_typing() }
   shown = @scene else return
-  if tweak is not :repeats(_, _) { end_typing() }
   deck = allowed(tweaked(shown.deck, tweak)) catch reason {
     @refusal = reason
-    return take_back_typing()
+    return
   }
 
   @refusal = none
@@ -98,7 +100,7 @@ pub fn change(tweak: Tweak) {
 
 // These three return false if the cards stay as they were.
 pub fn add(face: Face, gap: Gap) -> Bool {
-  shown = @scene else return false
+  shown = settled_scene() else return false
   deck = added(shown.deck, face, gap) catch reason {
     @refusal = reason
     return false
@@ -109,7 +111,7 @@ pub fn add(face: Face, gap: Gap) -> Bool {
 }
 
 pub fn twin(at: Size) -> Bool {
-  shown = @scene else return false
+  shown = settled_scene() else return false
   deck = twinned(shown.deck, at) catch reason {
     @refusal = reason
     return false
@@ -120,7 +122,7 @@ pub fn twin(at: Size) -> Bool {
 }
 
 pub fn move(at: Size, gap: Gap) -> Bool {
-  shown = @scene else return false
+  shown = settled_scene() else return false
   if gap.is_beside(shown.deck.slips, at) { return false }
   deck = moved(shown.deck, at, gap) catch reason {
     @refusal = reason
@@ -133,7 +135,7 @@ pub fn move(at: Size, gap: Gap) -> Bool {
 
 // The child's place is then the card that followed it, or else the last.
 pub fn remove(at: Size) {
-  shown = @scene else return
+  shown = settled_scene() else return
   deck = removed(shown.deck, at) catch _ { panic("fewer cards never take more moves") }
   rebuild(Scene { ..shown, place: at }, deck, Size.of(min(at, deck.slips.size - 1)))
 }
@@ -145,10 +147,12 @@ fn rebuild(before: Scene, deck: Allowed, place: Size?) {
 }
 
 pub fn go_back() {
+  end_typing()
   if @history.undo(edit @scene) { settle() }
 }
 
 pub fn go_forward() {
+  end_typing()
   if @history.redo(edit @scene) { settle() }
 }
 
@@ -159,23 +163,33 @@ fn settle() {
 
 fn forget_changes() {
   @last_changed = none
-  @untyped = none
   @refusal = none
 }
 
 pub fn forget_refusal() { @refusal = none }
 
-fn take_back_typing() {
-  before = @untyped.take() else return
+// This comes at each key, before its change. That's then made to the cards as they were, so a
+// number that's refused leaves none of its digits behind. With no number, the trail waits.
+pub fn retype(has_number: Bool = true) {
+  before = @typing.take()
+    else Typing { scene: @scene, history: @history, last_changed: @last_changed, has_number }
+  if has_number { take_back(before) }
+  @typing = Typing { ..before, has_number }
+}
+
+pub fn end_typing() {
+  if @typing.take() is some(before) and not before.has_number { take_back(before) }
+}
+
+// A finger can drag a card without leaving the field that it has typed in.
+fn settled_scene() -> Scene? {
+  end_typing()
+  @scene
+}
+
+fn take_back(before: Typing) {
+  if @scene?.deck != before.scene?.deck { walker.skip_to_end() }
   @scene = before.scene
   @history = before.history
   @last_changed = before.last_changed
 }
-
-pub fn begin_typing() {
-  if @untyped is none {
-    @untyped = Untyped { scene: @scene, history: @history, last_changed: @last_changed }
-  }
-}
-
-pub fn end_typing() { @untyped = none }

@@ -1,6 +1,6 @@
 // Types in the cards' numbers, a key at a time.
 import random
-import test_tabs { BrowserTab, open_tab, role }
+import test_tabs { BrowserTab, css, open_tab, role }
 import ./child { add_card, deck_on, press_all }
 
 with test_tabs
@@ -51,6 +51,19 @@ test "a field that's emptied a key at a time gets its first number back" {
   tab.focus(outer)
   press_all(tab, "end backspace backspace enter")
   expect deck_on(tab) == said(30, 1)
+}
+
+test "so it does if an arrow key comes next, or a finger moves a card without leaving the field" {
+  set_time_limit(120s)
+  tab = open_nested(30, 1)
+  tab.focus(outer)
+  press_all(tab, "end backspace backspace up")
+  expect deck_on(tab) == said(31, 1)
+  press_all(tab, "end backspace backspace")
+  tab.finger_down("Move turn 2", 20.0, 10.0)
+  tab.finger_move(css("#gap-2-2"), 30.0, 3.0)
+  tab.finger_up()
+  expect deck_on(tab) == "Repeat 31 [Repeat 1 [Turn 90 right, Walk 30]]"
 }
 
 test "a number that makes too many moves is refused whole, and the tortoise says why" {
