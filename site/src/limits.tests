@@ -2,8 +2,8 @@
 import random
 import test_tabs { BrowserTab, css, open_tab, role, wait }
 import ./child {
-  add_card, begin_drawing, build_nested_growth, deck_on, move_card, nested_growth_said, tortoise_of,
-  view_of,
+  add_card, begin_drawing, build_nested_growth, deck_on, draw, move_card, nested_growth_said,
+  tortoise_of, view_of,
 }
 import ./shapes { through }
 
@@ -173,4 +173,18 @@ test "Help me escape is refused if getting away would take over 18,000 moves" {
   tab.click("Help me escape")
   expect tab.has_text(role(:status), "I can't make more than 18,000 moves.")
   expect tab.value("the repeats") == "2" and tab.count(css(".grow[aria-pressed=true]")) == 0
+}
+
+fn tap_paper(tab: BrowserTab) {
+  draw(tab, through([(50.0, 50.0), (51.0, 50.0)]))
+  expect tab.has_text(role(:status), "too short")
+}
+
+test "a refusal is explained at once, even just after a tap on the paper" {
+  set_time_limit(120s)
+  tab = open_longest()
+  tap_paper(tab)
+  tab.click("Twin walk 1")
+  expect tab.has_text(role(:status), "I can't make more than 18,000 moves.")
+  expect deck_on(tab) == "Repeat 100 [Repeat 180 [Walk 1]]"
 }
