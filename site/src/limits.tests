@@ -188,3 +188,24 @@ test "a refusal is explained at once, even just after a tap on the paper" {
   expect tab.has_text(role(:status), "I can't make more than 18,000 moves.")
   expect deck_on(tab) == "Repeat 100 [Repeat 180 [Walk 1]]"
 }
+
+test "the tortoise answers whichever came last, a tap on the paper or any change that's refused" {
+  set_time_limit(120s)
+  tab = open_longest()
+  tab.type("the repeats", "99")
+  add_card(tab, "Turn")
+  for way in 0..7 {
+    tap_paper(tab)
+    match way {
+      0 => tab.click("Raise the repeats")
+      1 => tab.type("Slide {inner}", "200")
+      2 => tab.type(inner, "200")
+      3 => tab.click("Twin Repeat 2")
+      4 => move_card(tab, "turn 2", "at the end of Repeat 2")
+      5 => add_card(tab, "Turn", whereabouts: "at the end of Repeat 2")
+      else => add_card(tab, "Repeat", whereabouts: "at the end of Repeat 2")
+    }
+
+    expect tab.has_text(role(:status), if way < 6 { "18,000 moves" } else { "two deep" })
+  }
+}
