@@ -117,9 +117,10 @@ no child has tried it. REVIEWS.md has some drawings that it gets wrong. These ar
   those Repeats get a color of their own. The counter shows each Repeat that the tortoise is in.
 - **The limits** are Repeats two deep, 60 cards and 18,000 moves. A longer copy can't be added to, but can
   be changed in any other way. A change that would break a limit is refused whole, and the tortoise says
-  why until the next one. That goes for **Help me escape** too, and for a number that's
-  typed. A slider stops at the last number that was allowed. Twins count as added cards, so a Repeat only
-  gets one if there's room for all that it holds.
+  why at once, and until the next one. Only a later tap on the paper interrupts that, with four seconds of
+  "That's too short". **Help me escape** and a number that's typed can be refused too. A slider stops at the
+  last number that was allowed. Twins count as added cards, so a Repeat only gets one if there's room for
+  all that it holds.
 - The cards are **the child's own** if there's no line, or if their kinds, order or nesting aren't those
   that were found. So they are after **Repeat it anyway**, but not after two Walks swap places.
 - **Put the cards back** and **How did you know?** need a line. **Help me escape** needs just one Repeat,

@@ -24,8 +24,10 @@ task forget_slip {
   run while @was_too_short
 
   await sleep(4s)
-  @was_too_short = false
+  drop_hint()
 }
+
+pub fn drop_hint() { @was_too_short = false }
 
 // A second finger is ignored. The same pointer can only press again if its release was missed.
 pub fn press(event: PointerEvent) {

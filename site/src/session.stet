@@ -7,6 +7,7 @@ import ./finder { Finding, find_pattern }
 import ./geometry { Point, paper }
 import ./limits { Allowed, Refusal, allowed }
 import ./line { Line }
+import ./pencil
 import ./recipe { Recipe }
 import ./trail { Leg, lay_trail }
 import ./tweaks { Tweak, tweaked }
@@ -69,7 +70,7 @@ fn show(take next: Scene?) {
 // Swaps in other cards for the same line, and walks them from the start.
 pub fn set_recipe(recipe: Recipe) {
   deck = allowed(deck_of(recipe)) catch reason {
-    @refusal = reason
+    refuse(reason)
     return
   }
 
@@ -81,7 +82,7 @@ pub fn change(tweak: Tweak) {
   if tweak is :card(_, :flip_side | :flip_way | :toggle_growth) { end_typing() }
   shown = @scene else return
   deck = allowed(tweaked(shown.deck, tweak)) catch reason {
-    @refusal = reason
+    refuse(reason)
     return
   }
 
@@ -102,7 +103,7 @@ pub fn change(tweak: Tweak) {
 pub fn add(face: Face, gap: Gap) -> Bool {
   shown = settled_scene() else return false
   deck = added(shown.deck, face, gap) catch reason {
-    @refusal = reason
+    refuse(reason)
     return false
   }
 
@@ -113,7 +114,7 @@ pub fn add(face: Face, gap: Gap) -> Bool {
 pub fn twin(at: Size) -> Bool {
   shown = settled_scene() else return false
   deck = twinned(shown.deck, at) catch reason {
-    @refusal = reason
+    refuse(reason)
     return false
   }
 
@@ -125,7 +126,7 @@ pub fn move(at: Size, gap: Gap) -> Bool {
   shown = settled_scene() else return false
   if gap.is_beside(shown.deck.slips, at) { return false }
   deck = moved(shown.deck, at, gap) catch reason {
-    @refusal = reason
+    refuse(reason)
     return false
   }
 
@@ -164,6 +165,12 @@ fn settle() {
 fn forget_changes() {
   @last_changed = none
   @refusal = none
+}
+
+// The reason is said at once, in place of any hint about a short line.
+fn refuse(reason: Refusal) {
+  @refusal = reason
+  pencil.drop_hint()
 }
 
 pub fn forget_refusal() { @refusal = none }
