@@ -38,12 +38,15 @@ pub type Change { pub readonly kind: Kind, walks: List<Walk> }
 pub fn plain_changes(reading: Reading) -> List<Change> {
   walks = walks_in(reading.pieces)
   least = if are_curved(walks) { least_curved_contrast } else { least_contrast_in_round }
-  in_round = longs_and_shorts(reading, least).map(pieces => {
-    Change { kind: :long_and_short, walks: walks_in(pieces) }
-  })
+  in_round = longs_and_shorts(reading, least)
+    .map(pieces => { Change { kind: :long_and_short, walks: walks_in(pieces) } })
 
   changes = changes_along(walks, reading.period) + in_round
-  if repeats_its_sizes(reading) { changes.filter(change => change.kind != :growth) } else { changes }
+  if repeats_its_sizes(reading) {
+    changes.filter(change => change.kind != :growth)
+  } else {
+    changes
+  }
 }
 
 fn walks_in(pieces: [Piece]) -> List<Walk> {

@@ -46,6 +46,7 @@ pub spec fn is_seen_twice(guess: Guess) -> Bool {
 }
 
 spec fn reading_of(line: Line) -> Reading? {
+  opaque
   finished = finished_off(line, course_of(line))
   usual = ways_to_cut(finished.line)
   exact = exact_ways_to_cut(finished.line).filter(cuts => not usual.has(cuts))
@@ -70,6 +71,7 @@ spec fn changes_in_oval(quarters: List<Piece>) -> [Change] {
 // The guess's own cards pass the change's check. Whatever that check says, growth takes a card that
 // grows, and long and short take two walks.
 pub spec fn shows(guess: Guess, change: Change) -> Bool {
+  opaque
   (recipe, pieces) = (guess.recipe, guess.pieces)
   change.is_shown_by(pieces, walks_of(recipe, pieces.size), grown_beats(recipe.cards, guess.hunch))
     and match change.kind {
@@ -80,6 +82,7 @@ pub spec fn shows(guess: Guess, change: Change) -> Bool {
 
 // The guess's own cards pass the course's check.
 pub spec fn keeps_to(guess: Guess, course: Course) -> Bool {
+  opaque
   course.flaw_in(guess.recipe, guess.start, round_steps(guess.pieces, guess.hunch.period)) is none
 }
 
@@ -140,22 +143,32 @@ pub fn guesses_for(line: Line) -> List<Guess> {
   lap = ring_lap(line) else {
     if lies_on_itself(line) { return steady_ones(guesses_along(line, [:long_and_short])) }
     if has_one_radius(line) { return steady_ones(guesses_along(line, Kind.all)) }
-    if comes_home_once(line) { return steady_ones(guesses_along(line, Kind.all).filter(is_ample)) }
+    if comes_home_once(line) { return ample_steady_ones(guesses_along(line, Kind.all)) }
     return guesses_along(line, Kind.all)
   }
 
   as_oval = steady_ones(guesses_for_oval(line, lap))
   if as_oval.any(guess => guess.fit.is_close()) { return as_oval }
-  steady_ones(guesses_along(line, [:long_and_short]).filter(is_ample))
+  ample_steady_ones(guesses_along(line, [:long_and_short]))
 }
 
 fn steady_ones(guesses: [Guess]) -> List<Guess> {
+  claim every guess in result { is_among(guess, guesses) and not guess.recipe.grows() }
+
   guesses.filter(guess => not guess.recipe.grows())
 }
 
 // A line that comes home has no stray tail, so a guess that leaves out more than it may run on has
 // to fit the rest well. Otherwise a heart without one lobe would just pass for a pattern.
-fn is_ample(guess: Guess) -> Bool { guess.left_out <= 0.125 or guess.fit.worst_miss <= 0.75 }
+fn ample_steady_ones(guesses: [Guess]) -> List<Guess> {
+  claim every guess in result { is_among(guess, guesses) and not guess.recipe.grows() }
+
+  steady_ones(guesses).filter(guess => guess.left_out <= 0.125 or guess.fit.worst_miss <= 0.75)
+}
+
+spec fn is_among(guess: Guess, guesses: [Guess]) -> Bool {
+  any other in guesses { identical(other, guess) }
+}
 
 // An oval is cut only into its own curves, since other cuts can blur it into a circle.
 fn guesses_for_oval(line: Line, lap: Int) -> List<Guess> {
@@ -199,7 +212,9 @@ fn guesses_along(line: Line, kinds: [Kind]) -> List<Guess> {
   exact =
     cut_up(finished, exact_ways_to_cut(finished.line).filter(cuts => not usual_cuts.has(cuts)))
   reading = best_reading(exact + usual) else return []
+  prove identical(reading_of(line), some(reading))
   prove identical(changes_in(line), plain_changes(reading))
+  prove is_drawn_alike(line) == repeats_its_sizes(reading)
   changes = plain_changes(reading).filter(change => kinds.has(change.kind))
   if changes.any(change => change.kind == :growth) { course = course.if_growing() }
   var guesses = usual.flat_map(whole => guesses_from(whole, changes, course))
@@ -209,6 +224,23 @@ fn guesses_along(line: Line, kinds: [Kind]) -> List<Guess> {
   any_fit = guesses.any(guess => guess.fit.is_close())
   if reading.way < exact.size and not changes.all(change => change.kind == :growth and any_fit) {
     guesses += guesses_from(reading.whole, changes, course)
+  }
+
+  prove every guess in guesses {
+    if guess.fit.is_close() { keeps_to(guess, course) }
+  }
+
+  prove identical(course, course_of(line)) or is_tight_spiral(line)
+  prove every guess in guesses {
+    every change in changes {
+      if guess.fit.is_close() { shows(guess, change) }
+    }
+  }
+
+  prove every guess in guesses {
+    every change in changes_in(line) {
+      if guess.fit.is_close() and kinds.has(change.kind) { shows(guess, change) }
+    }
   }
 
   if repeats_its_sizes(reading) { steady_ones(guesses) } else { guesses }

@@ -70,9 +70,8 @@ fn rounds_along(pieces: List<Piece>) -> List<Round> {
   var rounds = List<Round>()
   for period in 2..=pieces.size / 2 {
     if not turns_come_round(pieces, period) { continue }
-    beats = by_beat(List.filled_by(pieces.size, at => at), period).filter_map(beat => {
-      echoing(pieces, beat)
-    })
+    beats = by_beat(List.filled_by(pieces.size, at => at), period)
+      .filter_map(beat => { echoing(pieces, beat) })
 
     if beats.size == period { rounds.push(Round { pieces: shared, beats }) }
   }
@@ -135,9 +134,8 @@ fn Round.is_always_longer(self, longs: [Int], shorts: [Int], least: F64) -> Bool
 // A flowing curve could have been cut anywhere, so the top of a loop isn't a shorter walk than its
 // side. It can only be compared with the top of another loop in the same row.
 fn Round.can_compare(self, one: Int, other: Int) -> Bool {
-  is_flowing = [one - 1, one, other - 1, other].any(at => {
-    flows_into(@pieces[at].arc, @pieces[at + 1].arc)
-  })
+  is_flowing =
+    [one - 1, one, other - 1, other].any(at => { flows_into(@pieces[at].arc, @pieces[at + 1].arc) })
 
   (first, next) = (@pieces[1].arc, @pieces[1 + @beats.size].arc)
   is_in_row = face_alike(first, next) and first.start.distance_to(next.start) >= least_shift

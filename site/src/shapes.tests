@@ -134,7 +134,9 @@ pub fn sampled(stroke: [Point], apart: F64, keeps_corners: Bool = false) -> List
     }
 
     ahead -= length
-    if keeps_corners and stroke.get(i + 1) is some(next) and turn_at(from, stroke[i], next).abs() > 30.0 {
+    if keeps_corners
+        and stroke.get(i + 1) is some(next)
+        and turn_at(from, stroke[i], next).abs() > 30.0 {
       points.push(stroke[i])
       ahead = apart
     }
@@ -150,7 +152,8 @@ type HalfSteps = Int where 1 <= it <= 4
 pub data Manner { slant: Slant = 0, is_reversed: Bool = false, apart: HalfSteps = 2 }
 
 pub fn Manner.line_of(self, stroke: [Point], keeps_corners: Bool = false) -> Line {
-  points = centered(slanted(sampled(stroke, F64(@apart) / 2.0, keeps_corners: keeps_corners), F64(@slant)))
+  points =
+    centered(slanted(sampled(stroke, F64(@apart) / 2.0, keeps_corners: keeps_corners), F64(@slant)))
   line_of(if @is_reversed { points.reversed() } else { points })
 }
 
