@@ -175,7 +175,8 @@ A fit forgives a wobble, but not a plain change of size. The limit is **half as 
 - **Long and short.** If a round is drawn twice or more, and one of its walks is every time at least half
   as long again as another, cards that give those two one size don't fit. A curve that flows on without a
   corner has no plain walks, so there a part of one loop is compared with the same part of the others in
-  its row. rounds.stet has the details.
+  its row. Two straight walks with a blunt corner between them may still be shown as one curve, if they're
+  under the limit. rounds.stet has the details.
 - This is judged once, on the whole line, apart from a hook or half a step at an end. If no cards can
   say the change, because it's too fast, or its round is too long or isn't drawn twice, the line is copied.
 - **Below the limit, either reading may be given.** The tortoise starts to notice a little below it, so

@@ -21,6 +21,11 @@ const most_miscut = 2.5
 // A piece with a kink of this many degrees is really two walks.
 const most_kink = 30.0
 
+// Two straight walks may be shown as one curve if they meet at a turn of under this many degrees,
+// as a wall and a roof do. So they're only held apart from straight walks, and all but at the limit.
+const least_sharp = 55.0
+const least_blunt_contrast = 1.46
+
 // A curve flows into the next if both bend the same way by this many degrees, and it turns by less
 // than twice that between them.
 const least_flow = 22.0
@@ -113,6 +118,11 @@ fn Round.contrasts(self, least: F64) -> List<List<Piece>> {
       if not @is_always_longer(longs, shorts, least) { continue }
       if max(@pieces[long_at].kink, @pieces[short_at].kink) > most_kink { continue }
       if not (are_arcs or @can_compare(long_at, short_at)) { continue }
+      if @has_blunt_corner(long_at) or @has_blunt_corner(short_at) {
+        are_straight = is_straight(@pieces[long_at].arc) and is_straight(@pieces[short_at].arc)
+        if not (are_straight and @is_always_longer(longs, shorts, least_blunt_contrast)) { continue }
+      }
+
       found.push(List.filled_by(2 * min(longs.size, shorts.size), i => {
         @pieces[if i % 2 == 0 { longs[i / 2] } else { shorts[i / 2] }]
       }))
@@ -146,6 +156,16 @@ fn flows_into(one: Arc, next: Arc) -> Bool {
   (min(one.bend, next.bend) >= least_flow or max(one.bend, next.bend) <= -least_flow)
     and shortest_turn(next.bearing - one.end_bearing()).abs() < 2.0 * least_flow
 }
+
+fn Round.has_blunt_corner(self, at: Int) -> Bool {
+  [at - 1, at].any(first => {
+    (one, next) = (@pieces[first].arc, @pieces[first + 1].arc)
+    turn = shortest_turn(next.chord_bearing() - one.chord_bearing())
+    is_straight(one) and is_straight(next) and turn.abs() < least_sharp
+  })
+}
+
+fn is_straight(arc: Arc) -> Bool { arc.bend.abs() < least_flow }
 
 fn face_alike(one: Arc, other: Arc) -> Bool {
   shortest_turn(one.chord_bearing() - other.chord_bearing()).abs() <= most_askew

@@ -4,7 +4,7 @@ import ./finder { find_pattern }
 import ./geometry { Point }
 import ./hand { draw_by_hand }
 import ./recipe { Recipe }
-import ./shapes { Manner, Side, arches, line_of, on_grid, plot, sampled, teeth, traced }
+import ./shapes { Manner, Side, arches, line_of, on_grid, plot, sampled, teeth, through, traced }
 import ./shorthand { curve, turn }
 import ./trail { way_moved }
 
@@ -60,6 +60,27 @@ test "so do short, long and long stairs" (manner: Manner) {
   set_time_limit(120s)
   stairs = on_grid("R12 U12 R20 U20 R20 U20 ".repeat(3))
   expect_row(stairs, manner, [12, 12, 20, 20, 20, 20], Point { x: 52.0, y: -52.0 })
+}
+
+test "a row of houses, whose walls aren't half as long again as their roofs, is still arches" (
+  manner: Manner,
+) {
+  set_time_limit(120s)
+  house = [(0.0, -30.0), (15.0, -45.0), (30.0, -30.0), (30.0, 0.0), (45.0, 0.0)]
+  corners = [0.0, 45.0, 90.0, 135.0].flat_map(left => house.map(((x, y)) => (left + x, y)))
+  line = manner.line_of(through([(0.0, 0.0)] + corners), keeps_corners: true)
+  expect walks_in(find_pattern(line).recipe).size == 3
+}
+
+test "but a blunt corner doesn't hide a walk that is" (manner: Manner, smallest: Length) {
+  set_time_limit(120s)
+  size = F64(smallest)
+  round = [(1.0, 45.0), (1.0, -45.0), (1.6, 45.0), (1.0, -45.0)].map(((times, turn)) => {
+    Side { length: times * size, turn }
+  })
+
+  recipe = find_pattern(manner.line_of(traced(round.repeat(2)), keeps_corners: true)).recipe
+  expect recipe.repeats is none or walks_in(recipe).size > 2
 }
 
 type Shape = arches | scallops | petals | waves | bumps | stairs | risers | zigzag | towers | star
