@@ -1,7 +1,7 @@
 import test_tabs { css, open_blank_tab, open_tab, role, wait }
-import ./child { begin_drawing, corners_of, draw, picture, trail_of }
+import ./child { begin_drawing, corners_of, deck_on, draw, picture, trail_of }
 import ./geometry { Point, paper }
-import ./shapes { flourish, on_grid, oval, stairs, through }
+import ./shapes { arches, centered, flourish, heart, on_grid, oval, sampled, stairs, through }
 
 with test_tabs
 
@@ -65,6 +65,17 @@ test "a tight zigzag walks off the paper with no help" {
   expect not tab.is_visible("Help me escape")
   tab.click("Skip to the end")
   expect trail_of(tab).last()?.last() is some((x, y)) and x > 240 and (y - 130).abs() <= 15
+}
+
+test "the page shows three arches as they were drawn, and copies a heart" {
+  set_time_limit(120s)
+  tab = open_tab("/")
+  draw(tab, centered(sampled(arches([25.0, 25.0, 50.0].repeat(2)), 2.0, keeps_corners: true)))
+  expect tab.has_text(role(:status), "I found your pattern! It takes just 8 cards.")
+  round = [39, 39, 79].map(steps => "Walk {steps} curving 180 right, Turn 180 left")
+  expect deck_on(tab) == "Repeat 6 [{round.join(", ")}]"
+  draw(tab, centered(sampled(heart(), 2.0)))
+  expect tab.has_text(role(:status), "I'll copy your line") and tab.count(css(".repeat")) == 0
 }
 
 fn is_on_paper(corner: (Int, Int)) -> Bool {
