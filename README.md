@@ -48,7 +48,7 @@ only tested.** So no proof says that a pattern is found, or that a line with no 
 
 | Rule | Proved | Only tested |
 |-|-|-|
-| Among the recipes tried that fit, the one with the fewest cards wins. | Unless the line is copied, its cards are those of a recipe that was tried and judged to fit, apart from the number on Repeat. No other that was judged to fit has fewer cards, or as few and less doubt, which settles a tie. Recipes that grow are left out where the rules below forbid them. | Measuring how near each recipe is to the line, and adding up its doubt. |
+| Among the recipes tried that fit, the one with the fewest cards wins. | Unless the line is copied, its cards are those of a recipe that was tried and judged to fit, apart from the number on Repeat. No other that was judged to fit has fewer cards, or as few and less doubt, which settles a tie. Recipes that grow, or that skip too much of the line, aren't counted as tried where the rules below forbid them. | Measuring how near each recipe is to the line, and adding up its doubt. |
 | If nothing repeats, the tortoise copies the line. | The line is copied exactly when no recipe was judged to fit. The copy has no Repeat card, and sets off where the child did. | That the copy stays within three steps of the line. |
 | The tortoise goes far past where the child stopped. | The winner's round was counted at least twice in the line. The Repeat card starts at no less than three times that count, or else at its limit of 360. | That the trail leaves the paper, even if it grows slowly. |
 | A closed line gets cards that close, or is copied. | If a line is judged to be closed, and not a tight spiral, cards only fit if they keep one size and close. That means that a lap ends within a step and facing the same way, or else just that they turn by the nearest whole degree. | How many rounds make a lap, that the lap keeps within a tenth of the outline, and that the tortoise offers help. That's on thirteen outlines, at any slant, from any start and either way round. |
@@ -63,11 +63,15 @@ only tested.** So no proof says that a pattern is found, or that a line with no 
 No proof says that the search always ends, or that the page never panics. That's only tested.
 
 Finding patterns is guesswork. It's tested on exact shapes and on drawings by a simulated hand, and
-no child has tried it. REVIEWS.md has some drawings that it gets wrong. These are its other known limits:
+no child has tried it. These are its known limits:
 
 - A very lopsided drawing may be copied or get a longer recipe.
 - About one random doodle in ten, of three to eight walks, is taken for a pattern.
 - A tall wave is read as a zigzag, and a wobbly octagon usually as a circle.
+- A star of over ten points may be shown as a square or as another star, or be copied.
+- A shallow zigzag, which turns by under about 35 degrees, is copied as arches.
+- A corner of 45 degrees may be shown as part of a curve, a square that turns slowly as a plain one, and
+  squares that get bigger as a spiral.
 - A wobbly steady pattern is sometimes read as growing or shrinking. These odds are for the simulated hand,
   whose walks are usually 6% out if it's careful, and 12% if it's rough. If such a line is closed or
   travels, it's usually copied instead.
@@ -77,7 +81,6 @@ no child has tried it. REVIEWS.md has some drawings that it gets wrong. These ar
   | One size, with walks of 20 steps or more | About 1 in 100 | About 1 in 20, and up to 1 in 8 |
   | One size, with walks of about 10 steps | About 1 in 20, and up to 1 in 5 | About 1 in 10, and up to 1 in 5 |
   | Several sizes, such as arches of 20, 20 and 40 drawn twice | Up to 3 in 100, or 1 in 10 for a coil with no corners | About 1 in 10, and up to 1 in 3 |
-
 
 ## Changing a number
 
@@ -89,6 +92,8 @@ no child has tried it. REVIEWS.md has some drawings that it gets wrong. These ar
 - **Then the card has the number that was spelled,** or its nearest limit. If that's refused, or there's no
   number, it has the one from before the typing began, and there's nothing to undo. A fraction or a word
   after a number is ignored, so 7.5 gives 7, but 1o0 is no number.
+- **Ctrl+Z inside a number** is a known limit. It only takes back digits that were just typed there, so
+  leave the field first, or press **Undo**.
 
 ## Building with the cards
 
@@ -212,10 +217,11 @@ long again isn't shown as a circle. An oval under about 12 steps long is now and
 A line that comes back to where it began **just once, at its end,** never gets a card that grows or shrinks,
 whichever way it turns. If no steady cards fit, it's copied, as a heart or the outline of a T is.
 
-- It may miss or run on by as much as a ring may. A run is only measured as a slice if it goes on round the outline.
+- It may miss or run on by as much as a ring may. A run is only measured as a slice if it goes on round
+  the outline.
 - It has been **back before** if it came within that tenth of its beginning, and went away again. So three
   circles from one point can still grow.
-- That goes for a growing star or coil too, if it happens to end where it began.
+- A growing star or coil that happens to end where it began is copied too.
 - Such a line has no stray tail, and nor has a ring. So cards that leave out over an eighth of either only
   count if they fit the rest with a quarter of the usual allowance to spare.
 

@@ -1,5 +1,9 @@
 # Reviews
 
+These are as they were written. Their bugs have since been fixed, apart from stars of over ten points,
+shallow zigzags and Ctrl+Z inside a number, which the owner has left as limits. So have the T and short,
+short, long. On their other questions, the owner has said that what the page does stands.
+
 ## 2027-01-09, at dec8777
 
 I drove the built page in Chromium, by mouse, keys and emulated touch. I drew some 200 exact shapes,
