@@ -22,7 +22,8 @@ const most_miscut = 2.5
 const most_kink = 30.0
 
 // Two straight walks may be shown as one curve if they meet at a turn of under this many degrees,
-// as a wall and a roof do. So they're only held apart from straight walks, and all but at the limit.
+// as a wall and a roof do. So they're only held apart from straight walks, and all but at the
+// limit.
 const least_sharp = 55.0
 const least_blunt_contrast = 1.46
 
@@ -120,7 +121,9 @@ fn Round.contrasts(self, least: F64) -> List<List<Piece>> {
       if not (are_arcs or @can_compare(long_at, short_at)) { continue }
       if @has_blunt_corner(long_at) or @has_blunt_corner(short_at) {
         are_straight = is_straight(@pieces[long_at].arc) and is_straight(@pieces[short_at].arc)
-        if not (are_straight and @is_always_longer(longs, shorts, least_blunt_contrast)) { continue }
+        if not (are_straight and @is_always_longer(longs, shorts, least_blunt_contrast)) {
+          continue
+        }
       }
 
       found.push(List.filled_by(2 * min(longs.size, shorts.size), i => {
