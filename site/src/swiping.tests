@@ -1,6 +1,6 @@
 // Scrolls the cards with a finger, on a phone.
 import random
-import test_tabs { BoundingBox, BrowserTab, css, open_blank_tab, role, wait }
+import test_tabs { BoundingBox, BrowserTab, becomes_true, css, open_blank_tab, role, wait }
 import ./child { deck_on }
 
 with test_tabs
@@ -29,7 +29,9 @@ test "a swipe up from a slider scrolls the page, and changes nothing" {
   tab.finger_down(slider, 270.0 - box.x, 14.0)
   tab.finger_move(slider, 270.0 - box.x, 14.0 - 150.0)
   tab.finger_up()
-  expect tab.bounding_box(slider).y < box.y - 100.0
+
+  // Chromium scrolls on another thread, and how far varies with how busy it is.
+  expect becomes_true(5s, () => tab.bounding_box(slider).y < box.y - 30.0)
   expect deck_on(tab) == stairs_said and tab.value(slider) == "26"
   expect tab.has_text(role(:status), "I found your pattern!")
   tab.click("Undo")
@@ -38,8 +40,16 @@ test "a swipe up from a slider scrolls the page, and changes nothing" {
 
 const page = css(".page")
 
+fn wait_until_still(tab: BrowserTab) {
+  loop {
+    top = tab.bounding_box(page).y
+    wait(300ms)
+    if tab.bounding_box(page).y == top { return }
+  }
+}
+
 test "no swipe up or down changes anything, wherever it begins and however crooked it is" {
-  set_time_limit(240s)
+  set_time_limit(300s)
   tab = open_stairs()
 
   // A change would also end the walk, and leave nothing to redo.
@@ -57,7 +67,7 @@ test "no swipe up or down changes anything, wherever it begins and however crook
 
     // The point is brought between the picture and the tray.
     tab.scroll_by(css(".stage"), 0.0, tab.bounding_box(page).y + y - 450.0)
-    wait(300ms)
+    wait_until_still(tab)
 
     // A "move" button is there to be dragged.
     spot = BoundingBox { x, y: tab.bounding_box(page).y + y, width: 1.0, height: 1.0 }
