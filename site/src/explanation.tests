@@ -1,7 +1,7 @@
 import test_tabs { css, open_tab, role }
-import ./child { draw }
+import ./child { deck_on, draw }
 import ./geometry { Point }
-import ./shapes { flourish, on_grid, through }
+import ./shapes { centered, flourish, on_grid, through }
 
 with test_tabs
 
@@ -49,4 +49,24 @@ test "the tortoise says why it copied a line" {
   draw(tab, through([(20.0, 90.0), (120.0, 90.0)]))
   tab.click("How did you know?")
   expect tab.has_text(role(:dialog), "I need to see something two or three times over.")
+}
+
+test "a round of eight walks keeps its long and short, and one of twelve is copied" {
+  set_time_limit(120s)
+  tab = open_tab("/")
+  tab.set_frame_rate(1)
+  round = "U30 R15 D30 R15 U60 R15 D60 R15 "
+  draw(tab, centered(on_grid(round.repeat(2))))
+  towers = [30, 60].map(height => {
+    "Walk {height}, Turn 90 right, Walk 15, Turn 90 right, "
+      + "Walk {height}, Turn 90 left, Walk 15, Turn 90 left"
+  })
+
+  expect deck_on(tab) == "Repeat 6 [{towers.join(", ")}]" and tab.count(css(".slip")) == 18
+  tab.click("How did you know?")
+  expect tab.texts(css(".rivals b")).find("10 cards") is some(at)
+    and tab.texts(css(".rivals span"))[at] == "Misses a change of size"
+  tab.click("Close")
+  draw(tab, centered(on_grid("{round}U90 R15 D90 R15 ".repeat(2))))
+  expect tab.has_text(role(:status), "I'll copy your line. That takes 48 cards.")
 }

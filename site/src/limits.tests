@@ -209,3 +209,45 @@ test "the tortoise answers whichever came last, a tap on the paper or any change
     expect tab.has_text(role(:status), if way < 6 { "18,000 moves" } else { "two deep" })
   }
 }
+
+test "a refusal is explained again once the hint about a tap has gone, until the next change" {
+  set_time_limit(120s)
+  tab = open_paper()
+  tab.click("Start with cards")
+  add_card(tab, "Repeat")
+  add_card(tab, "Repeat", whereabouts: "at the end of Repeat 1")
+  add_card(tab, "Repeat", whereabouts: "at the end of Repeat 2")
+  expect tab.has_text(role(:status), "I can only go two deep.")
+  tap_paper(tab)
+  wait(4500ms)
+  expect tab.has_text(role(:status), "I can only go two deep.")
+  tab.click("Raise the repeats")
+  expect tab.has_text(role(:status), "These are your own 3 cards!")
+}
+
+test "Repeat it anyway needs a Walk, and at most 48 moves" {
+  set_time_limit(120s)
+  tab = open_paper()
+  tab.click("Start with cards")
+  add_card(tab, "Turn")
+  expect not tab.is_visible("Repeat it anyway")
+  add_card(tab, "Walk", whereabouts: "above turn 1")
+  for _ in 0..46 { tab.click("Twin turn 2") }
+  tab.click("Repeat it anyway")
+  expect tab.count(css(".slip")) == 50 and tab.value("the repeats") == "8"
+  tab.click("Undo")
+  tab.click("Twin walk 1")
+  expect tab.count(css(".slip")) == 50 and not tab.is_visible("Repeat it anyway")
+}
+
+test "Undo goes back 50 changes, and Redo brings them all back" {
+  set_time_limit(120s)
+  tab = open_paper()
+  tab.click("Start with cards")
+  add_card(tab, "Turn")
+  for _ in 0..49 { tab.click("Twin turn 1") }
+  for _ in 0..50 { tab.click("Undo") }
+  expect tab.count(css(".slip")) == 1 and tab.is_disabled("Undo")
+  for _ in 0..50 { tab.click("Redo") }
+  expect tab.count(css(".slip")) == 51 and tab.is_disabled("Redo")
+}

@@ -1,7 +1,8 @@
 // Types in the cards' numbers, a key at a time.
 import random
 import test_tabs { BrowserTab, css, open_tab, role }
-import ./child { add_card, deck_on, press_all }
+import ./child { add_card, deck_on, draw, press_all }
+import ./shapes { centered, on_grid }
 
 with test_tabs
 
@@ -86,6 +87,72 @@ test "so is one for the outer Repeat" {
   tab.type(outer, "300")
   tab.press("enter")
   expect deck_on(tab) == said(1, 360) and tab.has_text(role(:status), too_far)
+}
+
+const tread = "the steps of move 1"
+
+fn open_even_stairs() -> BrowserTab {
+  tab = open_tab("/")
+  tab.set_frame_rate(1)
+  draw(tab, centered(on_grid("R30 U30 ".repeat(3))))
+  expect deck_on(tab) == stairs_said("Walk 30, Turn 90 left")
+  tab
+}
+
+fn stairs_said(first_cards: Str) -> Text { "Repeat 9 [{first_cards}, Walk 30, Turn 90 right]" }
+
+test "a number may have a comma or a sign, and is one Undo" {
+  (text, steps) = each(("1,000", "300"), ("-5", "0"), ("+45", "45"))
+  tab = open_even_stairs()
+  tab.type(tread, text)
+  tab.press("enter")
+  expect tab.value(tread) == steps
+  tab.click("Undo")
+  expect tab.value(tread) == "30"
+}
+
+test "text that spells no number changes nothing, and leaves nothing to undo" {
+  tab = open_even_stairs()
+  tab.type(tread, "1o0")
+  tab.press("enter")
+  expect tab.value(tread) == "30" and tab.has_text(role(:status), "I found your pattern!")
+  tab.click("Undo")
+  expect tab.is_visible("Draw here!")
+}
+
+test "a nudge goes on from the number that's being typed, and the two are one Undo" {
+  tab = open_even_stairs()
+  tab.type(tread, "45")
+  tab.click("Raise {tread}")
+  expect tab.value(tread) == "46"
+  tab.click("Undo")
+  expect tab.value(tread) == "30"
+}
+
+test "a word on another card ends the typing, and is an Undo of its own" {
+  tab = open_even_stairs()
+  tab.type(tread, "45")
+  tab.click("Move 2 goes left")
+  expect deck_on(tab) == stairs_said("Walk 45, Turn 90 right")
+  tab.click("Undo")
+  expect deck_on(tab) == stairs_said("Walk 45, Turn 90 left")
+}
+
+test "a card whose field was emptied gets its number back before it gets a twin" {
+  tab = open_even_stairs()
+  tab.type(tread, "45")
+  press_all(tab, "backspace backspace")
+  tab.click("Twin walk 1")
+  expect deck_on(tab) == stairs_said("Walk 30, Walk 30, Turn 90 left")
+}
+
+test "Undo takes back a number that's still being typed, and Redo brings it back" {
+  tab = open_even_stairs()
+  tab.type(tread, "45")
+  tab.click("Undo")
+  expect tab.value(tread) == "30"
+  tab.click("Redo")
+  expect tab.value(tread) == "45"
 }
 
 // A field's text and caret, as any text field has them.
