@@ -20,7 +20,7 @@ pub fn Gap.is_beside(self, slips: [Slip], at: Size) -> Bool {
   (@at == at or @at == end_of(slips, at)) and @depth == slips[at].depth
 }
 
-// The place that the card at `at` has once it's been moved here.
+// The position that the card at `at` has once it's been moved here.
 pub fn Gap.landing(self, slips: [Slip], at: Size) -> Size {
   if @at <= at { @at } else { @at - (end_of(slips, at) - at) }
 }

@@ -70,7 +70,7 @@ fn marks_of(things: [Thing]) -> List<Mark> {
   })
 }
 
-// The mark of the card at this place, and the one after its bracket if it has one.
+// The mark of the card at this position, and the one after its bracket if it has one.
 fn span_of(marks: [Mark], at: Int) -> (Int, Int) {
   from = List.filled_by(marks.size, i => i).filter(i => marks[i] != :bracket)[at]
   var to = from, open = 0

@@ -10,7 +10,7 @@ import ./towing { gap_id }
 import ./tweaks { CardTweak }
 import ./walker
 
-live current = if walker.place is none { none } else { walker.move?.visit.card }
+live current = if walker.progress is none { none } else { walker.move?.visit.card }
 
 pub view Cards(deck: Deck) {
   <div class="slip start">
@@ -43,11 +43,11 @@ view Pile(deck: Deck, holder: Size?) {
         <Space gap={Gap { at, depth }} whereabouts={"above {deck.name_of(at)}"}/>
         if slip.is_repeat() {
           <div class="loop" class.lifted={carrying.load == :card(at)}>
-            <Piece slip={slip} at={at} place={deck.number_of(at)} name={deck.name_of(at)}/>
+            <MovableCard slip={slip} at={at} ordinal={deck.ordinal_of(at)} name={deck.name_of(at)}/>
             <div class="held"><Pile deck={deck} holder={at}/></div>
           </div>
         } else {
-          <Piece slip={slip} at={at} place={deck.number_of(at)} name={deck.name_of(at)}/>
+          <MovableCard slip={slip} at={at} ordinal={deck.ordinal_of(at)} name={deck.name_of(at)}/>
         }
       </li>
     }
@@ -84,7 +84,7 @@ view Space(gap: Gap, whereabouts: Str, is_alone: Bool = false) {
 }
 
 // It takes the focus if one of its own buttons goes, as "grow" can.
-view Piece(slip: Slip, at: Size, place: Int, name: Str) {
+view MovableCard(slip: Slip, at: Size, ordinal: Int, name: Str) {
   live is_carried = carrying.load == :card(at)
 
   <div
@@ -111,11 +111,11 @@ view Piece(slip: Slip, at: Size, place: Int, name: Str) {
     match slip.face {
       :card(card) => <Face
         card={card}
-        place={place}
+        ordinal={ordinal}
         can_grow={slip.depth > 0 or card.grows()}
         on.change={session.change(:card(at, value))}
       />
-      :repeat(repeats) => <RepeatDial repeats={repeats} place={place} at={at}/>
+      :repeat(repeats) => <RepeatDial repeats={repeats} ordinal={ordinal} at={at}/>
     }
     // A slow press mustn't reach the card, which would be lifted.
     <button
@@ -132,9 +132,9 @@ view Piece(slip: Slip, at: Size, place: Int, name: Str) {
   </div>
 }
 
-view RepeatDial(repeats: Repeats, place: Int, at: Size) {
+view RepeatDial(repeats: Repeats, ordinal: Int, at: Size) {
   <Dial
-    name={if place == 1 { "the repeats" } else { "the repeats of Repeat {place}" }}
+    name={if ordinal == 1 { "the repeats" } else { "the repeats of Repeat {ordinal}" }}
     number={repeats}
     low={1}
     high={max_repeats}
@@ -147,26 +147,26 @@ view RepeatDial(repeats: Repeats, place: Int, at: Size) {
   </Dial>
 }
 
-view Face(card: Card, place: Int, can_grow: Bool, on.change: CardTweak) {
+view Face(card: Card, ordinal: Int, can_grow: Bool, on.change: CardTweak) {
   if card.stride() is some(stride) {
-    <StrideDial stride={stride} place={place} can_grow={can_grow} on.change={on.change(value)}/>
+    <StrideDial stride={stride} ordinal={ordinal} can_grow={can_grow} on.change={on.change(value)}/>
   }
   if card.angle() is some(angle) {
     <AngleDial
       angle={angle}
-      place={place}
+      ordinal={ordinal}
       is_curve={card is :curve(_, _)}
       on.change={on.change(value)}
     />
   }
   if card.stride()?.growth is some(growth) {
-    <GrowthDial growth={growth} place={place} on.change={on.change(value)}/>
+    <GrowthDial growth={growth} ordinal={ordinal} on.change={on.change(value)}/>
   }
 }
 
-view StrideDial(stride: Stride, place: Int, can_grow: Bool, on.change: CardTweak) {
+view StrideDial(stride: Stride, ordinal: Int, can_grow: Bool, on.change: CardTweak) {
   <Dial
-    name="the steps of move {place}"
+    name="the steps of move {ordinal}"
     number={stride.steps}
     low={0}
     high={max_steps}
@@ -178,7 +178,7 @@ view StrideDial(stride: Stride, place: Int, can_grow: Bool, on.change: CardTweak
       if can_grow {
         <button
           class="word grow"
-          aria-label="Grow move {place}"
+          aria-label="Grow move {ordinal}"
           aria-pressed={stride.growth is not none}
           on.click={on.change(:toggle_growth)}
         >
@@ -189,9 +189,9 @@ view StrideDial(stride: Stride, place: Int, can_grow: Bool, on.change: CardTweak
   </Dial>
 }
 
-view AngleDial(angle: Angle, place: Int, is_curve: Bool, on.change: CardTweak) {
+view AngleDial(angle: Angle, ordinal: Int, is_curve: Bool, on.change: CardTweak) {
   <Dial
-    name="the degrees of move {place}"
+    name="the degrees of move {ordinal}"
     number={angle.degrees}
     low={0}
     high={360}
@@ -207,7 +207,7 @@ view AngleDial(angle: Angle, place: Int, is_curve: Bool, on.change: CardTweak) {
       "degrees"
       <button
         class="word"
-        aria-label="Move {place} goes {angle.side.name}"
+        aria-label="Move {ordinal} goes {angle.side.name}"
         on.click={on.change(:flip_side)}
       >
         {angle.side.name}
@@ -216,9 +216,9 @@ view AngleDial(angle: Angle, place: Int, is_curve: Bool, on.change: CardTweak) {
   </Dial>
 }
 
-view GrowthDial(growth: Growth, place: Int, on.change: CardTweak) {
+view GrowthDial(growth: Growth, ordinal: Int, on.change: CardTweak) {
   <Dial
-    name="the growth of move {place}"
+    name="the growth of move {ordinal}"
     number={growth.steps}
     low={0}
     high={max_growth}
@@ -229,7 +229,7 @@ view GrowthDial(growth: Growth, place: Int, on.change: CardTweak) {
       if growth.steps == 1 { "step" } else { "steps" }
       <button
         class="word"
-        aria-label="Move {place} gets {growth.way.name}"
+        aria-label="Move {ordinal} gets {growth.way.name}"
         on.click={on.change(:flip_way)}
       >
         {growth.way.name}

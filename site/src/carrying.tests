@@ -44,8 +44,8 @@ test "a removed Repeat leaves its cards where it stood" {
     add_card(tab, kind, whereabouts: "at the end of Repeat 1")
   }
 
-  for (place, steps) in [(1, 50), (3, 20), (5, 20), (7, 10)] {
-    tab.type("the steps of move {place}", "{steps}")
+  for (ordinal, steps) in [(1, 50), (3, 20), (5, 20), (7, 10)] {
+    tab.type("the steps of move {ordinal}", "{steps}")
   }
 
   tab.type("the repeats", "3")

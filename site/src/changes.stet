@@ -5,7 +5,7 @@ import ./geometry { Arc }
 import ./line { Piece }
 import ./numbers { by_beat, mean, trend }
 import ./reading { Reading, longest_period }
-import ./rounds { longs_and_shorts, repeats_its_sizes }
+import ./rhythms { longs_and_shorts, repeats_its_sizes }
 
 // The limit is half as long again. These are a little lower, since a walk's ends can't be placed
 // exactly, and least of all on a curve.

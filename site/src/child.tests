@@ -121,10 +121,10 @@ pub fn build_nested_growth(tab: BrowserTab) {
   add_card(tab, "Walk", whereabouts: "at the end of Repeat 2")
   add_card(tab, "Turn", whereabouts: "at the end of Repeat 2")
   add_card(tab, "Walk", whereabouts: "at the end of Repeat 1")
-  for (place, steps, growth) in [(1, 10, 5), (3, 40, 20)] {
-    tab.type("the steps of move {place}", "{steps}")
-    tab.click("Grow move {place}")
-    tab.type("the growth of move {place}", "{growth}")
+  for (ordinal, steps, growth) in [(1, 10, 5), (3, 40, 20)] {
+    tab.type("the steps of move {ordinal}", "{steps}")
+    tab.click("Grow move {ordinal}")
+    tab.type("the growth of move {ordinal}", "{growth}")
   }
 }
 

@@ -36,12 +36,12 @@ pub fn Slip.depth_below(self) -> Int {
   if @is_repeat() { @depth + 1 } else { @depth }
 }
 
-// How deep the card at this place can be.
+// How deep the card at this position can be.
 pub fn depth_above(slips: [Slip], at: Size) -> Int {
   if at == 0 { 0 } else { slips[at - 1].depth_below() }
 }
 
-// The place after this card and any that it holds.
+// The position after this card and any that it holds.
 pub fn end_of(slips: [Slip], at: Size) -> Size {
   require at < slips.size
   claim at < result <= slips.size
@@ -110,11 +110,15 @@ pub fn Deck.arrangement(self) -> List<(Kind, Int)> {
 }
 
 // The Repeats are numbered from 1, and so are the other cards, to tell them apart by ear.
-pub fn Deck.number_of(self, at: Size) -> Int {
+pub fn Deck.ordinal_of(self, at: Size) -> Int {
   @slips[..=at].count(slip => slip.is_repeat() == @slips[at].is_repeat())
 }
 
 pub fn Deck.name_of(self, at: Size) -> Text {
-  number = @number_of(at)
-  if @slips[at].is_repeat() { "Repeat {number}" } else { "{@slips[at].face.kind().name} {number}" }
+  ordinal = @ordinal_of(at)
+  if @slips[at].is_repeat() {
+    "Repeat {ordinal}"
+  } else {
+    "{@slips[at].face.kind().name} {ordinal}"
+  }
 }

@@ -48,12 +48,12 @@ fn rounds_to_escape(recipe: Recipe, start: Point) -> Int? {
   if closes(recipe, 1) { return none }
   legs = lay_trail(deck_of(Recipe { ..recipe, repeats: max_repeats }), start)
   far = legs.first_where(leg => leg.arc.end().distance_to(paper.middle()) > escape_distance)
-  if far is some(leg) { return leg.move.visit.round() + 1 }
+  if far is some(leg) { return leg.move.visit.round_index() + 1 }
 
   // A slow spiral runs out of repeats before it's that far, so it goes as far as it can.
   if recipe.cards.all(card => card.gain() == 0) { return none }
   last_outside = try legs.last_where(leg => not paper.holds(leg.arc.end()))
-  last_outside.move.visit.round() + 1
+  last_outside.move.visit.round_index() + 1
 }
 
 // The fewest rounds, from `least` up, after which the tortoise faces the way it began.

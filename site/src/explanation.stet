@@ -8,7 +8,7 @@ import ./guesses { Guess }
 import ./line { Line }
 import ./paths { box_around, line_path, round_color, trail_path }
 import ./speech { read_aloud }
-import ./trail { lay_trail, outline }
+import ./trail { lay_trail, waypoints }
 import ./working { count_tried, roundings, shortlist }
 
 pub view Explanation(line: Line, finding: Finding, on.close) {
@@ -95,7 +95,7 @@ view Rival(line: Line, guess: Guess, has_won: Bool) {
   live legs = lay_trail(deck_of(guess.recipe), guess.start)
 
   <li class.won={has_won}>
-    <svg viewBox={box_around(line.points + outline(@legs))} aria-hidden="true">
+    <svg viewBox={box_around(line.points + waypoints(@legs))} aria-hidden="true">
       <path class="sketch" d={line_path(line.points)}/>
       <path class="attempt" class.misfit={not guess.fit.is_close()} d={trail_path(@legs)}/>
     </svg>

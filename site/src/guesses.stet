@@ -15,7 +15,7 @@ import ./reading { Reading, best_reading, longest_period }
 import ./recipe { Card, Degrees, Recipe, Repeats, max_repeats }
 import ./ring { comes_home_once, ring_lap }
 import ./rounding { Hunch, Rounding, cards_for }
-import ./rounds { repeats_its_sizes }
+import ./rhythms { repeats_its_sizes }
 import ./sameness { has_one_radius, lies_on_itself }
 import ./trail { lay_trail }
 

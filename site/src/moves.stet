@@ -3,20 +3,21 @@
 import ./deck { Deck, Slip, depth_above, end_of, is_nested }
 import ./recipe { Card, max_repeats }
 
-pub type Round = Int where 0 <= it < max_repeats
+// A Repeat's rounds are counted from 0.
+pub type RoundIndex = Int where 0 <= it < max_repeats
 pub type Bearing = Int where 0 <= it < 360
 
-// One time through the Repeat that's at this place in the deck.
-pub data Lap { repeat: Size, round: Round }
+// One time through the Repeat that's at this position in the deck.
+pub data Round { repeat: Size, index: RoundIndex }
 
-// The tortoise comes to the card at this place, in these rounds of the Repeats round it.
-pub data Visit { card: Size, outer: Lap? = none, inner: Lap? = none }
+// The tortoise comes to the card at this position, in these rounds of the Repeats round it.
+pub data Visit { card: Size, outer: Round? = none, inner: Round? = none }
 
 // One card, followed once. Steps below zero are walked backward, and degrees are to the right.
 pub data Move { visit: Visit, bearing: Bearing, steps: Int, degrees: Int }
 
 // The round of the nearest Repeat, which is what "each time" counts.
-pub fn Visit.round(self) -> Round { @inner?.round else @outer?.round else 0 }
+pub fn Visit.round_index(self) -> RoundIndex { @inner?.index else @outer?.index else 0 }
 
 // These two say what a card means, in the words that are printed on it.
 spec fn steps_said(card: Card, round: Int) -> Int {
@@ -44,7 +45,7 @@ spec fn degrees_said(card: Card) -> Int {
 spec fn obeys(move: Move, slips: [Slip]) -> Bool {
   move.visit.card < slips.size
     and slips[move.visit.card].face is :card(card)
-    and move.steps == steps_said(card, move.visit.inner?.round else move.visit.outer?.round else 0)
+    and move.steps == steps_said(card, move.visit.inner?.index else move.visit.outer?.index else 0)
     and move.degrees == degrees_said(card)
 }
 
@@ -65,19 +66,19 @@ spec fn rounds_said(held: [Visit], repeat: Size, rounds: Int) -> [Visit] {
   claim if 0 <= rounds <= max_repeats { result.size == rounds * held.size }
 
   if rounds <= 0 or rounds > max_repeats { return [] }
-  lap = Lap { repeat, round: rounds - 1 }
+  last = Round { repeat, index: rounds - 1 }
   rounds_said(held, repeat, rounds - 1)
-    + held.map(visit => Visit { card: visit.card, outer: lap, inner: visit.outer })
+    + held.map(visit => Visit { card: visit.card, outer: last, inner: visit.outer })
 }
 
-// The lap is a round of the Repeat at this depth that holds the card, or is none if no Repeat does.
-spec fn is_lap_at(depth: Int, within: Lap?, slips: [Slip], card: Size) -> Bool {
+// The round is one of the Repeat at this depth that holds the card, or is none if no Repeat does.
+spec fn is_round_at(depth: Int, within: Round?, slips: [Slip], card: Size) -> Bool {
   if card >= slips.size { return false }
-  lap = within else return slips[card].depth <= depth
-  lap.repeat < card < end_of(slips, lap.repeat)
-    and slips[lap.repeat].depth == depth
-    and slips[lap.repeat].face is :repeat(repeats)
-    and lap.round < repeats
+  round = within else return slips[card].depth <= depth
+  round.repeat < card < end_of(slips, round.repeat)
+    and slips[round.repeat].depth == depth
+    and slips[round.repeat].face is :repeat(repeats)
+    and round.index < repeats
 }
 
 pub fn follow(deck: Deck) -> List<Move> {
@@ -86,8 +87,8 @@ pub fn follow(deck: Deck) -> List<Move> {
 
   // Each move is in a round of just the Repeats that hold its card, and none goes past its last.
   claim every move in result {
-    is_lap_at(0, move.visit.outer, deck.slips, move.visit.card)
-      and is_lap_at(1, move.visit.inner, deck.slips, move.visit.card)
+    is_round_at(0, move.visit.outer, deck.slips, move.visit.card)
+      and is_round_at(1, move.visit.inner, deck.slips, move.visit.card)
   }
 
   // The tortoise sets off as the Start card says, and then the way that the last move left it
@@ -111,14 +112,15 @@ pub fn follow(deck: Deck) -> List<Move> {
   for visit in visits {
     card = deck.slips[visit.card].card() else panic("a route only has Walks and Turns")
     degrees = card.angle()?.signed() else 0
-    moves.push(Move { visit, bearing, steps: steps_in(card, visit.round()), degrees })
+    moves.push(Move { visit, bearing, steps: steps_in(card, visit.round_index()), degrees })
     bearing = (bearing + degrees).floor_mod(360)
   }
 
   moves
 }
 
-// The Walks and Turns from one place up to another, in the order that the tortoise comes to them.
+// The Walks and Turns from one position up to another, in the order that the tortoise comes to
+// them.
 fn route(slips: [Slip], from: Size, to: Size) -> List<Visit> {
   require from <= to <= slips.size
   spec depth = depth_above(slips, from)
@@ -130,8 +132,8 @@ fn route(slips: [Slip], from: Size, to: Size) -> List<Visit> {
   }
 
   claim every visit in result {
-    is_lap_at(depth, visit.outer, slips, visit.card)
-      and is_lap_at(depth + 1, visit.inner, slips, visit.card)
+    is_round_at(depth, visit.outer, slips, visit.card)
+      and is_round_at(depth + 1, visit.inner, slips, visit.card)
   }
 
   var visits = List<Visit>(), at = from
@@ -146,12 +148,12 @@ fn route(slips: [Slip], from: Size, to: Size) -> List<Visit> {
         held = route(slips, at + 1, end)
         visits.reserve(repeats * held.size)
         spec before = visits
-        for round in 0..repeats {
-          invariant visits == before + rounds_said(held, at, round)
+        for index in 0..repeats {
+          invariant visits == before + rounds_said(held, at, index)
 
-          lap = Lap { repeat: at, round }
+          round = Round { repeat: at, index }
           for visit in held {
-            visits.push(Visit { card: visit.card, outer: lap, inner: visit.outer })
+            visits.push(Visit { card: visit.card, outer: round, inner: visit.outer })
           }
         }
       }
@@ -163,9 +165,9 @@ fn route(slips: [Slip], from: Size, to: Size) -> List<Visit> {
   visits
 }
 
-fn steps_in(card: Card, round: Round) -> Int {
+fn steps_in(card: Card, index: RoundIndex) -> Int {
   stride = card.stride() else return 0
-  stride.steps + round * (stride.growth?.signed() else 0)
+  stride.steps + index * (stride.growth?.signed() else 0)
 }
 
 // This is quick, even for a deck that would take millions of moves.

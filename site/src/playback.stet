@@ -12,17 +12,17 @@ pub view Playback() {
 
   <div class="counters">
     for i, within in [move.visit.outer, move.visit.inner] key i {
-      if within is some(lap) and scene.deck.slips[lap.repeat].face is :repeat(repeats) {
-        <p class="counter">"Repeat {lap.round + 1} of {repeats}"</p>
+      if within is some(round) and scene.deck.slips[round.repeat].face is :repeat(repeats) {
+        <p class="counter">"Repeat {round.index + 1} of {repeats}"</p>
       }
     }
   </div>
   <div class="playback" role="group" aria-label="The walk">
     <button
       class="primary"
-      on.click={if walker.place is none { walker.start_over() } else { walker.toggle_pause() }}
+      on.click={if walker.progress is none { walker.start_over() } else { walker.toggle_pause() }}
     >
-      if walker.place is none {
+      if walker.progress is none {
         <Icon name={icons.rotate_ccw}/>"Walk again"
       } else if walker.is_paused {
         <Icon name={icons.play}/>"Walk"
@@ -43,7 +43,7 @@ pub view Playback() {
       class="icon ghost"
       aria-label="Skip to the end"
       data-tip="Skip to the end"
-      disabled={walker.place is none}
+      disabled={walker.progress is none}
       on.click={walker.skip_to_end()}
     >
       <Icon name={icons.skip_forward}/>

@@ -8,7 +8,7 @@ import ./recipe { Degrees, Recipe, Repeats }
 import ./ring { ring_lap }
 import ./shapes { Side, line_of, on_grid, oval, plot, traced }
 import ./shorthand { turn, walk }
-import ./trail { lay_trail, outline }
+import ./trail { lay_trail, waypoints }
 
 fn recipe_for(stroke: [Point]) -> Recipe { find_pattern(line_of(stroke)).recipe }
 
@@ -20,7 +20,7 @@ fn is_steady(recipe: Recipe) -> Bool { recipe.cards.all(card => card.stride()?.g
 fn stretch_of_lap(recipe: Recipe) -> F64 {
   turned = recipe.cards.sum(card => card.angle()?.signed() else 0).abs()
   repeats = Repeats.of((360 + turned / 2) / turned) else panic("a round turns by over two laps")
-  points = outline(lay_trail(deck_of(Recipe { ..recipe, repeats }), Point {}))
+  points = waypoints(lay_trail(deck_of(Recipe { ..recipe, repeats }), Point {}))
   spans = List.filled_by(36, i => {
     way = Point.toward(5.0 * F64(i), 1.0)
     Bounds.around(points.map(point => Point { x: point.x * way.x + point.y * way.y })).width()

@@ -1,6 +1,6 @@
 // How far along its trail the tortoise has got, and how fast it goes.
 import ./geometry { Bounds }
-import ./trail { Leg, outline }
+import ./trail { Leg, waypoints }
 
 const steps_a_second = 55.0
 const degrees_a_second = 240.0
@@ -9,20 +9,20 @@ const degrees_a_second = 240.0
 const shortest_leg = 0.15
 
 // `share` is how much of that leg has been done.
-pub data Place { leg: Size = 0, share: F64 = 0.0 }
+pub data Progress { leg: Size = 0, share: F64 = 0.0 }
 
 // Returns none once the trail has ended.
-pub fn Place.after(self, seconds: F64, legs: [Leg], zoom: F64) -> Place? {
-  var place = self, left = seconds
+pub fn Progress.after(self, seconds: F64, legs: [Leg], zoom: F64) -> Progress? {
+  var progress = self, left = seconds
   loop {
-    duration = seconds_for(try legs.get(place.leg), zoom)
-    needed = (1.0 - place.share) * duration
+    duration = seconds_for(try legs.get(progress.leg), zoom)
+    needed = (1.0 - progress.share) * duration
     if left < needed {
-      return Place { ..place, share: place.share + left / duration }
+      return Progress { ..progress, share: progress.share + left / duration }
     }
 
     left -= needed
-    place = Place { leg: place.leg + 1 }
+    progress = Progress { leg: progress.leg + 1 }
   }
 }
 
@@ -31,7 +31,7 @@ pub fn Place.after(self, seconds: F64, legs: [Leg], zoom: F64) -> Place? {
 fn seconds_for(leg: Leg, zoom: F64) -> F64 {
   walking = leg.arc.length.abs() / (steps_a_second * zoom)
   turning = leg.arc.bend.abs() / degrees_a_second
-  rounds = (leg.move.visit.outer?.round else 0) + (leg.move.visit.inner?.round else 0)
+  rounds = (leg.move.visit.outer?.index else 0) + (leg.move.visit.inner?.index else 0)
   max(max(walking, turning), shortest_leg) / (1.0 + F64(rounds) / 10.0)
 }
 
@@ -40,7 +40,7 @@ pub fn reach_by_leg(legs: [Leg]) -> List<Bounds> {
   var reaches = List<Bounds>()
   for leg in legs {
     var reach = reaches.last() else Bounds.around([leg.arc.start])
-    for point in outline([leg]) { reach = reach.including(point) }
+    for point in waypoints([leg]) { reach = reach.including(point) }
     reaches.push(reach)
   }
 

@@ -12,14 +12,14 @@ fn legs() -> List<Leg> {
 }
 
 test "time that's left over from one leg goes to the next" {
-  expect Place {}.after(1.0, legs(), 1.0) == Place { leg: 0, share: 0.5 }
-  expect Place { share: 0.5 }.after(1.25, legs(), 1.0) == Place { leg: 1, share: 0.5 }
-  expect Place {}.after(3.6, legs(), 1.0)?.leg == 3
-  expect Place {}.after(3.7, legs(), 1.0) is none
+  expect Progress {}.after(1.0, legs(), 1.0) == Progress { leg: 0, share: 0.5 }
+  expect Progress { share: 0.5 }.after(1.25, legs(), 1.0) == Progress { leg: 1, share: 0.5 }
+  expect Progress {}.after(3.6, legs(), 1.0)?.leg == 3
+  expect Progress {}.after(3.7, legs(), 1.0) is none
 }
 
 test "from twice as far away, the tortoise covers twice the ground" {
-  expect Place {}.after(0.5, legs(), 2.0) == Place { leg: 0, share: 0.5 }
+  expect Progress {}.after(0.5, legs(), 2.0) == Progress { leg: 0, share: 0.5 }
 }
 
 expect reach_by_leg(legs()).map(reach => reach.height().round()) == [0.0, 0.0, 0.0, 48.0]

@@ -48,7 +48,7 @@ pub fn way_moved(recipe: Recipe, rounds: Repeats) -> Point {
 }
 
 // Enough points along the legs to tell where they reach.
-pub fn outline(legs: [Leg]) -> List<Point> {
+pub fn waypoints(legs: [Leg]) -> List<Point> {
   var points = List<Point>()
   for leg in legs {
     points.push(leg.arc.start)

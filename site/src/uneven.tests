@@ -109,7 +109,7 @@ type Contrast = Int where 150 <= it <= 250
 // How far a size is from the smallest to the largest, in quarters.
 type Between = Int where 0 <= it <= 4
 
-type Place = Int where 0 <= it < 4
+type Position = Int where 0 <= it < 4
 type Rounds = Int where 2 <= it <= 4
 type End = clean | hook | half_step
 
@@ -120,7 +120,7 @@ data Drawing {
   contrast: Contrast,
   third: Between,
   fourth: Between?,
-  first: Place,
+  first: Position,
   rounds: Rounds,
   end: End,
   manner: Manner,

@@ -40,14 +40,15 @@ const most_askew = 25.0
 // A round is in a row if it's moved on by this many steps.
 const least_shift = 20.0
 
+// A rhythm is the line dealt out into the beats of such a round.
 // Each beat has the positions of its pieces, one from each time round, apart from half steps.
-data Round { pieces: Frozen<List<Piece>>, beats: List<List<Int>> }
+data Rhythm { pieces: Frozen<List<Piece>>, beats: List<List<Int>> }
 
 // Whether some round is drawn twice or more, and every walk in it keeps its size. Then nothing
 // grows, though every second or third walk may seem to.
 pub fn repeats_its_sizes(reading: Reading) -> Bool {
-  rounds_in(reading).any(round => {
-    round.wobble() <= most_wobble and round.beats.all(beat => beat.size >= 2)
+  rhythms_in(reading).any(rhythm => {
+    rhythm.wobble() <= most_wobble and rhythm.beats.all(beat => beat.size >= 2)
   })
 }
 
@@ -55,8 +56,8 @@ pub fn repeats_its_sizes(reading: Reading) -> Bool {
 // this has their pieces, long and short in turn. It goes by the steadiest round that has any, since
 // a shorter one may mix two sizes in a beat.
 pub fn longs_and_shorts(reading: Reading, least: F64) -> List<List<Piece>> {
-  for round in rounds_in(reading).sorted_by(it => (it.wobble() / wobble_step).to_int_clamped()) {
-    found = round.contrasts(least)
+  for rhythm in rhythms_in(reading).sorted_by(it => (it.wobble() / wobble_step).to_int_clamped()) {
+    found = rhythm.contrasts(least)
     if not found.is_empty() { return found }
   }
 
@@ -64,25 +65,25 @@ pub fn longs_and_shorts(reading: Reading, least: F64) -> List<List<Piece>> {
 }
 
 // A small walk at an end may have been taken for a hook, so the whole line is tried too.
-fn rounds_in(reading: Reading) -> List<Round> {
-  rounds = rounds_along(reading.pieces)
-  if reading.whole.size == reading.pieces.size { return rounds }
-  rounds + rounds_along(reading.whole)
+fn rhythms_in(reading: Reading) -> List<Rhythm> {
+  rhythms = rhythms_along(reading.pieces)
+  if reading.whole.size == reading.pieces.size { return rhythms }
+  rhythms + rhythms_along(reading.whole)
 }
 
 // They're in order, from the shortest up.
-fn rounds_along(pieces: List<Piece>) -> List<Round> {
+fn rhythms_along(pieces: List<Piece>) -> List<Rhythm> {
   shared = Frozen.of(pieces)
-  var rounds = List<Round>()
+  var rhythms = List<Rhythm>()
   for period in 2..=pieces.size / 2 {
     if not turns_come_round(pieces, period) { continue }
     beats = by_beat(List.filled_by(pieces.size, at => at), period)
       .filter_map(beat => { echoing(pieces, beat) })
 
-    if beats.size == period { rounds.push(Round { pieces: shared, beats }) }
+    if beats.size == period { rhythms.push(Rhythm { pieces: shared, beats }) }
   }
 
-  rounds
+  rhythms
 }
 
 // This is none unless each of the beat's pieces is about as long as the one before. One at an end
@@ -107,9 +108,9 @@ fn spread(pieces: [Piece], beat: [Int]) -> F64 {
   (lengths.max() else 1.0) / (lengths.min() else 1.0)
 }
 
-fn Round.wobble(self) -> F64 { @beats.map(beat => spread(@pieces, beat)).max() else 1.0 }
+fn Rhythm.wobble(self) -> F64 { @beats.map(beat => spread(@pieces, beat)).max() else 1.0 }
 
-fn Round.contrasts(self, least: F64) -> List<List<Piece>> {
+fn Rhythm.contrasts(self, least: F64) -> List<List<Piece>> {
   // Each beat's shape is judged from a piece that isn't at an end of the line.
   beats = @beats.filter(beat => beat.size >= 2).map(beat => (beat, beat[Int(beat[0] == 0)]))
   are_arcs = @pieces[1..@pieces.size - 1].all(piece => piece.gap <= most_gap * piece.length())
@@ -135,7 +136,7 @@ fn Round.contrasts(self, least: F64) -> List<List<Piece>> {
   found
 }
 
-fn Round.is_always_longer(self, longs: [Int], shorts: [Int], least: F64) -> Bool {
+fn Rhythm.is_always_longer(self, longs: [Int], shorts: [Int], least: F64) -> Bool {
   for i in 0..min(longs.size, shorts.size) {
     short = @pieces[shorts[i]].length()
     if @pieces[longs[i]].length() < max(least * short, short + most_miscut) { return false }
@@ -146,7 +147,7 @@ fn Round.is_always_longer(self, longs: [Int], shorts: [Int], least: F64) -> Bool
 
 // A flowing curve could have been cut anywhere, so the top of a loop isn't a shorter walk than its
 // side. It can only be compared with the top of another loop in the same row.
-fn Round.can_compare(self, one: Int, other: Int) -> Bool {
+fn Rhythm.can_compare(self, one: Int, other: Int) -> Bool {
   is_flowing =
     [one - 1, one, other - 1, other].any(at => { flows_into(@pieces[at].arc, @pieces[at + 1].arc) })
 
@@ -160,7 +161,7 @@ fn flows_into(one: Arc, next: Arc) -> Bool {
     and shortest_turn(next.bearing - one.end_bearing()).abs() < 2.0 * least_flow
 }
 
-fn Round.has_blunt_corner(self, at: Int) -> Bool {
+fn Rhythm.has_blunt_corner(self, at: Int) -> Bool {
   [at - 1, at].any(first => {
     (one, next) = (@pieces[first].arc, @pieces[first + 1].arc)
     turn = shortest_turn(next.chord_bearing() - one.chord_bearing())
