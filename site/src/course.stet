@@ -17,40 +17,50 @@ const least_leeway = 1.5
 // At this many steps a round, the tortoise escapes from anywhere on the paper.
 const least_move = 2.0
 
-// A closed line has a lap of so many steps. It has an outline too, unless it's a ring.
-pub type Course = open | closed(lap: F64, outline: Outline?) | travelling(Travel)
+// A line is closed if it's a ring, whose lap has so many steps, or if it does laps of one outline.
+pub type Course = open | ring(lap: F64) | laps(Outline) | travelling(Travel)
 
 pub fn course_of(line: Line) -> Course {
-  claim (result is :closed(_, _))
+  claim (result is :ring(_)) == (ring_lap(line) is not none)
+  claim (result is :ring(_) | :laps(_))
     == (ring_lap(line) is not none or (outline_of(line) is not none and travel_of(line) is none))
   claim (result is :travelling(_)) == (travel_of(line) is not none and ring_lap(line) is none)
 
   if ring_lap(line) is some(lap) {
-    return :closed(F64(lap) + line.at(lap).distance_to(line.at(0)), none)
+    return :ring(F64(lap) + line.at(lap).distance_to(line.at(0)))
   }
 
   if travel_of(line) is some(travel) { return :travelling(travel) }
-  outline = outline_of(line) else return :open
-  :closed(outline.lap, outline)
+  :laps(outline_of(line) else return :open)
 }
+
+// The steps in a lap, if the line is closed.
+fn Course.lap(self) -> F64? {
+  match self {
+    :ring(lap) => lap
+    :laps(outline) => outline.lap
+    :open | :travelling(_) => none
+  }
+}
+
+fn Course.laps_change_size(self) -> Bool { self is :laps(outline) and outline.changes_size }
 
 // The steps in a lap, unless the laps change in size.
 pub fn Course.steady_lap(self) -> F64? {
-  :closed(lap, outline) = self else return none
-  if outline?.changes_size == true { none } else { lap }
+  if @laps_change_size() { none } else { @lap() }
 }
 
 // The course of a line in which a walk plainly grows or shrinks. If its laps do too, it's a spiral,
 // and doesn't go round one outline, however near it keeps to the first.
 pub fn Course.if_growing(self) -> Course {
-  if self is :closed(_, _) and @steady_lap() is none { :open } else { self }
+  if @laps_change_size() { :open } else { self }
 }
 
 // The rounds after which the tortoise has to face the way it set off, if the child drew
 // `round_steps` for each. It's none if it needn't, or if a round is much more than a lap.
 pub fn Course.rounds_in_lap(self, round_steps: F64) -> Repeats? {
   if self is :travelling(_) { return 1 }
-  :closed(lap, _) = self else return none
+  lap = try @lap()
   if lap < 0.75 * round_steps { return none }
   Repeats.of(try (lap / round_steps).round().to_int())
 }
@@ -68,11 +78,11 @@ pub fn Course.flaw_in(self, recipe: Recipe, start: Point, round_steps: F64) -> F
     moves_on(recipe, @aim(round_steps)) or (travel.changes_size and recipe.grows())
   }
 
-  claim if result is none and self is :closed(_, _) {
+  claim if result is none and self is :ring(_) | :laps(_) {
     not recipe.grows() and @rounds_in_lap(round_steps) is some(rounds) and closes(recipe, rounds)
   }
 
-  claim if result is none and self is :closed(_, some(outline)) {
+  claim if result is none and self is :laps(outline) {
     @rounds_in_lap(round_steps) is some(rounds)
       and every point in lap_points(recipe, start, rounds) {
         any drawn in outline.points { drawn.distance_to(point) <= outline.leeway - 0.5 }
@@ -84,10 +94,10 @@ pub fn Course.flaw_in(self, recipe: Recipe, start: Point, round_steps: F64) -> F
     // A round that grows isn't just moved on, and its middle doesn't go the way that its end does.
     :travelling(travel) if travel.changes_size and recipe.grows() => none
     :travelling(_) => if moves_on(recipe, @aim(round_steps)) { none } else { :standstill }
-    :closed(_, drawn) => {
+    :ring(_) | :laps(_) => {
       rounds = @rounds_in_lap(round_steps) else return :gap
       if not closes(recipe, rounds) { return :gap }
-      outline = drawn else return none
+      :laps(outline) = self else return none
 
       // Both are only known at every step, which can hide half a step between them.
       if keeps_near(lap_points(recipe, start, rounds), outline.points, outline.leeway - 0.5) {

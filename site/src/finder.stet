@@ -7,9 +7,10 @@ import ./guesses {
   Guess, changes_in, guesses_for, is_drawn_alike, is_seen_twice, is_tight_spiral, keeps_to,
   repeats_as_drawn, shows,
 }
+import ./homecoming { comes_home_once }
 import ./line { Line }
 import ./recipe { Recipe, max_repeats }
-import ./ring { comes_home_once, ring_lap }
+import ./ring { ring_lap }
 import ./sameness { has_one_radius, lies_on_itself }
 
 pub data Finding {

@@ -11,7 +11,7 @@ pub data Finished { line: Line, from: Int, to: Int }
 pub fn finished_off(line: Line, course: Course) -> Finished {
   as_drawn = Finished { line, from: 0, to: line.length() }
   lap = course.steady_lap() else return as_drawn
-  if course is :closed(_, none) and not begins_along_a_side(line, lap) { return as_drawn }
+  if course is :ring(_) and not begins_along_a_side(line, lap) { return as_drawn }
   begun_earlier = line.reversed().with_another_lap(lap).reversed()
 
   // A walk that's only just touched wasn't drawn.

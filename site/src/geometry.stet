@@ -30,6 +30,17 @@ pub fn centroid(points: [Point]) -> Point {
   Point { x: points.sum(point => point.x), y: points.sum(point => point.y) } / F64(points.size)
 }
 
+// The area that's swept out from `middle` by going along the points.
+pub fn slice_area(points: [Point], middle: Point) -> F64 {
+  var doubled = 0.0
+  for i in 1..points.size {
+    (from, to) = (points[i - 1] - middle, points[i] - middle)
+    doubled += (from.x * to.y - from.y * to.x).abs()
+  }
+
+  doubled / 2.0
+}
+
 // The turn, from -180 up to 180, that leaves you facing the same way as this one does.
 pub fn shortest_turn(degrees: F64) -> F64 { (degrees + 180.0).floor_mod(360.0) - 180.0 }
 

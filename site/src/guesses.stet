@@ -7,13 +7,14 @@ import ./deck { deck_of }
 import ./finishing { Finished, finished_off }
 import ./fit { Fit, corner_offsets, measure_fit }
 import ./geometry { Arc, Point, shortest_turn }
+import ./homecoming { comes_home_once }
 import ./line { Line, Piece, round_steps, swings, trimmings }
 import ./nudges { nudged_to }
 import ./numbers { mean, mean_turn }
 import ./oval { oval_quarters }
 import ./reading { Reading, best_reading, longest_period }
 import ./recipe { Card, Degrees, Recipe, Repeats, max_repeats }
-import ./ring { comes_home_once, ring_lap }
+import ./ring { ring_lap }
 import ./rounding { Hunch, Rounding, cards_for }
 import ./rhythms { repeats_its_sizes }
 import ./sameness { has_one_radius, lies_on_itself }
@@ -88,7 +89,7 @@ pub spec fn keeps_to(guess: Guess, course: Course) -> Bool {
 
 // The line keeps near to its first lap, but its laps change in size, and so does a walk, plainly.
 pub spec fn is_tight_spiral(line: Line) -> Bool {
-  course_of(line) is :closed(_, some(outline))
+  course_of(line) is :laps(outline)
     and outline.changes_size
     and changes_in(line).any(change => change.kind == :growth)
 }

@@ -1,10 +1,7 @@
 // Tells whether a line goes round one outline twice or more.
-import ./geometry { Bounds, Point, centroid }
+import ./geometry { Point, centroid, slice_area }
+import ./homecoming { least_away, leeway_of, returns }
 import ./line { Line, corner_blur }
-import ./ring { slice_area }
-
-// A line may stray from its first lap by this share of its width or height, whichever is greater.
-const most_strayed = 0.1
 
 // If a walk ends half as long again, one of the first and last laps goes round some 1.3 times the
 // area that the other does, or more. This is a little lower, for measuring.
@@ -16,9 +13,8 @@ pub data Outline { points: List<Point>, leeway: F64, lap: F64, changes_size: Boo
 
 // As with a ring, the last lap may stop a little short, and each limit allows one more step.
 pub fn outline_of(line: Line) -> Outline? {
-  bounds = Bounds.around(line.points)
-  leeway = most_strayed * max(bounds.width(), bounds.height())
-  for steps in returns(line, 2.0 * leeway + 1.0) {
+  leeway = leeway_of(line)
+  for steps in lap_ends(line, leeway) {
     points = line.points[..steps]
     progress = steps_along(points, line, 3.0 * leeway + 1.0) else continue
     covered = progress[line.length()]
@@ -40,23 +36,13 @@ pub fn outline_of(line: Line) -> Outline? {
   none
 }
 
-// Each time that the line has been well away, and comes back within reach of its beginning, this is
-// where it's nearest.
-fn returns(line: Line, reach: F64) -> List<Int> {
+// The steps at which the first lap may end. Each is checked afterward, so it needn't be as near as
+// a line that comes home. But the line has to be going the way that it set off, or it's just
+// crossing its beginning.
+fn lap_ends(line: Line, leeway: F64) -> List<Int> {
   gaps = List.filled_by(line.points.size, at => line.gap_between(at + corner_blur, corner_blur))
-  var found = List<Int>(), is_away = false
-  for at, gap in gaps {
-    if gap > 1.5 * reach {
-      is_away = true
-    } else if is_away and gap <= reach {
-      found.push(at)
-      is_away = false
-    } else if not is_away and found.last() is some(nearest) and gap < gaps[nearest] {
-      found[found.size - 1] = at
-    }
-  }
-
-  found
+  near = 2.0 * leeway + 1.0
+  returns(gaps, near, least_away * near)
 }
 
 // Goes round and round the lap beside the line, never turning back, and gives the steps that

@@ -1,19 +1,9 @@
 // Tells whether a line is a ring, which keeps turning the same way, goes once round and meets its
-// own beginning, or whether it comes home just once in some other way, as a heart does. Nothing in
-// either grows, however its walks compare.
+// own beginning.
 import ./cuts { bearings, least_wave }
 import ./geometry { Bounds, Point, centroid, shortest_turn }
+import ./homecoming { steps_to_home }
 import ./line { Line }
-
-// A ring may miss its beginning by this share of its width or height, whichever is greater.
-const most_missed = 0.1
-
-// It may run on past its beginning for this share of a lap.
-const most_run_on = 0.125
-
-// A line has left its beginning once it's this many times as far off as it may miss by, so that a
-// wobble at that limit isn't taken for a return.
-const least_away = 1.5
 
 // Bearings are judged from this many steps either side, so that a shake isn't taken for a turn.
 const reach = 4
@@ -35,74 +25,6 @@ pub fn ring_lap(line: Line) -> Int? {
 
   lap = try steps_to_home(line)
   if goes_once_round(line.points[..=lap]) and keeps_turning(line, lap) { lap } else { none }
-}
-
-// Whether the line is back at its beginning at its end, and hasn't been back and gone away before.
-pub fn comes_home_once(line: Line) -> Bool {
-  lap = steps_to_home(line) else return false
-  (near, run_on) = (leeway_of(line), line.length() - lap)
-
-  // A slice only measures a run that goes on round the outline, and not one that cuts across it.
-  goes_round = line.at(line.length()).distance_to(line.at(run_on)) <= 2.0 * near
-  if F64(run_on - 1) > most_run_on * F64(lap) and not goes_round { return false }
-
-  var has_left = false, has_returned = false
-  for point in line.points[..lap] {
-    gap = point.distance_to(line.at(0))
-    if gap > least_away * near + 1.0 {
-      if has_returned { return false }
-      has_left = true
-    } else if has_left and gap <= near {
-      has_returned = true
-    }
-  }
-
-  true
-}
-
-// This is none unless the line ends at its beginning, or misses or runs on by only a little. A
-// line's end is only known to within a step, so each limit allows one more.
-fn steps_to_home(line: Line) -> Int? {
-  lap = nearest_return(line)
-  is_home = line.at(lap).distance_to(line.at(0)) - 1.0 <= leeway_of(line)
-    and is_little_of_lap(line.points[lap + 1..], line.points[..=lap])
-  if is_home { lap } else { none }
-}
-
-fn leeway_of(line: Line) -> F64 {
-  bounds = Bounds.around(line.points)
-  most_missed * max(bounds.width(), bounds.height())
-}
-
-// Where the last quarter of the line comes nearest to its beginning.
-fn nearest_return(line: Line) -> Int {
-  var nearest = line.length()
-  for at in line.length() * 3 / 4..line.length() {
-    if line.at(at).distance_to(line.at(0)) < line.at(nearest).distance_to(line.at(0)) {
-      nearest = at
-    }
-  }
-
-  nearest
-}
-
-// On an oval, an eighth of the way along the line isn't the same as an eighth slice of the area.
-// Either may be meant, so either will do.
-fn is_little_of_lap(run_on: [Point], lap: [Point]) -> Bool {
-  middle = centroid(lap)
-  F64(run_on.size - 1) <= most_run_on * F64(lap.size - 1)
-    or slice_area(run_on, middle) < most_run_on * slice_area(lap, middle)
-}
-
-// The area between some of a ring and its middle.
-pub fn slice_area(points: [Point], middle: Point) -> F64 {
-  var doubled = 0.0
-  for i in 1..points.size {
-    (from, to) = (points[i - 1] - middle, points[i] - middle)
-    doubled += (from.x * to.y - from.y * to.x).abs()
-  }
-
-  doubled / 2.0
 }
 
 // This is as seen from the middle, so a line that goes to and fro is a lap each time it comes back.

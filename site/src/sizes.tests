@@ -2,9 +2,9 @@
 // so.
 import ./finder { find_pattern }
 import ./hand { draw_by_hand }
+import ./homecoming { comes_home_once }
 import ./line { Line }
 import ./recipe { Card, Degrees, Recipe }
-import ./ring { comes_home_once }
 import ./shapes { Side, line_of, returns_of, tenth_of, traced }
 import ./shorthand { turn, walk }
 
