@@ -1,11 +1,14 @@
 // Finds the walks that plainly change in size, and tells whether a recipe shows that. A fit
 // forgives a hand so much that it would forgive these too. They're found once, for the whole line,
 // so that no recipe can get round them by cutting it elsewhere or leaving some of it out.
+import ./contrasts { contrasts_in, take_turns }
 import ./geometry { Arc }
+import ./half_steps { is_plainly_half_of, with_and_without_half_steps, without_half_steps }
 import ./line { Piece }
 import ./numbers { by_beat, mean, trend }
 import ./reading { Reading, longest_period }
-import ./rhythms { longs_and_shorts, repeats_its_sizes }
+import ./rhythms { repeats_its_sizes, rhythms_in }
+import ./walks { Walk, are_curved, walks_in }
 
 // The limit is half as long again. These are a little lower, since a walk's ends can't be placed
 // exactly, and least of all on a curve.
@@ -15,88 +18,81 @@ const least_curved_growth = 1.34
 // This is enough for a walk that keeps pace with one that's over the limit.
 const least_growth_alongside = 1.15
 
-// Long and short are seen at least four times, so a wobble is less likely to pass for them. This is
-// low enough for most wobbly oblongs of 60 by 90. Curves need more, or a lopsided circle would be
-// an oval.
-const least_contrast = 1.25
-const least_curved_contrast = 1.33
-
-// A longer round has more pairs of walks that could differ by chance, so it takes more.
-const least_contrast_in_round = 1.4
-
-// A walk that bends by this many degrees is a curve.
-const least_bend = 40.0
-
-// `from` and `to` are steps along the line. A walk at either end of the line may be unfinished.
-data Walk { from: Int, to: Int, length: F64, bend: F64, is_at_end: Bool }
-
 // Walks that shrink count as growth.
 pub type Kind = growth | long_and_short
 
 pub type Change { pub readonly kind: Kind, walks: List<Walk> }
 
 pub fn plain_changes(reading: Reading) -> List<Change> {
-  walks = walks_in(reading.pieces)
-  least = if are_curved(walks) { least_curved_contrast } else { least_contrast_in_round }
-  in_round = longs_and_shorts(reading, least)
-    .map(pieces => { Change { kind: :long_and_short, walks: walks_in(pieces) } })
-
-  changes = changes_along(walks, reading.period) + in_round
-  if repeats_its_sizes(reading) {
+  (walks, rhythms) = (walks_in(reading.pieces), rhythms_in(reading))
+  changes = changes_within_round(walks, reading.period)
+    + changes_between_rounds(walks, reading.period)
+    + contrasts_in(rhythms, are_curved(walks))
+      .map(in_turn => Change { kind: :long_and_short, walks: in_turn })
+  if repeats_its_sizes(rhythms) {
     changes.filter(change => change.kind != :growth)
   } else {
     changes
   }
 }
 
-fn walks_in(pieces: [Piece]) -> List<Walk> {
-  List.filled_by(pieces.size, i => Walk {
-    from: pieces[i].from,
-    to: pieces[i].to(),
-    length: pieces[i].arc.length,
-    bend: pieces[i].arc.bend.abs(),
-    is_at_end: i == 0 or i == pieces.size - 1,
-  })
-}
-
-// Each walk is compared with the next, then with the next but one, and so on.
-fn changes_along(walks: [Walk], period: Int) -> List<Change> {
-  var changes = List<Change>(), round = period
-  for apart in 1..=min(walks.size / 2, longest_period) {
-    beats = by_beat(walks, apart)
-    least = if apart <= period and are_curved(walks) { least_curved_growth } else { least_growth }
-    if apart % round == 0 {
-      in_beats = changes_in_round(beats, least)
-      found = in_beats.filter_map(change => change)
-      is_tidy =
-        not List.filled_by(apart, i => in_beats[i] is not none or is_steady(beats[i])).has(false)
-
-      // Among uneven walks, every third or fourth may line up by chance.
-      if found.is_empty() or not (is_tidy or apart <= max(period, 2)) { continue }
-      changes.extend(found)
-
-      // Long walks may yet grow, but from here on they're only compared with other long ones.
-      if found.any(change => change.kind == :long_and_short) {
-        round = 2 * apart
-      } else if is_tidy {
-        break
+// The walks' shapes come round again after `period`. This compares walks that are closer together
+// than that, and so have different cards.
+fn changes_within_round(walks: [Walk], period: Int) -> List<Change> {
+  var changes = List<Change>()
+  for apart in 1..period {
+    if period % apart != 0 { continue }
+    for beat in by_beat(walks, apart) {
+      if shared_change(beat, period / apart, least_growth_of(walks)) is some(change) {
+        changes.push(change)
       }
-    } else if period % apart == 0 {
-      changes.extend(beats.filter_map(beat => shared_change(beat, period / apart, least)))
     }
   }
 
   changes
 }
 
+// This compares each walk with its like in the next round, then in the next but one, and so on.
+// Once long and short are found to take turns, it takes twice as many walks to get to the like.
+fn changes_between_rounds(walks: [Walk], period: Int) -> List<Change> {
+  var changes = List<Change>(), to_like = period
+  for apart in period..=min(walks.size / 2, longest_period) {
+    if apart % to_like != 0 { continue }
+    beats = by_beat(walks, apart)
+    in_beats =
+      changes_in_beats(beats, if apart == period { least_growth_of(walks) } else { least_growth })
+    found = in_beats.filter_map(change => change)
+    explains_all =
+      not List.filled_by(apart, i => in_beats[i] is not none or is_steady(beats[i])).has(false)
+
+    // Among uneven walks, every third or fourth may line up by chance.
+    if found.is_empty() or not (explains_all or apart <= max(period, 2)) { continue }
+    changes.extend(found)
+
+    // Long walks may yet grow, so the search goes on.
+    if found.any(change => change.kind == :long_and_short) {
+      to_like = 2 * apart
+    } else if explains_all {
+      break
+    }
+  }
+
+  changes
+}
+
+// Curves only get their lower limit when no round is skipped, since it's easier to meet by chance.
+fn least_growth_of(walks: [Walk]) -> F64 {
+  if are_curved(walks) { least_curved_growth } else { least_growth }
+}
+
 // Gives the change in each beat. Once one plainly grows, so does any that keeps pace with it, even
 // if it was only drawn twice.
-fn changes_in_round(beats: [List<Walk>], least: F64) -> List<Change?> {
+fn changes_in_beats(beats: [List<Walk>], least: F64) -> List<Change?> {
   plain = beats.map(beat => change_in(beat, 3, least))
   paces = plain.filter(change => change?.kind == :growth).filter_map(change => change?.pace())
   List.filled_by(beats.size, i => {
     if plain[i] is not none { return plain[i] }
-    walks = try without_half_steps(beats[i]).first_where(walks => {
+    walks = try with_and_without_half_steps(beats[i]).first_where(walks => {
       grows_evenly(walks, least_growth_alongside) and paces.any(pace => keeps_pace(walks, pace))
     })
 
@@ -107,7 +103,7 @@ fn changes_in_round(beats: [List<Walk>], least: F64) -> List<Change?> {
 // Several cards can share a change, as a zigzag's ups and downs do, if they bend alike. Each has to
 // be drawn twice, and take its part in any growth.
 fn shared_change(beat: [Walk], cards: Int, least: F64) -> Change? {
-  if beat.any(a => beat.any(b => a.bend > b.bend + 20.0)) { return none }
+  if beat.any(a => beat.any(b => a.bend() > b.bend() + 20.0)) { return none }
   change = try change_in(beat, 2 * cards, least)
   if change.kind == :growth
       and not by_beat(change.walks, cards).all(own => keeps_pace(own, F64(cards) * change.pace())) {
@@ -119,12 +115,9 @@ fn shared_change(beat: [Walk], cards: Int, least: F64) -> Change? {
 
 // It takes at least `fewest` walks to show a change.
 fn change_in(beat: [Walk], fewest: Int, least: F64) -> Change? {
-  for walks in without_half_steps(beat).filter(walks => walks.size >= fewest) {
+  for walks in with_and_without_half_steps(beat).filter(walks => walks.size >= fewest) {
     // Half a step and then some steady walks can look like growth, but not once it's left out.
-    last = walks.size - 1
-    whole = walks[
-      Int(is_half_of(walks[0], walks[1]))..=last - Int(is_half_of(walks[last], walks[last - 1]))
-    ]
+    whole = without_half_steps(walks, is_plainly_half_of)
     if grows_evenly(walks, least) and keeps_pace(whole, pace_of(walks)) {
       return Change { kind: :growth, walks }
     }
@@ -135,57 +128,27 @@ fn change_in(beat: [Walk], fewest: Int, least: F64) -> Change? {
   none
 }
 
-fn is_half_of(end: Walk, next: Walk) -> Bool { end.is_at_end and end.length < 0.66 * next.length }
-
-// The walks as they are, and then without any at the line's ends that's short enough to be
-// unfinished.
-fn without_half_steps(walks: [Walk]) -> List<List<Walk>> {
-  may_drop = [walks.list(), walks.reversed()].map(inward => {
-    inward[0].is_at_end and inward.first_items(3).any(walk => inward[0].length < 0.8 * walk.length)
-  })
-
-  var found = List<List<Walk>>()
-  for head in 0..=Int(may_drop[0]) {
-    for tail in 0..=Int(may_drop[1]) { found.push(walks[head..walks.size - tail]) }
-  }
-
-  found
-}
-
-fn are_curved(walks: [Walk]) -> Bool { walks.count(walk => walk.bend >= least_bend) >= 3 }
-
 fn is_steady(beat: [Walk]) -> Bool {
-  without_half_steps(beat).any(walks => {
-    walks.all(a => walks.all(b => a.length <= max(1.2 * b.length, b.length + 3.0)))
+  with_and_without_half_steps(beat).any(walks => {
+    walks.all(a => walks.all(b => a.length() <= max(1.2 * b.length(), b.length() + 3.0)))
   })
 }
 
 // Whether the lengths lie near a straight line, one end of which is `least` times the other, to
 // within a step. The more there are, the farther they may stray without its being chance.
 fn grows_evenly(walks: [Walk], least: F64) -> Bool {
-  (count, pace, usual) = (F64(walks.size), pace_of(walks), mean(walks.map(walk => walk.length)))
+  (count, pace, usual) = (F64(walks.size), pace_of(walks), mean(walks.map(walk => walk.length())))
   change = pace.abs() * (count - 1.0)
   errors = List.filled_by(walks.size, i => {
-    (usual + pace * (F64(i) - (count - 1.0) / 2.0) - walks[i].length).abs()
+    (usual + pace * (F64(i) - (count - 1.0) / 2.0) - walks[i].length()).abs()
   })
 
   usual + change / 2.0 + 1.0 > least * (usual - change / 2.0)
     and mean(errors) <= change * min(0.055 * count.sqrt(), 0.15)
 }
 
-fn take_turns(walks: [Walk]) -> Bool {
-  if walks.size < 4 { return false }
-  least = if are_curved(walks) { least_curved_contrast } else { least_contrast }
-  halves = by_beat(walks.map(walk => walk.length), 2)
-  are_longer(halves[0], halves[1], least) or are_longer(halves[1], halves[0], least)
-}
-
-fn are_longer(longs: [F64], shorts: [F64], least: F64) -> Bool {
-  longs.all(long => shorts.all(short => long > least * short))
-}
-
 // How many steps each walk adds to the one before.
-fn pace_of(walks: [Walk]) -> F64 { trend(walks.map(walk => walk.length)) }
+fn pace_of(walks: [Walk]) -> F64 { trend(walks.map(walk => walk.length())) }
 
 fn Change.pace(self) -> F64 { pace_of(@walks) }
 
@@ -210,13 +173,12 @@ pub fn Change.is_shown_by(self, pieces: [Piece], arcs: [Arc], grown: [Bool]) -> 
 
   var sizes = List<Sizes>()
   for walk in @walks {
-    at = pieces.find_where(piece => piece.from <= (walk.from + walk.to) / 2 <= piece.to())
-      else continue
+    at = pieces.find_where(piece => walk.lies_in(piece)) else continue
 
     // A straight walk's size isn't in doubt, so a recipe can't clip it and show less of a change.
-    if walk.bend < least_bend and pieces[at].arc.length < walk.length - 4.0 { return false }
+    if not walk.is_curve() and pieces[at].arc.length < walk.length() - 4.0 { return false }
     sizes.push(Sizes {
-      drawn: walk.length,
+      drawn: walk.length(),
       walked: max(arcs[at].length, 1.0),
       beat: at % grown.size,
     })

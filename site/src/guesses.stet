@@ -16,7 +16,7 @@ import ./reading { Reading, best_reading, longest_period }
 import ./recipe { Card, Degrees, Recipe, Repeats, max_repeats }
 import ./ring { ring_lap }
 import ./rounding { Hunch, Rounding, cards_for }
-import ./rhythms { repeats_its_sizes }
+import ./rhythms { repeats_its_sizes, rhythms_in }
 import ./sameness { has_one_radius, lies_on_itself }
 import ./trail { lay_trail }
 
@@ -62,7 +62,7 @@ pub spec fn changes_in(line: Line) -> [Change] {
 
 // The line has a round that's drawn twice or more, in which every walk keeps its size.
 pub spec fn is_drawn_alike(line: Line) -> Bool {
-  reading_of(line) is some(reading) and repeats_its_sizes(reading)
+  reading_of(line) is some(reading) and repeats_its_sizes(rhythms_in(reading))
 }
 
 spec fn changes_in_oval(quarters: List<Piece>) -> [Change] {
@@ -215,7 +215,7 @@ fn guesses_along(line: Line, kinds: [Kind]) -> List<Guess> {
   reading = best_reading(exact + usual) else return []
   prove identical(reading_of(line), some(reading))
   prove identical(changes_in(line), plain_changes(reading))
-  prove is_drawn_alike(line) == repeats_its_sizes(reading)
+  prove is_drawn_alike(line) == repeats_its_sizes(rhythms_in(reading))
   changes = plain_changes(reading).filter(change => kinds.has(change.kind))
   if changes.any(change => change.kind == :growth) { course = course.if_growing() }
   var guesses = usual.flat_map(whole => guesses_from(whole, changes, course))
@@ -244,7 +244,7 @@ fn guesses_along(line: Line, kinds: [Kind]) -> List<Guess> {
     }
   }
 
-  if repeats_its_sizes(reading) { steady_ones(guesses) } else { guesses }
+  if repeats_its_sizes(rhythms_in(reading)) { steady_ones(guesses) } else { guesses }
 }
 
 fn cut_up(finished: Finished, ways: [Cuts]) -> List<List<Piece>> {
