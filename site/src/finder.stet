@@ -3,15 +3,13 @@ import ./copying { copy_line }
 import ./course { course_of }
 import ./escape { far_repeats }
 import ./geometry { Point }
-import ./guesses {
-  Guess, changes_in, guesses_for, is_drawn_alike, is_seen_twice, is_tight_spiral, keeps_to,
-  repeats_as_drawn, shows,
-}
+import ./guesses { Guess, is_seen_twice, keeps_to, repeats_as_drawn, shows }
 import ./homecoming { comes_home_once }
 import ./line { Line }
 import ./recipe { Recipe, max_repeats }
 import ./ring { ring_lap }
 import ./sameness { has_one_radius, lies_on_itself }
+import ./search { changes_in, guesses_for, is_drawn_alike, is_tight_spiral }
 
 pub data Finding {
   recipe: Recipe,

@@ -1,4 +1,5 @@
-import ./recipe { Card }
+import ./geometry { Point }
+import ./recipe { Card, Recipe }
 import ./shapes { flourish, line_of, stairs, through }
 import ./shorthand { turn, walk }
 
