@@ -6,8 +6,8 @@ import ./geometry { Arc }
 import ./half_steps { is_plainly_half_of, with_and_without_half_steps, without_half_steps }
 import ./line { Piece }
 import ./numbers { by_beat, mean, trend }
-import ./reading { Reading, longest_period }
-import ./rhythms { repeats_its_sizes, rhythms_in }
+import ./reading { longest_period }
+import ./rhythms { Rhythm }
 import ./walks { Walk, are_curved, walks_in }
 
 // The limit is half as long again. These are a little lower, since a walk's ends can't be placed
@@ -23,21 +23,16 @@ pub type Kind = growth | long_and_short
 
 pub type Change { pub readonly kind: Kind, walks: List<Walk> }
 
-pub fn plain_changes(reading: Reading) -> List<Change> {
-  (walks, rhythms) = (walks_in(reading.pieces), rhythms_in(reading))
-  changes = changes_within_round(walks, reading.period)
-    + changes_between_rounds(walks, reading.period)
-    + contrasts_in(rhythms, are_curved(walks))
-      .map(in_turn => Change { kind: :long_and_short, walks: in_turn })
-  if repeats_its_sizes(rhythms) {
-    changes.filter(change => change.kind != :growth)
-  } else {
-    changes
-  }
+// The pieces' shapes come round again after `period` of them, and their sizes in the rhythms.
+pub fn plain_changes(pieces: [Piece], period: Int, rhythms: [Rhythm]) -> List<Change> {
+  walks = walks_in(pieces)
+  contrasts = contrasts_in(rhythms, are_curved(walks))
+  changes_within_round(walks, period)
+    + changes_between_rounds(walks, period)
+    + contrasts.map(in_turn => Change { kind: :long_and_short, walks: in_turn })
 }
 
-// The walks' shapes come round again after `period`. This compares walks that are closer together
-// than that, and so have different cards.
+// This compares walks that are less than a round apart, and so have different cards.
 fn changes_within_round(walks: [Walk], period: Int) -> List<Change> {
   var changes = List<Change>()
   for apart in 1..period {

@@ -3,13 +3,11 @@ import ./copying { copy_line }
 import ./course { course_of }
 import ./escape { far_repeats }
 import ./geometry { Point }
-import ./guesses { Guess, is_seen_twice, keeps_to, repeats_as_drawn, shows }
-import ./homecoming { comes_home_once }
+import ./guesses { Guess, is_seen_twice, keeps_to, repeats_as_drawn }
+import ./judgments { cannot_grow, is_tight_spiral, shows_changes_in, shows_oval }
 import ./line { Line }
 import ./recipe { Recipe, max_repeats }
-import ./ring { ring_lap }
-import ./sameness { has_one_radius, lies_on_itself }
-import ./search { changes_in, guesses_for, is_drawn_alike, is_tight_spiral }
+import ./search { guesses_for }
 
 pub data Finding {
   recipe: Recipe,
@@ -58,8 +56,8 @@ pub fn find_pattern(line: Line) -> Finding {
   }
 
   // No recipe wins if it misses a plain change of size that was found in the line.
-  claim if result.winner is some(winner) and ring_lap(line) is none and not lies_on_itself(line) {
-    every change in changes_in(line) { shows(winner, change) }
+  claim if result.winner is some(winner) {
+    shows_changes_in(line, winner) or shows_oval(line, winner)
   }
 
   // Only cards that close can win for a closed line, and only ones that move on with it for a line
@@ -68,17 +66,8 @@ pub fn find_pattern(line: Line) -> Finding {
     if guess.fit.is_close() { keeps_to(guess, course_of(line)) or is_tight_spiral(line) }
   }
 
-  // A ring is never shown as growing or shrinking. Nor is a line that lies on itself, or that's all
-  // arcs of one circle.
-  claim if ring_lap(line) is not none or lies_on_itself(line) or has_one_radius(line) {
-    not result.recipe.grows()
-  }
-
-  // Nor is a round whose walks keep their sizes each time that it's drawn.
-  claim if is_drawn_alike(line) { not result.recipe.grows() }
-
-  // Nor is a line that comes home just once, at its end.
-  claim if comes_home_once(line) { not result.recipe.grows() }
+  // A line that can't grow is never shown as growing or shrinking.
+  claim if cannot_grow(line) { not result.recipe.grows() }
 
   guesses = guesses_for(line)
   winner = fewest_cards(guesses)

@@ -32,6 +32,10 @@ pub spec fn is_seen_twice(guess: Guess) -> Bool {
   guess.pieces.size >= max(2 * guess.hunch.period, 3) and guess.left_out <= 0.25
 }
 
+pub spec fn is_among(guess: Guess, guesses: [Guess]) -> Bool {
+  any other in guesses { identical(other, guess) }
+}
+
 // The guess's own cards pass the change's check. Whatever that check says, growth takes a card that
 // grows, and long and short take two walks.
 pub spec fn shows(guess: Guess, change: Change) -> Bool {
