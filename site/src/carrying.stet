@@ -5,6 +5,7 @@ import ./building { Gap, gaps_in }
 import ./deck { Kind, Slip }
 import ./pencil
 import ./session
+import ./timeline { Job }
 
 pub type Load = new(Kind) | card(Size)
 
@@ -78,24 +79,24 @@ pub fn put_back() {
 }
 
 pub fn put_down(gap: Gap) {
-  is_done = match @load else return {
-    :new(kind) => session.add(kind.new_face(), gap)
-    :card(at) => session.move(at, gap)
+  job: Job = match @load else return {
+    :new(kind) => :add(kind.new_face(), gap)
+    :card(at) => :move(at, gap)
   }
 
-  if not is_done { return put_back() }
+  if not session.ask(:build(job)) { return put_back() }
   @load = none
   focus_place()
 }
 
 pub fn twin(at: Size) {
   @load = none
-  if session.twin(at) { focus_place() }
+  if session.ask(:build(:twin(at))) { focus_place() }
 }
 
 pub fn remove(at: Size) {
   @load = none
-  session.remove(at)
+  session.ask(:build(:remove(at)))
   focus_place()
 }
 

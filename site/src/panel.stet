@@ -6,8 +6,9 @@ import ./deck { deck_of }
 import ./escape { grown_to_escape, repeated_anyway }
 import ./explanation { Explanation }
 import ./pencil
-import ./session { Scene }
+import ./session
 import ./speech { describe, explain }
+import ./timeline { Scene }
 import ./tortoise { Tortoise }
 import ./tray { Towed, Tray }
 

@@ -5,7 +5,8 @@ import ./geometry { Arc, Point }
 import ./paths { arc_path, line_path, round_color, stripes_of, trail_path }
 import ./pencil
 import ./scenery { Meadow, Paper }
-import ./session { Drawing, Scene }
+import ./session
+import ./timeline { Drawing, Scene }
 import ./tortoise { Tortoise }
 import ./walker
 

@@ -27,9 +27,9 @@ fn carry_out(deed: Deed) {
   pencil.drop()
   carrying.put_back()
   match deed {
-    :undo => session.go_back()
-    :redo => session.go_forward()
-    :new_paper => session.clear()
+    :undo => session.ask(:undo)
+    :redo => session.ask(:redo)
+    :new_paper => session.ask(:show(none))
     :drop_line => {}
   }
 }
@@ -43,13 +43,13 @@ pub view Toolbar() {
     <Tool
       label="Undo"
       icon={icons.undo_2}
-      disabled={not session.history.can_undo()}
+      disabled={not session.can_undo}
       on.click={carry_out(:undo)}
     />
     <Tool
       label="Redo"
       icon={icons.redo_2}
-      disabled={not session.history.can_redo()}
+      disabled={not session.can_redo}
       on.click={carry_out(:redo)}
     />
     <Tool
