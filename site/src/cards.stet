@@ -4,7 +4,7 @@ import ./building { Gap }
 import ./carrying { card_id, grip_id, slot_id }
 import ./deck { Deck, Slip, end_of }
 import ./dial { Dial }
-import ./recipe { Angle, Card, Growth, Repeats, Stride, max_growth, max_repeats, max_steps }
+import ./recipe { Angle, Card, Growth, Repeats, Stride }
 import ./session
 import ./towing { gap_id }
 import ./tweaks { CardTweak }
@@ -12,15 +12,11 @@ import ./walker
 
 live current = if walker.progress is none { none } else { walker.move?.visit.card }
 
+fn tweak(at: Size, change: CardTweak) { session.ask(:tweak(:card(at, change))) }
+
 pub view Cards(deck: Deck) {
   <div class="slip start">
-    <Dial
-      name="the starting direction"
-      number={deck.facing}
-      low={0}
-      high={360}
-      on.change={session.change(:facing(value))}
-    >
+    <Dial name="the starting direction" number={deck.facing} field={:facing}>
       <Icon name={icons.navigation_2} style.rotate="{deck.facing}deg"/>"Start facing"
       view after() { "degrees" }
     </Dial>
@@ -113,7 +109,7 @@ view MovableCard(slip: Slip, at: Size, ordinal: Int, name: Str) {
         card={card}
         ordinal={ordinal}
         can_grow={slip.depth > 0 or card.grows()}
-        on.change={session.change(:card(at, value))}
+        at={at}
       />
       :repeat(repeats) => <RepeatDial repeats={repeats} ordinal={ordinal} at={at}/>
     }
@@ -136,9 +132,7 @@ view RepeatDial(repeats: Repeats, ordinal: Int, at: Size) {
   <Dial
     name={if ordinal == 1 { "the repeats" } else { "the repeats of Repeat {ordinal}" }}
     number={repeats}
-    low={1}
-    high={max_repeats}
-    on.change={session.change(:repeats(at, value))}
+    field={:repeats(at)}
   >
     <Icon name={icons.repeat}/>"Repeat"
     view after() {
@@ -147,31 +141,20 @@ view RepeatDial(repeats: Repeats, ordinal: Int, at: Size) {
   </Dial>
 }
 
-view Face(card: Card, ordinal: Int, can_grow: Bool, on.change: CardTweak) {
+view Face(card: Card, ordinal: Int, can_grow: Bool, at: Size) {
   if card.stride() is some(stride) {
-    <StrideDial stride={stride} ordinal={ordinal} can_grow={can_grow} on.change={on.change(value)}/>
+    <StrideDial stride={stride} ordinal={ordinal} can_grow={can_grow} at={at}/>
   }
   if card.angle() is some(angle) {
-    <AngleDial
-      angle={angle}
-      ordinal={ordinal}
-      is_curve={card is :curve(_, _)}
-      on.change={on.change(value)}
-    />
+    <AngleDial angle={angle} ordinal={ordinal} is_curve={card is :curve(_, _)} at={at}/>
   }
   if card.stride()?.growth is some(growth) {
-    <GrowthDial growth={growth} ordinal={ordinal} on.change={on.change(value)}/>
+    <GrowthDial growth={growth} ordinal={ordinal} at={at}/>
   }
 }
 
-view StrideDial(stride: Stride, ordinal: Int, can_grow: Bool, on.change: CardTweak) {
-  <Dial
-    name="the steps of move {ordinal}"
-    number={stride.steps}
-    low={0}
-    high={max_steps}
-    on.change={on.change(:steps(value))}
-  >
+view StrideDial(stride: Stride, ordinal: Int, can_grow: Bool, at: Size) {
+  <Dial name="the steps of move {ordinal}" number={stride.steps} field={:steps(at)}>
     <Icon name={icons.footprints}/>"Walk"
     view after() {
       if stride.steps == 1 { "step" } else { "steps" }
@@ -180,7 +163,7 @@ view StrideDial(stride: Stride, ordinal: Int, can_grow: Bool, on.change: CardTwe
           class="word grow"
           aria-label="Grow move {ordinal}"
           aria-pressed={stride.growth is not none}
-          on.click={on.change(:toggle_growth)}
+          on.click={tweak(at, :toggle_growth)}
         >
           "grow"
         </button>
@@ -189,14 +172,8 @@ view StrideDial(stride: Stride, ordinal: Int, can_grow: Bool, on.change: CardTwe
   </Dial>
 }
 
-view AngleDial(angle: Angle, ordinal: Int, is_curve: Bool, on.change: CardTweak) {
-  <Dial
-    name="the degrees of move {ordinal}"
-    number={angle.degrees}
-    low={0}
-    high={360}
-    on.change={on.change(:degrees(value))}
-  >
+view AngleDial(angle: Angle, ordinal: Int, is_curve: Bool, at: Size) {
+  <Dial name="the degrees of move {ordinal}" number={angle.degrees} field={:degrees(at)}>
     if is_curve {
       <Icon name={if angle.side == :left { icons.undo } else { icons.redo }}/>"curving"
     } else {
@@ -208,7 +185,7 @@ view AngleDial(angle: Angle, ordinal: Int, is_curve: Bool, on.change: CardTweak)
       <button
         class="word"
         aria-label="Move {ordinal} goes {angle.side.name}"
-        on.click={on.change(:flip_side)}
+        on.click={tweak(at, :flip_side)}
       >
         {angle.side.name}
       </button>
@@ -216,21 +193,15 @@ view AngleDial(angle: Angle, ordinal: Int, is_curve: Bool, on.change: CardTweak)
   </Dial>
 }
 
-view GrowthDial(growth: Growth, ordinal: Int, on.change: CardTweak) {
-  <Dial
-    name="the growth of move {ordinal}"
-    number={growth.steps}
-    low={0}
-    high={max_growth}
-    on.change={on.change(:extra_steps(value))}
-  >
+view GrowthDial(growth: Growth, ordinal: Int, at: Size) {
+  <Dial name="the growth of move {ordinal}" number={growth.steps} field={:extra_steps(at)}>
     <Icon name={icons.sprout}/>"each time"
     view after() {
       if growth.steps == 1 { "step" } else { "steps" }
       <button
         class="word"
         aria-label="Move {ordinal} gets {growth.way.name}"
-        on.click={on.change(:flip_way)}
+        on.click={tweak(at, :flip_way)}
       >
         {growth.way.name}
       </button>

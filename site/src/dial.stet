@@ -2,8 +2,8 @@
 // it.
 import browser
 import icons { Icon }
+import ./fields { Field }
 import ./session
-import ./spelling { spelled }
 
 // By the time that a finger has gone this many pixels, the browser has chosen whether to scroll.
 const least_slide = 16.0
@@ -11,48 +11,12 @@ const least_slide = 16.0
 // Where a finger came down on a slider, and the number that's under it.
 data Landing { x: F64, y: F64, wanted: Int? = none, may_be_tap: Bool = true }
 
-// What's in a field that's being typed in, and its number from before that began.
-data Entry { text: Text, before: Int }
+// `number` is what the card has in that field. The children are the words before it.
+pub view Dial(name: Str, field: Field, number: Int, children: view(), after: view()) {
+  (low, high) = field.limits()
+  live typed = if session.typed_field == field { session.typed_text } else { none }
 
-// `on.change` only hears numbers from `low` to `high`. The children are the words before the
-// number.
-pub view Dial(
-  name: Str,
-  number: Int,
-  low: Size,
-  high: Size,
-  children: view(),
-  after: view(),
-  on.change: Int,
-) {
-  // The field keeps the child's own text until the typing ends, whatever the card makes of it.
-  var typed: Entry? = none
-  live entry = if session.is_typing { @typed } else { none }
-
-  fn type_in(text: Str) {
-    @typed = Entry { text, before: @entry?.before else number }
-    wanted = spelled(text, low, high)
-    session.retype(has_number: wanted is not none)
-    on.change(wanted else return)
-  }
-
-  fn settle() {
-    @typed = none
-    session.end_typing()
-  }
-
-  fn choose(wanted: Int) {
-    settle()
-    on.change(wanted.clamp(low, high))
-  }
-
-  fn nudge(more: Int) {
-    if @entry is some(entry) and spelled(entry.text, low, high) is none {
-      return choose(entry.before + more)
-    }
-
-    choose(number + more)
-  }
+  fn nudge(more: Int) { session.ask(:nudge(field, more)) }
 
   <div class="dial">
     <span class="before">children()</span>
@@ -63,10 +27,10 @@ pub view Dial(
       <input
         inputmode="numeric"
         aria-label={name}
-        value={@entry?.text else "{number}"}
-        on.input={type_in(value)}
-        on.blur={settle()}
-        on.keydown.enter={settle()}
+        value={@typed else "{number}"}
+        on.input={session.type_in(field, value)}
+        on.blur={session.end_typing()}
+        on.keydown.enter={session.end_typing()}
         on.keydown.up.prevent={nudge(1)}
         on.keydown.down.prevent={nudge(-1)}
       />
@@ -75,7 +39,13 @@ pub view Dial(
       </button>
     </span>
     <span class="after">after()</span>
-    <Slider name={name} number={number} low={low} high={high} on.change={choose(value)}/>
+    <Slider
+      name={name}
+      number={number}
+      low={low}
+      high={high}
+      on.change={session.ask(:tweak(field.set_to(value)))}
+    />
   </div>
 }
 

@@ -1,13 +1,14 @@
 // Keeps the child's work, and passes each change to it on to the tortoise.
 import ./deck { Deck, deck_of }
+import ./fields { Field }
 import ./finder { find_pattern }
 import ./limits { Refusal, allowed }
 import ./line { Line }
 import ./pencil
 import ./recipe { Recipe }
+import ./spelling { spelled }
 import ./timeline { Drawing, Request, Scene, Timeline }
 import ./trail { Leg, lay_trail }
-import ./tweaks { Tweak }
 import ./walker
 
 var timeline = Timeline()
@@ -18,11 +19,12 @@ pub live can_redo = @timeline.history.can_redo()
 // Why the last change wasn't made.
 pub var refusal: Refusal? = none
 
-// A number is a change at each key as it's typed. This has how things stood before the first, and
-// whether the field spells a number now.
-data Typing { before: Timeline, has_number: Bool }
+// The child's own text stays in the field until the typing ends, whatever the card makes of it.
+// `before` is how things stood before the first key.
+data Typing { field: Field, text: Text, before: Timeline }
 var typing: Typing? = none
-pub live is_typing = @typing is not none
+pub live typed_field = @typing?.field
+pub live typed_text = @typing?.text
 
 // The trail is never stored, so it can't fall out of step with the cards.
 pub live legs: List<Leg> = match @scene {
@@ -63,7 +65,7 @@ fn attempt(request: Request) -> ignorable Bool {
   }
 
   // A number that's allowed answers a refusal, even if the card had it already.
-  if has_changed or request is :tweak(_) { forget_refusal() }
+  if has_changed or request is :tweak(_) | :nudge(_, _) { forget_refusal() }
   if not has_changed { return false }
   if request is :show(_) { walker.set_off() } else { walker.skip_to_end() }
   true
@@ -77,22 +79,26 @@ fn refuse(reason: Refusal) {
 
 pub fn forget_refusal() { @refusal = none }
 
-// This comes at each key, before its change. That's then made to the cards as they were, so a
-// number that's refused leaves none of its digits behind. With no number, the trail waits.
-pub fn retype(has_number: Bool = true) {
-  before = @typing.take()?.before else @timeline
-  if has_number { take_back(before) }
-  @typing = Typing { before, has_number }
+// Each key sets the number afresh, on the cards as they were. So the whole number is one Undo, and
+// one that's refused leaves none of its digits behind. With no number, the trail waits.
+pub fn type_in(field: Field, text: Str) {
+  typed = Typing { field, text, before: @typing.take()?.before else @timeline }
+  if typed.number() is some(number) {
+    take_back(typed.before)
+    attempt(:tweak(field.set_to(number)))
+  }
+
+  @typing = typed
 }
 
-// A dial has already ended any typing, unless this is the number that's being typed.
-pub fn change(tweak: Tweak) {
-  if tweak is :card(_, :flip_side | :flip_way | :toggle_growth) { end_typing() }
-  attempt(:tweak(tweak))
-}
-
+// A field that's left with no number gets its old one back.
 pub fn end_typing() {
-  if @typing.take() is some(ended) and not ended.has_number { take_back(ended.before) }
+  if @typing.take() is some(ended) and ended.number() is none { take_back(ended.before) }
+}
+
+fn Typing.number(self) -> Int? {
+  (low, high) = @field.limits()
+  spelled(@text, low, high)
 }
 
 fn take_back(before: Timeline) {

@@ -2,6 +2,7 @@
 import extra/undo
 import ./building { Gap, added, moved, removed, twinned }
 import ./deck { Face, end_of }
+import ./fields { Field }
 import ./finder { Finding }
 import ./geometry { Point, paper }
 import ./limits { Allowed, allowed }
@@ -23,7 +24,7 @@ pub fn Scene.start(self) -> Point { @drawing?.finding.start else paper.middle() 
 // The part of a deck that was changed.
 type Part = facing | card(Size)
 
-pub type Request = show(Scene?) | tweak(Tweak) | build(Job) | undo | redo
+pub type Request = show(Scene?) | tweak(Tweak) | nudge(Field, Int) | build(Job) | undo | redo
 pub type Job = add(Face, Gap) | twin(Size) | move(Size, Gap) | remove(Size)
 
 // Tweaks to the same card, one after another, are undone together.
@@ -45,6 +46,11 @@ pub fn Timeline.apply(edit self, request: Request) -> Bool {
       @scene = next
     }
     :tweak(tweak) => return @tweak(tweak)
+    :nudge(field, more) => {
+      shown = @scene else return false
+      number = field.number_in(shown.deck) else return false
+      return @tweak(field.set_to(number + more))
+    }
     :build(job) => if not @build(job) { return false }
     :undo => if not @history.undo(edit @scene) { return false }
     :redo => if not @history.redo(edit @scene) { return false }
