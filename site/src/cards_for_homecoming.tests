@@ -1,11 +1,9 @@
 // Draws lines that come back to where they began just once, at their end, and some that don't.
 import ./finder { find_pattern }
+import ./findings { recipe_for }
 import ./geometry { Arc, Point }
-import ./recipe { Recipe }
-import ./shapes { Manner, Side, heart, line_of, on_grid, plot, returns_of, teeth, tenth_of, traced }
+import ./shapes { Manner, Side, heart, on_grid, plot, returns_of, teeth, tenth_of, traced }
 import ./shorthand { turn, walk }
-
-fn recipe_for(stroke: [Point]) -> Recipe { find_pattern(line_of(stroke)).recipe }
 
 fn curvy_heart() -> List<Point> {
   plot(

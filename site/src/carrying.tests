@@ -1,19 +1,13 @@
 // Builds with presses and keys alone.
-import test_tabs { BrowserTab, css, open_tab, role }
+import test_tabs { css, role }
 import ./child {
   add_card, build_nested_growth, corners_from_middle, deck_on, draw, move_card, nested_growth_said,
-  press_all, tab_to, tortoise_of, trail_of, walks_on,
+  open_paper, press_all, tab_to, tortoise_of, trail_of, walks_on,
 }
 import ./geometry { Point, paper }
 import ./shapes { flourish, on_grid }
 
 with test_tabs
-
-fn open_paper() -> BrowserTab {
-  tab = open_tab("/")
-  tab.set_frame_rate(1)
-  tab
-}
 
 test "a square is built by keyboard alone" {
   tab = open_paper()

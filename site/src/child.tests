@@ -1,8 +1,15 @@
 // What a child does to the page, and how a test reads the picture back.
-import test_tabs { BrowserTab, css }
+import test_tabs { BrowserTab, css, open_tab }
 import ./geometry { Point }
 
 pub const picture = css("svg.picture")
+
+// A low frame rate keeps a test quick, if it doesn't watch the tortoise walk.
+pub fn open_paper(frame_rate: Int = 1) -> BrowserTab {
+  tab = open_tab("/")
+  tab.set_frame_rate(frame_rate)
+  tab
+}
 
 // The left, top, width and height of what's in view.
 pub fn view_of(tab: BrowserTab) -> List<F64> {

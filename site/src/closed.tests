@@ -1,14 +1,13 @@
 // Draws lines that come back to their own beginning, and checks that the tortoise does too.
 import random
 import ./deck { deck_of }
-import ./escape { grown_to_escape }
 import ./finder { Finding, find_pattern }
+import ./findings { signs_of_circling, walks_in }
 import ./geometry { Point }
 import ./recipe { Degrees, Recipe, Repeats }
 import ./ring { ring_lap }
-import ./shapes { Side, centered, line_of, plot, slanted, tenth_of, through, traced }
+import ./shapes { Side, centered, length_of, line_of, plot, slanted, tenth_of, through, traced }
 import ./shorthand { turn, walk }
-import ./speech { describe }
 import ./trail { Leg, lay_trail }
 
 // Each corner is so many steps to the right of the first, and so many above it.
@@ -16,13 +15,7 @@ fn lap_through(corners: [(F64, F64)]) -> List<Point> {
   centered(through((corners + [corners[0]]).map(((x, y)) => (x, -y))))
 }
 
-fn finding_for(lap: [Point], laps: Int) -> Finding { find_pattern(line_of(lap.repeat(laps))) }
-
-fn length_of(points: [Point]) -> F64 {
-  List.filled_by(points.size - 1, i => points[i].distance_to(points[i + 1])).sum()
-}
-
-fn walks_in(recipe: Recipe) -> List<Int> { recipe.cards.filter_map(card => card.stride()?.steps) }
+fn finding_for_laps(lap: [Point], laps: Int) -> Finding { find_pattern(line_of(lap.repeat(laps))) }
 
 // The rounds in which the tortoise goes once round a ring, or else walks about as far as one lap of
 // the child's.
@@ -38,17 +31,12 @@ fn first_lap(finding: Finding, lap: [Point]) -> List<Leg> {
   lay_trail(deck_of(Recipe { ..finding.recipe, repeats }), finding.start)
 }
 
-fn goes_round_and_round(finding: Finding) -> Bool {
-  describe(deck_of(finding.recipe), finding).contains("round and round")
-    and grown_to_escape(finding.recipe, finding.start) is not none
-}
-
 fn expect_to_close(finding: Finding, lap: [Point]) {
   expect finding.recipe.repeats is not none and not finding.recipe.grows()
   legs = first_lap(finding, lap)
   expect legs[legs.size - 1].arc.end().distance_to(finding.start) <= 1.0
   expect legs.sum(leg => leg.move.degrees) % 360 == 0
-  expect goes_round_and_round(finding)
+  expect signs_of_circling(finding) == (true, true)
 }
 
 // The farthest that the tortoise's first lap gets from the child's.
@@ -76,7 +64,7 @@ test "a triangle that's drawn twice or three times keeps its three sides, and cl
   (height, laps, walks) =
     each((60.0, 2, [60, 100, 80]), (60.0, 3, [60, 100, 80]), (80.0, 2, [80, 113, 80]))
   lap = lap_through([(0.0, 0.0), (0.0, height), (80.0, 0.0)])
-  finding = finding_for(lap, laps)
+  finding = finding_for_laps(lap, laps)
   expect finding.recipe.card_count() == 8 and are_about(walks_in(finding.recipe), walks)
   expect_to_close(finding, lap)
 }
@@ -84,14 +72,14 @@ test "a triangle that's drawn twice or three times keeps its three sides, and cl
 test "a house that's drawn twice or three times, from any corner, is still a house" {
   first = each(0..5)
   lap = lap_through(house[first..] + house[..first])
-  finding = finding_for(lap, each(2, 3))
+  finding = finding_for_laps(lap, each(2, 3))
   expect_to_close(finding, lap)
   expect stray(finding, lap) <= 10.0
 }
 
 test "a house that's drawn once closes in one lap, or is copied" {
   lap = lap_through(house)
-  finding = finding_for(lap, 1)
+  finding = finding_for_laps(lap, 1)
   if finding.recipe.repeats is none {
     expect are_about(walks_in(finding.recipe), [60, 57, 57, 60, 80])
   } else {
@@ -101,26 +89,27 @@ test "a house that's drawn once closes in one lap, or is copied" {
 
 test "a bow tie that's drawn twice closes" {
   lap = lap_through([(0.0, 0.0), (0.0, 60.0), (120.0, 0.0), (120.0, 60.0)])
-  finding = finding_for(lap, 2)
+  finding = finding_for_laps(lap, 2)
   expect finding.recipe.card_count() == 10
   expect_to_close(finding, lap)
 }
 
 test "a shape that's begun partway along a side is finished off, and has its own sides" {
   triangle = lap_through([(0.0, 30.0), (0.0, 60.0), (80.0, 0.0), (0.0, 0.0)])
-  expect are_about(walks_in(finding_for(triangle, 2).recipe), [60, 100, 80])
+  expect are_about(walks_in(finding_for_laps(triangle, 2).recipe), [60, 100, 80])
   oblong = lap_through([(50.0, 0.0), (100.0, 0.0), (100.0, 40.0), (0.0, 40.0), (0.0, 0.0)])
-  expect walks_in(finding_for(oblong, 1).recipe) == [100, 40]
+  expect walks_in(finding_for_laps(oblong, 1).recipe) == [100, 40]
 }
 
 test "seven equal sides get the nearest whole degree" {
-  finding = finding_for(centered(traced([Side { length: 61.0, turn: 360.0 / 7.0 }].repeat(7))), 1)
-  expect finding.recipe.cards == [walk(61), turn(51)] and goes_round_and_round(finding)
+  finding =
+    finding_for_laps(centered(traced([Side { length: 61.0, turn: 360.0 / 7.0 }].repeat(7))), 1)
+  expect finding.recipe.cards == [walk(61), turn(51)] and signs_of_circling(finding) == (true, true)
 }
 
 test "three trips there and back are a walk and a half turn" {
   lap = lap_through([(0.0, 0.0), (100.0, 0.0)])
-  finding = finding_for(lap, 3)
+  finding = finding_for_laps(lap, 3)
   expect finding.recipe.cards is [:walk(_), :turn(angle)] and angle.degrees == 180
   expect_to_close(finding, lap)
 }
@@ -207,7 +196,7 @@ test "any outline that's drawn twice or more gets cards that close, and keep to 
 test "any ring gets cards that close in one lap, or is copied" (drawing: Drawing) {
   set_time_limit(120s)
   if drawing.shape is :bow_tie | :boot | :arrow | :eight { return }
-  finding = finding_for(drawing.lap(), 1)
+  finding = finding_for_laps(drawing.lap(), 1)
   if finding.winner is not none { expect_to_close(finding, drawing.lap()) }
 }
 

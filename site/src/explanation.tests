@@ -1,5 +1,5 @@
 import test_tabs { css, open_tab, role }
-import ./child { deck_on, draw }
+import ./child { deck_on, draw, open_paper }
 import ./geometry { Point }
 import ./shapes { centered, flourish, on_grid, through }
 
@@ -53,8 +53,7 @@ test "the tortoise says why it copied a line" {
 
 test "a round of eight walks keeps its long and short, and one of twelve is copied" {
   set_time_limit(120s)
-  tab = open_tab("/")
-  tab.set_frame_rate(1)
+  tab = open_paper()
   round = "U30 R15 D30 R15 U60 R15 D60 R15 "
   draw(tab, centered(on_grid(round.repeat(2))))
   towers = [30, 60].map(height => {

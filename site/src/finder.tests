@@ -1,4 +1,5 @@
 import ./deck { deck_of }
+import ./findings { recipe_for }
 import ./fit { Fit }
 import ./geometry { paper }
 import ./hand { draw_by_hand }
@@ -9,8 +10,6 @@ import ./shapes {
 }
 import ./shorthand { curve, turn, walk }
 import ./trail { lay_trail }
-
-fn recipe_for(stroke: [Point]) -> Recipe { find_pattern(line_of(stroke)).recipe }
 
 test "a staircase is one stair, three times as often as it was drawn" {
   cards = [walk(30), turn(-90), walk(20), turn(90)]

@@ -3,7 +3,7 @@ import random
 import test_tabs { BrowserTab, css, open_tab, role, wait }
 import ./child {
   add_card, begin_drawing, build_nested_growth, deck_on, draw, move_card, nested_growth_said,
-  tortoise_of, view_of,
+  open_paper, tortoise_of, view_of,
 }
 import ./shapes { through }
 
@@ -36,12 +36,6 @@ test "the largest numbers still give a whole trail, and it's in view" {
 
   // The first walk alone climbs 360 × 300 + 60 × (359 × 360 / 2) steps, or nearly four million.
   expect tab.count(css(".trail path")) == 360 and view_of(tab)[1] < -3_970_000.0
-}
-
-fn open_paper() -> BrowserTab {
-  tab = open_tab("/")
-  tab.set_frame_rate(1)
-  tab
 }
 
 test "a third Repeat deep is refused, and the tortoise says why until the next change" {

@@ -23,22 +23,23 @@ test "without a Repeat card, the cards are followed once" {
   expect recipe.card_count() == 4
 }
 
-fn walks_in(slips: [Slip]) -> List<Int> {
+fn steps_walked(slips: [Slip]) -> List<Int> {
   follow(Deck { facing: 0, slips }).map(move => move.steps).filter(steps => steps != 0)
 }
 
 test "each time counts the rounds of the nearest Repeat, and starts over with it" {
-  expect walks_in(nested_growth()) == [10, 15, 20, 40, 10, 15, 20, 60]
+  expect steps_walked(nested_growth()) == [10, 15, 20, 40, 10, 15, 20, 60]
 }
 
 test "outside every Repeat, a growing card is walked at its first size" {
   growing = cards([walk(7, growth: 3)])
-  expect walks_in(growing + repeat(2, growing) + growing) == [7, 7, 10, 7]
+  expect steps_walked(growing + repeat(2, growing) + growing) == [7, 7, 10, 7]
 }
 
 test "an empty Repeat does nothing, even to the card below it" {
-  expect walks_in(repeat(3, []) + cards([walk(5)]) + repeat(2, repeat(3, []) + cards([walk(9)])))
-    == [5, 9, 9]
+  expect steps_walked(
+    repeat(3, []) + cards([walk(5)]) + repeat(2, repeat(3, []) + cards([walk(9)]))
+  ) == [5, 9, 9]
 }
 
 // The steps and degrees of each move, worked out from Repeats that really hold their cards.

@@ -1,19 +1,18 @@
-import test_tabs { BrowserTab, css, open_blank_tab, open_tab, wait }
-import ./child { draw, tortoise_of, trail_of, view_of }
+import test_tabs { BrowserTab, css, open_blank_tab, wait }
+import ./child { draw, open_paper, tortoise_of, trail_of, view_of }
 import ./shapes { stairs }
 
 with test_tabs
 
-fn open_stairs() -> BrowserTab {
-  tab = open_tab("/")
-  tab.set_frame_rate(10)
+fn watch_stairs() -> BrowserTab {
+  tab = open_paper(frame_rate: 10)
   draw(tab, stairs())
   tab
 }
 
 test "the tortoise walks off the paper, and the view draws back to keep it in sight" {
   set_time_limit(120s)
-  tab = open_stairs()
+  tab = watch_stairs()
   expect tab.is_visible("Repeat 1 of 12") and view_of(tab) == [-10.0, -10.0, 260.0, 200.0]
   wait(400ms)
   (x, y, bearing) = tortoise_of(tab)
@@ -36,7 +35,7 @@ fn is_in_sight(tab: BrowserTab) -> Bool {
 }
 
 test "the view follows the tortoise on its very first walk" {
-  tab = open_stairs()
+  tab = watch_stairs()
   tab.type("the steps of move 1", "300")
   tab.click("Walk again")
   wait(4500ms)
@@ -45,7 +44,7 @@ test "the view follows the tortoise on its very first walk" {
 
 test "the tortoise is in sight all the way, whichever walk is long and whichever way it goes" {
   set_time_limit(120s)
-  tab = open_stairs()
+  tab = watch_stairs()
   tab.type("Slide the repeats", "2")
   tab.type("Slide the starting direction", each("0", "135", "270"))
   tab.type("Slide the steps of move {each(1, 3)}", "300")
@@ -57,7 +56,7 @@ test "the tortoise is in sight all the way, whichever walk is long and whichever
 }
 
 test "Pause holds the tortoise still, and Walk again starts it over" {
-  tab = open_stairs()
+  tab = watch_stairs()
   wait(2s)
   tab.click("Pause")
   paused_at = tortoise_of(tab)
@@ -73,14 +72,14 @@ test "Pause holds the tortoise still, and Walk again starts it over" {
 }
 
 test "Hurry gets there in a few seconds" {
-  tab = open_stairs()
+  tab = watch_stairs()
   tab.click("Hurry")
   wait(3s)
   expect tab.is_visible("Walk again")
 }
 
 test "a line that's drawn while the view is far away lands on the paper" {
-  tab = open_stairs()
+  tab = watch_stairs()
   tab.click("Skip to the end")
   wait(3s)
   draw(tab, stairs().reversed())

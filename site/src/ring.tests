@@ -1,6 +1,5 @@
+import ./findings { is_ring }
 import ./shapes { Side, line_of, loops, on_grid, oval, star, through, traced }
-
-fn is_ring(stroke: [Point]) -> Bool { ring_lap(line_of(stroke)) is not none }
 
 test "a ring may have corners or none, and go either way round" {
   stroke = each(

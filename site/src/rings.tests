@@ -2,19 +2,12 @@
 import math { tau }
 import random
 import ./deck { deck_of }
-import ./finder { find_pattern }
+import ./findings { is_ring, is_steady, recipe_for }
 import ./geometry { Bounds, Point }
 import ./recipe { Degrees, Recipe, Repeats }
-import ./ring { ring_lap }
-import ./shapes { Side, line_of, on_grid, oval, plot, traced }
+import ./shapes { Side, length_of, on_grid, oval, plot, traced }
 import ./shorthand { turn, walk }
 import ./trail { lay_trail, waypoints }
-
-fn recipe_for(stroke: [Point]) -> Recipe { find_pattern(line_of(stroke)).recipe }
-
-fn is_ring(stroke: [Point]) -> Bool { ring_lap(line_of(stroke)) is not none }
-
-fn is_steady(recipe: Recipe) -> Bool { recipe.cards.all(card => card.stride()?.growth is none) }
 
 // How many times as long as it's wide the trail is, until the tortoise has turned right round.
 fn stretch_of_lap(recipe: Recipe) -> F64 {
@@ -120,10 +113,6 @@ fn drifting(lap: [Point], middle: Point, miss: F64) -> List<Point> {
   List.filled_by(lap.size, i => {
     lap[i] + Point.toward(middle.bearing_to(lap[i]), 0.9 * miss * (F64(i) / 720.0 - 0.5))
   })
-}
-
-fn length_of(points: [Point]) -> F64 {
-  List.filled_by(points.size - 1, i => points[i].distance_to(points[i + 1])).sum()
 }
 
 fn on_circle(angle: F64) -> Point { Point.toward(angle, 1.0) }

@@ -163,6 +163,10 @@ pub fn heart() -> List<Point> {
   traced([lobe, Side { length: 80.0, turn: 90.0 }, Side { length: 80.0 }, lobe], slant: 45.0)
 }
 
+pub fn length_of(points: [Point]) -> F64 {
+  List.filled_by(points.size - 1, i => points[i].distance_to(points[i + 1])).sum()
+}
+
 // A tenth of a stroke's width or height, whichever is greater.
 pub fn tenth_of(stroke: [Point]) -> F64 {
   max(Bounds.around(stroke).width(), Bounds.around(stroke).height()) / 10.0

@@ -1,10 +1,10 @@
 // Draws patterns that keep one size, and checks that the cards don't say that they grow or shrink.
 import math { tau }
-import ./finder { find_pattern }
+import ./findings { is_steady, recipe_for }
 import ./geometry { Point }
 import ./hand { draw_by_hand }
 import ./recipe { Card, Degrees, Recipe }
-import ./shapes { Side, line_of, plot, traced }
+import ./shapes { Side, plot, traced }
 import ./shorthand { curve, turn, walk }
 
 type Shape = stairs | zigzag | towers | star | waves | bumps | arches | petals | loops
@@ -51,9 +51,7 @@ fn Drawing.stroke(self, head: Share, tail: Share) -> List<Point> {
   traced(sides, F64(@slant))
 }
 
-fn stays_steady(stroke: [Point]) -> Bool {
-  find_pattern(line_of(stroke)).recipe.cards.all(card => card.stride()?.growth is none)
-}
+fn stays_steady(stroke: [Point]) -> Bool { is_steady(recipe_for(stroke)) }
 
 test "a steady pattern stays steady, whole or begun and ended partway through a walk" (
   drawing: Drawing,

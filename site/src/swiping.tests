@@ -8,7 +8,7 @@ with test_tabs
 const stairs_said = "Repeat 12 [Walk 26, Turn 90 left, Walk 20, Turn 90 right]"
 const slider = "Slide the steps of move 1"
 
-fn open_stairs() -> BrowserTab {
+fn open_on_phone() -> BrowserTab {
   tab = open_blank_tab()
   tab.add_touch_screen()
   tab.visit("/")
@@ -23,7 +23,7 @@ fn open_stairs() -> BrowserTab {
 
 test "a swipe up from a slider scrolls the page, and changes nothing" {
   set_time_limit(120s)
-  tab = open_stairs()
+  tab = open_on_phone()
   expect deck_on(tab) == stairs_said
   box = tab.bounding_box(slider)
   tab.finger_down(slider, 270.0 - box.x, 14.0)
@@ -50,7 +50,7 @@ fn wait_until_still(tab: BrowserTab) {
 
 test "no swipe up or down changes anything, wherever it begins and however crooked it is" {
   set_time_limit(300s)
-  tab = open_stairs()
+  tab = open_on_phone()
 
   // A change would also end the walk, and leave nothing to redo.
   tab.click("Grow move 1")
@@ -85,7 +85,7 @@ test "no swipe up or down changes anything, wherever it begins and however crook
 
 test "a tap on a slider sets its number, even a slow one, and so does a drag, as it goes" {
   set_time_limit(120s)
-  tab = open_stairs()
+  tab = open_on_phone()
   (width, steps) = (tab.bounding_box(slider).width, "the steps of move 1")
   tab.finger_down(slider, width / 2.0, 14.0)
   wait(each(50ms, 1s))
@@ -105,7 +105,7 @@ test "a tap on a slider sets its number, even a slow one, and so does a drag, as
 
 test "after a swipe, the slider still answers to the keys and to a tap" {
   set_time_limit(120s)
-  tab = open_stairs()
+  tab = open_on_phone()
   tab.finger_down(slider, 240.0, 14.0)
   tab.finger_move(slider, 240.0, -60.0)
   tab.finger_up()

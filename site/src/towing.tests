@@ -1,7 +1,7 @@
-import test_tabs { BrowserTab, becomes_true, css, open_blank_tab, open_tab, role, wait }
+import test_tabs { BrowserTab, becomes_true, css, open_blank_tab, role, wait }
 import ./child {
   add_card, begin_dragging, build_nested_growth, corners_from_middle, deck_on, drag, draw,
-  nested_growth_said, picture, tortoise_of, trail_of,
+  nested_growth_said, open_paper, picture, tortoise_of, trail_of,
 }
 import ./geometry { paper }
 import ./shapes { on_grid }
@@ -12,8 +12,7 @@ const moved_out =
   "Repeat 2 [Repeat 3 [Walk 10 each time 5 longer, Turn 90 right]], Walk 40 each time 20 longer"
 
 fn open_tall() -> BrowserTab {
-  tab = open_tab("/")
-  tab.set_frame_rate(10)
+  tab = open_paper(frame_rate: 10)
   tab.resize(1280, 1000)
   tab
 }

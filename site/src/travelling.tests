@@ -1,14 +1,13 @@
 // Draws patterns that move along by a little each time, and checks that the tortoise does too.
 import math { tau }
 import ./deck { deck_of }
-import ./escape { grown_to_escape }
 import ./finder { Finding, find_pattern }
+import ./findings { signs_of_circling }
 import ./geometry { Point, paper }
 import ./hand { draw_by_hand }
 import ./recipe { Card, Degrees, Recipe }
 import ./shapes { Side, centered, line_of, plot, slanted, through, traced }
 import ./shorthand { curve, turn, walk }
-import ./speech { describe }
 import ./trail { lay_trail }
 
 fn finding_for(stroke: [Point]) -> Finding { find_pattern(line_of(centered(stroke))) }
@@ -19,14 +18,9 @@ fn move_of(recipe: Recipe) -> Point {
   legs[legs.size - 1].arc.end()
 }
 
-fn goes_round_and_round(finding: Finding) -> Bool {
-  describe(deck_of(finding.recipe), finding).contains("round and round")
-    or grown_to_escape(finding.recipe, finding.start) is not none
-}
-
 fn expect_to_travel(finding: Finding, shift: Point, leeway: F64) {
   expect finding.recipe.repeats is not none and not finding.recipe.grows()
-  expect not goes_round_and_round(finding)
+  expect signs_of_circling(finding) == (false, false)
   expect move_of(finding.recipe).distance_to(shift) <= leeway
   expect lay_trail(deck_of(finding.recipe), finding.start).last() is some(leg)
     and not paper.holds(leg.arc.end())
@@ -110,5 +104,5 @@ test "grass and springs that are drawn by hand aren't told that they go round an
   cards: List<Card> =
     each([walk(60), turn(165), walk(60), turn(-165)], [curve(80, 180), curve(55, 180)])
   stroke = draw_by_hand(Recipe { facing: 10, cards, repeats: 6 }, 0.7, each(0..20))
-  expect not goes_round_and_round(finding_for(stroke))
+  expect signs_of_circling(finding_for(stroke)) == (false, false)
 }

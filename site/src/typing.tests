@@ -1,7 +1,7 @@
 // Types in the cards' numbers, a key at a time.
 import random
-import test_tabs { BrowserTab, css, open_tab, role }
-import ./child { add_card, deck_on, draw, press_all }
+import test_tabs { BrowserTab, css, role }
+import ./child { add_card, deck_on, draw, open_paper, press_all }
 import ./shapes { centered, on_grid }
 
 with test_tabs
@@ -16,8 +16,7 @@ fn said(outside: Int, inside: Int) -> Text {
 
 // The last change that's made is the Turn, so each number's Undo is one of its own.
 fn open_nested(outside: Int, inside: Int) -> BrowserTab {
-  tab = open_tab("/")
-  tab.set_frame_rate(1)
+  tab = open_paper()
   tab.click("Start with cards")
   add_card(tab, "Repeat")
   add_card(tab, "Repeat", whereabouts: "at the end of Repeat 1")
@@ -92,8 +91,7 @@ test "so is one for the outer Repeat" {
 const tread = "the steps of move 1"
 
 fn open_even_stairs() -> BrowserTab {
-  tab = open_tab("/")
-  tab.set_frame_rate(1)
+  tab = open_paper()
   draw(tab, centered(on_grid("R30 U30 ".repeat(3))))
   expect deck_on(tab) == stairs_said("Walk 30, Turn 90 left")
   tab

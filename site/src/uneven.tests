@@ -1,14 +1,13 @@
 // Draws rounds whose walks are of several sizes, and checks that the cards keep them as they are.
 import math { tau }
 import ./finder { find_pattern }
+import ./findings { walks_in }
 import ./geometry { Point }
 import ./hand { draw_by_hand }
 import ./recipe { Recipe }
 import ./shapes { Manner, Side, arches, line_of, on_grid, plot, sampled, teeth, through, traced }
 import ./shorthand { curve, turn }
 import ./trail { way_moved }
-
-fn walks_in(recipe: Recipe) -> List<Int> { recipe.cards.filter_map(card => card.stride()?.steps) }
 
 // The cards are a Walk and a Turn for each of `walks`, to within two steps, and go on in a row.
 // `shift` is the way that a round of the stroke moves.
