@@ -3,29 +3,38 @@ import math { tau }
 import ./findings { is_steady, recipe_for }
 import ./geometry { Point }
 import ./hand { draw_by_hand }
+import ./motifs { Motif }
 import ./recipe { Card, Degrees, Recipe }
 import ./shapes { Side, plot, traced }
 import ./shorthand { curve, turn, walk }
 
-type Shape = stairs | zigzag | towers | star | waves | bumps | arches | petals | loops
+const steady_motifs: List<Motif> = [
+  :stairs, :zigzag, :towers, :star, :waves, :bumps, :arches, :petals, :loops,
+]
+
+type Shape = Motif where steady_motifs.has(it)
 type Length = Int where 25 <= it <= 70
 type Rounds = Int where 3 <= it <= 6
 
 // How much of a walk is left off, as a percentage.
 type Share = Int where 0 <= it <= 90
 
-fn Shape.cards(self, size: Length) -> List<Card> {
-  match self {
-    :stairs => [walk(size), turn(-90), walk(size), turn(90)]
-    :zigzag => [walk(size), turn(130), walk(size), turn(-130)]
-    :towers => [90, 90, -90, -90].flat_map(degrees => [walk(size), turn(degrees)])
-    :star => [walk(size), turn(144)]
-    :waves => [curve(size, 160), curve(size, -160)]
-    :bumps => [curve(size, 180), turn(-90), walk(25), turn(-90)]
-    :arches => [curve(size, 180), turn(180)]
-    :petals => [curve(size, 200), turn(-140)]
-    :loops => [curve(2 * size, -180), curve(size * 3 / 4, -180)]
+fn round_of(shape: Motif, size: Length) -> List<Side> {
+  other: Int = match shape {
+    :towers => size
+    :loops => size * 3 / 4
+    else => 25
   }
+
+  shape.sides(F64(size), F64(other))
+}
+
+// The simulated hand draws from cards.
+fn cards_of(side: Side) -> List<Card> {
+  (steps, bend, degrees) =
+    (side.length.to_int_clamped(), side.bend.to_int_clamped(), side.turn.to_int_clamped())
+  stride = if bend == 0 { walk(steps) } else { curve(steps, bend) }
+  if degrees == 0 { [stride] } else { [stride, turn(degrees)] }
 }
 
 data Drawing { shape: Shape, size: Length, rounds: Rounds, slant: Degrees }
@@ -33,16 +42,7 @@ data Drawing { shape: Shape, size: Length, rounds: Rounds, slant: Degrees }
 // It begins `head` of the way through its first walk, and stops `tail` short of the end of its
 // last.
 fn Drawing.stroke(self, head: Share, tail: Share) -> List<Point> {
-  var sides = List<Side>()
-  for card in @shape.cards(@size).repeat(@rounds) {
-    degrees = F64(card.angle()?.signed() else 0)
-    if card.stride() is some(stride) {
-      sides.push(Side { length: F64(stride.steps), bend: degrees })
-    } else {
-      sides[sides.size - 1].turn = degrees
-    }
-  }
-
+  var sides = round_of(@shape, @size).repeat(@rounds)
   for (at, share) in [(0, head), (sides.size - 1, tail)] {
     sides[at].length *= 1.0 - F64(share) / 100.0
     sides[at].bend *= 1.0 - F64(share) / 100.0
@@ -126,7 +126,12 @@ test "a wave and some loops whose uneven cuts once passed for growth" {
 
 test "a steady pattern that's drawn by hand is seldom read as growing" {
   set_time_limit(120s)
-  recipe = Recipe { facing: 10, cards: each(Shape.all).cards(40), repeats: 4 }
+  recipe = Recipe {
+    facing: 10,
+    cards: round_of(each(steady_motifs), 40).flat_map(cards_of),
+    repeats: 4,
+  }
+
   strokes = List.filled_by(40, seed => draw_by_hand(recipe, 1.0, seed))
   expect strokes.count(stroke => not stays_steady(stroke)) <= 1
 }

@@ -4,6 +4,7 @@ import ./finder { find_pattern }
 import ./findings { walks_in }
 import ./geometry { Point }
 import ./hand { draw_by_hand }
+import ./motifs { End, Motif }
 import ./recipe { Recipe }
 import ./shapes { Manner, Side, arches, line_of, on_grid, plot, sampled, teeth, through, traced }
 import ./shorthand { curve, turn }
@@ -82,24 +83,11 @@ test "but a blunt corner doesn't hide a walk that is" (manner: Manner, smallest:
   expect recipe.repeats is none or walks_in(recipe).size > 2
 }
 
-type Shape = arches | scallops | petals | waves | bumps | stairs | risers | zigzag | towers | star
+const mixed_motifs: List<Motif> = [
+  :arches, :scallops, :petals, :waves, :bumps, :stairs, :risers, :zigzag, :towers, :star,
+]
 
-// One of the shape, in a size. Some have a walk that's the same in every size.
-fn Shape.sides(self, length: F64) -> List<Side> {
-  match self {
-    :arches => [Side { length, bend: 180.0, turn: 180.0 }]
-    :scallops => [Side { length, bend: 120.0, turn: -120.0 }]
-    :petals => [Side { length, bend: 200.0, turn: -140.0 }]
-    :waves => [Side { length, bend: 160.0 }, Side { length, bend: -160.0 }]
-    :bumps => [Side { length, bend: 180.0, turn: -90.0 }, Side { length: 20.0, turn: -90.0 }]
-    :stairs => [Side { length, turn: -90.0 }, Side { length, turn: 90.0 }]
-    :risers => [Side { length: 30.0, turn: -90.0 }, Side { length, turn: 90.0 }]
-    :zigzag => [Side { length, turn: 130.0 }, Side { length, turn: -130.0 }]
-    :towers => [90.0, -90.0].flat_map(turn => [Side { length, turn }, Side { length: 20.0, turn }])
-    :star => [Side { length, turn: 144.0 }]
-  }
-}
-
+type Shape = Motif where mixed_motifs.has(it)
 type Length = Int where 20 <= it <= 45
 
 // The largest size, as a percentage of the smallest.
@@ -110,7 +98,6 @@ type Between = Int where 0 <= it <= 4
 
 type Position = Int where 0 <= it < 4
 type Rounds = Int where 2 <= it <= 4
-type End = clean | hook | half_step
 
 // A round has the smallest size, the largest and one or two more, and begins with any of them.
 data Drawing {
@@ -128,21 +115,13 @@ data Drawing {
 fn Drawing.round(self) -> List<Side> {
   quarters = [some(0), @third, 4, @fourth].filter_map(quarter => quarter)
   List.filled_by(quarters.size, i => quarters[(@first + i) % quarters.size]).flat_map(quarter => {
-    @shape.sides(F64(@smallest) * (1.0 + F64(quarter * (@contrast - 100)) / 400.0))
+    length = F64(@smallest) * (1.0 + F64(quarter * (@contrast - 100)) / 400.0)
+    @shape.sides(length, if @shape == :risers { 30.0 } else { 20.0 })
   })
 }
 
 fn Drawing.recipe(self) -> Recipe {
-  var sides = @round().repeat(@rounds)
-  match @end {
-    :clean => {}
-    :half_step => sides.push(Side { length: sides[0].length / 2.0, bend: sides[0].bend / 2.0 })
-    :hook => {
-      sides[sides.size - 1].turn = -110.0
-      sides.push(Side { length: 8.0 })
-    }
-  }
-
+  sides = @end.after(@round().repeat(@rounds), @round()[0])
   find_pattern(@manner.line_of(traced(sides))).recipe
 }
 
