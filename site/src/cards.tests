@@ -1,15 +1,9 @@
 import test_tabs { BrowserTab, css, open_tab, role, wait }
-import ./child { draw, trail_of }
+import ./child { draw, open_stairs, trail_of }
 import ./geometry { Point }
-import ./shapes { Side, flourish, stairs, through, traced }
+import ./shapes { Side, flourish, through, traced }
 
 with test_tabs
-
-fn open_stairs() -> BrowserTab {
-  tab = open_tab("/")
-  draw(tab, stairs())
-  tab
-}
 
 // Reads each line of each card aloud, with its number.
 fn read_cards(tab: BrowserTab, names: [Str]) -> List<Text> {
@@ -115,30 +109,6 @@ test "each control changes its own number or word, and nothing else on the cards
   expect read_cards(tab, names[..4] + names[5..]) == lines[..4] + lines[5..]
 }
 
-test "a number that's too big stops at the limit, and one that isn't whole is ignored" {
-  set_time_limit(120s)
-  tab = open_stairs()
-  tab.type("the steps of move 1", "999")
-  tab.press("enter")
-  expect tab.value("the steps of move 1") == "300" and tab.is_disabled("Raise the steps of move 1")
-  tab.type("the repeats", "0")
-  tab.press("enter")
-  expect tab.value("the repeats") == "1" and tab.is_disabled("Lower the repeats")
-  tab.type("the steps of move 3", each("7.5", "7 cats"))
-  tab.press("tab")
-  expect tab.value("the steps of move 3") == "7" and trail_of(tab) == [[(340, 150), (340, 143)]]
-}
-
-test "a card doesn't go on saying a number that the tortoise isn't walking" {
-  tab = open_stairs()
-  tab.type("the steps of move 1", "3000")
-  tab.press("enter")
-  expect tab.value("the steps of move 1") == "300" and trail_of(tab)[0][0] == (340, 150)
-  tab.type("the steps of move 1", "2.5")
-  tab.press("enter")
-  expect tab.value("the steps of move 1") == "2" and trail_of(tab)[0][0] == (42, 150)
-}
-
 test "the card that's being followed lights up" {
   tab = open_stairs()
   lit = css("[aria-current=step] .before")
@@ -163,13 +133,4 @@ test "a line with no repeat is copied, and has no Repeat card" {
     and corners.last() is some((x, y))
     and (x - 200).abs() <= 1
     and (y - 160).abs() <= 1
-}
-
-test "a field that's emptied gets its number back, and the arrow keys nudge it" {
-  tab = open_stairs()
-  tab.type("the steps of move 1", "")
-  tab.press("tab")
-  expect tab.value("the steps of move 1") == "30"
-  tab.press_in("the steps of move 1", "up")
-  expect tab.value("the steps of move 1") == "31" and trail_of(tab)[0][0] == (71, 150)
 }

@@ -1,6 +1,7 @@
 // What a child does to the page, and how a test reads the picture back.
 import test_tabs { BrowserTab, css, open_tab }
 import ./geometry { Point }
+import ./shapes { stairs }
 
 pub const picture = css("svg.picture")
 
@@ -33,6 +34,12 @@ pub fn begin_drawing(tab: BrowserTab, stroke: [Point]) {
 pub fn draw(tab: BrowserTab, stroke: [Point]) {
   begin_drawing(tab, stroke)
   tab.pointer_up()
+}
+
+pub fn open_stairs() -> BrowserTab {
+  tab = open_tab("/")
+  draw(tab, stairs())
+  tab
 }
 
 // The end of each line or arc in a path, to the nearest step.

@@ -3,7 +3,8 @@ import ./deck { deck_of }
 import ./escape { grown_to_escape }
 import ./finder { Finding, find_pattern }
 import ./geometry { Point }
-import ./recipe { Recipe }
+import ./line { Line }
+import ./recipe { Card, Recipe }
 import ./ring { ring_lap }
 import ./shapes { line_of }
 import ./speech { describe }
@@ -14,6 +15,13 @@ pub fn is_ring(stroke: [Point]) -> Bool { ring_lap(line_of(stroke)) is not none 
 
 pub fn walks_in(recipe: Recipe) -> List<Int> {
   recipe.cards.filter_map(card => card.stride()?.steps)
+}
+
+// The cards that walk, of those that are found. They have to be in a Repeat.
+pub fn repeated_walks(line: Line) -> List<Card> {
+  recipe = find_pattern(line).recipe
+  expect recipe.repeats is not none
+  recipe.cards.filter(card => card is not :turn(_))
 }
 
 // This reads the cards for itself, so that it shares no mistake with `Recipe.grows`.

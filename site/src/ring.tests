@@ -1,5 +1,6 @@
 import ./findings { is_ring }
-import ./shapes { Side, line_of, loops, on_grid, oval, star, through, traced }
+import ./recipe { Degrees }
+import ./shapes { Side, line_of, loops, on_grid, oval, plot, star, through, traced }
 
 test "a ring may have corners or none, and go either way round" {
   stroke = each(
@@ -41,3 +42,28 @@ test "a line that goes round more than once, or to and fro, is no ring" {
 }
 
 expect not is_ring(on_grid("R9"))
+
+type Length = Int where 20 <= it <= 220
+
+// An oval's length, as a percentage of its width.
+type Stretch = Int where 100 <= it <= 200
+
+type Excess = Int where 80 <= it <= 180
+
+test "an oval that stops well short, or runs well on, is no ring" (
+  width: Length,
+  stretch: Stretch,
+  from: Degrees,
+  excess: Excess,
+) {
+  to = from + 360 + each(-excess, Int(excess))
+  expect not is_ring(oval(F64(width * stretch) / 100.0, F64(width), F64(from), F64(to)))
+}
+
+type Turns = Int where 2 <= it <= 4
+
+test "nor is one that goes round again, or a figure of eight" (width: Length, turns: Turns) {
+  size = F64(width)
+  expect not is_ring(oval(size, size, 0.0, 360.0 * F64(turns)))
+  expect not is_ring(plot(1.0, t => (size * t.sin(), size * (2.0 * t).sin() / 2.0)))
+}

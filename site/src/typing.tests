@@ -1,7 +1,7 @@
-// Types in the cards' numbers, a key at a time.
+// Types in the cards' numbers. What some text spells is tested in spelling.tests.
 import random
-import test_tabs { BrowserTab, css, role }
-import ./child { add_card, deck_on, draw, open_paper, press_all }
+import test_tabs { BrowserTab, css, role, wait }
+import ./child { add_card, deck_on, draw, open_paper, open_stairs, press_all, trail_of }
 import ./shapes { centered, on_grid }
 
 with test_tabs
@@ -88,6 +88,39 @@ test "so is one for the outer Repeat" {
   expect deck_on(tab) == said(1, 360) and tab.has_text(role(:status), too_far)
 }
 
+test "a number that's too big stops at the limit, and a fraction or a word after one is dropped" {
+  set_time_limit(120s)
+  tab = open_stairs()
+  tab.type("the steps of move 1", "999")
+  tab.press("enter")
+  expect tab.value("the steps of move 1") == "300" and tab.is_disabled("Raise the steps of move 1")
+  tab.type("the repeats", "0")
+  tab.press("enter")
+  expect tab.value("the repeats") == "1" and tab.is_disabled("Lower the repeats")
+  tab.type("the steps of move 3", each("7.5", "7 cats"))
+  tab.press("tab")
+  expect tab.value("the steps of move 3") == "7" and trail_of(tab) == [[(340, 150), (340, 143)]]
+}
+
+test "a card doesn't go on saying a number that the tortoise isn't walking" {
+  tab = open_stairs()
+  tab.type("the steps of move 1", "3000")
+  tab.press("enter")
+  expect tab.value("the steps of move 1") == "300" and trail_of(tab)[0][0] == (340, 150)
+  tab.type("the steps of move 1", "2.5")
+  tab.press("enter")
+  expect tab.value("the steps of move 1") == "2" and trail_of(tab)[0][0] == (42, 150)
+}
+
+test "a field that's emptied gets its number back, and the arrow keys nudge it" {
+  tab = open_stairs()
+  tab.type("the steps of move 1", "")
+  tab.press("tab")
+  expect tab.value("the steps of move 1") == "30"
+  tab.press_in("the steps of move 1", "up")
+  expect tab.value("the steps of move 1") == "31" and trail_of(tab)[0][0] == (71, 150)
+}
+
 const tread = "the steps of move 1"
 
 fn open_even_stairs() -> BrowserTab {
@@ -153,10 +186,35 @@ test "Undo takes back a number that's still being typed, and Redo brings it back
   expect tab.value(tread) == "45"
 }
 
-// A field's text and caret, as any text field has them.
-data Field { text: Text, caret: Int }
+const characters: List<Text> = ["", "0", "9", "-", ".", "x"]
 
-fn Field.press(edit self, key: Str) {
+// The slider has no text of its own, so it always has the number that the tortoise walks.
+test "whatever is typed, the tortoise walks that number or its limit, and Enter shows it" {
+  set_time_limit(120s)
+  (name, low, high) = each(
+    ("the starting direction", 0, 360),
+    ("the repeats", 1, 360),
+    ("the growth of move 1", 0, 60),
+  )
+  start = each("", "999")
+  tab = open_paper()
+  tab.click("Maze")
+  wait(1500ms)
+  for text in characters.flat_map(first => characters.map(second => "{start}{first}{second}")) {
+    tab.type(name, text)
+    walked = tab.value("Slide {name}").to_int()
+    expect tab.value(name) == text
+    if text.to_int() is some(shown) { expect shown.clamp(low, high) == walked }
+    tab.press("enter")
+    expect tab.value(name) == tab.value("Slide {name}")
+    if text.to_int() is not none { expect tab.value(name).to_int() == walked }
+  }
+}
+
+// A field's text and caret, as any text field has them.
+data TextBox { text: Text, caret: Int }
+
+fn TextBox.press(edit self, key: Str) {
   (before, after) = ("{@text[..@caret]}", "{@text[@caret..]}")
   match key {
     "left" => @caret = max(@caret - 1, 0)
@@ -188,7 +246,7 @@ test "whatever keys are pressed, the field keeps them, and ends as they spell or
   for _ in 0..10 {
     tab.focus(name)
     tab.press("end")
-    var field = Field { text: "{first}", caret: "{first}".size }, walked = first
+    var field = TextBox { text: "{first}", caret: "{first}".size }, walked = first
     for _ in 0..=dice.below(7) {
       (key, was) = (keys[dice.below(keys.size)], copy field.text)
       tab.press(key)

@@ -135,3 +135,16 @@ test "a steady pattern that's drawn by hand is seldom read as growing" {
   strokes = List.filled_by(40, seed => draw_by_hand(recipe, 1.0, seed))
   expect strokes.count(stroke => not stays_steady(stroke)) <= 1
 }
+
+test "stairs, stars and squares that are only uneven stay steady" {
+  (cards, repeats): (List<Card>, Int) = each(
+    ([walk(30), turn(-90), walk(30), turn(90)], 3),
+    ([walk(30), turn(-90), walk(20), turn(90)], 6),
+    ([walk(100), turn(144)], 5),
+    ([walk(80), turn(90)], 4),
+    ([walk(60), turn(-90)], 8),
+  )
+  stroke = draw_by_hand(Recipe { facing: 10, cards, repeats }, 1.0, each(0..20))
+  found = recipe_for(stroke).cards
+  expect found.size == cards.size and not found.any(card => card.grows())
+}

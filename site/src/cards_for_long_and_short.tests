@@ -1,14 +1,44 @@
-// Draws rounds whose walks are of several sizes, and checks that the cards keep them as they are.
+// Draws rounds that have walks of two or more sizes, and checks that the cards keep them apart.
 import math { tau }
 import ./finder { find_pattern }
-import ./findings { walks_in }
+import ./findings { repeated_walks, walks_in }
 import ./geometry { Point }
 import ./hand { draw_by_hand }
-import ./motifs { End, Motif }
+import ./motifs { Contrast, End, Figure, Motif }
 import ./recipe { Recipe }
 import ./shapes { Manner, Side, arches, line_of, on_grid, plot, sampled, teeth, through, traced }
 import ./shorthand { curve, turn }
 import ./trail { way_moved }
+
+type Pairs = Int where 2 <= it <= 3
+
+test "long and short walks that take turns get cards of two sizes" (
+  figure: Figure,
+  contrast: Contrast,
+  pairs: Pairs,
+  long_first: Bool,
+) {
+  set_time_limit(120s)
+  (short, long) = (F64(figure.shortest), F64(figure.shortest * contrast) / 100.0)
+  walks = repeated_walks(figure.line(2 * pairs, round => if (round % 2 == 0) == long_first {
+    long
+  } else {
+    short
+  }))
+
+  expect not walks.any(card => card.grows())
+  if figure.motif.is_curved() {
+    curves = walks.filter(card => card is :curve(_, _)).filter_map(card => card.stride()?.steps)
+    expect curves.any(a => curves.any(b => 4 * a >= 5 * b))
+    return
+  }
+
+  // Either may be rounded together with a steady walk that's nearly its size.
+  expect walks.size == 2 * figure.motif.beats().size
+  for length in [short, long] {
+    expect walks.any(card => (F64(card.stride()?.steps else 0) / length - 1.0).abs() <= 0.17)
+  }
+}
 
 // The cards are a Walk and a Turn for each of `walks`, to within two steps, and go on in a row.
 // `shift` is the way that a round of the stroke moves.
@@ -91,7 +121,7 @@ type Shape = Motif where mixed_motifs.has(it)
 type Length = Int where 20 <= it <= 45
 
 // The largest size, as a percentage of the smallest.
-type Contrast = Int where 150 <= it <= 250
+type WideContrast = Int where 150 <= it <= 250
 
 // How far a size is from the smallest to the largest, in quarters.
 type Between = Int where 0 <= it <= 4
@@ -103,7 +133,7 @@ type Rounds = Int where 2 <= it <= 4
 data Drawing {
   shape: Shape,
   smallest: Length,
-  contrast: Contrast,
+  contrast: WideContrast,
   third: Between,
   fourth: Between?,
   first: Position,

@@ -5,7 +5,7 @@ import ./deck { deck_of }
 import ./findings { is_ring, is_steady, recipe_for }
 import ./geometry { Bounds, Point }
 import ./recipe { Degrees, Recipe, Repeats }
-import ./shapes { Side, length_of, on_grid, oval, plot, traced }
+import ./shapes { Side, length_of, on_grid, oval, traced }
 import ./shorthand { turn, walk }
 import ./trail { lay_trail, waypoints }
 
@@ -155,24 +155,4 @@ test "every smooth oval repeats, and a long one stays long" (ring: Ring) {
   recipe = recipe_for(ring.stroke(on_circle))
   expect recipe.repeats is not none
   if ring.stretch >= 150 { expect stretch_of_lap(recipe) >= 1.3 }
-}
-
-type Excess = Int where 80 <= it <= 180
-
-test "an oval that stops well short, or runs well on, is no ring" (
-  width: Length,
-  stretch: Stretch,
-  from: Degrees,
-  excess: Excess,
-) {
-  to = from + 360 + each(-excess, Int(excess))
-  expect not is_ring(oval(F64(width * stretch) / 100.0, F64(width), F64(from), F64(to)))
-}
-
-type Turns = Int where 2 <= it <= 4
-
-test "nor is one that goes round again, or a figure of eight" (width: Length, turns: Turns) {
-  size = F64(width)
-  expect not is_ring(oval(size, size, 0.0, 360.0 * F64(turns)))
-  expect not is_ring(plot(1.0, t => (size * t.sin(), size * (2.0 * t).sin() / 2.0)))
 }
